@@ -1,0 +1,147 @@
+// One expected trade, with the links that hedge it.
+import time { Date }
+import ./policy { ReleaseOrder }
+import ./units { Amount, Name, Units }
+
+// What was agreed when a link was recorded. It never changes.
+pub data Terms {
+  id: Name,
+  contract: Name,
+  matures: Date,
+  recorded: Date,
+  starts: Date,
+  amount: Amount,
+} where recorded <= starts
+
+// `held` is the portion of the link that still qualifies.
+pub data Link { terms: Terms, held: Units } where held <= terms.amount
+
+// Why part of a link stopped being held.
+pub type Cause = released
+
+pub data Movement { link: Name, contract: Name, amount: Amount, cause: Cause }
+
+pub type Forecast {
+  pub readonly expected: Units,
+  pub readonly links: List<Link> = [],  // Oldest first.
+}
+  // A trade is never linked for more than is expected of it.
+  claim @links.sum(link => link.held) <= @expected
+
+pub fn Forecast.new(amount: Amount) -> Forecast { Forecast { expected: amount } }
+
+fn Forecast.held(self) -> Units { @links.sum(link => link.held) }
+
+// How much more could be linked to this trade.
+pub fn Forecast.room(self) -> Units { @expected - @held() }
+
+pub fn Forecast.add_link(edit self, take terms: Terms) {
+  require terms.amount <= @room()
+
+  @links.push(Link { held: terms.amount, terms })
+}
+
+// Sets the size of the shipment. Links don't grow back if it grows.
+pub fn Forecast.resize(edit self, expected: Units, order: ReleaseOrder) -> List<Movement> {
+  claim @expected == expected
+  claim is_release(old @links, @links, expected, order)
+
+  movements = release(edit @links, max(@held() - expected, 0), order)
+  @expected = expected
+  movements
+}
+
+// Whether the policy has the link at `a` give way before the one at `b`.
+spec fn goes_before(order: ReleaseOrder, links: [Link], a: Int, b: Int) -> Bool {
+  if not (0 <= a < links.size and 0 <= b < links.size) { return false }
+  first = links[a].terms.matures
+  second = links[b].terms.matures
+  match order {
+    :newest_first => a > b
+    :oldest_first => a < b
+    :latest_maturity_first => first > second or (first == second and a > b)
+    :earliest_maturity_first => first < second or (first == second and a > b)
+  }
+}
+
+// The same links, none of which holds more than it did.
+spec fn only_shrank(before: [Link], after: [Link]) -> Bool {
+  after.size == before.size and every at in 0..before.size {
+    after[at].terms == before[at].terms and after[at].held <= before[at].held
+  }
+}
+
+// No link gave anything up while one that goes before it kept something.
+spec fn is_in_order(before: [Link], after: [Link], order: ReleaseOrder) -> Bool {
+  after.size == before.size and every a in 0..before.size {
+    every b in 0..before.size {
+      if goes_before(order, before, a, b) and after[b].held < before[b].held { after[a].held == 0 }
+    }
+  }
+}
+
+// The links were cut down to `limit`, in the policy's order and no further.
+spec fn is_release(before: [Link], after: [Link], limit: Int, order: ReleaseOrder) -> Bool {
+  only_shrank(before, after)
+    and is_in_order(before, after, order)
+    and after.sum(link => link.held) == min(before.sum(link => link.held), limit)
+}
+
+fn release(edit links: List<Link>, excess: Units, order: ReleaseOrder) -> List<Movement> {
+  claim only_shrank(old links, links) and is_in_order(old links, links, order)
+  claim links.sum(link => link.held) == (old links).sum(link => link.held) - excess
+
+  var movements = List<Movement>(), left = excess
+  while left > 0 {
+    invariant only_shrank(old links, links) and is_in_order(old links, links, order)
+    invariant links.sum(link => link.held) == (old links).sum(link => link.held) - excess + left
+
+    at = next_to_release(links, order) else panic("the excess is part of what the links hold")
+    amount = min(links[at].held, left)
+    movements.push(links[at].give_up(amount, :released))
+    left -= amount
+  }
+
+  movements
+}
+
+fn next_to_release(links: [Link], order: ReleaseOrder) -> Size? {
+  claim if result is some(next) {
+    next < links.size and links[next].held > 0 and every other in 0..links.size {
+      if goes_before(order, links, other, next) { links[other].held == 0 }
+    }
+  }
+
+  var next: Size? = none
+  for at, link in links {
+    invariant if next is some(best) {
+      best < at and links[best].held > 0 and every other in 0..at {
+        if goes_before(order, links, other, best) { links[other].held == 0 }
+      }
+    } else {
+      every other in 0..at { links[other].held == 0 }
+    }
+
+    if link.held == 0 { continue }
+    if next is some(older) and not overtakes(order, link.terms, links[older].terms) { continue }
+    next = at
+  }
+
+  next
+}
+
+fn overtakes(order: ReleaseOrder, newer: Terms, older: Terms) -> Bool {
+  match order {
+    :newest_first => true
+    :oldest_first => false
+    :latest_maturity_first => newer.matures >= older.matures
+    :earliest_maturity_first => newer.matures <= older.matures
+  }
+}
+
+fn Link.give_up(edit self, amount: Amount, cause: Cause) -> Movement {
+  require amount <= @held
+
+  @held -= amount
+  Movement { link: @terms.id, contract: @terms.contract, amount, cause }
+}

@@ -1,0 +1,8 @@
+// The names and quantities that the rest of the library is written in.
+
+// Names a forecast, a contract, a link or a department. Names are compared exactly.
+pub type Name = Text where not it.is_blank(), "can't be blank"
+
+// Money is counted in whole units of the trade's own currency.
+pub type Units = Int where it >= 0
+pub type Amount = Int where it >= 1
