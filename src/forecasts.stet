@@ -1,6 +1,6 @@
 // One expected trade, with the links that hedge it.
 import time { Date }
-import ./policy { ReleaseOrder }
+import ./policy { Policy, ReleaseOrder }
 import ./units { Amount, Name, Units }
 
 // What was agreed when a link was recorded. It never changes.
@@ -21,6 +21,9 @@ pub type Cause = released
 
 pub data Movement { link: Name, contract: Name, amount: Amount, cause: Cause }
 
+// What can happen to a trade.
+pub type Change = resize(Units)
+
 pub type Forecast {
   pub readonly expected: Units,
   pub readonly links: List<Link> = [],  // Oldest first.
@@ -36,19 +39,46 @@ fn Forecast.held(self) -> Units { @links.sum(link => link.held) }
 pub fn Forecast.room(self) -> Units { @expected - @held() }
 
 pub fn Forecast.add_link(edit self, take terms: Terms) {
-  require terms.amount <= @room()
+  proved require terms.amount <= @room()
 
   @links.push(Link { held: terms.amount, terms })
 }
 
+// Returns what the change took from each link.
+pub fn Forecast.apply(edit self, change: Change, policy: Policy) -> List<Movement> {
+  claim accounts_for(result, old @links, @links)
+
+  match change {
+    :resize(expected) => @resize(expected, policy.release_order)
+  }
+}
+
 // Sets the size of the shipment. Links don't grow back if it grows.
-pub fn Forecast.resize(edit self, expected: Units, order: ReleaseOrder) -> List<Movement> {
+fn Forecast.resize(edit self, expected: Units, order: ReleaseOrder) -> List<Movement> {
   claim @expected == expected
   claim is_release(old @links, @links, expected, order)
+  claim accounts_for(result, old @links, @links)
 
   movements = release(edit @links, max(@held() - expected, 0), order)
   @expected = expected
   movements
+}
+
+// How much of a contract these links take up.
+pub spec fn use_of(links: [Link], contract: Str) -> Int {
+  links.sum(link => if link.terms.contract == contract { link.held } else { 0 })
+}
+
+// How much of a contract these movements leave free to be linked again.
+pub spec fn freed(movements: [Movement], contract: Str) -> Int {
+  movements.sum(movement => if movement.contract == contract { movement.amount } else { 0 })
+}
+
+// The movements explain the whole change in each contract's use.
+pub spec fn accounts_for(movements: [Movement], before: [Link], after: [Link]) -> Bool {
+  every contract: Text {
+    use_of(after, contract) == use_of(before, contract) - freed(movements, contract)
+  }
 }
 
 // Whether the policy has the link at `a` give way before the one at `b`.
@@ -90,11 +120,13 @@ spec fn is_release(before: [Link], after: [Link], limit: Int, order: ReleaseOrde
 fn release(edit links: List<Link>, excess: Units, order: ReleaseOrder) -> List<Movement> {
   claim only_shrank(old links, links) and is_in_order(old links, links, order)
   claim links.sum(link => link.held) == (old links).sum(link => link.held) - excess
+  claim accounts_for(result, old links, links)
 
   var movements = List<Movement>(), left = excess
   while left > 0 {
     invariant only_shrank(old links, links) and is_in_order(old links, links, order)
     invariant links.sum(link => link.held) == (old links).sum(link => link.held) - excess + left
+    invariant accounts_for(movements, old links, links)
 
     at = next_to_release(links, order) else panic("the excess is part of what the links hold")
     amount = min(links[at].held, left)

@@ -6,3 +6,7 @@ pub type Name = Text where not it.is_blank(), "can't be blank"
 // Money is counted in whole units of the trade's own currency.
 pub type Units = Int where it >= 0
 pub type Amount = Int where it >= 1
+
+pub type Currency = Text where is_currency_code(it), "must be three capital letters"
+
+fn is_currency_code(text: Str) -> Bool { text.size == 3 and text.bytes.all(c => c is 'A'..='Z') }

@@ -1,0 +1,72 @@
+// All the contracts and forecasts. A contract can be shared between trades, so this is where its
+// limit is kept.
+import time { Date }
+import ./forecasts { Change, Forecast, Movement, Terms, freed, use_of }
+import ./policy { Policy }
+import ./units { Amount, Currency, Name, Units }
+
+pub data Contract { currency: Currency, matures: Date, amount: Units, linked: Units = 0 }
+
+pub fn Contract.unlinked(self) -> Units { @amount - @linked }
+
+pub type Ledger {
+  pub readonly contracts: Map<Name, Contract> = Map(),
+  pub readonly forecasts: Map<Name, Forecast> = Map(),
+}
+  // A contract's total is the sum of its links, over all trades, and never exceeds its amount.
+  claim every id: Text { linked_to(@contracts, id) == total_use(@forecasts, id) }
+  claim every _, contract in @contracts { contract.linked <= contract.amount }
+
+spec fn linked_to(contracts: Map<Name, Contract>, id: Str) -> Int {
+  if contracts.get(id) is some(contract) { contract.linked } else { 0 }
+}
+
+spec fn total_use(forecasts: Map<Name, Forecast>, contract: Str) -> Int {
+  forecasts.values().sum(forecast => use_of(forecast.links, contract))
+}
+
+pub fn Ledger.new() -> Ledger { Ledger {} }
+
+pub fn Ledger.add_contract(edit self, id: Name, currency: Currency, amount: Amount, matures: Date) {
+  require not @contracts.has(id)
+
+  @contracts[id] = Contract { currency, matures, amount }
+}
+
+pub fn Ledger.add_forecast(edit self, id: Name, take forecast: Forecast) {
+  require not @forecasts.has(id) and forecast.links.is_empty()
+
+  @forecasts[id] = forecast
+}
+
+pub fn Ledger.add_link(edit self, forecast: Name, take terms: Terms) {
+  proved require @contracts.get(terms.contract) is some(contract)
+    and terms.amount <= contract.unlinked()
+  proved require @forecasts.get(forecast) is some(trade) and terms.amount <= trade.room()
+
+  @contracts[terms.contract].linked += terms.amount
+  @forecasts[forecast].add_link(terms)
+}
+
+// Changes a forecast, and gives what its links lose back to their contracts.
+pub fn Ledger.apply(edit self, forecast: Name, change: Change, policy: Policy) -> List<Movement> {
+  movements = @forecasts[forecast].apply(change, policy)
+  give_back(edit @contracts, movements)
+  movements
+}
+
+fn give_back(edit contracts: Map<Name, Contract>, movements: [Movement]) {
+  proved require every _, contract in contracts { contract.linked <= contract.amount }
+  claim every _, contract in contracts { contract.linked <= contract.amount }
+  claim every id: Text {
+    linked_to(contracts, id) == linked_to(old contracts, id) - freed(movements, id)
+  }
+
+  for at, movement in movements {
+    invariant every id: Text {
+      linked_to(contracts, id) == linked_to(old contracts, id) - freed(movements[..at], id)
+    }
+
+    contracts[movement.contract].linked -= movement.amount
+  }
+}
