@@ -1,7 +1,8 @@
 // One expected trade, with the links that hedge it.
 import time { Date }
+import ./events { NewForecast }
 import ./policy { Policy, ReleaseOrder }
-import ./units { Amount, Name, Units }
+import ./units { Amount, Currency, Name, Units }
 
 // What was agreed when a link was recorded. It never changes.
 pub data Terms {
@@ -25,13 +26,28 @@ pub data Movement { link: Name, contract: Name, amount: Amount, cause: Cause }
 pub type Change = resize(Units)
 
 pub type Forecast {
+  pub readonly department: Name,
+  pub readonly currency: Currency,
+  pub readonly due: Date,
   pub readonly expected: Units,
   pub readonly links: List<Link> = [],  // Oldest first.
 }
   // A trade is never linked for more than is expected of it.
   claim @links.sum(link => link.held) <= @expected
 
-pub fn Forecast.new(amount: Amount) -> Forecast { Forecast { expected: amount } }
+pub fn Forecast.new(new: NewForecast) -> Forecast {
+  Forecast {
+    department: new.department,
+    currency: new.currency,
+    due: new.due,
+    expected: new.amount,
+  }
+}
+
+// An overdue trade can't be paid any earlier than today.
+pub fn Forecast.expected_on(self, today: Date) -> Date {
+  if @due < today { today } else { @due }
+}
 
 fn Forecast.held(self) -> Units { @links.sum(link => link.held) }
 

@@ -1,8 +1,8 @@
-import ./helpers { day }
+import ./helpers { day, trade }
 
 // A trade of 100 with three links of 30, whose contracts mature on these days.
 fn hedged(maturities: [Int]) -> Forecast {
-  var forecast = Forecast.new(100)
+  var forecast = Forecast.new(trade(100))
   for at, matures in maturities {
     forecast.add_link(Terms {
       id: "L{at}",

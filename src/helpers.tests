@@ -1,6 +1,38 @@
 import time { Date }
+import ./events { Cancel, Event, NewContract, NewForecast, NewLink, Resize }
+import ./hedges { Book }
+import ./policy { Policy }
+import ./units { Amount, Name, Units }
+
+pub const usual_policy = Policy { release_order: :newest_first }
 
 // Tests count days from the start of 2027.
 pub fn day(number: Int) -> Date {
   Date { year: 2027, month: 1, day: 1 }.plus_days(number) else panic("the day is in the calendar")
+}
+
+pub fn trade(amount: Amount) -> NewForecast {
+  NewForecast { id: "F", department: "Metals", currency: "EUR", amount, due: day(50) }
+}
+
+pub fn forecast(id: Name, amount: Amount, due: Int = 50, department: Name = "Metals") -> Event {
+  :forecast(NewForecast { id, department, currency: "EUR", amount, due: day(due) })
+}
+
+pub fn contract(id: Name, amount: Amount, matures: Int = 50) -> Event {
+  :contract(NewContract { id, currency: "EUR", amount, matures: day(matures) })
+}
+
+pub fn link(id: Name, from: Name, to: Name, amount: Amount, starts: Int? = none) -> Event {
+  :link(NewLink { id, contract: from, forecast: to, amount, starts: starts.map(n => day(n)) })
+}
+
+pub fn resize(id: Name, amount: Units) -> Event { :resize(Resize { forecast: id, amount }) }
+pub fn cancel(id: Name) -> Event { :cancel(Cancel { forecast: id }) }
+
+// A book in which these events were recorded on day 0.
+pub fn book_with(history: [Event], policy: Policy = usual_policy) -> Book {
+  var book = Book.new(policy)
+  for event in history { book.record(day(0), event) }
+  book
 }

@@ -1,0 +1,25 @@
+// What the accountants can record.
+import time { Date }
+import ./units { Amount, Currency, Name, Units }
+
+pub type Event =
+  | forecast(NewForecast)
+  | contract(NewContract)
+  | link(NewLink)
+  | resize(Resize)
+  | cancel(Cancel)
+
+// A department expects to pay `amount` on `due`.
+pub data NewForecast { id: Name, department: Name, currency: Currency, amount: Amount, due: Date }
+
+// The company will receive `amount` of the currency, at a fixed rate, on `matures`.
+pub data NewContract { id: Name, currency: Currency, amount: Amount, matures: Date }
+
+// Asks for part of a contract to hedge a forecast. Without `starts`, it takes effect at once.
+pub data NewLink { id: Name, contract: Name, forecast: Name, amount: Amount, starts: Date? = none }
+
+// The whole shipment is now expected to come to `amount`.
+pub data Resize { forecast: Name, amount: Units }
+
+// Nothing more is expected of this shipment.
+pub data Cancel { forecast: Name }

@@ -1,0 +1,103 @@
+// The library's front door. A Book takes a history, one event at a time, and applies the policy.
+import time { Date }
+import ./events { Event, NewLink }
+import ./forecasts { Change, Forecast, Terms }
+import ./journal { Decision, Entry }
+import ./ledger { Ledger }
+import ./links { Proposal }
+import ./policy { Policy }
+import ./units { Name }
+
+// An event that can't be part of the history, whatever the policy. A link that merely doesn't
+// qualify isn't a mistake, and is noted in the journal instead.
+pub type Mistake =
+  | out_of_order(latest: Date)
+  | duplicate(id: Name)
+  | unknown_forecast(id: Name)
+  | unknown_contract(id: Name)
+  | already_past(date: Date)
+
+pub type Book {
+  pub readonly policy: Policy,
+  pub readonly today: Date = Date { year: 0, month: 1, day: 1 },
+  pub readonly ledger: Ledger = Ledger.new(),
+  pub readonly journal: List<Entry> = [],
+  link_ids: Set<Name> = Set(),
+}
+
+pub fn Book.new(take policy: Policy) -> Book { Book { policy } }
+
+// Events come in date order, and those of one day take effect in the order that they're recorded.
+pub fn Book.record(edit self, on: Date, event: Event) fails Mistake {
+  claim if fails { identical(self, old self) }
+
+  @check(on, event)
+  @advance_to(on)
+  match event {
+    :forecast(new) => @ledger.add_forecast(new.id, Forecast.new(new))
+    :contract(new) => @ledger.add_contract(new.id, new.currency, new.amount, new.matures)
+    :link(request) => @link(request)
+    :resize(resize) => @change(resize.forecast, :resize(resize.amount))
+    :cancel(cancel) => @change(cancel.forecast, :resize(0))
+  }
+}
+
+// Lets time pass. It never runs backward.
+pub fn Book.advance_to(edit self, date: Date) fails Mistake {
+  claim fails == (date < old @today)
+  claim if fails { identical(self, old self) } else { @today == date }
+
+  if date < @today { fail :out_of_order(@today) }
+  @today = date
+}
+
+fn Book.check(self, on: Date, event: Event) fails Mistake {
+  match event {
+    :forecast(new) => {
+      if @ledger.forecasts.has(new.id) { fail :duplicate(new.id) }
+      if new.due < on { fail :already_past(new.due) }
+    }
+    :contract(new) => {
+      if @ledger.contracts.has(new.id) { fail :duplicate(new.id) }
+      if new.matures < on { fail :already_past(new.matures) }
+    }
+    :link(request) => {
+      if @link_ids.has(request.id) { fail :duplicate(request.id) }
+      if not @ledger.contracts.has(request.contract) { fail :unknown_contract(request.contract) }
+      _ = @forecast(request.forecast)
+    }
+    :resize(resize) => _ = @forecast(resize.forecast)
+    :cancel(cancel) => _ = @forecast(cancel.forecast)
+  }
+}
+
+fn Book.forecast(self, id: Name) -> read Forecast fails Mistake {
+  @ledger.forecasts.get(id) else fail :unknown_forecast(id)
+}
+
+fn Book.link(edit self, request: NewLink) {
+  contract = @ledger.contracts[request.contract]
+  forecast = @ledger.forecasts[request.forecast]
+  starts = request.starts else @today
+  proposal = Proposal { contract, forecast, amount: request.amount, starts, today: @today }
+  amount = proposal.qualifying_amount() catch reason { return @note(:rejected(request.id, reason)) }
+
+  terms = Terms {
+    id: request.id,
+    contract: request.contract,
+    matures: contract.matures,
+    recorded: @today,
+    starts,
+    amount,
+  }
+
+  @ledger.add_link(request.forecast, terms)
+  @link_ids.add(request.id)
+  @note(:linked(request.id, amount, request.amount))
+}
+
+fn Book.change(edit self, forecast: Name, change: Change) {
+  for movement in @ledger.apply(forecast, change, @policy) { @note(:moved(movement)) }
+}
+
+fn Book.note(edit self, take decision: Decision) { @journal.push(Entry { on: @today, decision }) }

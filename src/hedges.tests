@@ -1,0 +1,71 @@
+import ./events { NewContract }
+import ./helpers { book_with, cancel, contract, day, forecast, link, resize }
+
+// Records an event, and returns what was decided from then on.
+fn Book.decide(edit self, on: Int, event: Event) -> List<Decision> {
+  before = @journal.size
+  @record(day(on), event)
+  @journal[before..].map(entry => entry.decision)
+}
+
+// What each of a forecast's links still holds.
+fn Book.held(self, id: Name) -> List<Int> {
+  @ledger.forecasts[id].links.map(link => Int(link.held))
+}
+
+test "a link keeps the portion that fits the contract and the trade" {
+  var book = book_with([forecast("F", 100), contract("C", 70), contract("D", 70)])
+  expect book.decide(1, link("L1", "C", "F", 90)) == [:linked("L1", 70, 90)]
+  expect book.decide(1, link("L2", "C", "F", 1)) == [:rejected("L2", :contract_full)]
+  expect book.decide(1, link("L2", "D", "F", 70)) == [:linked("L2", 30, 70)]
+  expect book.decide(1, link("L3", "D", "F", 1)) == [:rejected("L3", :trade_full)]
+}
+
+test "a link starts between today and the earlier of maturity and the due date" {
+  var book = book_with([forecast("F", 100), contract("C", 100, 45), contract("D", 100, 55)])
+  expect book.decide(5, link("L1", "C", "F", 1, 4)) == [:rejected("L1", :backdated)]
+  expect book.decide(5, link("L1", "C", "F", 1, 5)) == [:linked("L1", 1, 1)]
+  expect book.decide(5, link("L2", "C", "F", 1, 46)) == [:rejected("L2", :starts_too_late)]
+  expect book.decide(5, link("L2", "C", "F", 1, 45)) == [:linked("L2", 1, 1)]
+  expect book.decide(5, link("L3", "D", "F", 1, 51)) == [:rejected("L3", :starts_too_late)]
+  expect book.decide(5, link("L3", "D", "F", 1, 50)) == [:linked("L3", 1, 1)]
+}
+
+test "a link can't be backdated by dating its event in the past" {
+  var book = book_with([forecast("F", 100), contract("C", 100)])
+  book.advance_to(day(5))
+  expect book.record(day(4), link("L", "C", "F", 1)) fails :out_of_order(_)
+}
+
+test "a contract only hedges a trade in its own currency" {
+  yen = NewContract { id: "C", currency: "JPY", amount: 100, matures: day(50) }
+  var book = book_with([forecast("F", 100), :contract(yen)])
+  expect book.decide(0, link("L", "C", "F", 1)) == [:rejected("L", :other_currency)]
+}
+
+test "shrinking and canceling free the contract" {
+  var book = book_with([
+    forecast("F", 100),
+    contract("C", 100),
+    link("L1", "C", "F", 60),
+    link("L2", "C", "F", 40),
+  ])
+  book.record(day(1), resize("F", 70))
+  expect book.held("F") == [60, 10] and book.ledger.contracts["C"].unlinked() == 30
+  book.record(day(2), cancel("F"))
+  expect book.held("F") == [0, 0] and book.ledger.contracts["C"].unlinked() == 100
+}
+
+test "a mistake is refused, and doesn't move the date" {
+  var book = book_with([forecast("F", 100), contract("C", 100), link("L", "C", "F", 1)])
+  expect book.record(day(9), forecast("F", 1)) fails :duplicate("F")
+  expect book.record(day(9), contract("C", 1)) fails :duplicate("C")
+  expect book.record(day(9), link("L", "C", "F", 1)) fails :duplicate("L")
+  expect book.record(day(9), link("M", "X", "F", 1)) fails :unknown_contract("X")
+  expect book.record(day(9), link("M", "C", "X", 1)) fails :unknown_forecast("X")
+  expect book.record(day(9), resize("X", 1)) fails :unknown_forecast("X")
+  expect book.record(day(9), cancel("X")) fails :unknown_forecast("X")
+  expect book.record(day(9), forecast("G", 1, 8)) fails :already_past(_)
+  expect book.record(day(9), contract("D", 1, 8)) fails :already_past(_)
+  expect book.today == day(0)
+}

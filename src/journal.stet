@@ -1,0 +1,12 @@
+// The record of what the library decided, and when.
+import time { Date }
+import ./forecasts { Movement }
+import ./links { Rejection }
+import ./units { Amount, Name }
+
+pub data Entry { on: Date, decision: Decision }
+
+pub type Decision =
+  | linked(link: Name, amount: Amount, asked: Amount)
+  | rejected(link: Name, reason: Rejection)
+  | moved(Movement)

@@ -1,0 +1,48 @@
+// Decides how much of a new link qualifies as a hedge.
+import time { Date }
+import ./forecasts { Forecast }
+import ./ledger { Contract }
+import ./units { Amount }
+
+pub table Rejection | explanation: Str {
+  backdated         | "it would take effect in the past"
+  other_currency    | "the contract and the trade are in different currencies"
+  starts_too_late   | "it would start after the contract matures or the trade is due"
+  contract_full     | "nothing is left of the contract"
+  trade_full        | "nothing of the trade is left to hedge"
+}
+
+// A request for a link, with the facts that decide it.
+pub data Proposal {
+  contract: read Contract,
+  forecast: read Forecast,
+  amount: Amount,
+  starts: Date,
+  today: Date,
+}
+
+// Returns the most that fits both sides. If there are several objections, the first is given.
+pub fn Proposal.qualifying_amount(self) -> Amount fails Rejection {
+  claim if succeeds {
+    result == min(@amount, min(@contract.unlinked(), @forecast.room()))
+  }
+
+  claim succeeds
+    == (@today <= @starts
+      and @contract.currency == @forecast.currency
+      and @starts <= @contract.matures
+      and @starts <= @forecast.expected_on(@today)
+      and @contract.unlinked() > 0
+      and @forecast.room() > 0)
+
+  if @starts < @today { fail :backdated }
+  if @contract.currency != @forecast.currency { fail :other_currency }
+  if @starts > @contract.matures or @starts > @forecast.expected_on(@today) {
+    fail :starts_too_late
+  }
+
+  if @contract.unlinked() == 0 { fail :contract_full }
+  room = @forecast.room()
+  if room == 0 { fail :trade_full }
+  min(@amount, min(@contract.unlinked(), room))
+}
