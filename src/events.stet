@@ -6,6 +6,7 @@ pub type Event =
   | forecast(NewForecast)
   | contract(NewContract)
   | link(NewLink)
+  | delay(Delay)
   | resize(Resize)
   | cancel(Cancel)
 
@@ -17,6 +18,9 @@ pub data NewContract { id: Name, currency: Currency, amount: Amount, matures: Da
 
 // Asks for part of a contract to hedge a forecast. Without `starts`, it takes effect at once.
 pub data NewLink { id: Name, contract: Name, forecast: Name, amount: Amount, starts: Date? = none }
+
+// The payment is now due on another day, which may also be an earlier one.
+pub data Delay { forecast: Name, due: Date }
 
 // The whole shipment is now expected to come to `amount`.
 pub data Resize { forecast: Name, amount: Units }

@@ -18,12 +18,12 @@ pub data Terms {
 pub data Link { terms: Terms, held: Units } where held <= terms.amount
 
 // Why part of a link stopped being held.
-pub type Cause = released
+pub type Cause = released | drifted
 
 pub data Movement { link: Name, contract: Name, amount: Amount, cause: Cause }
 
 // What can happen to a trade.
-pub type Change = resize(Units)
+pub type Change = delay(Date) | resize(Units) | new_day
 
 pub type Forecast {
   pub readonly department: Name,
@@ -61,12 +61,32 @@ pub fn Forecast.add_link(edit self, take terms: Terms) {
 }
 
 // Returns what the change took from each link.
-pub fn Forecast.apply(edit self, change: Change, policy: Policy) -> List<Movement> {
+pub fn Forecast.apply(edit self, change: Change, policy: Policy, today: Date) -> List<Movement> {
+  // What a link has lost, it never gets back.
+  claim only_shrank(old @links, @links)
   claim accounts_for(result, old @links, @links)
 
   match change {
+    :delay(due) => {
+      @due = due
+      @break_drifted(policy, today)
+    }
+    :new_day => @break_drifted(policy, today)
     :resize(expected) => @resize(expected, policy.release_order)
   }
+}
+
+fn Forecast.break_drifted(edit self, policy: Policy, today: Date) -> List<Movement> {
+  // Exactly the links that are too far from the payment are broken.
+  claim only_shrank(old @links, @links) and every at, link in old @links {
+    is_near = policy.is_close_enough(link.terms.matures, @expected_on(today))
+    @links[at].held == if is_near { link.held } else { 0 }
+  }
+
+  claim accounts_for(result, old @links, @links)
+
+  paid = @expected_on(today)
+  break_where(edit @links, :drifted, terms => not policy.is_close_enough(terms.matures, paid))
 }
 
 // Sets the size of the shipment. Links don't grow back if it grows.
@@ -131,6 +151,30 @@ spec fn is_release(before: [Link], after: [Link], limit: Int, order: ReleaseOrde
   only_shrank(before, after)
     and is_in_order(before, after, order)
     and after.sum(link => link.held) == min(before.sum(link => link.held), limit)
+}
+
+fn break_where(
+  edit links: List<Link>,
+  cause: Cause,
+  must_break: pure fn(Terms) -> Bool,
+) -> List<Movement> {
+  claim only_shrank(old links, links) and every at, link in old links {
+    links[at].held == if must_break(link.terms) { 0 } else { link.held }
+  }
+
+  claim links.sum(link => link.held) <= (old links).sum(link => link.held)
+  claim accounts_for(result, old links, links)
+
+  var movements = List<Movement>()
+  for at in 0..links.size {
+    invariant links.sum(link => link.held) <= (old links).sum(link => link.held)
+    invariant accounts_for(movements, old links, links)
+
+    held = links[at].held
+    if held > 0 and must_break(links[at].terms) { movements.push(links[at].give_up(held, cause)) }
+  }
+
+  movements
 }
 
 fn release(edit links: List<Link>, excess: Units, order: ReleaseOrder) -> List<Movement> {

@@ -1,4 +1,5 @@
 // The library's front door. A Book takes a history, one event at a time, and applies the policy.
+import sorted { SortedMap }
 import time { Date }
 import ./events { Event, NewLink }
 import ./forecasts { Change, Forecast, Terms }
@@ -23,6 +24,8 @@ pub type Book {
   pub readonly ledger: Ledger = Ledger.new(),
   pub readonly journal: List<Entry> = [],
   link_ids: Set<Name> = Set(),
+  // The forecasts to look at again on each later day, because time alone may change them then.
+  agenda: SortedMap<Date, Set<Name>> = SortedMap.new(),
 }
 
 pub fn Book.new(take policy: Policy) -> Book { Book { policy } }
@@ -37,18 +40,33 @@ pub fn Book.record(edit self, on: Date, event: Event) fails Mistake {
     :forecast(new) => @ledger.add_forecast(new.id, Forecast.new(new))
     :contract(new) => @ledger.add_contract(new.id, new.currency, new.amount, new.matures)
     :link(request) => @link(request)
+    :delay(delay) => @change(delay.forecast, :delay(delay.due))
     :resize(resize) => @change(resize.forecast, :resize(resize.amount))
     :cancel(cancel) => @change(cancel.forecast, :resize(0))
   }
 }
 
-// Lets time pass. It never runs backward.
+// Lets time pass, which it never does backward. What falls due on a day happens before its events.
 pub fn Book.advance_to(edit self, date: Date) fails Mistake {
   claim fails == (date < old @today)
   claim if fails { identical(self, old self) } else { @today == date }
 
   if date < @today { fail :out_of_order(@today) }
+  while @agenda.first() is some(next) and next.key <= date {
+    day = @agenda.pop_first() else panic("the agenda has a first day")
+    @today = day.key
+    @review(day.value)
+  }
+
   @today = date
+}
+
+fn Book.review(edit self, forecasts: Set<Name>) {
+  for id in forecasts { @change(id, :new_day) }
+}
+
+fn Book.review_on(edit self, date: Date?, forecast: Name) {
+  if date is some(day) and day > @today { @agenda.get_or_insert(day, Set()).add(forecast) }
 }
 
 fn Book.check(self, on: Date, event: Event) fails Mistake {
@@ -66,6 +84,10 @@ fn Book.check(self, on: Date, event: Event) fails Mistake {
       if not @ledger.contracts.has(request.contract) { fail :unknown_contract(request.contract) }
       _ = @forecast(request.forecast)
     }
+    :delay(delay) => {
+      _ = @forecast(delay.forecast)
+      if delay.due < on { fail :already_past(delay.due) }
+    }
     :resize(resize) => _ = @forecast(resize.forecast)
     :cancel(cancel) => _ = @forecast(cancel.forecast)
   }
@@ -79,7 +101,15 @@ fn Book.link(edit self, request: NewLink) {
   contract = @ledger.contracts[request.contract]
   forecast = @ledger.forecasts[request.forecast]
   starts = request.starts else @today
-  proposal = Proposal { contract, forecast, amount: request.amount, starts, today: @today }
+  proposal = Proposal {
+    contract,
+    forecast,
+    amount: request.amount,
+    starts,
+    today: @today,
+    policy: @policy,
+  }
+
   amount = proposal.qualifying_amount() catch reason { return @note(:rejected(request.id, reason)) }
 
   terms = Terms {
@@ -93,11 +123,12 @@ fn Book.link(edit self, request: NewLink) {
 
   @ledger.add_link(request.forecast, terms)
   @link_ids.add(request.id)
+  @review_on(@policy.breaks_on(terms.matures), request.forecast)
   @note(:linked(request.id, amount, request.amount))
 }
 
 fn Book.change(edit self, forecast: Name, change: Change) {
-  for movement in @ledger.apply(forecast, change, @policy) { @note(:moved(movement)) }
+  for movement in @ledger.apply(forecast, change, @policy, @today) { @note(:moved(movement)) }
 }
 
 fn Book.note(edit self, take decision: Decision) { @journal.push(Entry { on: @today, decision }) }

@@ -1,11 +1,16 @@
 import ./events { NewContract }
-import ./helpers { book_with, cancel, contract, day, forecast, link, resize }
+import ./forecasts { Cause, Movement }
+import ./helpers { book_with, cancel, contract, day, delay, forecast, link, resize }
 
 // Records an event, and returns what was decided from then on.
 fn Book.decide(edit self, on: Int, event: Event) -> List<Decision> {
   before = @journal.size
   @record(day(on), event)
   @journal[before..].map(entry => entry.decision)
+}
+
+fn moved(link: Name, contract: Name, amount: Int, cause: Cause) -> Decision {
+  :moved(Movement { link, contract, amount, cause })
 }
 
 // What each of a forecast's links still holds.
@@ -67,5 +72,37 @@ test "a mistake is refused, and doesn't move the date" {
   expect book.record(day(9), cancel("X")) fails :unknown_forecast("X")
   expect book.record(day(9), forecast("G", 1, 8)) fails :already_past(_)
   expect book.record(day(9), contract("D", 1, 8)) fails :already_past(_)
+  expect book.record(day(9), delay("X", 9)) fails :unknown_forecast("X")
+  expect book.record(day(9), delay("F", 8)) fails :already_past(_)
   expect book.today == day(0)
+}
+
+test "a new link's contract has to mature near the payment" {
+  (matures, qualifies) = each((39, false), (40, true), (60, true), (61, false))
+  var book = book_with([forecast("F", 100), contract("C", 100, matures)])
+  expect book.decide(0, link("L", "C", "F", 100))
+    == [if qualifies { :linked("L", 100, 100) } else { :rejected("L", :too_far_apart) }]
+}
+
+test "a delay breaks only the links that it leaves too far away, and for good" {
+  var book = book_with([
+    forecast("F", 100),
+    contract("C", 60, 45),
+    contract("D", 40, 55),
+    link("L1", "C", "F", 60),
+    link("L2", "D", "F", 40),
+  ])
+  expect book.decide(1, delay("F", 55)).is_empty()
+  expect book.decide(2, delay("F", 56)) == [moved("L1", "C", 60, :drifted)]
+  expect book.decide(3, delay("F", 45)).is_empty()
+  expect book.held("F") == [0, 40] and book.ledger.contracts["C"].unlinked() == 60
+  expect book.decide(4, delay("F", 44)) == [moved("L2", "D", 40, :drifted)]
+}
+
+test "an overdue trade drifts even if nobody reports a delay" {
+  var book = book_with([forecast("F", 100), contract("C", 100), link("L", "C", "F", 100)])
+  book.advance_to(day(60))
+  expect book.held("F") == [100]
+  book.advance_to(day(each(61, 500)))
+  expect book.journal[1..] == [Entry { on: day(61), decision: moved("L", "C", 100, :drifted) }]
 }

@@ -1,10 +1,10 @@
 import time { Date }
-import ./events { Cancel, Event, NewContract, NewForecast, NewLink, Resize }
+import ./events { Cancel, Delay, Event, NewContract, NewForecast, NewLink, Resize }
 import ./hedges { Book }
 import ./policy { Policy }
 import ./units { Amount, Name, Units }
 
-pub const usual_policy = Policy { release_order: :newest_first }
+pub const usual_policy = Policy { max_gap_days: 10, release_order: :newest_first }
 
 // Tests count days from the start of 2027.
 pub fn day(number: Int) -> Date {
@@ -27,6 +27,7 @@ pub fn link(id: Name, from: Name, to: Name, amount: Amount, starts: Int? = none)
   :link(NewLink { id, contract: from, forecast: to, amount, starts: starts.map(n => day(n)) })
 }
 
+pub fn delay(id: Name, due: Int) -> Event { :delay(Delay { forecast: id, due: day(due) }) }
 pub fn resize(id: Name, amount: Units) -> Event { :resize(Resize { forecast: id, amount }) }
 pub fn cancel(id: Name) -> Event { :cancel(Cancel { forecast: id }) }
 

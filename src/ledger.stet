@@ -49,8 +49,14 @@ pub fn Ledger.add_link(edit self, forecast: Name, take terms: Terms) {
 }
 
 // Changes a forecast, and gives what its links lose back to their contracts.
-pub fn Ledger.apply(edit self, forecast: Name, change: Change, policy: Policy) -> List<Movement> {
-  movements = @forecasts[forecast].apply(change, policy)
+pub fn Ledger.apply(
+  edit self,
+  forecast: Name,
+  change: Change,
+  policy: Policy,
+  today: Date,
+) -> List<Movement> {
+  movements = @forecasts[forecast].apply(change, policy, today)
   give_back(edit @contracts, movements)
   movements
 }

@@ -13,7 +13,7 @@ test "what one trade releases is free for another" {
   ledger.add_link("G", terms("L2", 20))
   expect ledger.contracts["C"].unlinked() == 0
 
-  _ = ledger.apply("F", :resize(50), usual_policy)
+  _ = ledger.apply("F", :resize(50), usual_policy, day(1))
   expect ledger.contracts["C"].unlinked() == 30
 
   ledger.add_link("G", terms("L3", 30))

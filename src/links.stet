@@ -2,12 +2,14 @@
 import time { Date }
 import ./forecasts { Forecast }
 import ./ledger { Contract }
+import ./policy { Policy }
 import ./units { Amount }
 
 pub table Rejection | explanation: Str {
   backdated         | "it would take effect in the past"
   other_currency    | "the contract and the trade are in different currencies"
   starts_too_late   | "it would start after the contract matures or the trade is due"
+  too_far_apart     | "the contract matures too far from the payment"
   contract_full     | "nothing is left of the contract"
   trade_full        | "nothing of the trade is left to hedge"
 }
@@ -19,6 +21,7 @@ pub data Proposal {
   amount: Amount,
   starts: Date,
   today: Date,
+  policy: read Policy,
 }
 
 // Returns the most that fits both sides. If there are several objections, the first is given.
@@ -32,14 +35,16 @@ pub fn Proposal.qualifying_amount(self) -> Amount fails Rejection {
       and @contract.currency == @forecast.currency
       and @starts <= @contract.matures
       and @starts <= @forecast.expected_on(@today)
+      and @policy.is_close_enough(@contract.matures, @forecast.expected_on(@today))
       and @contract.unlinked() > 0
       and @forecast.room() > 0)
 
   if @starts < @today { fail :backdated }
   if @contract.currency != @forecast.currency { fail :other_currency }
-  if @starts > @contract.matures or @starts > @forecast.expected_on(@today) {
-    fail :starts_too_late
-  }
+
+  paid = @forecast.expected_on(@today)
+  if @starts > @contract.matures or @starts > paid { fail :starts_too_late }
+  if not @policy.is_close_enough(@contract.matures, paid) { fail :too_far_apart }
 
   if @contract.unlinked() == 0 { fail :contract_full }
   room = @forecast.room()

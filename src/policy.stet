@@ -1,4 +1,6 @@
 // The company's hedging policy, as its accountants state it.
+import time { Date }
+import ./units { Days }
 
 // Which of a shipment's links gives way first when the shipment shrinks. A link's age is its place
 // in the history. Where contracts mature on the same day, the newer link gives way.
@@ -8,4 +10,16 @@ pub type ReleaseOrder =
   | latest_maturity_first
   | earliest_maturity_first
 
-pub data Policy { release_order: ReleaseOrder }
+pub data Policy {
+  max_gap_days: Days,  // How far a contract's maturity may be from the payment, either way.
+  release_order: ReleaseOrder,
+}
+
+pub fn Policy.is_close_enough(self, matures: Date, paid: Date) -> Bool {
+  claim result == (-@max_gap_days <= paid.day_number() - matures.day_number() <= @max_gap_days)
+
+  time.days_between(matures, paid).abs() <= @max_gap_days
+}
+
+// The day on which a link breaks if its trade is still unpaid, or none if the calendar ends first.
+pub fn Policy.breaks_on(self, matures: Date) -> Date? { matures.plus_days(@max_gap_days + 1) }

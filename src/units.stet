@@ -10,3 +10,6 @@ pub type Amount = Int where it >= 1
 pub type Currency = Text where is_currency_code(it), "must be three capital letters"
 
 fn is_currency_code(text: Str) -> Bool { text.size == 3 and text.bytes.all(c => c is 'A'..='Z') }
+
+// The upper limit is the length of the calendar, from the year 0 to 9999.
+pub type Days = Int where 0 <= it <= 3_652_425
