@@ -9,6 +9,7 @@ pub type Event =
   | delay(Delay)
   | resize(Resize)
   | cancel(Cancel)
+  | invoice(Invoice)
 
 // A department expects to pay `amount` on `due`.
 pub data NewForecast { id: Name, department: Name, currency: Currency, amount: Amount, due: Date }
@@ -22,8 +23,11 @@ pub data NewLink { id: Name, contract: Name, forecast: Name, amount: Amount, sta
 // The payment is now due on another day, which may also be an earlier one.
 pub data Delay { forecast: Name, due: Date }
 
-// The whole shipment is now expected to come to `amount`.
+// The whole shipment is now expected to come to `amount`, including what's been invoiced.
 pub data Resize { forecast: Name, amount: Units }
 
 // Nothing more is expected of this shipment.
 pub data Cancel { forecast: Name }
+
+// Part of the shipment is paid for today. After a final invoice, nothing more is expected.
+pub data Invoice { forecast: Name, amount: Amount, is_final: Bool = false }

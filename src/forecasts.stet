@@ -14,26 +14,31 @@ pub data Terms {
   amount: Amount,
 } where recorded <= starts
 
-// `held` is the portion of the link that still qualifies.
-pub data Link { terms: Terms, held: Units } where held <= terms.amount
+// `held` is the portion of the link that still qualifies and waits for an invoice, and `settled` is
+// the portion that has paid one. The rest was released or broken.
+pub data Link { terms: Terms, held: Units, settled: Units = 0 } where settled <= terms.amount - held
+
+pub fn Link.has_started(self, today: Date) -> Bool { @terms.starts <= today }
 
 // Why part of a link stopped being held.
-pub type Cause = released | drifted
+pub type Cause = released | drifted | settled
 
 pub data Movement { link: Name, contract: Name, amount: Amount, cause: Cause }
 
 // What can happen to a trade.
-pub type Change = delay(Date) | resize(Units) | new_day
+pub type Change = delay(Date) | resize(Units) | invoice(Amount) | new_day
 
 pub type Forecast {
   pub readonly department: Name,
   pub readonly currency: Currency,
   pub readonly due: Date,
-  pub readonly expected: Units,
+  pub readonly expected: Units,  // The whole shipment, including what's been invoiced.
+  pub readonly invoiced: Units = 0,
   pub readonly links: List<Link> = [],  // Oldest first.
 }
   // A trade is never linked for more than is expected of it.
-  claim @links.sum(link => link.held) <= @expected
+  claim @links.sum(link => link.held) <= @expected - @invoiced
+  claim @links.sum(link => link.settled) <= @invoiced
 
 pub fn Forecast.new(new: NewForecast) -> Forecast {
   Forecast {
@@ -49,10 +54,12 @@ pub fn Forecast.expected_on(self, today: Date) -> Date {
   if @due < today { today } else { @due }
 }
 
+pub fn Forecast.outstanding(self) -> Units { @expected - @invoiced }
+
 fn Forecast.held(self) -> Units { @links.sum(link => link.held) }
 
 // How much more could be linked to this trade.
-pub fn Forecast.room(self) -> Units { @expected - @held() }
+pub fn Forecast.room(self) -> Units { @outstanding() - @held() }
 
 pub fn Forecast.add_link(edit self, take terms: Terms) {
   proved require terms.amount <= @room()
@@ -65,12 +72,16 @@ pub fn Forecast.apply(edit self, change: Change, policy: Policy, today: Date) ->
   // What a link has lost, it never gets back.
   claim only_shrank(old @links, @links)
   claim accounts_for(result, old @links, @links)
+  claim if change is :resize(expected) {
+    is_release(old @links, @links, expected - @invoiced, policy.release_order)
+  }
 
   match change {
     :delay(due) => {
       @due = due
       @break_drifted(policy, today)
     }
+    :invoice(amount) => @invoice(amount, policy, today)
     :new_day => @break_drifted(policy, today)
     :resize(expected) => @resize(expected, policy.release_order)
   }
@@ -91,23 +102,45 @@ fn Forecast.break_drifted(edit self, policy: Policy, today: Date) -> List<Moveme
 
 // Sets the size of the shipment. Links don't grow back if it grows.
 fn Forecast.resize(edit self, expected: Units, order: ReleaseOrder) -> List<Movement> {
-  claim @expected == expected
-  claim is_release(old @links, @links, expected, order)
+  require expected >= @invoiced
+  claim @expected == expected and @invoiced == old @invoiced
+  claim is_release(old @links, @links, expected - @invoiced, order)
   claim accounts_for(result, old @links, @links)
 
-  movements = release(edit @links, max(@held() - expected, 0), order)
+  movements = release(edit @links, expected - @invoiced, order)
   @expected = expected
   movements
 }
 
+// Links pay for as much of the invoice as they can. If they can't pay for it all, less of the trade
+// is left than they may hold, as if it had shrunk.
+fn Forecast.invoice(edit self, amount: Amount, policy: Policy, today: Date) -> List<Movement> {
+  claim @invoiced == old @invoiced + amount and @expected == max(old @expected, @invoiced)
+  claim only_shrank(old @links, @links) and every at, link in old @links {
+    @links[at].settled == link.settled or can_settle(link, policy, today)
+  }
+
+  claim accounts_for(result, old @links, @links)
+
+  invoiced = @invoiced + amount
+  expected = max(@expected, invoiced)
+  settlements = settle(edit @links, amount, policy, today)
+  releases = release(edit @links, expected - invoiced, policy.release_order)
+  @expected = expected
+  @invoiced = invoiced
+  settlements + releases
+}
+
 // How much of a contract these links take up.
 pub spec fn use_of(links: [Link], contract: Str) -> Int {
-  links.sum(link => if link.terms.contract == contract { link.held } else { 0 })
+  links.sum(link => if link.terms.contract == contract { link.held + link.settled } else { 0 })
 }
 
 // How much of a contract these movements leave free to be linked again.
 pub spec fn freed(movements: [Movement], contract: Str) -> Int {
-  movements.sum(movement => if movement.contract == contract { movement.amount } else { 0 })
+  movements.sum(movement => {
+    if movement.contract == contract and movement.cause != :settled { movement.amount } else { 0 }
+  })
 }
 
 // The movements explain the whole change in each contract's use.
@@ -137,6 +170,12 @@ spec fn only_shrank(before: [Link], after: [Link]) -> Bool {
   }
 }
 
+spec fn none_settled(before: [Link], after: [Link]) -> Bool {
+  after.size == before.size
+    and after.sum(link => link.settled) == before.sum(link => link.settled)
+    and every at in 0..before.size { after[at].settled == before[at].settled }
+}
+
 // No link gave anything up while one that goes before it kept something.
 spec fn is_in_order(before: [Link], after: [Link], order: ReleaseOrder) -> Bool {
   after.size == before.size and every a in 0..before.size {
@@ -149,6 +188,7 @@ spec fn is_in_order(before: [Link], after: [Link], order: ReleaseOrder) -> Bool 
 // The links were cut down to `limit`, in the policy's order and no further.
 spec fn is_release(before: [Link], after: [Link], limit: Int, order: ReleaseOrder) -> Bool {
   only_shrank(before, after)
+    and none_settled(before, after)
     and is_in_order(before, after, order)
     and after.sum(link => link.held) == min(before.sum(link => link.held), limit)
 }
@@ -158,6 +198,8 @@ fn break_where(
   cause: Cause,
   must_break: pure fn(Terms) -> Bool,
 ) -> List<Movement> {
+  proved require cause != :settled
+  claim none_settled(old links, links)
   claim only_shrank(old links, links) and every at, link in old links {
     links[at].held == if must_break(link.terms) { 0 } else { link.held }
   }
@@ -167,6 +209,7 @@ fn break_where(
 
   var movements = List<Movement>()
   for at in 0..links.size {
+    invariant none_settled(old links, links)
     invariant links.sum(link => link.held) <= (old links).sum(link => link.held)
     invariant accounts_for(movements, old links, links)
 
@@ -177,21 +220,74 @@ fn break_where(
   movements
 }
 
-fn release(edit links: List<Link>, excess: Units, order: ReleaseOrder) -> List<Movement> {
-  claim only_shrank(old links, links) and is_in_order(old links, links, order)
-  claim links.sum(link => link.held) == (old links).sum(link => link.held) - excess
+fn can_settle(link: Link, policy: Policy, today: Date) -> Bool {
+  claim result
+    == (link.held > 0
+      and link.terms.starts <= today
+      and policy.is_close_enough(link.terms.matures, today))
+
+  link.held > 0 and link.has_started(today) and policy.is_close_enough(link.terms.matures, today)
+}
+
+// Uses the contract that matures first, since its link would be the first to drift too far.
+fn settle(edit links: List<Link>, amount: Amount, policy: Policy, today: Date) -> List<Movement> {
+  claim only_shrank(old links, links) and every at, link in old links {
+    links[at].settled == link.settled or can_settle(link, policy, today)
+  }
+
+  claim links.sum(link => link.settled) <= (old links).sum(link => link.settled) + amount
   claim accounts_for(result, old links, links)
 
-  var movements = List<Movement>(), left = excess
+  var movements = List<Movement>(), left: Units = amount
   while left > 0 {
+    invariant only_shrank(old links, links) and every at, link in old links {
+      links[at].settled == link.settled or can_settle(link, policy, today)
+    }
+
+    invariant links.sum(link => link.settled) + left
+      == (old links).sum(link => link.settled) + amount
+    invariant accounts_for(movements, old links, links)
+
+    at = next_to_settle(links, policy, today) else break
+    paid = min(links[at].held, left)
+    movements.push(links[at].give_up(paid, :settled))
+    left -= paid
+  }
+
+  movements
+}
+
+fn next_to_settle(links: [Link], policy: Policy, today: Date) -> Size? {
+  claim if result is some(at) { at < links.size and can_settle(links[at], policy, today) }
+
+  var next: Size? = none
+  for at, link in links {
+    invariant if next is some(best) { best < at and can_settle(links[best], policy, today) }
+
+    if not can_settle(link, policy, today) { continue }
+    if next is some(older) and links[older].terms.matures <= link.terms.matures { continue }
+    next = at
+  }
+
+  next
+}
+
+fn release(edit links: List<Link>, limit: Units, order: ReleaseOrder) -> List<Movement> {
+  claim is_release(old links, links, limit, order)
+  claim accounts_for(result, old links, links)
+
+  var movements = List<Movement>(), excess = max(links.sum(link => link.held) - limit, 0)
+  while excess > 0 {
+    invariant none_settled(old links, links)
     invariant only_shrank(old links, links) and is_in_order(old links, links, order)
-    invariant links.sum(link => link.held) == (old links).sum(link => link.held) - excess + left
+    invariant links.sum(link => link.held) - excess
+      == min((old links).sum(link => link.held), limit)
     invariant accounts_for(movements, old links, links)
 
     at = next_to_release(links, order) else panic("the excess is part of what the links hold")
-    amount = min(links[at].held, left)
+    amount = min(links[at].held, excess)
     movements.push(links[at].give_up(amount, :released))
-    left -= amount
+    excess -= amount
   }
 
   movements
@@ -235,5 +331,6 @@ fn Link.give_up(edit self, amount: Amount, cause: Cause) -> Movement {
   require amount <= @held
 
   @held -= amount
+  if cause == :settled { @settled += amount }
   Movement { link: @terms.id, contract: @terms.contract, amount, cause }
 }

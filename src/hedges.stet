@@ -7,7 +7,7 @@ import ./journal { Decision, Entry }
 import ./ledger { Ledger }
 import ./links { Proposal }
 import ./policy { Policy }
-import ./units { Name }
+import ./units { Name, Units }
 
 // An event that can't be part of the history, whatever the policy. A link that merely doesn't
 // qualify isn't a mistake, and is noted in the journal instead.
@@ -17,6 +17,8 @@ pub type Mistake =
   | unknown_forecast(id: Name)
   | unknown_contract(id: Name)
   | already_past(date: Date)
+  | below_invoiced(invoiced: Units)
+  | too_large
 
 pub type Book {
   pub readonly policy: Policy,
@@ -42,7 +44,11 @@ pub fn Book.record(edit self, on: Date, event: Event) fails Mistake {
     :link(request) => @link(request)
     :delay(delay) => @change(delay.forecast, :delay(delay.due))
     :resize(resize) => @change(resize.forecast, :resize(resize.amount))
-    :cancel(cancel) => @change(cancel.forecast, :resize(0))
+    :cancel(cancel) => @close(cancel.forecast)
+    :invoice(invoice) => {
+      @change(invoice.forecast, :invoice(invoice.amount))
+      if invoice.is_final { @close(invoice.forecast) }
+    }
   }
 }
 
@@ -88,7 +94,14 @@ fn Book.check(self, on: Date, event: Event) fails Mistake {
       _ = @forecast(delay.forecast)
       if delay.due < on { fail :already_past(delay.due) }
     }
-    :resize(resize) => _ = @forecast(resize.forecast)
+    :resize(resize) => {
+      invoiced = @forecast(resize.forecast).invoiced
+      if resize.amount < invoiced { fail :below_invoiced(invoiced) }
+    }
+    :invoice(invoice) => {
+      invoiced = @forecast(invoice.forecast).invoiced
+      if invoiced.checked_add(invoice.amount) is none { fail :too_large }
+    }
     :cancel(cancel) => _ = @forecast(cancel.forecast)
   }
 }
@@ -125,6 +138,10 @@ fn Book.link(edit self, request: NewLink) {
   @link_ids.add(request.id)
   @review_on(@policy.breaks_on(terms.matures), request.forecast)
   @note(:linked(request.id, amount, request.amount))
+}
+
+fn Book.close(edit self, forecast: Name) {
+  @change(forecast, :resize(@ledger.forecasts[forecast].invoiced))
 }
 
 fn Book.change(edit self, forecast: Name, change: Change) {

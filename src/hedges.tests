@@ -1,6 +1,6 @@
 import ./events { NewContract }
 import ./forecasts { Cause, Movement }
-import ./helpers { book_with, cancel, contract, day, delay, forecast, link, resize }
+import ./helpers { book_with, cancel, contract, day, delay, forecast, invoice, link, resize }
 
 // Records an event, and returns what was decided from then on.
 fn Book.decide(edit self, on: Int, event: Event) -> List<Decision> {
@@ -74,6 +74,7 @@ test "a mistake is refused, and doesn't move the date" {
   expect book.record(day(9), contract("D", 1, 8)) fails :already_past(_)
   expect book.record(day(9), delay("X", 9)) fails :unknown_forecast("X")
   expect book.record(day(9), delay("F", 8)) fails :already_past(_)
+  expect book.record(day(9), invoice("X", 1)) fails :unknown_forecast("X")
   expect book.today == day(0)
 }
 
@@ -105,4 +106,42 @@ test "an overdue trade drifts even if nobody reports a delay" {
   expect book.held("F") == [100]
   book.advance_to(day(each(61, 500)))
   expect book.journal[1..] == [Entry { on: day(61), decision: moved("L", "C", 100, :drifted) }]
+}
+
+test "an invoice settles the earliest contract first, and what's settled is spent" {
+  var book = book_with([
+    forecast("F", 100),
+    forecast("G", 100),
+    contract("C", 60, 55),
+    contract("D", 40, 50),
+    link("L1", "C", "F", 60),
+    link("L2", "D", "F", 40),
+  ])
+  expect book.decide(50, invoice("F", 70))
+    == [moved("L2", "D", 40, :settled), moved("L1", "C", 30, :settled)]
+  expect book.decide(50, link("L3", "D", "G", 1)) == [:rejected("L3", :contract_full)]
+  expect book.decide(51, invoice("F", 25, is_final: true))
+    == [moved("L1", "C", 25, :settled), moved("L1", "C", 5, :released)]
+  expect book.ledger.contracts["C"].unlinked() == 5
+}
+
+test "an invoice far ahead of maturity is paid unhedged, and squeezes the links" {
+  var book = book_with([forecast("F", 100), contract("C", 100), link("L", "C", "F", 90)])
+  expect book.decide(39, invoice("F", 30)) == [moved("L", "C", 20, :released)]
+  expect book.decide(40, invoice("F", 30)) == [moved("L", "C", 30, :settled)]
+}
+
+test "a link settles nothing before it starts" {
+  var book = book_with([forecast("F", 100), contract("C", 100), link("L", "C", "F", 50, 48)])
+  expect book.decide(47, invoice("F", 10)).is_empty()
+  expect book.decide(48, invoice("F", 10)) == [moved("L", "C", 10, :settled)]
+}
+
+test "an invoice may exceed the forecast, but a shipment can't shrink below its invoices" {
+  var book = book_with([forecast("F", 100), contract("C", 200), link("L", "C", "F", 200)])
+  expect book.decide(50, invoice("F", 120)) == [moved("L", "C", 100, :settled)]
+  expect book.ledger.forecasts["F"].outstanding() == 0
+  expect book.record(day(50), resize("F", 119)) fails :below_invoiced(120)
+  expect book.record(day(50), invoice("F", Int.max_value() - 119)) fails :too_large
+  expect book.decide(50, invoice("F", Int.max_value() - 120)).is_empty()
 }

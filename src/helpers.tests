@@ -1,5 +1,5 @@
 import time { Date }
-import ./events { Cancel, Delay, Event, NewContract, NewForecast, NewLink, Resize }
+import ./events { Cancel, Delay, Event, Invoice, NewContract, NewForecast, NewLink, Resize }
 import ./hedges { Book }
 import ./policy { Policy }
 import ./units { Amount, Name, Units }
@@ -30,6 +30,10 @@ pub fn link(id: Name, from: Name, to: Name, amount: Amount, starts: Int? = none)
 pub fn delay(id: Name, due: Int) -> Event { :delay(Delay { forecast: id, due: day(due) }) }
 pub fn resize(id: Name, amount: Units) -> Event { :resize(Resize { forecast: id, amount }) }
 pub fn cancel(id: Name) -> Event { :cancel(Cancel { forecast: id }) }
+
+pub fn invoice(id: Name, amount: Amount, is_final: Bool = false) -> Event {
+  :invoice(Invoice { forecast: id, amount, is_final })
+}
 
 // A book in which these events were recorded on day 0.
 pub fn book_with(history: [Event], policy: Policy = usual_policy) -> Book {

@@ -73,6 +73,7 @@ fn give_back(edit contracts: Map<Name, Contract>, movements: [Movement]) {
       linked_to(contracts, id) == linked_to(old contracts, id) - freed(movements[..at], id)
     }
 
-    contracts[movement.contract].linked -= movement.amount
+    // What has been settled is spent, and can't be linked again.
+    if movement.cause != :settled { contracts[movement.contract].linked -= movement.amount }
   }
 }
