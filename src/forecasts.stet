@@ -21,17 +21,21 @@ pub data Link { terms: Terms, held: Units, settled: Units = 0 } where settled <=
 pub fn Link.has_started(self, today: Date) -> Bool { @terms.starts <= today }
 
 // Why part of a link stopped being held.
-pub type Cause = released | drifted | settled
+pub type Cause = released | drifted | suspended | settled
 
 pub data Movement { link: Name, contract: Name, amount: Amount, cause: Cause }
 
+pub type Failure = shrank | slipped
+
 // What can happen to a trade.
-pub type Change = delay(Date) | resize(Units) | invoice(Amount) | new_day
+pub type Change = delay(Date) | resize(Units) | invoice(Amount) | new_day(is_suspended: Bool)
 
 pub type Forecast {
   pub readonly department: Name,
   pub readonly currency: Currency,
+  pub readonly first_due: Date,
   pub readonly due: Date,
+  pub readonly largest: Amount,  // The most that the department ever forecast.
   pub readonly expected: Units,  // The whole shipment, including what's been invoiced.
   pub readonly invoiced: Units = 0,
   pub readonly links: List<Link> = [],  // Oldest first.
@@ -44,7 +48,9 @@ pub fn Forecast.new(new: NewForecast) -> Forecast {
   Forecast {
     department: new.department,
     currency: new.currency,
+    first_due: new.due,
     due: new.due,
+    largest: new.amount,
     expected: new.amount,
   }
 }
@@ -61,6 +67,19 @@ fn Forecast.held(self) -> Units { @links.sum(link => link.held) }
 // How much more could be linked to this trade.
 pub fn Forecast.room(self) -> Units { @outstanding() - @held() }
 
+// A forecast fails when too little of it can still be paid in time. So a remainder that's small
+// enough to cancel can also be late.
+pub fn Forecast.failure(self, policy: Policy, today: Date) -> Failure? {
+  if @is_too_little(@expected, policy) { return :shrank }
+
+  is_late = time.days_between(@first_due, @expected_on(today)) > policy.max_delay_days
+  if is_late and @is_too_little(@invoiced, policy) { :slipped } else { none }
+}
+
+fn Forecast.is_too_little(self, amount: Units, policy: Policy) -> Bool {
+  i128(amount) * 100 < i128(@largest) * (100 - policy.max_shrink_percent)
+}
+
 pub fn Forecast.add_link(edit self, take terms: Terms) {
   proved require terms.amount <= @room()
 
@@ -72,6 +91,18 @@ pub fn Forecast.apply(edit self, change: Change, policy: Policy, today: Date) ->
   // What a link has lost, it never gets back.
   claim only_shrank(old @links, @links)
   claim accounts_for(result, old @links, @links)
+  claim if change is :new_day(true) {
+    every link in @links {
+      if link.terms.starts == today { link.held == 0 }
+    }
+  }
+
+  claim if change is :delay(_) | :new_day(_) {
+    every link in @links {
+      link.held == 0 or policy.is_close_enough(link.terms.matures, @expected_on(today))
+    }
+  }
+
   claim if change is :resize(expected) {
     is_release(old @links, @links, expected - @invoiced, policy.release_order)
   }
@@ -82,7 +113,11 @@ pub fn Forecast.apply(edit self, change: Change, policy: Policy, today: Date) ->
       @break_drifted(policy, today)
     }
     :invoice(amount) => @invoice(amount, policy, today)
-    :new_day => @break_drifted(policy, today)
+    :new_day(is_suspended) => {
+      drifted = @break_drifted(policy, today)
+      drifted
+        + break_where(edit @links, :suspended, terms => is_suspended and terms.starts == today)
+    }
     :resize(expected) => @resize(expected, policy.release_order)
   }
 }
@@ -109,6 +144,7 @@ fn Forecast.resize(edit self, expected: Units, order: ReleaseOrder) -> List<Move
 
   movements = release(edit @links, expected - @invoiced, order)
   @expected = expected
+  @largest = max(@largest, expected)
   movements
 }
 

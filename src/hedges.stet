@@ -1,7 +1,8 @@
 // The library's front door. A Book takes a history, one event at a time, and applies the policy.
 import sorted { SortedMap }
 import time { Date }
-import ./events { Event, NewLink }
+import ./departments { Department }
+import ./events { Event, NewForecast, NewLink }
 import ./forecasts { Change, Forecast, Terms }
 import ./journal { Decision, Entry }
 import ./ledger { Ledger }
@@ -24,8 +25,10 @@ pub type Book {
   pub readonly policy: Policy,
   pub readonly today: Date = Date { year: 0, month: 1, day: 1 },
   pub readonly ledger: Ledger = Ledger.new(),
+  pub readonly departments: Map<Name, Department> = Map(),  // Those with a failed forecast.
   pub readonly journal: List<Entry> = [],
   link_ids: Set<Name> = Set(),
+  failed_forecasts: Set<Name> = Set(),
   // The forecasts to look at again on each later day, because time alone may change them then.
   agenda: SortedMap<Date, Set<Name>> = SortedMap.new(),
 }
@@ -39,7 +42,7 @@ pub fn Book.record(edit self, on: Date, event: Event) fails Mistake {
   @check(on, event)
   @advance_to(on)
   match event {
-    :forecast(new) => @ledger.add_forecast(new.id, Forecast.new(new))
+    :forecast(new) => @add_forecast(new)
     :contract(new) => @ledger.add_contract(new.id, new.currency, new.amount, new.matures)
     :link(request) => @link(request)
     :delay(delay) => @change(delay.forecast, :delay(delay.due))
@@ -67,8 +70,16 @@ pub fn Book.advance_to(edit self, date: Date) fails Mistake {
   @today = date
 }
 
+pub fn Book.is_suspended(self, department: Str) -> Bool {
+  @departments.get(department) is some(record) and record.is_suspended(@policy, @today)
+}
+
 fn Book.review(edit self, forecasts: Set<Name>) {
-  for id in forecasts { @change(id, :new_day) }
+  // Failures come first, since a suspension stops the links that would start on the same day.
+  for id in forecasts { @judge(id) }
+  for id in forecasts {
+    @change(id, :new_day(@is_suspended(@ledger.forecasts[id].department)))
+  }
 }
 
 fn Book.review_on(edit self, date: Date?, forecast: Name) {
@@ -110,6 +121,11 @@ fn Book.forecast(self, id: Name) -> read Forecast fails Mistake {
   @ledger.forecasts.get(id) else fail :unknown_forecast(id)
 }
 
+fn Book.add_forecast(edit self, new: NewForecast) {
+  @ledger.add_forecast(new.id, Forecast.new(new))
+  @review_on(@policy.too_late_on(new.due), new.id)
+}
+
 fn Book.link(edit self, request: NewLink) {
   contract = @ledger.contracts[request.contract]
   forecast = @ledger.forecasts[request.forecast]
@@ -120,6 +136,7 @@ fn Book.link(edit self, request: NewLink) {
     amount: request.amount,
     starts,
     today: @today,
+    is_suspended: @is_suspended(forecast.department),
     policy: @policy,
   }
 
@@ -136,6 +153,7 @@ fn Book.link(edit self, request: NewLink) {
 
   @ledger.add_link(request.forecast, terms)
   @link_ids.add(request.id)
+  @review_on(starts, request.forecast)
   @review_on(@policy.breaks_on(terms.matures), request.forecast)
   @note(:linked(request.id, amount, request.amount))
 }
@@ -146,6 +164,19 @@ fn Book.close(edit self, forecast: Name) {
 
 fn Book.change(edit self, forecast: Name, change: Change) {
   for movement in @ledger.apply(forecast, change, @policy, @today) { @note(:moved(movement)) }
+  @judge(forecast)
+}
+
+// Counts a failed forecast against its department. Each forecast counts only once.
+fn Book.judge(edit self, id: Name) {
+  if @failed_forecasts.has(id) { return }
+  why = @ledger.forecasts[id].failure(@policy, @today) else return
+  @failed_forecasts.add(id)
+  @note(:failed(id, why))
+
+  name = @ledger.forecasts[id].department
+  edit department = @departments.get_or_insert(name, Department.new())
+  if department.count_failure(@policy, @today) { @note(:suspended(name)) }
 }
 
 fn Book.note(edit self, take decision: Decision) { @journal.push(Entry { on: @today, decision }) }

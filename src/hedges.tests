@@ -1,6 +1,8 @@
 import ./events { NewContract }
 import ./forecasts { Cause, Movement }
-import ./helpers { book_with, cancel, contract, day, delay, forecast, invoice, link, resize }
+import ./helpers {
+  book_with, cancel, contract, day, delay, forecast, invoice, link, resize, usual_policy,
+}
 
 // Records an event, and returns what was decided from then on.
 fn Book.decide(edit self, on: Int, event: Event) -> List<Decision> {
@@ -101,7 +103,8 @@ test "a delay breaks only the links that it leaves too far away, and for good" {
 }
 
 test "an overdue trade drifts even if nobody reports a delay" {
-  var book = book_with([forecast("F", 100), contract("C", 100), link("L", "C", "F", 100)])
+  patient = Policy { ..usual_policy, max_delay_days: 500 }
+  var book = book_with([forecast("F", 100), contract("C", 100), link("L", "C", "F", 100)], patient)
   book.advance_to(day(60))
   expect book.held("F") == [100]
   book.advance_to(day(each(61, 500)))
@@ -144,4 +147,72 @@ test "an invoice may exceed the forecast, but a shipment can't shrink below its 
   expect book.record(day(50), resize("F", 119)) fails :below_invoiced(120)
   expect book.record(day(50), invoice("F", Int.max_value() - 119)) fails :too_large
   expect book.decide(50, invoice("F", Int.max_value() - 120)).is_empty()
+}
+
+test "a forecast fails once, when it shrinks too far from its largest size" {
+  var book = book_with([forecast("F", 50), resize("F", 100)])
+  expect book.decide(1, resize("F", 60)).is_empty()
+  expect book.decide(2, resize("F", 59)) == [:failed("F", :shrank)]
+  expect book.decide(3, cancel("F")).is_empty()
+}
+
+test "small delays add up to a failure" {
+  var book = book_with([forecast("F", 100), delay("F", 65), delay("F", 80)])
+  expect book.journal.is_empty()
+  expect book.decide(1, delay("F", 81)) == [:failed("F", :slipped)]
+}
+
+test "an overdue forecast fails by itself, unless enough of it was paid" {
+  var book = book_with([forecast("F", 100), forecast("G", 100), invoice("F", 59), invoice("G", 60)])
+  book.advance_to(day(500))
+  expect book.journal == [Entry { on: day(81), decision: :failed("F", :slipped) }]
+}
+
+test "the largest amounts are judged exactly" {
+  var book =
+    book_with([forecast("F", Int.max_value())], Policy { ..usual_policy, max_shrink_percent: 0 })
+  expect book.decide(1, resize("F", Int.max_value() - 1)) == [:failed("F", :shrank)]
+}
+
+test "only a department's own failures within the window suspend it" {
+  var book = book_with([
+    forecast("F", 100, 200),
+    forecast("G", 100, 200),
+    forecast("H", 100, 200, department: "Grain"),
+    cancel("F"),
+    cancel("H"),
+  ])
+  (on, is_suspended) = each((99, true), (100, false))
+  book.record(day(on), cancel("G"))
+  expect book.is_suspended("Metals") == is_suspended and not book.is_suspended("Grain")
+}
+
+test "a suspension stops links from taking effect, and leaves those that already have" {
+  var book = book_with([
+    forecast("F", 100),
+    forecast("X", 100),
+    forecast("Y", 100),
+    contract("C", 100),
+    link("now", "C", "F", 10),
+    link("during", "C", "F", 10, 24),
+    link("after", "C", "F", 10, 25),
+    cancel("X"),
+  ])
+  expect book.decide(5, cancel("Y")) == [:failed("Y", :shrank), :suspended("Metals")]
+  expect book.decide(24, link("L", "C", "F", 10))
+    == [moved("during", "C", 10, :suspended), :rejected("L", :suspended)]
+  expect book.decide(25, link("L", "C", "F", 10)) == [:linked("L", 10, 10)]
+  expect book.held("F") == [10, 0, 10, 10]
+}
+
+test "a link doesn't start on the day that an overdue forecast suspends its department" {
+  var book = book_with([
+    forecast("F", 100, 90),
+    contract("C", 100, 90),
+    link("L", "C", "F", 10, 81),
+    forecast("X", 100),
+    forecast("Y", 100),
+  ])
+  book.advance_to(day(81))
+  expect book.journal.last() == Entry { on: day(81), decision: moved("L", "C", 10, :suspended) }
 }

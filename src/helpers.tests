@@ -4,7 +4,15 @@ import ./hedges { Book }
 import ./policy { Policy }
 import ./units { Amount, Name, Units }
 
-pub const usual_policy = Policy { max_gap_days: 10, release_order: :newest_first }
+pub const usual_policy = Policy {
+  max_gap_days: 10,
+  release_order: :newest_first,
+  max_delay_days: 30,
+  max_shrink_percent: 40,
+  failures_to_suspend: 2,
+  failure_window_days: 100,
+  suspension_days: 20,
+}
 
 // Tests count days from the start of 2027.
 pub fn day(number: Int) -> Date {

@@ -1,6 +1,6 @@
 // The record of what the library decided, and when.
 import time { Date }
-import ./forecasts { Movement }
+import ./forecasts { Failure, Movement }
 import ./links { Rejection }
 import ./units { Amount, Name }
 
@@ -10,3 +10,5 @@ pub type Decision =
   | linked(link: Name, amount: Amount, asked: Amount)
   | rejected(link: Name, reason: Rejection)
   | moved(Movement)
+  | failed(forecast: Name, why: Failure)
+  | suspended(department: Name)

@@ -7,6 +7,7 @@ import ./units { Amount }
 
 pub table Rejection | explanation: Str {
   backdated         | "it would take effect in the past"
+  suspended         | "the department is suspended"
   other_currency    | "the contract and the trade are in different currencies"
   starts_too_late   | "it would start after the contract matures or the trade is due"
   too_far_apart     | "the contract matures too far from the payment"
@@ -21,6 +22,7 @@ pub data Proposal {
   amount: Amount,
   starts: Date,
   today: Date,
+  is_suspended: Bool,
   policy: read Policy,
 }
 
@@ -32,6 +34,7 @@ pub fn Proposal.qualifying_amount(self) -> Amount fails Rejection {
 
   claim succeeds
     == (@today <= @starts
+      and not @is_suspended
       and @contract.currency == @forecast.currency
       and @starts <= @contract.matures
       and @starts <= @forecast.expected_on(@today)
@@ -40,6 +43,7 @@ pub fn Proposal.qualifying_amount(self) -> Amount fails Rejection {
       and @forecast.room() > 0)
 
   if @starts < @today { fail :backdated }
+  if @is_suspended { fail :suspended }
   if @contract.currency != @forecast.currency { fail :other_currency }
 
   paid = @forecast.expected_on(@today)

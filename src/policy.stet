@@ -1,6 +1,6 @@
 // The company's hedging policy, as its accountants state it.
 import time { Date }
-import ./units { Days }
+import ./units { Days, Period }
 
 // Which of a shipment's links gives way first when the shipment shrinks. A link's age is its place
 // in the history. Where contracts mature on the same day, the newer link gives way.
@@ -10,9 +10,21 @@ pub type ReleaseOrder =
   | latest_maturity_first
   | earliest_maturity_first
 
+pub type Percent = Int where 0 <= it <= 100
+pub type FailureCount = Int where it >= 1
+
 pub data Policy {
   max_gap_days: Days,  // How far a contract's maturity may be from the payment, either way.
   release_order: ReleaseOrder,
+
+  // A forecast fails if it slips or shrinks by more than these.
+  max_delay_days: Days,
+  max_shrink_percent: Percent,
+
+  // This many failures within the window suspend a department.
+  failures_to_suspend: FailureCount,
+  failure_window_days: Period,
+  suspension_days: Period,
 }
 
 pub fn Policy.is_close_enough(self, matures: Date, paid: Date) -> Bool {
@@ -23,3 +35,8 @@ pub fn Policy.is_close_enough(self, matures: Date, paid: Date) -> Bool {
 
 // The day on which a link breaks if its trade is still unpaid, or none if the calendar ends first.
 pub fn Policy.breaks_on(self, matures: Date) -> Date? { matures.plus_days(@max_gap_days + 1) }
+
+// The day on which an unpaid trade becomes too late, or none if the calendar ends first.
+pub fn Policy.too_late_on(self, first_due: Date) -> Date? {
+  first_due.plus_days(@max_delay_days + 1)
+}

@@ -13,3 +13,4 @@ fn is_currency_code(text: Str) -> Bool { text.size == 3 and text.bytes.all(c => 
 
 // The upper limit is the length of the calendar, from the year 0 to 9999.
 pub type Days = Int where 0 <= it <= 3_652_425
+pub type Period = Days where it >= 1
