@@ -12,6 +12,7 @@ pub const usual_policy = Policy {
   failures_to_suspend: 2,
   failure_window_days: 100,
   suspension_days: 20,
+  warning_days: 5,
 }
 
 // Tests count days from the start of 2027.

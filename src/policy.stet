@@ -25,6 +25,8 @@ pub data Policy {
   failures_to_suspend: FailureCount,
   failure_window_days: Period,
   suspension_days: Period,
+
+  warning_days: Days,  // How long before maturity a contract with an unpaid trade needs attention.
 }
 
 pub fn Policy.is_close_enough(self, matures: Date, paid: Date) -> Bool {

@@ -1,0 +1,155 @@
+// What is covered, what is exposed and what needs attention, on a book's current day.
+import time { Date }
+import ./forecasts { Forecast, Link }
+import ./hedges { Book }
+import ./ledger { Contract }
+import ./units { Amount, Currency, Name, Units }
+
+pub data Standing {
+  as_of: Date,
+  currencies: List<Total>,        // By code.
+  trades: List<Trade>,            // Those with something left to pay, by due date.
+  links: List<LiveLink>,          // Those that still hold something, in the order of their trades.
+  attention: List<Attention>,     // By maturity.
+  suspensions: List<Suspension>,  // By department.
+}
+
+// A sum of many amounts may not fit in an Int.
+pub data Total { currency: Currency, covered: i128 = 0, exposed: i128 = 0 }
+
+pub data Trade {
+  id: Name,
+  department: Name,
+  currency: Currency,
+  due: Date,
+  covered: Units,
+  exposed: Units,
+}
+
+pub data LiveLink { id: Name, forecast: Name, contract: Name, starts: Date, held: Units }
+
+pub table Concern  | explanation: Str {
+  unlinked         | "not linked to a trade"
+  matured_unlinked | "matured without a trade"
+  maturing         | "matures soon, and its trade is unpaid"
+  awaiting_invoice | "matured, and its trade is unpaid"
+}
+
+pub data Attention {
+  contract: Name,
+  currency: Currency,
+  matures: Date,
+  amount: Amount,
+  concern: Concern,
+}
+
+// `ends` is the first day on which links are allowed again, or none if the calendar ends first.
+pub data Suspension { department: Name, ends: Date? }
+
+pub fn Standing.of(book: Book) -> Standing {
+  trades = open_trades(book).sorted_by(trade => trade.due)
+  links = trades.flat_map(trade => live_links(trade.id, book.ledger.forecasts[trade.id]))
+  Standing {
+    as_of: book.today,
+    currencies: totals(trades),
+    attention: attention(book, links),
+    suspensions: suspensions(book),
+    trades,
+    links,
+  }
+}
+
+fn open_trades(book: Book) -> List<Trade> {
+  var trades = List<Trade>()
+  for id, forecast in book.ledger.forecasts {
+    if forecast.outstanding() > 0 { trades.push(Trade.of(id, forecast, book.today)) }
+  }
+
+  trades
+}
+
+fn Trade.of(id: Name, forecast: Forecast, today: Date) -> Trade {
+  // Only links that have taken effect give cover, and all the rest of the trade is exposed.
+  claim result.covered
+    == forecast.links.sum(link => if link.terms.starts <= today { link.held } else { 0 })
+  claim result.covered + result.exposed == forecast.expected - forecast.invoiced
+
+  covered = forecast.links.sum(link => if link.has_started(today) { link.held } else { 0 })
+  Trade {
+    id,
+    department: forecast.department,
+    currency: forecast.currency,
+    due: forecast.due,
+    covered,
+    exposed: forecast.outstanding() - covered,
+  }
+}
+
+fn live_links(id: Name, forecast: Forecast) -> List<LiveLink> {
+  forecast.links.filter(link => link.held > 0).map(link => LiveLink {
+    id: link.terms.id,
+    forecast: id,
+    contract: link.terms.contract,
+    starts: link.terms.starts,
+    held: link.held,
+  })
+}
+
+fn totals(trades: [Trade]) -> List<Total> {
+  var by_currency = Map<Currency, Total>()
+  for trade in trades {
+    edit total = by_currency.get_or_insert(trade.currency, Total { currency: trade.currency })
+    total.covered += trade.covered
+    total.exposed += trade.exposed
+  }
+
+  by_currency.values().sorted_by(total => total.currency[..])
+}
+
+fn attention(book: Book, links: [LiveLink]) -> List<Attention> {
+  var held = Map<Name, Units>()
+  for link in links { held.get_or_insert(link.contract, 0) += link.held }
+
+  var items = List<Attention>()
+  for id, contract in book.ledger.contracts {
+    days_left = time.days_between(book.today, contract.matures)
+    has_matured = days_left <= 0
+    if Amount.of(contract.unlinked()) is some(amount) {
+      items.push(
+        Attention.of(id, contract, amount, if has_matured { :matured_unlinked } else { :unlinked })
+      )
+    }
+
+    if held.get(id) is some(amount) and days_left <= book.policy.warning_days {
+      items.push(
+        Attention.of(id, contract, amount, if has_matured { :awaiting_invoice } else { :maturing })
+      )
+    }
+  }
+
+  items.sorted_by(item => item.matures)
+}
+
+fn Attention.of(id: Name, contract: Contract, amount: Amount, concern: Concern) -> Attention {
+  Attention {
+    contract: id,
+    currency: contract.currency,
+    matures: contract.matures,
+    amount,
+    concern,
+  }
+}
+
+fn suspensions(book: Book) -> List<Suspension> {
+  var found = List<Suspension>()
+  for name, department in book.departments {
+    if book.is_suspended(name) and department.last_suspended is some(since) {
+      found.push(Suspension {
+        department: name,
+        ends: since.plus_days(book.policy.suspension_days),
+      })
+    }
+  }
+
+  found.sorted_by(suspension => suspension.department[..])
+}

@@ -1,0 +1,50 @@
+import ./events { NewForecast }
+import ./helpers { book_with, cancel, contract, day, forecast, invoice, link, trade }
+
+fn concerns(book: Book) -> List<(Int, Concern)> {
+  Standing.of(book).attention.map(item => (Int(item.amount), item.concern))
+}
+
+test "a link gives cover from the day that it starts" {
+  var book = book_with([
+    forecast("F", 100),
+    contract("C", 100),
+    link("L1", "C", "F", 30),
+    link("L2", "C", "F", 50, 10),
+  ])
+  (on, covered) = each((9, 30), (10, 80))
+  book.advance_to(day(on))
+  standing = Standing.of(book)
+  expect standing.trades.map(open => (Int(open.covered), Int(open.exposed)))
+    == [(covered, 100 - covered)]
+  expect standing.links.map(live => live.id[..]) == ["L1", "L2"]
+}
+
+test "currencies are totaled apart, even beyond the largest amount" {
+  most = Int.max_value()
+  francs = NewForecast { ..trade(7), id: "H", currency: "CHF" }
+  book = book_with([forecast("F", most), forecast("G", most), :forecast(francs)])
+  expect Standing.of(book).currencies
+    == [Total { currency: "CHF", exposed: 7 }, Total { currency: "EUR", exposed: i128(most) * 2 }]
+}
+
+test "a contract needs attention for what's unlinked, and for what's unpaid near maturity" {
+  var book = book_with([forecast("F", 100), contract("C", 100), link("L", "C", "F", 70)])
+  book.advance_to(day(44))
+  expect concerns(book) == [(30, :unlinked)]
+  book.advance_to(day(45))
+  expect concerns(book) == [(30, :unlinked), (70, :maturing)]
+  book.advance_to(day(50))
+  expect concerns(book) == [(30, :matured_unlinked), (70, :awaiting_invoice)]
+  book.record(day(50), invoice("F", 100))
+  expect concerns(book) == [(30, :matured_unlinked)]
+  expect Standing.of(book).trades.is_empty()
+}
+
+test "a suspension is listed until it ends" {
+  var book = book_with([forecast("F", 1), forecast("G", 1), cancel("F"), cancel("G")])
+  book.advance_to(day(19))
+  expect Standing.of(book).suspensions == [Suspension { department: "Metals", ends: day(20) }]
+  book.advance_to(day(20))
+  expect Standing.of(book).suspensions.is_empty()
+}
