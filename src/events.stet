@@ -10,6 +10,7 @@ pub type Event =
   | resize(Resize)
   | cancel(Cancel)
   | invoice(Invoice)
+  | close_out(CloseOut)
 
 // A department expects to pay `amount` on `due`.
 pub data NewForecast { id: Name, department: Name, currency: Currency, amount: Amount, due: Date }
@@ -31,3 +32,6 @@ pub data Cancel { forecast: Name }
 
 // Part of the shipment is paid for today. After a final invoice, nothing more is expected.
 pub data Invoice { forecast: Name, amount: Amount, is_final: Bool = false }
+
+// The company has disposed of whatever part of this contract isn't linked.
+pub data CloseOut { contract: Name }

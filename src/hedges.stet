@@ -5,7 +5,7 @@ import ./departments { Department }
 import ./events { Event, NewForecast, NewLink }
 import ./forecasts { Change, Forecast, Terms }
 import ./journal { Decision, Entry }
-import ./ledger { Ledger }
+import ./ledger { Contract, Ledger }
 import ./links { Proposal }
 import ./policy { Policy }
 import ./units { Name, Units }
@@ -47,10 +47,14 @@ pub fn Book.record(edit self, on: Date, event: Event) fails Mistake {
     :link(request) => @link(request)
     :delay(delay) => @change(delay.forecast, :delay(delay.due))
     :resize(resize) => @change(resize.forecast, :resize(resize.amount))
-    :cancel(cancel) => @close(cancel.forecast)
+    :cancel(cancel) => @cancel_rest(cancel.forecast)
     :invoice(invoice) => {
       @change(invoice.forecast, :invoice(invoice.amount))
-      if invoice.is_final { @close(invoice.forecast) }
+      if invoice.is_final { @cancel_rest(invoice.forecast) }
+    }
+    :close_out(closing) => {
+      amount = @ledger.close_out(closing.contract)
+      @note(:closed_out(closing.contract, amount))
     }
   }
 }
@@ -98,7 +102,7 @@ fn Book.check(self, on: Date, event: Event) fails Mistake {
     }
     :link(request) => {
       if @link_ids.has(request.id) { fail :duplicate(request.id) }
-      if not @ledger.contracts.has(request.contract) { fail :unknown_contract(request.contract) }
+      _ = @contract(request.contract)
       _ = @forecast(request.forecast)
     }
     :delay(delay) => {
@@ -114,11 +118,16 @@ fn Book.check(self, on: Date, event: Event) fails Mistake {
       if invoiced.checked_add(invoice.amount) is none { fail :too_large }
     }
     :cancel(cancel) => _ = @forecast(cancel.forecast)
+    :close_out(closing) => _ = @contract(closing.contract)
   }
 }
 
 fn Book.forecast(self, id: Name) -> read Forecast fails Mistake {
   @ledger.forecasts.get(id) else fail :unknown_forecast(id)
+}
+
+fn Book.contract(self, id: Name) -> read Contract fails Mistake {
+  @ledger.contracts.get(id) else fail :unknown_contract(id)
 }
 
 fn Book.add_forecast(edit self, new: NewForecast) {
@@ -158,7 +167,7 @@ fn Book.link(edit self, request: NewLink) {
   @note(:linked(request.id, amount, request.amount))
 }
 
-fn Book.close(edit self, forecast: Name) {
+fn Book.cancel_rest(edit self, forecast: Name) {
   @change(forecast, :resize(@ledger.forecasts[forecast].invoiced))
 }
 

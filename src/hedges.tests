@@ -1,7 +1,7 @@
 import ./events { NewContract }
 import ./forecasts { Cause, Movement }
 import ./helpers {
-  book_with, cancel, contract, day, delay, forecast, invoice, link, resize, usual_policy,
+  book_with, cancel, close_out, contract, day, delay, forecast, invoice, link, resize, usual_policy,
 }
 
 // Records an event, and returns what was decided from then on.
@@ -77,6 +77,7 @@ test "a mistake is refused, and doesn't move the date" {
   expect book.record(day(9), delay("X", 9)) fails :unknown_forecast("X")
   expect book.record(day(9), delay("F", 8)) fails :already_past(_)
   expect book.record(day(9), invoice("X", 1)) fails :unknown_forecast("X")
+  expect book.record(day(9), close_out("X")) fails :unknown_contract("X")
   expect book.today == day(0)
 }
 
@@ -215,4 +216,11 @@ test "a link doesn't start on the day that an overdue forecast suspends its depa
   ])
   book.advance_to(day(81))
   expect book.journal.last() == Entry { on: day(81), decision: moved("L", "C", 10, :suspended) }
+}
+
+test "closing out leaves a contract's links, and nothing more to link" {
+  var book = book_with([forecast("F", 100), contract("C", 100), link("L1", "C", "F", 70)])
+  expect book.decide(1, close_out("C")) == [:closed_out("C", 30)]
+  expect book.decide(1, link("L2", "C", "F", 1)) == [:rejected("L2", :contract_full)]
+  expect book.held("F") == [70]
 }

@@ -1,5 +1,7 @@
 import time { Date }
-import ./events { Cancel, Delay, Event, Invoice, NewContract, NewForecast, NewLink, Resize }
+import ./events {
+  Cancel, CloseOut, Delay, Event, Invoice, NewContract, NewForecast, NewLink, Resize,
+}
 import ./hedges { Book }
 import ./policy { Policy }
 import ./units { Amount, Name, Units }
@@ -38,6 +40,7 @@ pub fn link(id: Name, from: Name, to: Name, amount: Amount, starts: Int? = none)
 
 pub fn delay(id: Name, due: Int) -> Event { :delay(Delay { forecast: id, due: day(due) }) }
 pub fn resize(id: Name, amount: Units) -> Event { :resize(Resize { forecast: id, amount }) }
+pub fn close_out(id: Name) -> Event { :close_out(CloseOut { contract: id }) }
 pub fn cancel(id: Name) -> Event { :cancel(Cancel { forecast: id }) }
 
 pub fn invoice(id: Name, amount: Amount, is_final: Bool = false) -> Event {

@@ -2,7 +2,7 @@
 import time { Date }
 import ./forecasts { Failure, Movement }
 import ./links { Rejection }
-import ./units { Amount, Name }
+import ./units { Amount, Name, Units }
 
 pub data Entry { on: Date, decision: Decision }
 
@@ -10,5 +10,6 @@ pub type Decision =
   | linked(link: Name, amount: Amount, asked: Amount)
   | rejected(link: Name, reason: Rejection)
   | moved(Movement)
+  | closed_out(contract: Name, amount: Units)
   | failed(forecast: Name, why: Failure)
   | suspended(department: Name)

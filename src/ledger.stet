@@ -48,6 +48,14 @@ pub fn Ledger.add_link(edit self, forecast: Name, take terms: Terms) {
   @forecasts[forecast].add_link(terms)
 }
 
+// Takes the unlinked part off a contract, and returns how much that was.
+pub fn Ledger.close_out(edit self, id: Name) -> Units {
+  edit contract = @contracts[id]
+  unlinked = contract.unlinked()
+  contract.amount = contract.linked
+  unlinked
+}
+
 // Changes a forecast, and gives what its links lose back to their contracts.
 pub fn Ledger.apply(
   edit self,

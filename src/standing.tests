@@ -1,5 +1,5 @@
 import ./events { NewForecast }
-import ./helpers { book_with, cancel, contract, day, forecast, invoice, link, trade }
+import ./helpers { book_with, cancel, close_out, contract, day, forecast, invoice, link, trade }
 
 fn concerns(book: Book) -> List<(Int, Concern)> {
   Standing.of(book).attention.map(item => (Int(item.amount), item.concern))
@@ -39,6 +39,8 @@ test "a contract needs attention for what's unlinked, and for what's unpaid near
   book.record(day(50), invoice("F", 100))
   expect concerns(book) == [(30, :matured_unlinked)]
   expect Standing.of(book).trades.is_empty()
+  book.record(day(51), close_out("C"))
+  expect concerns(book).is_empty()
 }
 
 test "a suspension is listed until it ends" {
