@@ -1,4 +1,5 @@
 // What the accountants can record.
+import json { Json }
 import time { Date }
 import ./units { Amount, Currency, Name, Units }
 
@@ -11,6 +12,8 @@ pub type Event =
   | cancel(Cancel)
   | invoice(Invoice)
   | close_out(CloseOut)
+
+pub Event is Json { tag = :member("event") }
 
 // A department expects to pay `amount` on `due`.
 pub data NewForecast { id: Name, department: Name, currency: Currency, amount: Amount, due: Date }
@@ -32,6 +35,7 @@ pub data Cancel { forecast: Name }
 
 // Part of the shipment is paid for today. After a final invoice, nothing more is expected.
 pub data Invoice { forecast: Name, amount: Amount, is_final: Bool = false }
+pub Invoice is Json { is_final as "final" }
 
 // The company has disposed of whatever part of this contract isn't linked.
 pub data CloseOut { contract: Name }

@@ -21,6 +21,20 @@ pub type Mistake =
   | below_invoiced(invoiced: Units)
   | too_large
 
+Mistake is Shown {
+  fn text(self) -> Text {
+    match self {
+      :out_of_order(latest) => "the history has already reached {latest}"
+      :duplicate(id) => "the id {id} is already in use"
+      :unknown_forecast(id) => "there's no forecast called {id}"
+      :unknown_contract(id) => "there's no contract called {id}"
+      :already_past(date) => "{date} is before the event's own date"
+      :below_invoiced(invoiced) => "{invoiced} has already been invoiced"
+      :too_large => "the invoices add up to more than {Int.max_value()}"
+    }
+  }
+}
+
 pub type Book {
   pub readonly policy: Policy,
   pub readonly today: Date = Date { year: 0, month: 1, day: 1 },

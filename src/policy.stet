@@ -1,4 +1,5 @@
 // The company's hedging policy, as its accountants state it.
+import json { Json }
 import time { Date }
 import ./units { Days, Period }
 
@@ -13,7 +14,7 @@ pub type ReleaseOrder =
 pub type Percent = Int where 0 <= it <= 100
 pub type FailureCount = Int where it >= 1
 
-pub data Policy {
+pub data Policy is Json {
   max_gap_days: Days,  // How far a contract's maturity may be from the payment, either way.
   release_order: ReleaseOrder,
 

@@ -1,0 +1,42 @@
+// Reads a policy and a history from JSON. Unknown fields are refused, since a misspelled "starts"
+// or "final" would otherwise change the answer unnoticed.
+import format
+import json { Json }
+import time { Date }
+import ./events { Event }
+import ./hedges { Book }
+import ./policy { Policy }
+
+data Line is Json { on: Date, event: format.Flat<Event> }
+
+pub data BadLine { number: Int, reason: Text }
+
+BadLine is Shown {
+  fn text(self) -> Text { "line {@number}: {@reason}" }
+}
+
+pub fn read_policy(source: Str) -> Policy { json.decode_strict<Policy>(source) }
+
+// Returns the book as it stood at the end of `as_of`. The history has one event on each line. Later
+// events are still checked, so one that's filed out of order can't be missed.
+pub fn replay(policy: Policy, history: Str, as_of: Date) -> Book fails BadLine {
+  var book = Book.new(policy), snapshot: Book? = none
+  for index, text in history.lines() {
+    if text.is_blank() { continue }
+    line = json.decode_strict<Line>(text) catch e {
+      fail BadLine { number: index + 1, reason: "{e}" }
+    }
+
+    if line.on > as_of and snapshot is none { snapshot = brought_to(book, as_of) }
+    book.record(line.on, line.event.value) catch e {
+      fail BadLine { number: index + 1, reason: "{e}" }
+    }
+  }
+
+  snapshot else brought_to(book, as_of)
+}
+
+fn brought_to(take book: Book, date: Date) -> Book {
+  book.advance_to(date) catch _ { panic("no later event has been recorded yet") }
+  book
+}
