@@ -1,0 +1,107 @@
+// Writes a standing and a journal as plain text.
+import unicode { Align }
+import ./journal { Decision, Entry }
+import ./standing { Attention, LiveLink, Standing, Suspension, Total, Trade }
+
+type Row = List<Text>
+
+pub fn standing_text(standing: Standing) -> Text {
+  "Standing on {standing.as_of}\n"
+    + totals(standing.currencies)
+    + trades(standing.trades)
+    + links(standing.links)
+    + attention(standing.attention)
+    + suspensions(standing.suspensions)
+}
+
+fn totals(all: [Total]) -> Text {
+  rows: List<Row> = all.map(total => [total.currency, money(total.covered), money(total.exposed)])
+  section("Totals", ["Currency", "Covered", "Exposed"], rows)
+}
+
+fn trades(all: [Trade]) -> Text {
+  rows: List<Row> = all.map(trade => [
+    trade.id,
+    trade.department,
+    "{trade.due}",
+    trade.currency,
+    money(trade.covered),
+    money(trade.exposed),
+  ])
+  section("Open trades", ["Trade", "Department", "Due", "Currency", "Covered", "Exposed"], rows)
+}
+
+fn links(all: [LiveLink]) -> Text {
+  rows: List<Row> =
+    all.map(link => [link.id, link.forecast, link.contract, "{link.starts}", money(link.held)])
+  section("Qualifying links", ["Link", "Trade", "Contract", "Starts", "Amount"], rows)
+}
+
+fn attention(all: [Attention]) -> Text {
+  rows: List<Row> = all.map(item => [
+    item.contract,
+    "{item.matures}",
+    item.currency,
+    money(item.amount),
+    item.concern.explanation,
+  ])
+  headings: Row = ["Contract", "Matures", "Currency", "Amount", "Why"]
+  section("Contracts that need attention", headings, rows)
+}
+
+fn suspensions(all: [Suspension]) -> Text {
+  rows: List<Row> = all.map(suspension => [
+    suspension.department,
+    if suspension.ends is some(date) { "{date}" } else { "never" },
+  ])
+  section("Suspended departments", ["Department", "May link again"], rows)
+}
+
+pub fn journal_text(journal: [Entry]) -> Text {
+  rows: List<Row> = journal.map(entry => ["{entry.on}", describe(entry.decision)])
+  section("Journal", ["Date", "Decision"], rows)
+}
+
+// A link that was turned down appears nowhere in the standing, so a reader has to be told of it.
+pub fn rejections_text(journal: [Entry]) -> Text {
+  count = journal.count(entry => entry.decision is :rejected(_, _))
+  if count == 0 { "" } else { "\nLinks turned down: {count}. The journal says why.\n" }
+}
+
+fn describe(decision: Decision) -> Text {
+  match decision {
+    :linked(link, amount, asked) if amount < asked =>
+      "link {link} qualifies for {money(amount)} of the {money(asked)} asked for"
+    :linked(link, amount, _) => "link {link} qualifies for {money(amount)}"
+    :rejected(link, reason) => "link {link} is turned down: {reason.explanation}"
+    :moved(movement) => {
+      part = "{money(movement.amount)} of {movement.contract}"
+      match movement.cause {
+        :settled => "link {movement.link} settles {part}"
+        :released => "link {movement.link} releases {part}: less of the trade is left"
+        :drifted =>
+          "link {movement.link} breaks, freeing {part}: the payment is too far from maturity"
+        :suspended =>
+          "link {movement.link} can't start, freeing {part}: the department is suspended"
+      }
+    }
+    :closed_out(contract, amount) => "{money(amount)} of contract {contract} is closed out"
+    :failed(forecast, :shrank) => "forecast {forecast} fails: it shrank too much"
+    :failed(forecast, :slipped) => "forecast {forecast} fails: it's too late"
+    :suspended(department) => "department {department} is suspended"
+  }
+}
+
+fn money(amount: i128) -> Text { "{amount}".with_commas() }
+
+fn section(title: Str, take headings: Row, take rows: List<Row>) -> Text {
+  if rows.is_empty() { return "\n{title}: none\n" }
+
+  alignments = headings.map(alignment)
+  rows.insert(0, headings)
+  "\n{title}\n{unicode.format_table(rows, alignments)}"
+}
+
+fn alignment(heading: Text) -> Align {
+  if heading is "Amount" | "Covered" | "Exposed" { :right } else { :left }
+}
