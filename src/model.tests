@@ -1,0 +1,249 @@
+// Compares the library with a slow, plain model on random histories. The model calls none of the
+// library's rules. It keeps no totals and no agenda: it lives through every day, and moves money
+// one unit at a time.
+import random
+import ./events { Event, NewContract }
+import ./helpers { cancel, close_out, contract, day, delay, forecast, invoice, link, resize }
+import ./hedges { Book }
+import ./policy { Policy, ReleaseOrder }
+import ./standing { Standing }
+
+data Trade {
+  department: Int,
+  first_due: Int,
+  due: Int,
+  largest: Int,
+  left: Int,
+  paid: Int = 0,
+  failed_on: Int? = none,
+}
+
+data Deal { amount: Int, matures: Int, is_foreign: Bool }
+data Hedge { id: Text, trade: Int, deal: Int, starts: Int, held: Int, settled: Int = 0 }
+
+data Model {
+  policy: Policy,
+  today: Int = 0,
+  trades: List<Trade> = [],
+  deals: List<Deal> = [],
+  hedges: List<Hedge> = [],
+  suspended_until: [Int; 2] = [0, 0],
+}
+
+fn Model.payday(self, trade: Int) -> Int { max(@trades[trade].due, @today) }
+
+fn Model.is_near(self, deal: Int, on: Int) -> Bool {
+  (@deals[deal].matures - on).abs() <= @policy.max_gap_days
+}
+
+fn Model.is_suspended(self, trade: Int) -> Bool {
+  @today < @suspended_until[@trades[trade].department]
+}
+
+fn Model.held(self, trade: Int) -> Int {
+  @hedges.filter(hedge => hedge.trade == trade).sum(hedge => hedge.held)
+}
+
+fn Model.spare(self, deal: Int) -> Int {
+  used = @hedges.filter(hedge => hedge.deal == deal).sum(hedge => hedge.held + hedge.settled)
+  @deals[deal].amount - used
+}
+
+// The positions of a trade's links that still hold something, oldest first.
+fn Model.live(self, trade: Int) -> List<Int> {
+  var found = List<Int>()
+  for at, hedge in @hedges {
+    if hedge.trade == trade and hedge.held > 0 { found.push(at) }
+  }
+
+  found
+}
+
+fn Model.matures(self, hedge: Int) -> Int { @deals[@hedges[hedge].deal].matures }
+
+// Enforces every rule, on everything, whatever has just happened.
+fn Model.enforce(edit self) {
+  for at in 0..@hedges.size {
+    if not @is_near(@hedges[at].deal, @payday(@hedges[at].trade)) { @hedges[at].held = 0 }
+  }
+
+  for trade in 0..@trades.size {
+    while @held(trade) > @trades[trade].left {
+      in_order = @live(trade).sorted_by(at => match @policy.release_order {
+        :newest_first => (0, -at)
+        :oldest_first => (0, at)
+        :latest_maturity_first => (-@matures(at), -at)
+        :earliest_maturity_first => (@matures(at), -at)
+      })
+
+      @hedges[in_order[0]].held -= 1
+    }
+
+    @judge(trade)
+  }
+}
+
+fn Model.judge(edit self, at: Int) {
+  trade = @trades[at]
+  is_late = @payday(at) > trade.first_due + @policy.max_delay_days
+  missing = trade.largest - trade.paid - (if is_late { 0 } else { trade.left })
+  if trade.failed_on is not none or missing * 100 <= trade.largest * @policy.max_shrink_percent {
+    return
+  }
+
+  @trades[at].failed_on = @today
+  recent = @trades.count(
+    other => other.department == trade.department
+      and other.failed_on is some(on)
+      and on > @today - @policy.failure_window_days
+  )
+  if recent >= @policy.failures_to_suspend {
+    @suspended_until[trade.department] = @today + @policy.suspension_days
+  }
+}
+
+fn Model.next_day(edit self) {
+  @today += 1
+  @enforce()
+  for at in 0..@hedges.size {
+    if @hedges[at].starts == @today and @is_suspended(@hedges[at].trade) { @hedges[at].held = 0 }
+  }
+}
+
+fn Model.link(edit self, take hedge: Hedge) {
+  payday = @payday(hedge.trade)
+  room = min(@spare(hedge.deal), @trades[hedge.trade].left - @held(hedge.trade))
+  qualifies = room > 0
+    and @today <= hedge.starts <= min(payday, @deals[hedge.deal].matures)
+    and @is_near(hedge.deal, payday)
+    and not @deals[hedge.deal].is_foreign
+    and not @is_suspended(hedge.trade)
+  if qualifies { @hedges.push(Hedge { ..hedge, held: min(hedge.held, room) }) }
+}
+
+fn Model.pay_one_unit(edit self, trade: Int) {
+  @trades[trade].paid += 1
+  @trades[trade].left = max(@trades[trade].left - 1, 0)
+  usable =
+    @live(trade).filter(at => @hedges[at].starts <= @today and @is_near(@hedges[at].deal, @today))
+  if usable.min_by(at => (@matures(at), at)) is some(first) {
+    @hedges[first].held -= 1
+    @hedges[first].settled += 1
+  }
+}
+
+// Makes up an event, applies it to the model and returns it. Events mostly concern the latest
+// trades and contracts, so that they meet.
+fn Model.invent(edit self, edit rng: random.Rng, step: Int) -> Event {
+  kind = if step < 2 { step * 2 } else { rng.below(20) }
+  trade = max(@trades.size - 1 - rng.below(3), 0)
+  deal = max(@deals.size - 1 - rng.below(3), 0)
+  amount = 1 + rng.below(12)
+  date = @today + rng.below(10)
+  match kind {
+    0 | 1 => {
+      department = rng.below(2)
+      size = amount * 2
+      @trades.push(Trade { department, first_due: date, due: date, largest: size, left: size })
+      forecast("F{@trades.size - 1}", size, date, "D{department}")
+    }
+    2..=4 => {
+      id = "C{@deals.size}"
+      is_foreign = rng.below(10) == 0
+      @deals.push(Deal { amount, matures: date, is_foreign })
+      if not is_foreign { return contract(id, amount, date) }
+      :contract(NewContract { id, currency: "JPY", amount, matures: day(date) })
+    }
+    5..=12 => {
+      starts = if rng.below(2) == 0 { @today } else { @today - 1 + rng.below(5) }
+      @link(Hedge { id: "L{step}", trade, deal, starts, held: amount })
+      link("L{step}", "C{deal}", "F{trade}", amount, starts)
+    }
+    13 => {
+      @trades[trade].due = date
+      delay("F{trade}", date)
+    }
+    14 | 15 => {
+      edit resized = @trades[trade]
+      resized.left = amount
+      resized.largest = max(resized.largest, resized.paid + amount)
+      resize("F{trade}", resized.paid + amount)
+    }
+    16 | 17 => {
+      is_final = rng.below(4) == 0
+      for _ in 0..amount { @pay_one_unit(trade) }
+      if is_final { @trades[trade].left = 0 }
+      invoice("F{trade}", amount, is_final)
+    }
+    18 => {
+      @trades[trade].left = 0
+      cancel("F{trade}")
+    }
+    else => {
+      @deals[deal].amount -= @spare(deal)
+      close_out("C{deal}")
+    }
+  }
+}
+
+fn expect_agreement(book: Book, model: Model) {
+  standing = Standing.of(book)
+  var all_covered = 0
+  for at, trade in model.trades {
+    hedges = model.hedges.filter(hedge => hedge.trade == at)
+    links = book.ledger.forecasts["F{at}"].links
+    expect links.map(real => "{real.terms.id} {real.held} {real.settled}")
+      == hedges.map(hedge => "{hedge.id} {hedge.held} {hedge.settled}")
+    expect book.is_suspended("D{trade.department}") == model.is_suspended(at)
+
+    covered = hedges.filter(hedge => hedge.starts <= model.today).sum(hedge => hedge.held)
+    reported = standing.trades.first_where(open => open.id == "F{at}")
+    expect reported.map(open => (Int(open.covered), Int(open.exposed)))
+      == if trade.left > 0 { some((covered, trade.left - covered)) } else { none }
+    all_covered += covered
+  }
+
+  expect standing.currencies.sum(total => Int(total.covered)) == all_covered
+  expect standing.currencies.sum(total => Int(total.exposed))
+    == model.trades.sum(trade => trade.left) - all_covered
+  expect book.journal.filter(entry => entry.decision is :failed(_, _)).map(entry => entry.on)
+    == model.trades.filter_map(trade => trade.failed_on).sorted().map(on => day(on))
+
+  for at in 0..model.deals.size {
+    items = standing.attention.filter(item => item.contract == "C{at}")
+    unlinked = items.filter(item => item.concern is :unlinked | :matured_unlinked)
+    expect unlinked.sum(item => item.amount) == model.spare(at)
+  }
+}
+
+fn any_policy(edit rng: random.Rng) -> Policy {
+  Policy {
+    max_gap_days: rng.below(8),
+    release_order: ReleaseOrder.all[rng.below(ReleaseOrder.all.size)],
+    max_delay_days: rng.below(10),
+    max_shrink_percent: 25 * rng.below(5),
+    failures_to_suspend: 1 + rng.below(3),
+    failure_window_days: 1 + rng.below(12),
+    suspension_days: 1 + rng.below(6),
+    warning_days: rng.below(4),
+  }
+}
+
+test "the library agrees with a plain model after every event" {
+  set_time_limit(120s)
+  for seed in 0..500 {
+    var rng = random.new(u64(seed))
+    var model = Model { policy: any_policy(edit rng) }
+    var book = Book.new(model.policy)
+    for step in 0..80 {
+      if rng.below(4) == 0 {
+        for _ in 0..=rng.below(4) { model.next_day() }
+      }
+
+      event = model.invent(edit rng, step)
+      model.enforce()
+      book.record(day(model.today), event)
+      expect_agreement(book, model)
+    }
+  }
+}
