@@ -1,0 +1,63 @@
+#!/usr/bin/env python3
+"""Runs large histories through the built program, and checks the totals that it reports."""
+import datetime
+import json
+import os
+import subprocess
+import time
+
+POLICY = os.path.join(os.path.dirname(__file__), "..", "example", "policy.json")
+
+
+def day(number):
+    return str(datetime.date(2027, 1, 1) + datetime.timedelta(number))
+
+
+def event(on, kind, **fields):
+    return json.dumps({"on": day(on), "event": kind, **fields}) + "\n"
+
+
+def forecast(on, name, amount):
+    return event(on, "forecast", id=name, department="D", currency="EUR", amount=amount,
+                 due=day(on + 30))
+
+
+def contract(on, name, amount):
+    return event(on, "contract", id=name, currency="EUR", amount=amount, matures=day(on + 30))
+
+
+def many_trades(count):
+    """A hundred trades a day share a contract. Each shrinks, and is paid 30 days later."""
+    for n in range(count):
+        today = n // 100
+        if n % 100 == 0:
+            yield contract(today, f"C{today}", 100 * 95)
+        yield forecast(today, f"F{n}", 100)
+        yield event(today, "link", id=f"L{n}", contract=f"C{today}", forecast=f"F{n}", amount=80)
+        yield event(today, "resize", forecast=f"F{n}", amount=90)
+        if n >= 3000:
+            yield event(today, "invoice", forecast=f"F{n - 3000}", amount=90)
+
+
+def many_links(count):
+    """One trade has all the links, and then loses a fifth of them."""
+    yield forecast(0, "F", count)
+    yield contract(0, "C", count)
+    for n in range(count):
+        yield event(0, "link", id=f"L{n}", contract="C", forecast="F", amount=1)
+    yield event(0, "resize", forecast="F", amount=count * 4 // 5)
+
+
+def check(events, as_of, covered, exposed):
+    with open("history.jsonl", "w") as file:
+        file.writelines(events)
+    started = time.monotonic()
+    command = [os.environ["PROGRAM"], POLICY, "history.jsonl", "--as-of", day(as_of), "--journal"]
+    report = subprocess.run(command, check=True, capture_output=True, text=True).stdout
+    print(f"{events.__name__}: {time.monotonic() - started:.1f} s")
+    totals = report.split("\n", 5)[4].split()
+    assert totals == ["EUR", f"{covered:,}", f"{exposed:,}"], totals
+
+
+check(many_trades(250_000), as_of=2499, covered=3000 * 80, exposed=3000 * 10)
+check(many_links(10_000), as_of=0, covered=8000, exposed=0)
