@@ -5,14 +5,7 @@ import ./policy { Policy, ReleaseOrder }
 import ./units { Amount, Currency, Name, Units }
 
 // What was agreed when a link was recorded. It never changes.
-pub data Terms {
-  id: Name,
-  contract: Name,
-  matures: Date,
-  recorded: Date,
-  starts: Date,
-  amount: Amount,
-} where recorded <= starts
+pub data Terms { id: Name, contract: Name, matures: Date, starts: Date, amount: Amount }
 
 // `held` is the portion of the link that still qualifies and waits for an invoice, and `settled` is
 // the portion that has paid one. The rest was released or broken.

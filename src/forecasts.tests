@@ -8,7 +8,6 @@ fn hedged(maturities: [Int]) -> Forecast {
       id: "L{at}",
       contract: "C{at}",
       matures: day(matures),
-      recorded: day(0),
       starts: day(0),
       amount: 30,
     })

@@ -5,12 +5,12 @@ import ./departments { Department }
 import ./events { Event, NewForecast, NewLink }
 import ./forecasts { Change, Forecast, Terms }
 import ./journal { Decision, Entry }
-import ./ledger { Contract, Ledger }
+import ./ledger { Contract, Ledger, adds_links_from, has_same_links }
 import ./links { Proposal }
 import ./policy { Policy }
 import ./units { Name, Units }
 
-// An event that can't be part of the history, whatever the policy. A link that merely doesn't
+// An event that can't be part of the history. A link that merely doesn't
 // qualify isn't a mistake, and is noted in the journal instead.
 pub type Mistake =
   | out_of_order(latest: Date)
@@ -51,7 +51,10 @@ pub fn Book.new(take policy: Policy) -> Book { Book { policy } }
 
 // Events come in date order, and those of one day take effect in the order that they're recorded.
 pub fn Book.record(edit self, on: Date, event: Event) fails Mistake {
-  claim if fails { identical(self, old self) }
+  claim if fails { identical(self, old self) } else { @today == on and on >= old @today }
+
+  // A new link never takes effect in the past, and an existing one is never redated.
+  claim adds_links_from(on, old @ledger, @ledger)
 
   @check(on, event)
   @advance_to(on)
@@ -77,9 +80,12 @@ pub fn Book.record(edit self, on: Date, event: Event) fails Mistake {
 pub fn Book.advance_to(edit self, date: Date) fails Mistake {
   claim fails == (date < old @today)
   claim if fails { identical(self, old self) } else { @today == date }
+  claim has_same_links(old @ledger, @ledger)
 
   if date < @today { fail :out_of_order(@today) }
   while @agenda.first() is some(next) and next.key <= date {
+    invariant has_same_links(old @ledger, @ledger)
+
     day = @agenda.pop_first() else panic("the agenda has a first day")
     @today = day.key
     @review(day.value)
@@ -93,6 +99,8 @@ pub fn Book.is_suspended(self, department: Str) -> Bool {
 }
 
 fn Book.review(edit self, forecasts: Set<Name>) {
+  claim has_same_links(old @ledger, @ledger)
+
   // Failures come first, since a suspension stops the links that would start on the same day.
   for id in forecasts { @judge(id) }
   for id in forecasts {
@@ -150,6 +158,8 @@ fn Book.add_forecast(edit self, new: NewForecast) {
 }
 
 fn Book.link(edit self, request: NewLink) {
+  claim adds_links_from(@today, old @ledger, @ledger)
+
   contract = @ledger.contracts[request.contract]
   forecast = @ledger.forecasts[request.forecast]
   starts = request.starts else @today
@@ -169,7 +179,6 @@ fn Book.link(edit self, request: NewLink) {
     id: request.id,
     contract: request.contract,
     matures: contract.matures,
-    recorded: @today,
     starts,
     amount,
   }
@@ -186,6 +195,8 @@ fn Book.cancel_rest(edit self, forecast: Name) {
 }
 
 fn Book.change(edit self, forecast: Name, change: Change) {
+  claim has_same_links(old @ledger, @ledger)
+
   for movement in @ledger.apply(forecast, change, @policy, @today) { @note(:moved(movement)) }
   @judge(forecast)
 }

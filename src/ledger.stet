@@ -25,6 +25,31 @@ spec fn total_use(forecasts: Map<Name, Forecast>, contract: Str) -> Int {
   forecasts.values().sum(forecast => use_of(forecast.links, contract))
 }
 
+spec fn Ledger.terms_at(self, forecast: Str, at: Int) -> Terms? {
+  trade = try @forecasts.get(forecast)
+  if 0 <= at < trade.links.size { trade.links[at].terms } else { none }
+}
+
+// No link was added, removed or given other terms.
+pub spec fn has_same_links(before: Ledger, after: Ledger) -> Bool {
+  every forecast: Text {
+    every at: Int {
+      after.terms_at(forecast, at) == before.terms_at(forecast, at)
+    }
+  }
+}
+
+// Every link keeps its terms, and any new one starts on `date` or later.
+pub spec fn adds_links_from(date: Date, before: Ledger, after: Ledger) -> Bool {
+  every forecast: Text {
+    every at: Int {
+      was = before.terms_at(forecast, at)
+      now = after.terms_at(forecast, at)
+      now == was or (was is none and now is some(terms) and terms.starts >= date)
+    }
+  }
+}
+
 pub fn Ledger.new() -> Ledger { Ledger {} }
 
 pub fn Ledger.add_contract(edit self, id: Name, currency: Currency, amount: Amount, matures: Date) {
@@ -43,6 +68,7 @@ pub fn Ledger.add_link(edit self, forecast: Name, take terms: Terms) {
   proved require @contracts.get(terms.contract) is some(contract)
     and terms.amount <= contract.unlinked()
   proved require @forecasts.get(forecast) is some(trade) and terms.amount <= trade.room()
+  claim adds_links_from(old terms.starts, old self, self)
 
   @contracts[terms.contract].linked += terms.amount
   @forecasts[forecast].add_link(terms)
@@ -64,6 +90,8 @@ pub fn Ledger.apply(
   policy: Policy,
   today: Date,
 ) -> List<Movement> {
+  claim has_same_links(old self, self)
+
   movements = @forecasts[forecast].apply(change, policy, today)
   give_back(edit @contracts, movements)
   movements

@@ -1,7 +1,7 @@
 import ./helpers { day, trade, usual_policy }
 
 fn terms(id: Name, amount: Amount) -> Terms {
-  Terms { id, contract: "C", matures: day(50), recorded: day(0), starts: day(0), amount }
+  Terms { id, contract: "C", matures: day(50), starts: day(0), amount }
 }
 
 test "what one trade releases is free for another" {
