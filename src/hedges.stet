@@ -3,15 +3,16 @@ import sorted { SortedMap }
 import time { Date }
 import ./departments { Department }
 import ./events { Event, NewForecast, NewLink }
-import ./forecasts { Change, Forecast, Terms }
+import ./forecasts { Change, Forecast }
 import ./journal { Decision, Entry }
 import ./ledger { Contract, Ledger, adds_links_from, has_same_links }
-import ./links { Proposal }
+import ./links { Terms }
 import ./policy { Policy }
+import ./proposals { Proposal }
 import ./units { Name, Units }
 
-// An event that can't be part of the history. A link that merely doesn't
-// qualify isn't a mistake, and is noted in the journal instead.
+// An event that can't be part of the history. A link that merely doesn't qualify isn't a mistake,
+// and is noted in the journal instead.
 pub type Mistake =
   | out_of_order(latest: Date)
   | duplicate(id: Name)

@@ -1,8 +1,8 @@
 import ./events { NewContract }
-import ./forecasts { Cause, Movement }
 import ./helpers {
   book_with, cancel, close_out, contract, day, delay, forecast, invoice, link, resize, usual_policy,
 }
+import ./links { Cause, Movement }
 
 // Records an event, and returns what was decided from then on.
 fn Book.decide(edit self, on: Int, event: Event) -> List<Decision> {

@@ -1,7 +1,8 @@
 // The record of what the library decided, and when.
 import time { Date }
-import ./forecasts { Failure, Movement }
-import ./links { Rejection }
+import ./forecasts { Failure }
+import ./links { Movement }
+import ./proposals { Rejection }
 import ./units { Amount, Name, Units }
 
 pub data Entry { on: Date, decision: Decision }

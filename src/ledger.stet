@@ -1,7 +1,8 @@
 // All the contracts and forecasts. A contract can be shared between trades, so this is where its
 // limit is kept.
 import time { Date }
-import ./forecasts { Change, Forecast, Movement, Terms, freed, use_of }
+import ./forecasts { Change, Forecast }
+import ./links { Movement, Terms, freed, use_of }
 import ./policy { Policy }
 import ./units { Amount, Currency, Name, Units }
 

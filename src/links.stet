@@ -1,57 +1,228 @@
-// Decides how much of a new link qualifies as a hedge.
+// The links of one trade, and how they're broken, settled and released. A list of links is always
+// oldest first.
 import time { Date }
-import ./forecasts { Forecast }
-import ./ledger { Contract }
-import ./policy { Policy }
-import ./units { Amount }
+import ./policy { Policy, ReleaseOrder }
+import ./units { Amount, Name, Units }
 
-pub table Rejection | explanation: Str {
-  backdated         | "it would take effect in the past"
-  suspended         | "the department is suspended"
-  other_currency    | "the contract and the trade are in different currencies"
-  starts_too_late   | "it would start after the contract matures or the trade is due"
-  too_far_apart     | "the contract matures too far from the payment"
-  contract_full     | "nothing is left of the contract"
-  trade_full        | "nothing of the trade is left to hedge"
+// What was agreed when a link was recorded. It never changes.
+pub data Terms { id: Name, contract: Name, matures: Date, starts: Date, amount: Amount }
+
+// `held` is the portion of the link that still qualifies and waits for an invoice, and `settled` is
+// the portion that has paid one. The rest was released or broken.
+pub data Link { terms: Terms, held: Units, settled: Units = 0 } where settled <= terms.amount - held
+
+pub fn Link.has_started(self, today: Date) -> Bool { @terms.starts <= today }
+
+// Why part of a link stopped being held.
+pub type Cause = released | drifted | suspended | settled
+
+pub data Movement { link: Name, contract: Name, amount: Amount, cause: Cause }
+
+// How much of a contract these links take up.
+pub spec fn use_of(links: [Link], contract: Str) -> Int {
+  links.sum(link => if link.terms.contract == contract { link.held + link.settled } else { 0 })
 }
 
-// A request for a link, with the facts that decide it.
-pub data Proposal {
-  contract: read Contract,
-  forecast: read Forecast,
-  amount: Amount,
-  starts: Date,
-  today: Date,
-  is_suspended: Bool,
-  policy: read Policy,
+// How much of a contract these movements leave free to be linked again.
+pub spec fn freed(movements: [Movement], contract: Str) -> Int {
+  movements.sum(movement => {
+    if movement.contract == contract and movement.cause != :settled { movement.amount } else { 0 }
+  })
 }
 
-// Returns the most that fits both sides. If there are several objections, the first is given.
-pub fn Proposal.qualifying_amount(self) -> Amount fails Rejection {
-  claim if succeeds {
-    result == min(@amount, min(@contract.unlinked(), @forecast.room()))
+// The movements explain the whole change in each contract's use.
+pub spec fn accounts_for(movements: [Movement], before: [Link], after: [Link]) -> Bool {
+  every contract: Text {
+    use_of(after, contract) == use_of(before, contract) - freed(movements, contract)
+  }
+}
+
+// Whether the policy has the link at `a` give way before the one at `b`.
+spec fn goes_before(order: ReleaseOrder, links: [Link], a: Int, b: Int) -> Bool {
+  if not (0 <= a < links.size and 0 <= b < links.size) { return false }
+  first = links[a].terms.matures
+  second = links[b].terms.matures
+  match order {
+    :newest_first => a > b
+    :oldest_first => a < b
+    :latest_maturity_first => first > second or (first == second and a > b)
+    :earliest_maturity_first => first < second or (first == second and a > b)
+  }
+}
+
+// The same links, none of which holds more than it did.
+pub spec fn only_shrank(before: [Link], after: [Link]) -> Bool {
+  after.size == before.size and every at in 0..before.size {
+    after[at].terms == before[at].terms and after[at].held <= before[at].held
+  }
+}
+
+spec fn none_settled(before: [Link], after: [Link]) -> Bool {
+  after.size == before.size
+    and after.sum(link => link.settled) == before.sum(link => link.settled)
+    and every at in 0..before.size { after[at].settled == before[at].settled }
+}
+
+// No link gave anything up while one that goes before it kept something.
+spec fn is_in_order(before: [Link], after: [Link], order: ReleaseOrder) -> Bool {
+  after.size == before.size and every a in 0..before.size {
+    every b in 0..before.size {
+      if goes_before(order, before, a, b) and after[b].held < before[b].held { after[a].held == 0 }
+    }
+  }
+}
+
+// The links were cut down to `limit`, in the policy's order and no further.
+pub spec fn is_release(before: [Link], after: [Link], limit: Int, order: ReleaseOrder) -> Bool {
+  only_shrank(before, after)
+    and none_settled(before, after)
+    and is_in_order(before, after, order)
+    and after.sum(link => link.held) == min(before.sum(link => link.held), limit)
+}
+
+pub fn break_where(
+  edit links: List<Link>,
+  cause: Cause,
+  must_break: pure fn(Terms) -> Bool,
+) -> List<Movement> {
+  proved require cause != :settled
+  claim none_settled(old links, links)
+  claim only_shrank(old links, links) and every at, link in old links {
+    links[at].held == if must_break(link.terms) { 0 } else { link.held }
   }
 
-  claim succeeds
-    == (@today <= @starts
-      and not @is_suspended
-      and @contract.currency == @forecast.currency
-      and @starts <= @contract.matures
-      and @starts <= @forecast.expected_on(@today)
-      and @policy.is_close_enough(@contract.matures, @forecast.expected_on(@today))
-      and @contract.unlinked() > 0
-      and @forecast.room() > 0)
+  claim links.sum(link => link.held) <= (old links).sum(link => link.held)
+  claim accounts_for(result, old links, links)
 
-  if @starts < @today { fail :backdated }
-  if @is_suspended { fail :suspended }
-  if @contract.currency != @forecast.currency { fail :other_currency }
+  var movements = List<Movement>()
+  for at in 0..links.size {
+    invariant none_settled(old links, links)
+    invariant links.sum(link => link.held) <= (old links).sum(link => link.held)
+    invariant accounts_for(movements, old links, links)
 
-  paid = @forecast.expected_on(@today)
-  if @starts > @contract.matures or @starts > paid { fail :starts_too_late }
-  if not @policy.is_close_enough(@contract.matures, paid) { fail :too_far_apart }
+    held = links[at].held
+    if held > 0 and must_break(links[at].terms) { movements.push(links[at].give_up(held, cause)) }
+  }
 
-  if @contract.unlinked() == 0 { fail :contract_full }
-  room = @forecast.room()
-  if room == 0 { fail :trade_full }
-  min(@amount, min(@contract.unlinked(), room))
+  movements
+}
+
+pub fn can_settle(link: Link, policy: Policy, today: Date) -> Bool {
+  claim result
+    == (link.held > 0
+      and link.terms.starts <= today
+      and policy.is_close_enough(link.terms.matures, today))
+
+  link.held > 0 and link.has_started(today) and policy.is_close_enough(link.terms.matures, today)
+}
+
+// Uses the contract that matures first, since its link would be the first to drift too far.
+pub fn settle(
+  edit links: List<Link>,
+  amount: Amount,
+  policy: Policy,
+  today: Date,
+) -> List<Movement> {
+  claim only_shrank(old links, links) and every at, link in old links {
+    links[at].settled == link.settled or can_settle(link, policy, today)
+  }
+
+  claim links.sum(link => link.settled) <= (old links).sum(link => link.settled) + amount
+  claim accounts_for(result, old links, links)
+
+  var movements = List<Movement>(), left: Units = amount
+  while left > 0 {
+    invariant only_shrank(old links, links) and every at, link in old links {
+      links[at].settled == link.settled or can_settle(link, policy, today)
+    }
+
+    invariant links.sum(link => link.settled) + left
+      == (old links).sum(link => link.settled) + amount
+    invariant accounts_for(movements, old links, links)
+
+    at = next_to_settle(links, policy, today) else break
+    paid = min(links[at].held, left)
+    movements.push(links[at].give_up(paid, :settled))
+    left -= paid
+  }
+
+  movements
+}
+
+fn next_to_settle(links: [Link], policy: Policy, today: Date) -> Size? {
+  claim if result is some(at) { at < links.size and can_settle(links[at], policy, today) }
+
+  var next: Size? = none
+  for at, link in links {
+    invariant if next is some(best) { best < at and can_settle(links[best], policy, today) }
+
+    if not can_settle(link, policy, today) { continue }
+    if next is some(older) and links[older].terms.matures <= link.terms.matures { continue }
+    next = at
+  }
+
+  next
+}
+
+pub fn release(edit links: List<Link>, limit: Units, order: ReleaseOrder) -> List<Movement> {
+  claim is_release(old links, links, limit, order)
+  claim accounts_for(result, old links, links)
+
+  var movements = List<Movement>(), excess = max(links.sum(link => link.held) - limit, 0)
+  while excess > 0 {
+    invariant none_settled(old links, links)
+    invariant only_shrank(old links, links) and is_in_order(old links, links, order)
+    invariant links.sum(link => link.held) - excess
+      == min((old links).sum(link => link.held), limit)
+    invariant accounts_for(movements, old links, links)
+
+    at = next_to_release(links, order) else panic("the excess is part of what the links hold")
+    amount = min(links[at].held, excess)
+    movements.push(links[at].give_up(amount, :released))
+    excess -= amount
+  }
+
+  movements
+}
+
+fn next_to_release(links: [Link], order: ReleaseOrder) -> Size? {
+  claim if result is some(next) {
+    next < links.size and links[next].held > 0 and every other in 0..links.size {
+      if goes_before(order, links, other, next) { links[other].held == 0 }
+    }
+  }
+
+  var next: Size? = none
+  for at, link in links {
+    invariant if next is some(best) {
+      best < at and links[best].held > 0 and every other in 0..at {
+        if goes_before(order, links, other, best) { links[other].held == 0 }
+      }
+    } else {
+      every other in 0..at { links[other].held == 0 }
+    }
+
+    if link.held == 0 { continue }
+    if next is some(older) and not overtakes(order, link.terms, links[older].terms) { continue }
+    next = at
+  }
+
+  next
+}
+
+fn overtakes(order: ReleaseOrder, newer: Terms, older: Terms) -> Bool {
+  match order {
+    :newest_first => true
+    :oldest_first => false
+    :latest_maturity_first => newer.matures >= older.matures
+    :earliest_maturity_first => newer.matures <= older.matures
+  }
+}
+
+fn Link.give_up(edit self, amount: Amount, cause: Cause) -> Movement {
+  require amount <= @held
+
+  @held -= amount
+  if cause == :settled { @settled += amount }
+  Movement { link: @terms.id, contract: @terms.contract, amount, cause }
 }

@@ -1,6 +1,6 @@
 // What is covered, what is exposed and what needs attention, on a book's current day.
 import time { Date }
-import ./forecasts { Forecast, Link }
+import ./forecasts { Forecast }
 import ./hedges { Book }
 import ./ledger { Contract }
 import ./units { Amount, Currency, Name, Units }
