@@ -224,3 +224,22 @@ test "closing out leaves a contract's links, and nothing more to link" {
   expect book.decide(1, link("L2", "C", "F", 1)) == [:rejected("L2", :contract_full)]
   expect book.held("F") == [70]
 }
+
+test "the longest tolerances work at the end of the calendar" {
+  longest = 3_652_425
+  policy = Policy {
+    ..usual_policy,
+    max_gap_days: longest,
+    max_delay_days: longest,
+    failures_to_suspend: 1,
+    suspension_days: longest,
+  }
+
+  last = time.days_between(day(0), Date { year: 9999, month: 12, day: 31 })
+  var book = book_with(
+    [forecast("F", 100, last), contract("C", 100, last), link("L", "C", "F", 100, last)],
+    policy,
+  )
+  book.record(day(last), resize("F", 10))
+  expect book.held("F") == [10] and book.is_suspended("Metals")
+}
