@@ -86,6 +86,15 @@ pub fn Forecast.apply(edit self, change: Change, policy: Policy, today: Date) ->
     }
   }
 
+  // A link that's still close enough keeps all that it holds, unless a suspension stops its start.
+  claim if change is :delay(_) | :new_day(_) {
+    every at, link in old @links {
+      @links[at].held == link.held
+        or not policy.is_close_enough(link.terms.matures, @expected_on(today))
+        or (change is :new_day(true) and link.terms.starts == today)
+    }
+  }
+
   claim if change is :resize(expected) {
     is_release(old @links, @links, expected - @invoiced, policy.release_order)
   }
