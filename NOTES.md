@@ -22,3 +22,36 @@ SPEC.md is a short brief. These are the choices that the owner is most likely to
 5. A link that has drifted too far covers nothing, and never comes back.
 6. No link takes effect for a department while it's suspended.
 7. Every unit that is still to be paid is reported as either covered or exposed.
+
+## Other rules
+- What time alone brings about on a day (a break, a failure, a link's start) comes before that day's
+  events. Events of one day take effect in the order that they're written.
+- A link is turned down if it's backdated, its department is suspended, the currencies differ, it
+  would start after maturity or after the expected payment, the dates are too far apart, or either
+  side is full. The history goes on, and the link's id can be used again.
+- A link that starts later takes up room on both sides at once. It's broken if its department is
+  suspended on the day that it would start.
+- An overdue trade stays open until it's invoiced or canceled, and is taken to be due today. So it
+  drifts and can fail even if nobody reports a delay.
+- A delay may also bring a payment forward, and a resize may also enlarge or reopen a shipment. Links
+  never grow back.
+- A shipment's unlinked part shrinks first. Where maturities tie, the newer link gives way. A link's
+  age is its place in the history, and not its start date.
+- An invoice is settled by links that have started and whose contracts mature within `max_gap_days`
+  of it, earliest maturity first and then oldest first. The rest is paid unhedged, and links that no
+  longer fit are released in the policy's order.
+- An invoice may exceed what was expected, or come after a cancellation. The excess is unhedged.
+- What a link releases or loses can be linked again until its contract matures. What it settles is
+  spent.
+- A forecast fails at most once, for good, and that alone breaks none of its links. It doesn't fail
+  for lateness if the unpaid remainder could be canceled within `max_shrink_percent`, so at 100 no
+  forecast ever fails.
+- The failure window and a suspension both count the day of the latest failure as one of their days.
+  A further failure that reaches the count starts the suspension afresh.
+- A contract needs attention for any unlinked part, even after maturity, until that's closed out. It
+  also does for what its links still hold, from `warning_days` before maturity.
+- Ids and department names are compared exactly, so "Metals" and "metals" are two departments.
+  Forecasts, contracts and links each have their own ids. A currency is any three capital letters.
+- A mistake anywhere in the history stops the report, even if it's after `--as-of`: a malformed line,
+  an unknown field or id, a repeated id, a date out of order, a due date or maturity that has already
+  passed, a resize below what's been invoiced, or an amount that doesn't fit in 63 bits.
