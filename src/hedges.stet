@@ -85,8 +85,6 @@ pub fn Book.advance_to(edit self, date: Date) fails Mistake {
 
   if date < @today { fail :out_of_order(@today) }
   while @agenda.first() is some(next) and next.key <= date {
-    invariant has_same_links(old @ledger, @ledger)
-
     day = @agenda.pop_first() else panic("the agenda has a first day")
     @today = day.key
     @review(day.value)

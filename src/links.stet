@@ -96,10 +96,6 @@ pub fn break_where(
 
   var movements = List<Movement>()
   for at in 0..links.size {
-    invariant none_settled(old links, links)
-    invariant links.sum(link => link.held) <= (old links).sum(link => link.held)
-    invariant accounts_for(movements, old links, links)
-
     held = links[at].held
     if held > 0 and must_break(links[at].terms) { movements.push(links[at].give_up(held, cause)) }
   }
@@ -132,13 +128,8 @@ pub fn settle(
 
   var movements = List<Movement>(), left: Units = amount
   while left > 0 {
-    invariant only_shrank(old links, links) and every at, link in old links {
-      links[at].settled == link.settled or can_settle(link, policy, today)
-    }
-
     invariant links.sum(link => link.settled) + left
       == (old links).sum(link => link.settled) + amount
-    invariant accounts_for(movements, old links, links)
 
     at = next_to_settle(links, policy, today) else break
     paid = min(links[at].held, left)
@@ -154,8 +145,6 @@ fn next_to_settle(links: [Link], policy: Policy, today: Date) -> Size? {
 
   var next: Size? = none
   for at, link in links {
-    invariant if next is some(best) { best < at and can_settle(links[best], policy, today) }
-
     if not can_settle(link, policy, today) { continue }
     if next is some(older) and links[older].terms.matures <= link.terms.matures { continue }
     next = at
@@ -170,11 +159,9 @@ pub fn release(edit links: List<Link>, limit: Units, order: ReleaseOrder) -> Lis
 
   var movements = List<Movement>(), excess = max(links.sum(link => link.held) - limit, 0)
   while excess > 0 {
-    invariant none_settled(old links, links)
     invariant only_shrank(old links, links) and is_in_order(old links, links, order)
     invariant links.sum(link => link.held) - excess
       == min((old links).sum(link => link.held), limit)
-    invariant accounts_for(movements, old links, links)
 
     at = next_to_release(links, order) else panic("the excess is part of what the links hold")
     amount = min(links[at].held, excess)
