@@ -1,4 +1,5 @@
 // These tests run the real main on a simulated machine.
+import system { FakeDisk, FakeEnv, FakeLog, FakeStdout }
 import server/scenarios { CommandResult, run_command, write_file }
 
 const example_policy: [u8] = embed "../example/policy.json"
@@ -37,4 +38,19 @@ test "bad input prints no report" with scenarios {
       == CommandResult { exit_code: 2, stderr: "hedges: \"x\": no such file or folder\n" }
     expect run_command("policy history --as-of 2027-02-30").exit_code == 2
   })
+}
+
+test "a report that's lost ends with its own exit code" {
+  var env = FakeEnv.new(), disk = FakeDisk.new(), stdout = FakeStdout.new()
+  env.arguments = ["policy", "history", "--as-of", "2027-03-31"]
+  disk.files["policy"] = example_policy
+  disk.files["history"] = example_history
+  (is_lost, expected) = each((false, 0), (true, 3))
+  stdout.lost = is_lost
+  with Env = take env,
+      Fs, Disk, FileInfo, FileControl = take disk,
+      Stdout, Console = take stdout,
+      Log = FakeLog.new() {
+    expect Int(main()) == expected
+  }
 }

@@ -1,5 +1,8 @@
 import ./events { NewForecast }
-import ./helpers { book_with, cancel, close_out, contract, day, forecast, invoice, link, trade }
+import ./helpers {
+  book_with, cancel, close_out, contract, day, forecast, invoice, link, trade, usual_policy,
+}
+import ./policy { Policy }
 
 fn concerns(book: Book) -> List<(Int, Concern)> {
   Standing.of(book).attention.map(item => (Int(item.amount), item.concern))
@@ -49,4 +52,31 @@ test "a suspension is listed until it ends" {
   expect Standing.of(book).suspensions == [Suspension { department: "Metals", ends: day(20) }]
   book.advance_to(day(20))
   expect Standing.of(book).suspensions.is_empty()
+}
+
+test "a contract needs attention for all that its links hold, over all trades" {
+  var book = book_with([
+    forecast("F", 100),
+    forecast("G", 100),
+    contract("C", 70),
+    link("L1", "C", "F", 10),
+    link("L2", "C", "F", 20),
+    link("L3", "C", "G", 40),
+  ])
+  book.advance_to(day(45))
+  expect concerns(book) == [(70, :maturing)]
+}
+
+test "suspensions are listed by department, whichever began first" {
+  var book = Book.new(Policy { ..usual_policy, failures_to_suspend: 1 })
+  for on, name in ["Metals", "Softs", "Grain"] {
+    book.record(day(on), forecast(name, 1, department: name))
+    book.record(day(on), cancel(name))
+  }
+
+  expect Standing.of(book).suspensions == [
+    Suspension { department: "Grain", ends: day(22) },
+    Suspension { department: "Metals", ends: day(20) },
+    Suspension { department: "Softs", ends: day(21) },
+  ]
 }

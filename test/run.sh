@@ -24,3 +24,10 @@ grep -qF 'line 1' err
 
 expect_exit 2 "$PROGRAM" policy.json missing --as-of 2027-03-31
 grep -qF 'no such file or folder' err
+
+# A report that can't be written mustn't look like a success.
+to_full_disk() { "$@" > /dev/full; }
+if [ -c /dev/full ]; then
+  expect_exit 3 to_full_disk "$PROGRAM" policy.json history.jsonl --as-of 2027-03-31
+  grep -qF 'the output is incomplete' err
+fi
