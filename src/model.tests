@@ -2,14 +2,16 @@
 // library's rules. It keeps no totals and no agenda: it lives through every day, and moves money
 // one unit at a time.
 import random
-import ./events { Event, NewContract }
-import ./helpers { cancel, close_out, contract, day, delay, forecast, invoice, link, resize }
+import ./events { Event, NewContract, NewForecast }
+import ./helpers { cancel, close_out, day, delay, invoice, link, resize }
 import ./hedges { Book }
 import ./policy { Policy, ReleaseOrder }
-import ./standing { Standing }
+import ./standing { Attention, Concern, LiveLink, Standing, Suspension, Total }
+import ./units { Currency }
 
 data Trade {
   department: Int,
+  currency: Currency,
   first_due: Int,
   due: Int,
   largest: Int,
@@ -18,7 +20,7 @@ data Trade {
   failed_on: Int? = none,
 }
 
-data Deal { amount: Int, matures: Int, is_foreign: Bool }
+data Deal { amount: Int, matures: Int, currency: Currency }
 data Hedge { id: Text, trade: Int, deal: Int, starts: Int, held: Int, settled: Int = 0 }
 
 data Model {
@@ -116,7 +118,7 @@ fn Model.link(edit self, take hedge: Hedge) {
   qualifies = room > 0
     and @today <= hedge.starts <= min(payday, @deals[hedge.deal].matures)
     and @is_near(hedge.deal, payday)
-    and not @deals[hedge.deal].is_foreign
+    and @deals[hedge.deal].currency == @trades[hedge.trade].currency
     and not @is_suspended(hedge.trade)
   if qualifies { @hedges.push(Hedge { ..hedge, held: min(hedge.held, room) }) }
 }
@@ -140,19 +142,32 @@ fn Model.invent(edit self, edit rng: random.Rng, step: Int) -> Event {
   deal = max(@deals.size - 1 - rng.below(3), 0)
   amount = 1 + rng.below(12)
   date = @today + rng.below(10)
+  currency: Currency = if rng.below(10) == 0 { "CHF" } else { "EUR" }
   match kind {
     0 | 1 => {
       department = rng.below(2)
       size = amount * 2
-      @trades.push(Trade { department, first_due: date, due: date, largest: size, left: size })
-      forecast("F{@trades.size - 1}", size, date, "D{department}")
+      @trades.push(Trade {
+        department,
+        currency,
+        first_due: date,
+        due: date,
+        largest: size,
+        left: size,
+      })
+
+      id = "F{@trades.size - 1}"
+      :forecast(NewForecast {
+        id,
+        department: "D{department}",
+        currency,
+        amount: size,
+        due: day(date),
+      })
     }
     2..=4 => {
-      id = "C{@deals.size}"
-      is_foreign = rng.below(10) == 0
-      @deals.push(Deal { amount, matures: date, is_foreign })
-      if not is_foreign { return contract(id, amount, date) }
-      :contract(NewContract { id, currency: "JPY", amount, matures: day(date) })
+      @deals.push(Deal { amount, matures: date, currency })
+      :contract(NewContract { id: "C{@deals.size - 1}", currency, amount, matures: day(date) })
     }
     5..=12 => {
       starts = if rng.below(2) == 0 { @today } else { @today - 1 + rng.below(5) }
@@ -186,34 +201,108 @@ fn Model.invent(edit self, edit rng: random.Rng, step: Int) -> Event {
   }
 }
 
+fn Model.standing(self) -> Standing {
+  var trades = List<standing.Trade>(), links = List<LiveLink>()
+  for at in List.filled_by(@trades.size, at => at).sorted_by(at => (@trades[at].due, at)) {
+    trade = @trades[at]
+    if trade.left == 0 { continue }
+
+    var covered = 0
+    for hedge in @live(at).map(live => @hedges[live]) {
+      if hedge.starts <= @today { covered += hedge.held }
+      links.push(LiveLink {
+        id: hedge.id,
+        forecast: "F{at}",
+        contract: "C{hedge.deal}",
+        starts: day(hedge.starts),
+        held: hedge.held,
+      })
+    }
+
+    trades.push(standing.Trade {
+      id: "F{at}",
+      department: "D{trade.department}",
+      currency: trade.currency,
+      due: day(trade.due),
+      covered,
+      exposed: trade.left - covered,
+    })
+  }
+
+  var currencies = List<Total>()
+  for currency in ["CHF", "EUR"] {
+    open = trades.filter(trade => trade.currency == currency)
+    if open.is_empty() { continue }
+    covered = open.sum(trade => trade.covered)
+    currencies.push(Total { currency, covered, exposed: open.sum(trade => trade.exposed) })
+  }
+
+  var suspensions = List<Suspension>()
+  for department, until in @suspended_until {
+    if @today < until {
+      suspensions.push(Suspension { department: "D{department}", ends: day(until) })
+    }
+  }
+
+  Standing { as_of: day(@today), currencies, trades, links, attention: @attention(), suspensions }
+}
+
+fn Model.attention(self) -> List<Attention> {
+  var items = List<Attention>()
+  for at in List.filled_by(@deals.size, at => at).sorted_by(at => (@deals[at].matures, at)) {
+    deal = @deals[at]
+    held = @hedges.filter(hedge => hedge.deal == at).sum(hedge => hedge.held)
+    concerns: List<(Concern, Int)> = if @today >= deal.matures {
+      [(:matured_unlinked, @spare(at)), (:awaiting_invoice, held)]
+    } else if @today >= deal.matures - @policy.warning_days {
+      [(:unlinked, @spare(at)), (:maturing, held)]
+    } else {
+      [(:unlinked, @spare(at))]
+    }
+
+    for (concern, amount) in concerns {
+      if amount == 0 { continue }
+      items.push(Attention {
+        contract: "C{at}",
+        currency: deal.currency,
+        matures: day(deal.matures),
+        amount,
+        concern,
+      })
+    }
+  }
+
+  items
+}
+
 fn expect_agreement(book: Book, model: Model) {
-  standing = Standing.of(book)
-  var all_covered = 0
+  expect Standing.of(book) == model.standing()
   for at, trade in model.trades {
     hedges = model.hedges.filter(hedge => hedge.trade == at)
     links = book.ledger.forecasts["F{at}"].links
     expect links.map(real => "{real.terms.id} {real.held} {real.settled}")
       == hedges.map(hedge => "{hedge.id} {hedge.held} {hedge.settled}")
     expect book.is_suspended("D{trade.department}") == model.is_suspended(at)
-
-    covered = hedges.filter(hedge => hedge.starts <= model.today).sum(hedge => hedge.held)
-    reported = standing.trades.first_where(open => open.id == "F{at}")
-    expect reported.map(open => (Int(open.covered), Int(open.exposed)))
-      == if trade.left > 0 { some((covered, trade.left - covered)) } else { none }
-    all_covered += covered
   }
 
-  expect standing.currencies.sum(total => Int(total.covered)) == all_covered
-  expect standing.currencies.sum(total => Int(total.exposed))
-    == model.trades.sum(trade => trade.left) - all_covered
   expect book.journal.filter(entry => entry.decision is :failed(_, _)).map(entry => entry.on)
     == model.trades.filter_map(trade => trade.failed_on).sorted().map(on => day(on))
+}
 
-  for at in 0..model.deals.size {
-    items = standing.attention.filter(item => item.contract == "C{at}")
-    unlinked = items.filter(item => item.concern is :unlinked | :matured_unlinked)
-    expect unlinked.sum(item => item.amount) == model.spare(at)
+// A reader who adds up the journal arrives at what each link holds and has settled.
+fn expect_journal_to_add_up(book: Book, model: Model) {
+  var balances = Map<Text, (Int, Int)>()
+  for entry in book.journal {
+    if entry.decision is :linked(id, amount, _) { balances[id] = (amount, 0) }
+    if entry.decision is :moved(movement) {
+      edit balance = balances[movement.link]
+      balance.0 -= movement.amount
+      if movement.cause == :settled { balance.1 += movement.amount }
+    }
   }
+
+  expect balances == Map.of(model.hedges, hedge => (hedge.id, (hedge.held, hedge.settled)))
+  expect book.journal.map(entry => entry.on).is_sorted()
 }
 
 fn any_policy(edit rng: random.Rng) -> Policy {
@@ -245,5 +334,16 @@ test "the library agrees with a plain model after every event" {
       book.record(day(model.today), event)
       expect_agreement(book, model)
     }
+
+    // Then nothing more is reported, and every open trade becomes overdue.
+    for _ in 0..20 {
+      model.next_day()
+      if rng.below(3) > 0 { continue }
+      book.advance_to(day(model.today))
+      expect_agreement(book, model)
+    }
+
+    book.advance_to(day(model.today))
+    expect_journal_to_add_up(book, model)
   }
 }
