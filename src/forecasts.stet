@@ -2,8 +2,8 @@
 import time { Date }
 import ./events { NewForecast }
 import ./links {
-  Link, Movement, Terms, accounts_for, break_where, can_settle, is_release, only_shrank, release,
-  settle,
+  Link, Movement, Terms, accounts_for, break_where, is_release, is_release_of_rest, is_settlement,
+  only_shrank, release, settle,
 }
 import ./policy { Policy, ReleaseOrder }
 import ./units { Amount, Currency, Name, Units }
@@ -99,6 +99,11 @@ pub fn Forecast.apply(edit self, change: Change, policy: Policy, today: Date) ->
     is_release(old @links, @links, expected - @invoiced, policy.release_order)
   }
 
+  claim if change is :invoice(amount) {
+    is_settlement(old @links, @links, amount, policy, today)
+      and is_release_of_rest(old @links, @links, @expected - @invoiced, policy.release_order)
+  }
+
   match change {
     :delay(due) => {
       @due = due
@@ -144,10 +149,9 @@ fn Forecast.resize(edit self, expected: Units, order: ReleaseOrder) -> List<Move
 // is left than they may hold, as if it had shrunk.
 fn Forecast.invoice(edit self, amount: Amount, policy: Policy, today: Date) -> List<Movement> {
   claim @invoiced == old @invoiced + amount and @expected == max(old @expected, @invoiced)
-  claim only_shrank(old @links, @links) and every at, link in old @links {
-    @links[at].settled == link.settled or can_settle(link, policy, today)
-  }
-
+  claim only_shrank(old @links, @links)
+  claim is_settlement(old @links, @links, amount, policy, today)
+  claim is_release_of_rest(old @links, @links, @expected - @invoiced, policy.release_order)
   claim accounts_for(result, old @links, @links)
 
   invoiced = @invoiced + amount

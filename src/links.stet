@@ -63,11 +63,12 @@ spec fn none_settled(before: [Link], after: [Link]) -> Bool {
     and every at in 0..before.size { after[at].settled == before[at].settled }
 }
 
-// No link gave anything up while one that goes before it kept something.
+// No link released anything while one that goes before it kept something.
 spec fn is_in_order(before: [Link], after: [Link], order: ReleaseOrder) -> Bool {
   after.size == before.size and every a in 0..before.size {
     every b in 0..before.size {
-      if goes_before(order, before, a, b) and after[b].held < before[b].held { after[a].held == 0 }
+      has_released = after[b].held + after[b].settled < before[b].held + before[b].settled
+      if has_released and goes_before(order, before, a, b) { after[a].held == 0 }
     }
   }
 }
@@ -78,6 +79,73 @@ pub spec fn is_release(before: [Link], after: [Link], limit: Int, order: Release
     and none_settled(before, after)
     and is_in_order(before, after, order)
     and after.sum(link => link.held) == min(before.sum(link => link.held), limit)
+}
+
+// How much more the links have settled than they had.
+pub spec fn newly_settled(before: [Link], after: [Link]) -> Int {
+  after.sum(link => link.settled) - before.sum(link => link.settled)
+}
+
+// What the links still held after settling an invoice was cut down to `limit`, in the policy's
+// order and no further.
+pub spec fn is_release_of_rest(
+  before: [Link],
+  after: [Link],
+  limit: Int,
+  order: ReleaseOrder,
+) -> Bool {
+  rest = before.sum(link => link.held) - newly_settled(before, after)
+  is_in_order(before, after, order) and after.sum(link => link.held) == min(rest, limit)
+}
+
+// Whether the link at `a` is used for an invoice before the one at `b`.
+spec fn settles_before(links: [Link], a: Int, b: Int) -> Bool {
+  if not (0 <= a < links.size and 0 <= b < links.size) { return false }
+  first = links[a].terms.matures
+  second = links[b].terms.matures
+  first < second or (first == second and a < b)
+}
+
+spec fn is_used_up(before: Link, after: Link) -> Bool {
+  after.settled == before.settled + before.held
+}
+
+// Only links that can settle did so, out of what they held, and each only after those before it.
+spec fn is_settled_in_order(before: [Link], after: [Link], policy: Policy, today: Date) -> Bool {
+  after.size == before.size and every b in 0..before.size {
+    after[b].settled == before[b].settled
+      or (can_settle(before[b], policy, today)
+        and before[b].settled < after[b].settled <= before[b].settled + before[b].held
+        and every a in 0..before.size {
+          if settles_before(before, a, b) and can_settle(before[a], policy, today) {
+            is_used_up(before[a], after[a])
+          }
+        })
+  }
+}
+
+// The links paid as much of `amount` as they could, in order.
+pub spec fn is_settlement(
+  before: [Link],
+  after: [Link],
+  amount: Int,
+  policy: Policy,
+  today: Date,
+) -> Bool {
+  is_settled_in_order(before, after, policy, today)
+    and newly_settled(before, after) <= amount
+    and (newly_settled(before, after) == amount or every at in 0..before.size {
+      if can_settle(before[at], policy, today) { is_used_up(before[at], after[at]) }
+    })
+}
+
+// Each link has settled all that it no longer holds.
+spec fn none_released(before: [Link], after: [Link]) -> Bool {
+  after.size == before.size
+    and after.sum(link => link.held) == before.sum(link => link.held) - newly_settled(before, after)
+    and every at in 0..before.size {
+      after[at].held + after[at].settled == before[at].held + before[at].settled
+    }
 }
 
 pub fn break_where(
@@ -119,15 +187,14 @@ pub fn settle(
   policy: Policy,
   today: Date,
 ) -> List<Movement> {
-  claim only_shrank(old links, links) and every at, link in old links {
-    links[at].settled == link.settled or can_settle(link, policy, today)
-  }
-
-  claim links.sum(link => link.settled) <= (old links).sum(link => link.settled) + amount
+  claim only_shrank(old links, links) and none_released(old links, links)
+  claim is_settlement(old links, links, amount, policy, today)
   claim accounts_for(result, old links, links)
 
   var movements = List<Movement>(), left: Units = amount
   while left > 0 {
+    invariant only_shrank(old links, links) and none_released(old links, links)
+    invariant is_settled_in_order(old links, links, policy, today)
     invariant links.sum(link => link.settled) + left
       == (old links).sum(link => link.settled) + amount
 
@@ -140,11 +207,31 @@ pub fn settle(
   movements
 }
 
+// Of the first `count` links, `next` is the first to be used, or none if none of them can be.
+spec fn is_next_to_settle(
+  next: Size?,
+  links: [Link],
+  count: Int,
+  policy: Policy,
+  today: Date,
+) -> Bool {
+  count <= links.size
+    and if next is some(best) {
+      best < count and can_settle(links[best], policy, today) and every other in 0..count {
+        if settles_before(links, other, best) { not can_settle(links[other], policy, today) }
+      }
+    } else {
+      every other in 0..count { not can_settle(links[other], policy, today) }
+    }
+}
+
 fn next_to_settle(links: [Link], policy: Policy, today: Date) -> Size? {
-  claim if result is some(at) { at < links.size and can_settle(links[at], policy, today) }
+  claim is_next_to_settle(result, links, links.size, policy, today)
 
   var next: Size? = none
   for at, link in links {
+    invariant is_next_to_settle(next, links, at, policy, today)
+
     if not can_settle(link, policy, today) { continue }
     if next is some(older) and links[older].terms.matures <= link.terms.matures { continue }
     next = at
