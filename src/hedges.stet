@@ -5,7 +5,9 @@ import ./departments { Department }
 import ./events { Event, NewForecast, NewLink }
 import ./forecasts { Change, Forecast }
 import ./journal { Decision, Entry }
-import ./ledger { Contract, Ledger, adds_links_from, has_same_links }
+import ./ledger {
+  Contract, Deal, Ledger, adds_links_from, deal_of, has_same_contracts, has_same_links,
+}
 import ./links { Terms }
 import ./policy { Policy }
 import ./proposals { Proposal }
@@ -47,8 +49,33 @@ pub type Book {
   // The forecasts to look at again on each later day, because time alone may change them then.
   agenda: SortedMap<Date, Set<Name>> = SortedMap.new(),
 }
+  claim every method except [record, carry_out] {
+    has_same_contracts(old @ledger.contracts, @ledger.contracts)
+  }
 
 pub fn Book.new(take policy: Policy) -> Book { Book { policy } }
+
+// A contract is entered as it was recorded, and once only. After that only a close-out changes it,
+// by lowering its amount to what's linked.
+spec fn contracts_follow(
+  event: Event,
+  before: Map<Name, Contract>,
+  after: Map<Name, Contract>,
+) -> Bool {
+  every id: Text {
+    was = deal_of(before, id)
+    now = deal_of(after, id)
+    match event {
+      :contract(new) if new.id == id => was is none
+        and now == Deal { currency: new.currency, matures: new.matures, amount: new.amount }
+      :close_out(closing) if closing.contract == id => was is some(deal)
+        and after.get(id) is some(contract)
+        and contract.linked <= deal.amount
+        and now == Deal { ..deal, amount: contract.linked }
+      else => now == was
+    }
+  }
+}
 
 // Events come in date order, and those of one day take effect in the order that they're recorded.
 pub fn Book.record(edit self, on: Date, event: Event) fails Mistake {
@@ -56,25 +83,13 @@ pub fn Book.record(edit self, on: Date, event: Event) fails Mistake {
 
   // A new link never takes effect in the past, and an existing one is never redated.
   claim adds_links_from(on, old @ledger, @ledger)
+  claim if succeeds {
+    contracts_follow(event, old @ledger.contracts, @ledger.contracts)
+  }
 
   @check(on, event)
   @advance_to(on)
-  match event {
-    :forecast(new) => @add_forecast(new)
-    :contract(new) => @ledger.add_contract(new.id, new.currency, new.amount, new.matures)
-    :link(request) => @link(request)
-    :delay(delay) => @change(delay.forecast, :delay(delay.due))
-    :resize(resize) => @change(resize.forecast, :resize(resize.amount))
-    :cancel(cancel) => @cancel_rest(cancel.forecast)
-    :invoice(invoice) => {
-      @change(invoice.forecast, :invoice(invoice.amount))
-      if invoice.is_final { @cancel_rest(invoice.forecast) }
-    }
-    :close_out(closing) => {
-      amount = @ledger.close_out(closing.contract)
-      @note(:closed_out(closing.contract, amount))
-    }
-  }
+  @carry_out(event)
 }
 
 // Lets time pass, which it never does backward. What falls due on a day happens before its events.
@@ -149,6 +164,29 @@ fn Book.forecast(self, id: Name) -> read Forecast fails Mistake {
 
 fn Book.contract(self, id: Name) -> read Contract fails Mistake {
   @ledger.contracts.get(id) else fail :unknown_contract(id)
+}
+
+// Applies an event that has passed its check, on the book's current day.
+fn Book.carry_out(edit self, event: Event) {
+  claim adds_links_from(@today, old @ledger, @ledger)
+  claim contracts_follow(event, old @ledger.contracts, @ledger.contracts)
+
+  match event {
+    :forecast(new) => @add_forecast(new)
+    :contract(new) => @ledger.add_contract(new.id, new.currency, new.amount, new.matures)
+    :link(request) => @link(request)
+    :delay(delay) => @change(delay.forecast, :delay(delay.due))
+    :resize(resize) => @change(resize.forecast, :resize(resize.amount))
+    :cancel(cancel) => @cancel_rest(cancel.forecast)
+    :invoice(invoice) => {
+      @change(invoice.forecast, :invoice(invoice.amount))
+      if invoice.is_final { @cancel_rest(invoice.forecast) }
+    }
+    :close_out(closing) => {
+      amount = @ledger.close_out(closing.contract)
+      @note(:closed_out(closing.contract, amount))
+    }
+  }
 }
 
 fn Book.add_forecast(edit self, new: NewForecast) {

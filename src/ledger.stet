@@ -17,6 +17,32 @@ pub type Ledger {
   // A contract's total is the sum of its links, over all trades, and never exceeds its amount.
   claim every id: Text { linked_to(@contracts, id) == total_use(@forecasts, id) }
   claim every _, contract in @contracts { contract.linked <= contract.amount }
+  // A link's maturity is its contract's, and that contract is in the trade's currency.
+  claim every _, trade in @forecasts {
+    every link in trade.links { is_backed(@contracts, link.terms, trade.currency) }
+  }
+  // A contract stays as it was recorded, except that a close-out lowers its amount.
+  claim every method except [add_contract, close_out] {
+    has_same_contracts(old @contracts, @contracts)
+  }
+
+spec fn is_backed(contracts: Map<Name, Contract>, terms: Terms, currency: Str) -> Bool {
+  contracts.get(terms.contract) is some(contract)
+    and contract.matures == terms.matures
+    and contract.currency == currency
+}
+
+// The part of a contract that doesn't depend on its links.
+pub spec data Deal { currency: Currency, matures: Date, amount: Int }
+
+pub spec fn deal_of(contracts: Map<Name, Contract>, id: Str) -> Deal? {
+  contract = try contracts.get(id)
+  Deal { currency: contract.currency, matures: contract.matures, amount: contract.amount }
+}
+
+pub spec fn has_same_contracts(before: Map<Name, Contract>, after: Map<Name, Contract>) -> Bool {
+  every id: Text { deal_of(after, id) == deal_of(before, id) }
+}
 
 spec fn linked_to(contracts: Map<Name, Contract>, id: Str) -> Int {
   if contracts.get(id) is some(contract) { contract.linked } else { 0 }
@@ -55,6 +81,14 @@ pub fn Ledger.new() -> Ledger { Ledger {} }
 
 pub fn Ledger.add_contract(edit self, id: Name, currency: Currency, amount: Amount, matures: Date) {
   require not @contracts.has(id)
+  claim every other: Text {
+    deal_of(@contracts, other)
+      == if other == id {
+        some(Deal { currency, matures, amount })
+      } else {
+        deal_of(old @contracts, other)
+      }
+  }
 
   @contracts[id] = Contract { currency, matures, amount }
 }
@@ -68,7 +102,9 @@ pub fn Ledger.add_forecast(edit self, id: Name, take forecast: Forecast) {
 pub fn Ledger.add_link(edit self, forecast: Name, take terms: Terms) {
   proved require @contracts.get(terms.contract) is some(contract)
     and terms.amount <= contract.unlinked()
-  proved require @forecasts.get(forecast) is some(trade) and terms.amount <= trade.room()
+  proved require @forecasts.get(forecast) is some(trade)
+    and terms.amount <= trade.room()
+    and is_backed(@contracts, terms, trade.currency)
   claim adds_links_from(old terms.starts, old self, self)
 
   @contracts[terms.contract].linked += terms.amount
@@ -101,6 +137,7 @@ pub fn Ledger.apply(
 fn give_back(edit contracts: Map<Name, Contract>, movements: [Movement]) {
   proved require every _, contract in contracts { contract.linked <= contract.amount }
   claim every _, contract in contracts { contract.linked <= contract.amount }
+  claim has_same_contracts(old contracts, contracts)
   claim every id: Text {
     linked_to(contracts, id) == linked_to(old contracts, id) - freed(movements, id)
   }
