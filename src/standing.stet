@@ -46,7 +46,67 @@ pub data Attention {
 // `ends` is the first day on which links are allowed again, or none if the calendar ends first.
 pub data Suspension { department: Name, ends: Date? }
 
+// Only links that have taken effect give cover, and all the rest of the trade is exposed.
+spec fn cover(forecast: Forecast, today: Date) -> Int {
+  forecast.links.sum(link => if link.terms.starts <= today { link.held } else { 0 })
+}
+
+spec fn exposure(forecast: Forecast, today: Date) -> Int {
+  forecast.expected - forecast.invoiced - cover(forecast, today)
+}
+
+spec fn describes(trade: Trade, forecast: Forecast, today: Date) -> Bool {
+  trade.covered == cover(forecast, today)
+    and trade.exposed == exposure(forecast, today)
+    and trade.currency == forecast.currency
+    and trade.department == forecast.department
+    and trade.due == forecast.due
+}
+
+// Each trade that has something left to pay is listed once, with its own figures, and no other is.
+spec fn lists_open_trades(trades: [Trade], forecasts: Map<Name, Forecast>, today: Date) -> Bool {
+  trades.all(
+    trade => forecasts.get(trade.id) is some(forecast) and describes(trade, forecast, today)
+  )
+    and every id: Text {
+      is_open = forecasts.get(id) is some(forecast) and forecast.invoiced < forecast.expected
+      trades.count(trade => trade.id == id) == if is_open { 1 } else { 0 }
+    }
+}
+
+// The cover and the exposure of all the book's trades in one currency.
+spec fn cover_in(currency: Str, book: Book) -> Int {
+  book.ledger.forecasts.values()
+    .sum(forecast => if forecast.currency == currency { cover(forecast, book.today) } else { 0 })
+}
+
+spec fn exposure_in(currency: Str, book: Book) -> Int {
+  book.ledger.forecasts.values()
+    .sum(forecast => if forecast.currency == currency { exposure(forecast, book.today) } else { 0 })
+}
+
+spec fn covered_by(trades: [Trade], currency: Str) -> Int {
+  trades.sum(trade => if trade.currency == currency { trade.covered } else { 0 })
+}
+
+spec fn exposed_by(trades: [Trade], currency: Str) -> Int {
+  trades.sum(trade => if trade.currency == currency { trade.exposed } else { 0 })
+}
+
+// The currency has one total, with these figures. It may have none if they're both zero.
+spec fn reports(totals: [Total], currency: Str, covered: Int, exposed: Int) -> Bool {
+  totals.count(total => total.currency == currency) <= 1
+    and totals.sum(total => if total.currency == currency { total.covered } else { 0 }) == covered
+    and totals.sum(total => if total.currency == currency { total.exposed } else { 0 }) == exposed
+}
+
 pub fn Standing.of(book: Book) -> Standing {
+  // Every unit that's still to be paid is reported once, as either covered or exposed.
+  claim lists_open_trades(result.trades, book.ledger.forecasts, book.today)
+  claim every currency: Text {
+    reports(result.currencies, currency, cover_in(currency, book), exposure_in(currency, book))
+  }
+
   trades = open_trades(book).sorted_by(trade => trade.due)
   links = trades.flat_map(trade => live_links(trade.id, book.ledger.forecasts[trade.id]))
   Standing {
@@ -60,6 +120,10 @@ pub fn Standing.of(book: Book) -> Standing {
 }
 
 fn open_trades(book: Book) -> List<Trade> {
+  claim lists_open_trades(result, book.ledger.forecasts, book.today)
+  claim every currency: Text { covered_by(result, currency) == cover_in(currency, book) }
+  claim every currency: Text { exposed_by(result, currency) == exposure_in(currency, book) }
+
   var trades = List<Trade>()
   for id, forecast in book.ledger.forecasts {
     if forecast.outstanding() > 0 { trades.push(Trade.of(id, forecast, book.today)) }
@@ -69,10 +133,7 @@ fn open_trades(book: Book) -> List<Trade> {
 }
 
 fn Trade.of(id: Name, forecast: Forecast, today: Date) -> Trade {
-  // Only links that have taken effect give cover, and all the rest of the trade is exposed.
-  claim result.covered
-    == forecast.links.sum(link => if link.terms.starts <= today { link.held } else { 0 })
-  claim result.covered + result.exposed == forecast.expected - forecast.invoiced
+  claim result.id == id and describes(result, forecast, today)
 
   covered = forecast.links.sum(link => if link.has_started(today) { link.held } else { 0 })
   Trade {
@@ -96,8 +157,27 @@ fn live_links(id: Name, forecast: Forecast) -> List<LiveLink> {
 }
 
 fn totals(trades: [Trade]) -> List<Total> {
+  claim every currency: Text {
+    reports(result, currency, covered_by(trades, currency), exposed_by(trades, currency))
+  }
+
   var by_currency = Map<Currency, Total>()
-  for trade in trades {
+  for at, trade in trades {
+    invariant every currency, total in by_currency { total.currency == currency }
+    invariant every currency: Text {
+      by_currency.values().count(total => total.currency == currency)
+        == if by_currency.has(currency) { 1 } else { 0 }
+    }
+
+    invariant every currency: Text {
+      reports(
+        by_currency.values(),
+        currency,
+        covered_by(trades[..at], currency),
+        exposed_by(trades[..at], currency),
+      )
+    }
+
     edit total = by_currency.get_or_insert(trade.currency, Total { currency: trade.currency })
     total.covered += trade.covered
     total.exposed += trade.exposed
