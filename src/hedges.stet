@@ -1,6 +1,6 @@
 // The library's front door. A Book takes a history, one event at a time, and applies the policy.
-import sorted { SortedMap }
 import time { Date }
+import ./agenda { Agenda }
 import ./departments { Department }
 import ./events { Event, NewForecast, NewLink }
 import ./forecasts { Change, Forecast }
@@ -46,8 +46,7 @@ pub type Book {
   pub readonly journal: List<Entry> = [],
   link_ids: Set<Name> = Set(),
   failed_forecasts: Set<Name> = Set(),
-  // The forecasts to look at again on each later day, because time alone may change them then.
-  agenda: SortedMap<Date, Set<Name>> = SortedMap.new(),
+  agenda: Agenda = Agenda.new(),
 }
   claim every method except [record, carry_out] {
     has_same_contracts(old @ledger.contracts, @ledger.contracts)
@@ -99,10 +98,9 @@ pub fn Book.advance_to(edit self, date: Date) fails Mistake {
   claim has_same_links(old @ledger, @ledger)
 
   if date < @today { fail :out_of_order(@today) }
-  while @agenda.first() is some(next) and next.key <= date {
-    day = @agenda.pop_first() else panic("the agenda has a first day")
-    @today = day.key
-    @review(day.value)
+  while @agenda.take_next(date) is some(next) {
+    @today = next.day
+    @review(next.forecasts)
   }
 
   @today = date
@@ -123,7 +121,7 @@ fn Book.review(edit self, forecasts: Set<Name>) {
 }
 
 fn Book.review_on(edit self, date: Date?, forecast: Name) {
-  if date is some(day) and day > @today { @agenda.get_or_insert(day, Set()).add(forecast) }
+  if date is some(day) and day > @today { @agenda.add(day, forecast) }
 }
 
 fn Book.check(self, on: Date, event: Event) fails Mistake {
