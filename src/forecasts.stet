@@ -3,7 +3,7 @@ import time { Date }
 import ./events { NewForecast }
 import ./links {
   Link, Movement, Terms, accounts_for, break_where, is_release, is_release_of_rest, is_settlement,
-  only_shrank, release, settle,
+  none_settled, only_shrank, release, settle,
 }
 import ./policy { Policy, ReleaseOrder }
 import ./units { Amount, Currency, Name, Units }
@@ -26,6 +26,105 @@ pub type Forecast {
   // A trade is never linked for more than is expected of it.
   claim @links.sum(link => link.held) <= @expected - @invoiced
   claim @links.sum(link => link.settled) <= @invoiced
+
+// Whether a contract matures too far from the payment, which an overdue trade can't make before
+// today.
+pub spec fn Forecast.is_too_far(self, matures: Date, policy: Policy, today: Date) -> Bool {
+  gap = max(@due.day_number(), today.day_number()) - matures.day_number()
+  gap > policy.max_gap_days or -gap > policy.max_gap_days
+}
+
+pub spec fn is_same_trade(before: Forecast, after: Forecast) -> Bool {
+  after.department == before.department
+    and after.currency == before.currency
+    and after.first_due == before.first_due
+}
+
+pub spec fn has_same_amounts(before: Forecast, after: Forecast) -> Bool {
+  after.expected == before.expected and after.invoiced == before.invoiced
+}
+
+// The trade has one more link, which holds all of its amount, and is otherwise as it was.
+pub spec fn gained_link(before: Forecast, after: Forecast, terms: Terms) -> Bool {
+  is_same_trade(before, after)
+    and has_same_amounts(before, after)
+    and after.due == before.due
+    and after.links == before.links + [Link { terms, held: terms.amount }]
+}
+
+// Exactly these links broke: those too far from the payment, and during a suspension those that
+// would start today.
+spec fn is_review(
+  before: Forecast,
+  after: Forecast,
+  is_suspended: Bool,
+  policy: Policy,
+  today: Date,
+) -> Bool {
+  has_same_amounts(before, after)
+    and none_settled(before.links, after.links)
+    and every at, link in before.links {
+      breaks = after.is_too_far(link.terms.matures, policy, today)
+        or (is_suspended and link.terms.starts == today)
+      after.links[at].held == if breaks { 0 } else { link.held }
+    }
+}
+
+// The links settled what they could of an invoice, and then gave way to fit what's left to pay.
+pub spec fn is_payment(
+  before: Forecast,
+  after: Forecast,
+  amount: Int,
+  policy: Policy,
+  today: Date,
+) -> Bool {
+  after.due == before.due
+    and after.invoiced == before.invoiced + amount
+    and is_settlement(before.links, after.links, amount, policy, today)
+    and is_release_of_rest(
+      before.links,
+      after.links,
+      after.expected - after.invoiced,
+      policy.release_order,
+    )
+}
+
+// What each change does to a trade. None gives a link back what it has lost.
+pub spec fn is_outcome(
+  change: Change,
+  before: Forecast,
+  after: Forecast,
+  policy: Policy,
+  today: Date,
+) -> Bool {
+  is_same_trade(before, after) and only_shrank(before.links, after.links) and match change {
+    :delay(due) => after.due == due and is_review(before, after, false, policy, today)
+    :new_day(is_suspended) =>
+      after.due == before.due and is_review(before, after, is_suspended, policy, today)
+    :resize(expected) => after.due == before.due
+      and after.expected == expected
+      and after.invoiced == before.invoiced
+      and is_release(before.links, after.links, expected - after.invoiced, policy.release_order)
+    :invoice(amount) => after.expected == max(before.expected, after.invoiced)
+      and is_payment(before, after, amount, policy, today)
+  }
+}
+
+// An invoice and then a cancellation of the rest are one payment, which leaves nothing to pay.
+pub proof fn cancel_keeps_payment(
+  before: Forecast,
+  paid: Forecast,
+  after: Forecast,
+  amount: Amount,
+  policy: Policy,
+  today: Date,
+) {
+  require is_outcome(:invoice(amount), before, paid, policy, today)
+  require is_outcome(:resize(paid.invoiced), paid, after, policy, today)
+  claim is_payment(before, after, amount, policy, today) and only_shrank(before.links, after.links)
+
+  prove every link in after.links { link.held == 0 }
+}
 
 pub fn Forecast.new(new: NewForecast) -> Forecast {
   Forecast {
@@ -71,38 +170,8 @@ pub fn Forecast.add_link(edit self, take terms: Terms) {
 
 // Returns what the change took from each link.
 pub fn Forecast.apply(edit self, change: Change, policy: Policy, today: Date) -> List<Movement> {
-  // What a link has lost, it never gets back.
-  claim only_shrank(old @links, @links)
+  claim is_outcome(change, old self, self, policy, today)
   claim accounts_for(result, old @links, @links)
-  claim if change is :new_day(true) {
-    every link in @links {
-      if link.terms.starts == today { link.held == 0 }
-    }
-  }
-
-  claim if change is :delay(_) | :new_day(_) {
-    every link in @links {
-      link.held == 0 or policy.is_close_enough(link.terms.matures, @expected_on(today))
-    }
-  }
-
-  // A link that's still close enough keeps all that it holds, unless a suspension stops its start.
-  claim if change is :delay(_) | :new_day(_) {
-    every at, link in old @links {
-      @links[at].held == link.held
-        or not policy.is_close_enough(link.terms.matures, @expected_on(today))
-        or (change is :new_day(true) and link.terms.starts == today)
-    }
-  }
-
-  claim if change is :resize(expected) {
-    is_release(old @links, @links, expected - @invoiced, policy.release_order)
-  }
-
-  claim if change is :invoice(amount) {
-    is_settlement(old @links, @links, amount, policy, today)
-      and is_release_of_rest(old @links, @links, @expected - @invoiced, policy.release_order)
-  }
 
   match change {
     :delay(due) => {
@@ -122,10 +191,10 @@ pub fn Forecast.apply(edit self, change: Change, policy: Policy, today: Date) ->
 fn Forecast.break_drifted(edit self, policy: Policy, today: Date) -> List<Movement> {
   // Exactly the links that are too far from the payment are broken.
   claim only_shrank(old @links, @links) and every at, link in old @links {
-    is_near = policy.is_close_enough(link.terms.matures, @expected_on(today))
-    @links[at].held == if is_near { link.held } else { 0 }
+    @links[at].held == if @is_too_far(link.terms.matures, policy, today) { 0 } else { link.held }
   }
 
+  claim none_settled(old @links, @links)
   claim accounts_for(result, old @links, @links)
 
   paid = @expected_on(today)

@@ -1,14 +1,19 @@
 // The library's front door. A Book takes a history, one event at a time, and applies the policy.
+part promises
+
 import time { Date }
 import ./agenda { Agenda }
 import ./departments { Department }
-import ./events { Event, NewForecast, NewLink }
-import ./forecasts { Change, Forecast }
+import ./events { Event, Invoice, NewForecast, NewLink }
+import ./forecasts {
+  Change, Forecast, cancel_keeps_payment, gained_link, is_payment, is_same_trade,
+}
 import ./journal { Decision, Entry }
 import ./ledger {
-  Contract, Deal, Ledger, adds_links_from, deal_of, has_same_contracts, has_same_links,
+  Contract, Deal, Ledger, adds_links_from, deal_of, has_same_contracts, has_same_links, is_applied,
+  keeps_others,
 }
-import ./links { Terms }
+import ./links { Terms, only_shrank }
 import ./policy { Policy }
 import ./proposals { Proposal }
 import ./units { Name, Units }
@@ -54,28 +59,6 @@ pub type Book {
 
 pub fn Book.new(take policy: Policy) -> Book { Book { policy } }
 
-// A contract is entered as it was recorded, and once only. After that only a close-out changes it,
-// by lowering its amount to what's linked.
-spec fn contracts_follow(
-  event: Event,
-  before: Map<Name, Contract>,
-  after: Map<Name, Contract>,
-) -> Bool {
-  every id: Text {
-    was = deal_of(before, id)
-    now = deal_of(after, id)
-    match event {
-      :contract(new) if new.id == id => was is none
-        and now == Deal { currency: new.currency, matures: new.matures, amount: new.amount }
-      :close_out(closing) if closing.contract == id => was is some(deal)
-        and after.get(id) is some(contract)
-        and contract.linked <= deal.amount
-        and now == Deal { ..deal, amount: contract.linked }
-      else => now == was
-    }
-  }
-}
-
 // Events come in date order, and those of one day take effect in the order that they're recorded.
 pub fn Book.record(edit self, on: Date, event: Event) fails Mistake {
   claim if fails { identical(self, old self) } else { @today == on and on >= old @today }
@@ -85,6 +68,8 @@ pub fn Book.record(edit self, on: Date, event: Event) fails Mistake {
   claim if succeeds {
     contracts_follow(event, old @ledger.contracts, @ledger.contracts)
   }
+
+  claim if succeeds { trades_follow(event, (old self).brought_to(on), @ledger) }
 
   @check(on, event)
   @advance_to(on)
@@ -168,6 +153,7 @@ fn Book.contract(self, id: Name) -> read Contract fails Mistake {
 fn Book.carry_out(edit self, event: Event) {
   claim adds_links_from(@today, old @ledger, @ledger)
   claim contracts_follow(event, old @ledger.contracts, @ledger.contracts)
+  claim trades_follow(event, old self, @ledger)
 
   match event {
     :forecast(new) => @add_forecast(new)
@@ -176,10 +162,7 @@ fn Book.carry_out(edit self, event: Event) {
     :delay(delay) => @change(delay.forecast, :delay(delay.due))
     :resize(resize) => @change(resize.forecast, :resize(resize.amount))
     :cancel(cancel) => @cancel_rest(cancel.forecast)
-    :invoice(invoice) => {
-      @change(invoice.forecast, :invoice(invoice.amount))
-      if invoice.is_final { @cancel_rest(invoice.forecast) }
-    }
+    :invoice(invoice) => @pay(invoice)
     :close_out(closing) => {
       amount = @ledger.close_out(closing.contract)
       @note(:closed_out(closing.contract, amount))
@@ -194,6 +177,7 @@ fn Book.add_forecast(edit self, new: NewForecast) {
 
 fn Book.link(edit self, request: NewLink) {
   claim adds_links_from(@today, old @ledger, @ledger)
+  claim is_answered(request, old self, @ledger)
 
   contract = @ledger.contracts[request.contract]
   forecast = @ledger.forecasts[request.forecast]
@@ -225,12 +209,42 @@ fn Book.link(edit self, request: NewLink) {
   @note(:linked(request.id, amount, request.amount))
 }
 
+fn Book.pay(edit self, invoice: Invoice) {
+  claim has_same_links(old @ledger, @ledger)
+  claim is_paid(invoice, old self, @ledger)
+
+  @change(invoice.forecast, :invoice(invoice.amount))
+  if invoice.is_final {
+    spec paid = @ledger.forecasts[invoice.forecast]
+    @cancel_rest(invoice.forecast)
+    proof cancel_keeps_payment(
+      old @ledger.forecasts[invoice.forecast],
+      paid,
+      @ledger.forecasts[invoice.forecast],
+      invoice.amount,
+      @policy,
+      @today,
+    )
+  }
+}
+
 fn Book.cancel_rest(edit self, forecast: Name) {
+  claim has_same_links(old @ledger, @ledger)
+  claim is_applied(
+    :resize(old @ledger.forecasts[forecast].invoiced),
+    forecast,
+    old @ledger,
+    @ledger,
+    @policy,
+    @today,
+  )
+
   @change(forecast, :resize(@ledger.forecasts[forecast].invoiced))
 }
 
 fn Book.change(edit self, forecast: Name, change: Change) {
   claim has_same_links(old @ledger, @ledger)
+  claim is_applied(change, forecast, old @ledger, @ledger, @policy, @today)
 
   for movement in @ledger.apply(forecast, change, @policy, @today) { @note(:moved(movement)) }
   @judge(forecast)

@@ -1,7 +1,7 @@
 // All the contracts and forecasts. A contract can be shared between trades, so this is where its
 // limit is kept.
 import time { Date }
-import ./forecasts { Change, Forecast }
+import ./forecasts { Change, Forecast, gained_link, is_outcome }
 import ./links { Movement, Terms, freed, use_of }
 import ./policy { Policy }
 import ./units { Amount, Currency, Name, Units }
@@ -77,6 +77,28 @@ pub spec fn adds_links_from(date: Date, before: Ledger, after: Ledger) -> Bool {
   }
 }
 
+// Every trade but this one is as it was.
+pub spec fn keeps_others(forecast: Str, before: Ledger, after: Ledger) -> Bool {
+  every id: Text {
+    id == forecast or after.forecasts.get(id) == before.forecasts.get(id)
+  }
+}
+
+// The change was made to this trade, and to no other.
+pub spec fn is_applied(
+  change: Change,
+  forecast: Str,
+  before: Ledger,
+  after: Ledger,
+  policy: Policy,
+  today: Date,
+) -> Bool {
+  keeps_others(forecast, before, after)
+    and before.forecasts.get(forecast) is some(was)
+    and after.forecasts.get(forecast) is some(now)
+    and is_outcome(change, was, now, policy, today)
+}
+
 pub fn Ledger.new() -> Ledger { Ledger {} }
 
 pub fn Ledger.add_contract(edit self, id: Name, currency: Currency, amount: Amount, matures: Date) {
@@ -106,6 +128,9 @@ pub fn Ledger.add_link(edit self, forecast: Name, take terms: Terms) {
     and terms.amount <= trade.room()
     and is_backed(@contracts, terms, trade.currency)
   claim adds_links_from(old terms.starts, old self, self)
+  claim keeps_others(forecast, old self, self)
+  claim @forecasts.get(forecast) is some(now)
+    and gained_link(old @forecasts[forecast], now, old terms)
 
   @contracts[terms.contract].linked += terms.amount
   @forecasts[forecast].add_link(terms)
@@ -128,6 +153,7 @@ pub fn Ledger.apply(
   today: Date,
 ) -> List<Movement> {
   claim has_same_links(old self, self)
+  claim is_applied(change, forecast, old self, self, policy, today)
 
   movements = @forecasts[forecast].apply(change, policy, today)
   give_back(edit @contracts, movements)

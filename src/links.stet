@@ -57,7 +57,7 @@ pub spec fn only_shrank(before: [Link], after: [Link]) -> Bool {
   }
 }
 
-spec fn none_settled(before: [Link], after: [Link]) -> Bool {
+pub spec fn none_settled(before: [Link], after: [Link]) -> Bool {
   after.size == before.size
     and after.sum(link => link.settled) == before.sum(link => link.settled)
     and every at in 0..before.size { after[at].settled == before[at].settled }

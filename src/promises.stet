@@ -1,0 +1,119 @@
+// The words in which a Book's claims are written.
+part of hedges
+
+// A contract is entered as it was recorded, and once only. After that only a close-out changes it,
+// by lowering its amount to what's linked.
+spec fn contracts_follow(
+  event: Event,
+  before: Map<Name, Contract>,
+  after: Map<Name, Contract>,
+) -> Bool {
+  every id: Text {
+    was = deal_of(before, id)
+    now = deal_of(after, id)
+    match event {
+      :contract(new) if new.id == id => was is none
+        and now == Deal { currency: new.currency, matures: new.matures, amount: new.amount }
+      :close_out(closing) if closing.contract == id => was is some(deal)
+        and after.get(id) is some(contract)
+        and contract.linked <= deal.amount
+        and now == Deal { ..deal, amount: contract.linked }
+      else => now == was
+    }
+  }
+}
+
+// The book after time has passed up to `date`, and before any further event.
+spec fn Book.brought_to(self, date: Date) -> Book fails Mistake {
+  var book = self
+  book.advance_to(date)
+  book
+}
+
+// An event does what it says to the trade that it names, and nothing to any other.
+spec fn trades_follow(event: Event, before: Book, after: Ledger) -> Bool {
+  ledger = before.ledger
+  match event {
+    :forecast(new) => is_entered(new, ledger, after)
+    :link(request) => is_answered(request, before, after)
+    :delay(delay) =>
+      is_applied(:delay(delay.due), delay.forecast, ledger, after, before.policy, before.today)
+    :resize(resize) => is_applied(
+      :resize(resize.amount),
+      resize.forecast,
+      ledger,
+      after,
+      before.policy,
+      before.today,
+    )
+    :cancel(cancel) => ledger.forecasts.get(cancel.forecast) is some(trade)
+      and is_applied(
+        :resize(trade.invoiced),
+        cancel.forecast,
+        ledger,
+        after,
+        before.policy,
+        before.today,
+      )
+    :invoice(invoice) => is_paid(invoice, before, after)
+    :contract(_) | :close_out(_) => identical(after.forecasts, ledger.forecasts)
+  }
+}
+
+spec fn is_entered(new: NewForecast, before: Ledger, after: Ledger) -> Bool {
+  keeps_others(new.id, before, after)
+    and not before.forecasts.has(new.id)
+    and after.forecasts.get(new.id) is some(trade)
+    and trade.department == new.department
+    and trade.currency == new.currency
+    and trade.due == new.due
+    and trade.expected == new.amount
+    and trade.invoiced == 0
+    and trade.links.is_empty()
+}
+
+// How much of a request qualifies as a hedge, which is 0 if it has to be turned down.
+spec fn qualifying_part(request: NewLink, book: Book) -> Int {
+  contract = book.ledger.contracts.get(request.contract) else return 0
+  trade = book.ledger.forecasts.get(request.forecast) else return 0
+  starts = request.starts else book.today
+  is_allowed = book.today <= starts
+    and starts <= contract.matures
+    and (starts <= trade.due or starts == book.today)
+    and contract.currency == trade.currency
+    and not trade.is_too_far(contract.matures, book.policy, book.today)
+    and not book.is_suspended(trade.department)
+  room = trade.expected - trade.invoiced - trade.links.sum(link => link.held)
+  if is_allowed {
+    min(request.amount, min(contract.amount - contract.linked, room))
+  } else {
+    0
+  }
+}
+
+// A request adds one link for the part that qualifies, if any does, on the terms that it asked for.
+spec fn is_answered(request: NewLink, before: Book, after: Ledger) -> Bool {
+  amount = qualifying_part(request, before)
+  if amount == 0 { return identical(after, before.ledger) }
+
+  keeps_others(request.forecast, before.ledger, after)
+    and before.ledger.forecasts.get(request.forecast) is some(was)
+    and after.forecasts.get(request.forecast) is some(now)
+    and now.links.last() is some(link)
+    and gained_link(was, now, link.terms)
+    and link.terms.id == request.id
+    and link.terms.contract == request.contract
+    and link.terms.starts == (request.starts else before.today)
+    and link.terms.amount == amount
+}
+
+spec fn is_paid(invoice: Invoice, before: Book, after: Ledger) -> Bool {
+  keeps_others(invoice.forecast, before.ledger, after)
+    and before.ledger.forecasts.get(invoice.forecast) is some(was)
+    and after.forecasts.get(invoice.forecast) is some(now)
+    and is_same_trade(was, now)
+    and only_shrank(was.links, now.links)
+    and is_payment(was, now, invoice.amount, before.policy, before.today)
+    and now.expected
+      == if invoice.is_final { now.invoiced } else { max(was.expected, now.invoiced) }
+}
