@@ -22,6 +22,14 @@ pub spec fn Agenda.is_after(self, date: Date) -> Bool {
   }
 }
 
+pub spec fn Agenda.includes(self, other: Agenda) -> Bool {
+  every day: Date {
+    every id: Text {
+      if other.has(day, id) { @has(day, id) }
+    }
+  }
+}
+
 pub fn Agenda.new() -> Agenda {
   claim every day: Date { not result.has_day(day) }
 

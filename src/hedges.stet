@@ -1,17 +1,17 @@
 // The library's front door. A Book takes a history, one event at a time, and applies the policy.
-part promises
+part promises, reasons
 
 import time { Date }
-import ./agenda { Agenda }
+import ./agenda { Agenda, Review }
 import ./departments { Department }
 import ./events { Event, Invoice, NewForecast, NewLink }
 import ./forecasts {
-  Change, Forecast, cancel_keeps_payment, gained_link, is_payment, is_same_trade,
+  Change, Forecast, cancel_keeps_payment, gained_link, is_outcome, is_payment, is_same_trade,
 }
 import ./journal { Decision, Entry }
 import ./ledger {
   Contract, Deal, Ledger, adds_links_from, deal_of, has_same_contracts, has_same_links, is_applied,
-  keeps_others,
+  keeps_others, regains_nothing,
 }
 import ./links { Terms, only_shrank }
 import ./policy { Policy }
@@ -53,11 +53,22 @@ pub type Book {
   failed_forecasts: Set<Name> = Set(),
   agenda: Agenda = Agenda.new(),
 }
+  claim every method { @policy == old @policy }
+  // A link that has drifted too far covers nothing, and what a link has lost never comes back.
+  claim every method except [review] {
+    if (old self).is_sound() { @is_sound() }
+  }
+  claim every method { regains_nothing(old @ledger, @ledger) }
   claim every method except [record, carry_out] {
     has_same_contracts(old @ledger.contracts, @ledger.contracts)
   }
 
-pub fn Book.new(take policy: Policy) -> Book { Book { policy } }
+pub fn Book.new(take policy: Policy) -> Book {
+  claim result.is_sound() and result.policy == old policy
+  claim result.ledger.contracts.is_empty() and result.ledger.forecasts.is_empty()
+
+  Book { policy }
+}
 
 // Events come in date order, and those of one day take effect in the order that they're recorded.
 pub fn Book.record(edit self, on: Date, event: Event) fails Mistake {
@@ -83,29 +94,59 @@ pub fn Book.advance_to(edit self, date: Date) fails Mistake {
   claim has_same_links(old @ledger, @ledger)
 
   if date < @today { fail :out_of_order(@today) }
-  while @agenda.take_next(date) is some(next) {
-    @today = next.day
-    @review(next.forecasts)
-  }
+  while @today < date {
+    invariant @today <= date and if (old self).is_sound() { @is_sound() }
 
-  @today = date
+    @skip_toward(date)
+  }
 }
 
 pub fn Book.is_suspended(self, department: Str) -> Bool {
   @departments.get(department) is some(record) and record.is_suspended(@policy, @today)
 }
 
+// Goes to the next day on the agenda, or to `date` if that comes first.
+fn Book.skip_toward(edit self, date: Date) {
+  proved require @today < date
+  claim @today <= date
+  claim has_same_links(old @ledger, @ledger)
+
+  next = @agenda.take_next(date) else Review { day: date, forecasts: Set() }
+  @today = next.day
+  @review(next.forecasts)
+  proof if (old self).is_sound() { skip_is_sound(old self, self, next.forecasts) }
+}
+
 fn Book.review(edit self, forecasts: Set<Name>) {
   claim has_same_links(old @ledger, @ledger)
+  claim every id: Text {
+    if forecasts.has(id) {
+      @has_reviewed(id, old @ledger)
+    } else {
+      @ledger.forecasts.get(id) == (old @ledger).forecasts.get(id)
+    }
+  }
 
   // Failures come first, since a suspension stops the links that would start on the same day.
   for id in forecasts { @judge(id) }
   for id in forecasts {
-    @change(id, :new_day(@is_suspended(@ledger.forecasts[id].department)))
+    invariant every other: Text {
+      if forecasts.has(other) and not _rest.has(other) {
+        @has_reviewed(other, old @ledger)
+      } else {
+        @ledger.forecasts.get(other) == (old @ledger).forecasts.get(other)
+      }
+    }
+
+    @apply(id, :new_day(@is_suspended(@ledger.forecasts[id].department)))
   }
 }
 
 fn Book.review_on(edit self, date: Date?, forecast: Name) {
+  claim @will_review(forecast, date)
+  claim @agenda.includes(old @agenda)
+  claim if (old @agenda).is_after(@today) { @agenda.is_after(@today) }
+
   if date is some(day) and day > @today { @agenda.add(day, forecast) }
 }
 
@@ -207,6 +248,7 @@ fn Book.link(edit self, request: NewLink) {
   @review_on(starts, request.forecast)
   @review_on(@policy.breaks_on(terms.matures), request.forecast)
   @note(:linked(request.id, amount, request.amount))
+  proof if (old self).is_sound() { link_is_sound(old self, self, request.forecast, terms) }
 }
 
 fn Book.pay(edit self, invoice: Invoice) {
@@ -246,8 +288,15 @@ fn Book.change(edit self, forecast: Name, change: Change) {
   claim has_same_links(old @ledger, @ledger)
   claim is_applied(change, forecast, old @ledger, @ledger, @policy, @today)
 
-  for movement in @ledger.apply(forecast, change, @policy, @today) { @note(:moved(movement)) }
+  @apply(forecast, change)
   @judge(forecast)
+}
+
+fn Book.apply(edit self, forecast: Name, change: Change) {
+  claim has_same_links(old @ledger, @ledger)
+  claim is_applied(change, forecast, old @ledger, @ledger, @policy, @today)
+
+  for movement in @ledger.apply(forecast, change, @policy, @today) { @note(:moved(movement)) }
 }
 
 // Counts a failed forecast against its department. Each forecast counts only once.

@@ -20,8 +20,17 @@ pub fn read_policy(source: Str) -> Policy { json.decode_strict<Policy>(source) }
 // Returns the book as it stood at the end of `as_of`. The history has one event on each line. Later
 // events are still checked, so one that's filed out of order can't be missed.
 pub fn replay(policy: Policy, history: Str, as_of: Date) -> Book fails BadLine {
+  claim if succeeds {
+    result.is_sound() and result.policy == policy and result.today == as_of
+  }
+
   var book = Book.new(policy), snapshot: Book? = none
   for index, text in history.lines() {
+    invariant book.is_sound() and book.policy == policy
+    invariant if snapshot is some(kept) {
+      kept.is_sound() and kept.policy == policy and kept.today == as_of
+    }
+
     if text.is_blank() { continue }
     line = json.decode_strict<Line>(text) catch e {
       fail BadLine { number: index + 1, reason: "{e}" }

@@ -21,6 +21,7 @@ pub type Ledger {
   claim every _, trade in @forecasts {
     every link in trade.links { is_backed(@contracts, link.terms, trade.currency) }
   }
+  claim every method { regains_nothing(old self, self) }
   // A contract stays as it was recorded, except that a close-out lowers its amount.
   claim every method except [add_contract, close_out] {
     has_same_contracts(old @contracts, @contracts)
@@ -73,6 +74,22 @@ pub spec fn adds_links_from(date: Date, before: Ledger, after: Ledger) -> Bool {
       was = before.terms_at(forecast, at)
       now = after.terms_at(forecast, at)
       now == was or (was is none and now is some(terms) and terms.starts >= date)
+    }
+  }
+}
+
+spec fn Ledger.held_at(self, forecast: Str, at: Int) -> Int? {
+  trade = try @forecasts.get(forecast)
+  if 0 <= at < trade.links.size { trade.links[at].held } else { none }
+}
+
+// No link holds more than it did.
+pub spec fn regains_nothing(before: Ledger, after: Ledger) -> Bool {
+  every forecast: Text {
+    every at: Int {
+      if before.held_at(forecast, at) is some(was) {
+        after.held_at(forecast, at) is some(now) and now <= was
+      }
     }
   }
 }

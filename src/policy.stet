@@ -37,7 +37,16 @@ pub fn Policy.is_close_enough(self, matures: Date, paid: Date) -> Bool {
 }
 
 // The day on which a link breaks if its trade is still unpaid, or none if the calendar ends first.
-pub fn Policy.breaks_on(self, matures: Date) -> Date? { matures.plus_days(@max_gap_days + 1) }
+pub fn Policy.breaks_on(self, matures: Date) -> Date? {
+  spec last_day = matures.day_number() + @max_gap_days
+  claim if result is some(day) {
+    day.day_number() == last_day + 1
+  } else {
+    every day: Date { day.day_number() <= last_day }
+  }
+
+  matures.plus_days(@max_gap_days + 1)
+}
 
 // The day on which an unpaid trade becomes too late, or none if the calendar ends first.
 pub fn Policy.too_late_on(self, first_due: Date) -> Date? {

@@ -1,6 +1,29 @@
 // The words in which a Book's claims are written.
 part of hedges
 
+// What's true of a book between calls. Its helpers break this while they work through a day, so it
+// can't be a claim on the type itself.
+pub spec fn Book.is_sound(self) -> Bool {
+  @agenda.is_after(@today) and every id: Text {
+    every at: Int { @is_sound_at(id, at) }
+  }
+}
+
+spec fn Book.is_sound_at(self, id: Str, at: Int) -> Bool {
+  trade = @ledger.forecasts.get(id) else return true
+  link = trade.links.get(at) else return true
+
+  // A link that's too far from its trade's payment holds nothing.
+  (link.held == 0 or not trade.is_too_far(link.terms.matures, @policy, @today))
+    // The agenda has the days on which it starts, and would break if its trade were unpaid.
+    and @will_review(id, link.terms.starts)
+    and @will_review(id, @policy.breaks_on(link.terms.matures))
+}
+
+spec fn Book.will_review(self, forecast: Str, date: Date?) -> Bool {
+  if date is some(day) and day > @today { @agenda.has(day, forecast) } else { true }
+}
+
 // A contract is entered as it was recorded, and once only. After that only a close-out changes it,
 // by lowering its amount to what's linked.
 spec fn contracts_follow(
@@ -116,4 +139,11 @@ spec fn is_paid(invoice: Invoice, before: Book, after: Ledger) -> Bool {
     and is_payment(was, now, invoice.amount, before.policy, before.today)
     and now.expected
       == if invoice.is_final { now.invoiced } else { max(was.expected, now.invoiced) }
+}
+
+// The trade has had today's review since the ledger was `before`.
+spec fn Book.has_reviewed(self, id: Str, before: Ledger) -> Bool {
+  before.forecasts.get(id) is some(was)
+    and @ledger.forecasts.get(id) is some(now)
+    and is_outcome(:new_day(@is_suspended(was.department)), was, now, @policy, @today)
 }
