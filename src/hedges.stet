@@ -6,7 +6,8 @@ import ./agenda { Agenda, Review }
 import ./departments { Department }
 import ./events { Event, Invoice, NewForecast, NewLink }
 import ./forecasts {
-  Change, Forecast, cancel_keeps_payment, gained_link, is_outcome, is_payment, is_same_trade,
+  Change, Forecast, cancel_keeps_payment, gained_link, has_same_amounts, is_outcome, is_payment,
+  is_same_trade,
 }
 import ./journal { Decision, Entry }
 import ./ledger {
@@ -58,6 +59,15 @@ pub type Book {
   claim every method except [review] {
     if (old self).is_sound() { @is_sound() }
   }
+  claim every method {
+    if (old self).is_sound() { suspends_from(old @today.day_number(), old self, self) }
+  }
+  // No link takes effect for a department while it's suspended.
+  claim every pub method {
+    if (old self).is_sound() {
+      every id: Text { respects_suspension(id, old self, self) }
+    }
+  }
   claim every method { regains_nothing(old @ledger, @ledger) }
   claim every method except [record, carry_out] {
     has_same_contracts(old @ledger.contracts, @ledger.contracts)
@@ -84,7 +94,13 @@ pub fn Book.record(edit self, on: Date, event: Event) fails Mistake {
 
   @check(on, event)
   @advance_to(on)
+  spec morning = self
   @carry_out(event)
+  prove every id: Text {
+    if (old self).is_sound() { respects_suspension(id, old self, self) }
+  } by {
+    event_respects_suspension(event, id, old self, morning, self)
+  }
 }
 
 // Lets time pass, which it never does backward. What falls due on a day happens before its events.
@@ -92,12 +108,21 @@ pub fn Book.advance_to(edit self, date: Date) fails Mistake {
   claim fails == (date < old @today)
   claim if fails { identical(self, old self) } else { @today == date }
   claim has_same_links(old @ledger, @ledger)
+  claim if (old self).is_sound() { has_aged(old self, self) }
 
   if date < @today { fail :out_of_order(@today) }
   while @today < date {
-    invariant @today <= date and if (old self).is_sound() { @is_sound() }
+    invariant @today <= date
+    invariant if (old self).is_sound() {
+      @is_sound()
+        and old @today <= @today
+        and has_aged(old self, self)
+        and suspends_from(old @today.day_number(), old self, self)
+    }
 
+    spec earlier = self
     @skip_toward(date)
+    proof if (old self).is_sound() { aging_adds_up(old self, earlier, self) }
   }
 }
 
@@ -109,6 +134,12 @@ pub fn Book.is_suspended(self, department: Str) -> Bool {
 fn Book.skip_toward(edit self, date: Date) {
   proved require @today < date
   claim @today <= date
+  claim if (old self).is_sound() {
+    @today > old @today
+      and has_aged(old self, self)
+      and suspends_from(old @today.day_number() + 1, old self, self)
+  }
+
   claim has_same_links(old @ledger, @ledger)
 
   next = @agenda.take_next(date) else Review { day: date, forecasts: Set() }
@@ -119,6 +150,8 @@ fn Book.skip_toward(edit self, date: Date) {
 
 fn Book.review(edit self, forecasts: Set<Name>) {
   claim has_same_links(old @ledger, @ledger)
+  claim suspends_from(@today.day_number(), old self, self)
+  claim if (old self).knows_suspensions() { @knows_suspensions() }
   claim every id: Text {
     if forecasts.has(id) {
       @has_reviewed(id, old @ledger)
@@ -301,6 +334,9 @@ fn Book.apply(edit self, forecast: Name, change: Change) {
 
 // Counts a failed forecast against its department. Each forecast counts only once.
 fn Book.judge(edit self, id: Name) {
+  claim suspends_from(@today.day_number(), old self, self)
+  claim if (old self).knows_suspensions() { @knows_suspensions() }
+
   if @failed_forecasts.has(id) { return }
   why = @ledger.forecasts[id].failure(@policy, @today) else return
   @failed_forecasts.add(id)

@@ -4,7 +4,7 @@ part of hedges
 // What's true of a book between calls. Its helpers break this while they work through a day, so it
 // can't be a claim on the type itself.
 pub spec fn Book.is_sound(self) -> Bool {
-  @agenda.is_after(@today) and every id: Text {
+  @agenda.is_after(@today) and @knows_suspensions() and every id: Text {
     every at: Int { @is_sound_at(id, at) }
   }
 }
@@ -22,6 +22,65 @@ spec fn Book.is_sound_at(self, id: Str, at: Int) -> Bool {
 
 spec fn Book.will_review(self, forecast: Str, date: Date?) -> Bool {
   if date is some(day) and day > @today { @agenda.has(day, forecast) } else { true }
+}
+
+spec fn Book.knows_suspensions(self) -> Bool {
+  every _, department in @departments { department.is_up_to_date(@policy, @today) }
+}
+
+spec fn Book.was_suspended(self, department: Str, day: Date) -> Bool {
+  @departments.get(department) is some(record) and record.was_suspended(@policy, day)
+}
+
+// No suspension was lifted, and any new one began on day number `first` or later.
+spec fn suspends_from(first: Int, before: Book, after: Book) -> Bool {
+  every name: Text {
+    every day: Date {
+      after.was_suspended(name, day) == before.was_suspended(name, day)
+        or (after.was_suspended(name, day) and day.day_number() >= first)
+    }
+  }
+}
+
+// If a department's suspension lasted from one book's day to the other's, it gained no link, and
+// each that was to start in between holds nothing and has settled nothing since.
+spec fn respects_suspension(id: Str, before: Book, after: Book) -> Bool {
+  was = before.ledger.forecasts.get(id) else return true
+  department = before.departments.get(was.department) else return true
+  if not department.is_suspended(before.policy, after.today) { return true }
+
+  after.ledger.forecasts.get(id) is some(now)
+    and now.links.size == was.links.size
+    and every at, link in was.links {
+      if before.today < link.terms.starts and link.terms.starts <= after.today {
+        now.links[at].held == 0 and now.links[at].settled == link.settled
+      }
+    }
+}
+
+// Time alone breaks exactly the links that drift too far, and those whose department is suspended
+// on the day that they would start. It changes nothing else about a trade.
+spec fn has_aged(before: Book, after: Book) -> Bool {
+  every id: Text { has_trade_aged(id, before, after) }
+}
+
+spec fn has_trade_aged(id: Str, before: Book, after: Book) -> Bool {
+  was = before.ledger.forecasts.get(id) else return not after.ledger.forecasts.has(id)
+  now = after.ledger.forecasts.get(id) else return false
+  is_same_trade(was, now)
+    and has_same_amounts(was, now)
+    and now.due == was.due
+    and now.links.size == was.links.size
+    and every at, link in was.links {
+      terms = link.terms
+      is_stopped = before.today < terms.starts
+        and terms.starts <= after.today
+        and after.was_suspended(was.department, terms.starts)
+      breaks = is_stopped or was.is_too_far(terms.matures, after.policy, after.today)
+      now.links[at].terms == terms
+        and now.links[at].settled == link.settled
+        and now.links[at].held == if breaks { 0 } else { link.held }
+    }
 }
 
 // A contract is entered as it was recorded, and once only. After that only a close-out changes it,
