@@ -82,6 +82,7 @@ pub fn Book.new(take policy: Policy) -> Book {
 
 // Events come in date order, and those of one day take effect in the order that they're recorded.
 pub fn Book.record(edit self, on: Date, event: Event) fails Mistake {
+  claim fails == (on < old @today or not (old self).makes_sense(on, event))
   claim if fails { identical(self, old self) } else { @today == on and on >= old @today }
 
   // A new link never takes effect in the past, and an existing one is never redated.
@@ -184,6 +185,8 @@ fn Book.review_on(edit self, date: Date?, forecast: Name) {
 }
 
 fn Book.check(self, on: Date, event: Event) fails Mistake {
+  claim succeeds == @makes_sense(on, event)
+
   match event {
     :forecast(new) => {
       if @ledger.forecasts.has(new.id) { fail :duplicate(new.id) }

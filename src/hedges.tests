@@ -150,6 +150,12 @@ test "an invoice may exceed the forecast, but a shipment can't shrink below its 
   expect book.decide(50, invoice("F", Int.max_value() - 120)).is_empty()
 }
 
+test "a shipment can shrink to exactly what's been invoiced" {
+  var book = book_with([forecast("F", 100), contract("C", 100), link("L", "C", "F", 100)])
+  book.record(day(50), invoice("F", 70))
+  expect book.decide(50, resize("F", 70)) == [moved("L", "C", 30, :released)]
+}
+
 test "a forecast fails once, when it shrinks too far from its largest size" {
   var book = book_with([forecast("F", 50), resize("F", 100)])
   expect book.decide(1, resize("F", 60)).is_empty()

@@ -83,6 +83,26 @@ spec fn has_trade_aged(id: Str, before: Book, after: Book) -> Bool {
     }
 }
 
+// The event's new id is free, its other ids are known, and its dates and amounts are possible.
+spec fn Book.makes_sense(self, on: Date, event: Event) -> Bool {
+  trades = @ledger.forecasts
+  contracts = @ledger.contracts
+  match event {
+    :forecast(new) => not trades.has(new.id) and on <= new.due
+    :contract(new) => not contracts.has(new.id) and on <= new.matures
+    :link(request) => not @link_ids.has(request.id)
+      and contracts.has(request.contract)
+      and trades.has(request.forecast)
+    :delay(delay) => trades.has(delay.forecast) and on <= delay.due
+    :resize(resize) =>
+      trades.get(resize.forecast) is some(trade) and trade.invoiced <= resize.amount
+    :invoice(invoice) => trades.get(invoice.forecast) is some(trade)
+      and trade.invoiced + invoice.amount <= Int.max_value()
+    :cancel(cancel) => trades.has(cancel.forecast)
+    :close_out(closing) => contracts.has(closing.contract)
+  }
+}
+
 // A contract is entered as it was recorded, and once only. After that only a close-out changes it,
 // by lowering its amount to what's linked.
 spec fn contracts_follow(
