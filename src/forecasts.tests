@@ -1,7 +1,7 @@
 import ./helpers { day, trade }
 
 // A trade of 100 with three links of 30, whose contracts mature on these days.
-fn hedged(maturities: [Int]) -> Forecast {
+fn hedged(maturities: [Int; 3]) -> Forecast {
   var forecast = Forecast.new(trade(100))
   for at, matures in maturities {
     forecast.add_link(Terms {
@@ -16,7 +16,7 @@ fn hedged(maturities: [Int]) -> Forecast {
   forecast
 }
 
-fn held_after(maturities: [Int], expected: Units, order: ReleaseOrder) -> List<Int> {
+fn held_after(maturities: [Int; 3], expected: Units, order: ReleaseOrder) -> List<Int> {
   var forecast = hedged(maturities)
   _ = forecast.resize(expected, order)
   forecast.links.map(link => Int(link.held))
