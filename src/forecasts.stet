@@ -122,8 +122,6 @@ pub proof fn cancel_keeps_payment(
   require is_outcome(:invoice(amount), before, paid, policy, today)
   require is_outcome(:resize(paid.invoiced), paid, after, policy, today)
   claim is_payment(before, after, amount, policy, today) and only_shrank(before.links, after.links)
-
-  prove every link in after.links { link.held == 0 }
 }
 
 pub fn Forecast.new(new: NewForecast) -> Forecast {

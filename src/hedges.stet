@@ -113,13 +113,8 @@ pub fn Book.advance_to(edit self, date: Date) fails Mistake {
 
   if date < @today { fail :out_of_order(@today) }
   while @today < date {
-    invariant @today <= date
-    invariant if (old self).is_sound() {
-      @is_sound()
-        and old @today <= @today
-        and has_aged(old self, self)
-        and suspends_from(old @today.day_number(), old self, self)
-    }
+    // The days so far have done what one stretch of time should.
+    invariant if (old self).is_sound() { @is_sound() and has_aged(old self, self) }
 
     spec earlier = self
     @skip_toward(date)

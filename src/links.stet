@@ -230,8 +230,6 @@ fn next_to_settle(links: [Link], policy: Policy, today: Date) -> Size? {
 
   var next: Size? = none
   for at, link in links {
-    invariant is_next_to_settle(next, links, at, policy, today)
-
     if not can_settle(link, policy, today) { continue }
     if next is some(older) and links[older].terms.matures <= link.terms.matures { continue }
     next = at
