@@ -9,6 +9,9 @@ SPEC.md is a short brief. These are the choices that the owner is most likely to
   taking effect, since ending good hedges would add to the company's exposure.
 - **Is drift about dates, amounts or both?** Dates. A shipment that shrinks keeps the portion of its
   links that still fits, however small. Shrinkage counts against the department instead.
+- **Should a link break if its payment is brought forward to before its start?** It doesn't, although
+  a new link like that is turned down. It keeps its room on both sides, and covers nothing until it
+  starts.
 - **Is an invoice's date the day it's issued or the day it's paid?** The day it's paid, which is
   also what a forecast's due date predicts.
 - **Are there sales, rates or valuations?** No. Every trade is a payment and every contract buys the

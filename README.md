@@ -12,7 +12,8 @@ reports what is covered, what is exposed and which contracts need attention.
 
 That prints [example/report.txt](example/report.txt), the standing at the end of that day.
 `--journal` adds every decision so far, with its reason. The exit code is 1 for a mistake in the
-policy or the history, 2 for a bad option or an unreadable file, and 3 if output was lost.
+policy or the history, 2 for a bad option or an unreadable file, and 3 if output was lost. If a
+pipe's reader stops early, as `head` does, it's the usual 141.
 
 ### The policy
 A JSON object, like [example/policy.json](example/policy.json). Every field is required.
@@ -73,22 +74,50 @@ doesn't qualify is noted in `book.journal` instead. `history.read_policy` and `h
 the files above.
 
 ## What's proved
-- A contract's links, over all trades and counting what they've settled, never exceed its amount.
-- A trade's links never hold more than is left to pay, and never settle more than was invoiced.
-- No event adds a link that starts before that event's date or redates an existing link, and the
-  book's date never goes back. An event that's refused as a mistake changes nothing.
-- When a trade is resized, its links give way in the policy's order, and by exactly as much as is
-  needed. No change to a trade gives a link back what it has lost.
-- When a trade is delayed or reviewed, exactly the links that are too far from its expected day break
-  for drift. Working out that day, and reviewing each trade on the right days, are only tested.
-- A trade's reported cover is what's held by its links that have started, and all the rest of what's
-  left to pay is reported as exposed. Listing and totaling the trades is only tested.
+These hold for every book that `Book.new` made, after any calls of `record` and `advance_to`. The
+numbers are those of the rules in [NOTES.md](NOTES.md).
+
+1. A contract's links, over all trades and counting what they've settled, never exceed the amount
+   that was recorded for it. Only a close-out changes a contract, by lowering its amount to what's
+   linked. Each link has its contract's maturity, and that contract is in the trade's currency.
+2. A trade's links never hold more than is left to pay, and never settle more than was invoiced.
+3. No event adds a link that starts before that event's date or redates an existing link, and the
+   book's date never goes back. A link covers and settles nothing before it starts.
+4. When a trade is resized, canceled or invoiced, its links give way in the policy's order, and by
+   exactly as much as is needed. Before that, an invoice is settled as far as it can be by the links
+   that have started and mature near it, earliest maturity first and then oldest first.
+5. No link that's too far from its trade's payment holds anything, however many days were skipped,
+   and no link gets back what it has lost. A delay breaks only the links that it leaves too far away.
+6. A suspended department gets no new link, and a link breaks if its department is suspended as its
+   first day begins. Time breaks no links but those and the drifted ones. Deciding when to suspend a
+   department is only tested.
+7. The standing lists each trade that has something left to pay exactly once. Its cover is what's
+   held by its links that have started, and all the rest is exposed. Each currency's totals are the
+   sums over all of the book's trades in that currency.
+
+Nor can the library keep those rules by refusing things. A link that qualifies is accepted, for as
+much as fits both sides. An event sets its trade's due date and amounts as it says, and changes no
+other trade. It's refused only for a mistake, and then changes nothing.
+
+The claims on `Book` are in src/hedges.stet, and src/promises.stet defines their words.
+
+### Where the proofs stop
+They start from the policy and the events as values, and end at the standing's trades and totals.
+They cover the calls that return, so they don't rule out a panic. These are checked at run time:
+- Amounts, dates, names, currencies and tolerances are checked against their limits as they're read.
+- An overflow or a failed lookup that the compiler couldn't rule out would stop the program with a
+  panic, and not give a wrong figure.
 
 ## What's only tested
-That each event in the history leads to the right change; which new links qualify, and for how much;
-which links an invoice settles; failed forecasts and suspensions; the list of contracts that need
-attention; reading the files; and the report's text. Besides examples, the decisions are compared
-with a plain day-by-day model on 40,000 random events.
+- When a forecast fails, and when failures suspend a department. That includes counting a day's
+  overdue forecasts before that day's links start.
+- Remembering which link ids are in use, and which reason is given for a mistake or a rejection.
+- The journal, the lists of links, suspensions and contracts that need attention, and each list's order.
+- Reading the files, stopping at `--as-of`, the report's text and the exit codes.
+
+Besides examples, the whole standing is compared with a plain day-by-day model after each of 40,000
+random events. Generated histories with any policy, the largest amounts and dates at both ends of the
+calendar look for panics.
 
 A history of a million events takes about 2 seconds and 300 MB. An event's cost grows with the number
 of links on its own trade: 10,000 links on one trade take 0.1 seconds in all, and 100,000 take 22.

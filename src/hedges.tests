@@ -3,6 +3,7 @@ import ./helpers {
   book_with, cancel, close_out, contract, day, delay, forecast, invoice, link, resize, usual_policy,
 }
 import ./links { Cause, Movement }
+import ./policy { ReleaseOrder }
 
 // Records an event, and returns what was decided from then on.
 fn Book.decide(edit self, on: Int, event: Event) -> List<Decision> {
@@ -133,6 +134,29 @@ test "an invoice far ahead of maturity is paid unhedged, and squeezes the links"
   var book = book_with([forecast("F", 100), contract("C", 100), link("L", "C", "F", 90)])
   expect book.decide(39, invoice("F", 30)) == [moved("L", "C", 20, :released)]
   expect book.decide(40, invoice("F", 30)) == [moved("L", "C", 30, :settled)]
+}
+
+test "what an invoice squeezes out is released in the policy's order" {
+  (release_order, held) = each(
+    (ReleaseOrder.newest_first, [20, 20, 0]),
+    (ReleaseOrder.oldest_first, [0, 10, 30]),
+    (ReleaseOrder.latest_maturity_first, [10, 0, 30]),
+    (ReleaseOrder.earliest_maturity_first, [10, 30, 0]),
+  )
+  var book = book_with(
+    [
+      forecast("F", 100),
+      contract("C", 30, 52),
+      contract("D", 30, 55),
+      contract("E", 30, 51),
+      link("L1", "C", "F", 20),
+      link("L2", "D", "F", 30),
+      link("L3", "E", "F", 30),
+    ],
+    Policy { ..usual_policy, release_order },
+  )
+  book.record(day(10), invoice("F", 60))
+  expect book.held("F") == held
 }
 
 test "a link settles nothing before it starts" {
