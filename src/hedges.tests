@@ -104,6 +104,19 @@ test "a delay breaks only the links that it leaves too far away, and for good" {
   expect book.decide(4, delay("F", 44)) == [moved("L2", "D", 40, :drifted)]
 }
 
+test "a payment that's brought forward to before a link's start can be hedged again" {
+  var book = book_with([
+    forecast("F", 100),
+    contract("C", 100),
+    link("L1", "C", "F", 30),
+    link("L2", "C", "F", 70, 48),
+  ])
+  expect book.decide(1, delay("F", 48)).is_empty()
+  book.record(day(2), delay("F", 47))
+  expect book.held("F") == [30, 0]
+  expect book.decide(2, link("L3", "C", "F", 70)) == [:linked("L3", 70, 70)]
+}
+
 test "an overdue trade drifts even if nobody reports a delay" {
   patient = Policy { ..usual_policy, max_delay_days: 500 }
   var book = book_with([forecast("F", 100), contract("C", 100), link("L", "C", "F", 100)], patient)
