@@ -14,7 +14,7 @@ import ./ledger {
   Contract, Deal, Ledger, adds_links_from, deal_of, has_same_contracts, has_same_links, is_applied,
   keeps_others, regains_nothing,
 }
-import ./links { Terms, only_shrank }
+import ./links { Terms, can_settle, only_shrank }
 import ./policy { Policy }
 import ./proposals { Proposal }
 import ./units { Name, Units }
@@ -55,7 +55,7 @@ pub type Book {
   agenda: Agenda = Agenda.new(),
 }
   claim every method { @policy == old @policy }
-  // A link that has drifted too far covers nothing, and what a link has lost never comes back.
+  // A link that can't pay for its trade holds nothing, and what a link has lost never comes back.
   claim every method except [review] {
     if (old self).is_sound() { @is_sound() }
   }

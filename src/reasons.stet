@@ -72,7 +72,7 @@ proof fn aging_adds_up(first: Book, second: Book, third: Book) {
   }
 }
 
-// The book has gained one link that's close enough, and has planned its reviews.
+// The book has gained one link whose dates fit its trade, and has planned its reviews.
 spec fn is_linking(before: Book, after: Book, id: Name, terms: Terms) -> Bool {
   after.policy == before.policy
     and after.today == before.today
@@ -86,6 +86,7 @@ spec fn is_linking(before: Book, after: Book, id: Name, terms: Terms) -> Bool {
     and after.ledger.forecasts.get(id) is some(now)
     and gained_link(was, now, terms)
     and not was.is_too_far(terms.matures, before.policy, before.today)
+    and terms.starts <= was.expected_on(before.today)
 }
 
 proof fn link_is_sound(before: Book, after: Book, forecast: Name, terms: Terms) {
