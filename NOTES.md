@@ -9,9 +9,9 @@ SPEC.md is a short brief. These are the choices that the owner is most likely to
   taking effect, since ending good hedges would add to the company's exposure.
 - **Is drift about dates, amounts or both?** Dates. A shipment that shrinks keeps the portion of its
   links that still fits, however small. Shrinkage counts against the department instead.
-- **Should a link break if its payment is brought forward to before its start?** It doesn't, although
-  a new link like that is turned down. It keeps its room on both sides, and covers nothing until it
-  starts.
+- **Should a link break if its payment is brought forward to before its start?** It does, just as a
+  new link like that is turned down. Otherwise it would keep the trade from being hedged in time. The
+  contract can be linked again at once.
 - **Is an invoice's date the day it's issued or the day it's paid?** The day it's paid, which is
   also what a forecast's due date predicts.
 - **Are there sales, rates or valuations?** No. Every trade is a payment and every contract buys the
@@ -22,7 +22,8 @@ SPEC.md is a short brief. These are the choices that the owner is most likely to
 2. No trade is linked for more than is expected of it, and no more is settled than was invoiced.
 3. A new link never takes effect in the past, and covers nothing before it takes effect.
 4. When a shipment shrinks, links are released in the policy's order, and no more than is needed.
-5. A link that has drifted too far covers nothing, and never comes back.
+5. A link that has drifted too far, or would start after the payment, holds nothing and never comes
+   back.
 6. No link takes effect for a department while it's suspended.
 7. Every unit that is still to be paid is reported as either covered or exposed.
 

@@ -86,8 +86,8 @@ numbers are those of the rules in [NOTES.md](NOTES.md).
 4. When a trade is resized, canceled or invoiced, its links give way in the policy's order, and by
    exactly as much as is needed. Before that, an invoice is settled as far as it can be by the links
    that have started and mature near it, earliest maturity first and then oldest first.
-5. No link that's too far from its trade's payment holds anything, however many days were skipped,
-   and no link gets back what it has lost. A delay breaks only the links that it leaves too far away.
+5. No link holds anything if it's too far from its trade's payment or would start after it, however
+   many days were skipped. A delay breaks only such links, and no link gets back what it has lost.
 6. A suspended department gets no new link, and a link breaks if its department is suspended as its
    first day begins. Time breaks no links but those and the drifted ones. Deciding when to suspend a
    department is only tested.

@@ -52,20 +52,19 @@ pub spec fn gained_link(before: Forecast, after: Forecast, terms: Terms) -> Bool
     and after.links == before.links + [Link { terms, held: terms.amount }]
 }
 
-// Exactly these links broke: those too far from the payment, and during a suspension those that
-// would start today.
+// Exactly these links broke: those too far from the payment, and those that can't start.
 spec fn is_review(
   before: Forecast,
   after: Forecast,
-  is_suspended: Bool,
   policy: Policy,
   today: Date,
+  cannot_start: pure fn(Date) -> Bool,
 ) -> Bool {
   has_same_amounts(before, after)
     and none_settled(before.links, after.links)
     and every at, link in before.links {
-      breaks = after.is_too_far(link.terms.matures, policy, today)
-        or (is_suspended and link.terms.starts == today)
+      breaks =
+        after.is_too_far(link.terms.matures, policy, today) or cannot_start(link.terms.starts)
       after.links[at].held == if breaks { 0 } else { link.held }
     }
 }
@@ -98,9 +97,10 @@ pub spec fn is_outcome(
   today: Date,
 ) -> Bool {
   is_same_trade(before, after) and only_shrank(before.links, after.links) and match change {
-    :delay(due) => after.due == due and is_review(before, after, false, policy, today)
-    :new_day(is_suspended) =>
-      after.due == before.due and is_review(before, after, is_suspended, policy, today)
+    :delay(due) => after.due == due
+      and is_review(before, after, policy, today, starts => starts > due and starts > today)
+    :new_day(is_suspended) => after.due == before.due
+      and is_review(before, after, policy, today, starts => is_suspended and starts == today)
     :resize(expected) => after.due == before.due
       and after.expected == expected
       and after.invoiced == before.invoiced
@@ -174,7 +174,9 @@ pub fn Forecast.apply(edit self, change: Change, policy: Policy, today: Date) ->
   match change {
     :delay(due) => {
       @due = due
-      @break_drifted(policy, today)
+      paid = @expected_on(today)
+      drifted = @break_drifted(policy, today)
+      drifted + break_where(edit @links, :starts_too_late, terms => terms.starts > paid)
     }
     :invoice(amount) => @invoice(amount, policy, today)
     :new_day(is_suspended) => {

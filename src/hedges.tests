@@ -89,7 +89,7 @@ test "a new link's contract has to mature near the payment" {
     == [if qualifies { :linked("L", 100, 100) } else { :rejected("L", :too_far_apart) }]
 }
 
-test "a delay breaks only the links that it leaves too far away, and for good" {
+test "a delay breaks the links that it leaves too far away, and for good" {
   var book = book_with([
     forecast("F", 100),
     contract("C", 60, 45),
@@ -112,7 +112,7 @@ test "a payment that's brought forward to before a link's start can be hedged ag
     link("L2", "C", "F", 70, 48),
   ])
   expect book.decide(1, delay("F", 48)).is_empty()
-  book.record(day(2), delay("F", 47))
+  expect book.decide(2, delay("F", 47)) == [moved("L2", "C", 70, :starts_too_late)]
   expect book.held("F") == [30, 0]
   expect book.decide(2, link("L3", "C", "F", 70)) == [:linked("L3", 70, 70)]
 }

@@ -14,7 +14,7 @@ pub data Link { terms: Terms, held: Units, settled: Units = 0 } where settled <=
 pub fn Link.has_started(self, today: Date) -> Bool { @terms.starts <= today }
 
 // Why part of a link stopped being held.
-pub type Cause = released | drifted | suspended | settled
+pub type Cause = released | drifted | starts_too_late | suspended | settled
 
 pub data Movement { link: Name, contract: Name, amount: Amount, cause: Cause }
 

@@ -66,7 +66,10 @@ fn Model.matures(self, hedge: Int) -> Int { @deals[@hedges[hedge].deal].matures 
 // Enforces every rule, on everything, whatever has just happened.
 fn Model.enforce(edit self) {
   for at in 0..@hedges.size {
-    if not @is_near(@hedges[at].deal, @payday(@hedges[at].trade)) { @hedges[at].held = 0 }
+    payday = @payday(@hedges[at].trade)
+    if not @is_near(@hedges[at].deal, payday) or @hedges[at].starts > payday {
+      @hedges[at].held = 0
+    }
   }
 
   for trade in 0..@trades.size {

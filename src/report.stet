@@ -81,6 +81,8 @@ fn describe(decision: Decision) -> Text {
         :released => "link {movement.link} releases {part}: less of the trade is left"
         :drifted =>
           "link {movement.link} breaks, freeing {part}: the payment is too far from maturity"
+        :starts_too_late =>
+          "link {movement.link} can't start, freeing {part}: the payment now comes first"
         :suspended =>
           "link {movement.link} can't start, freeing {part}: the department is suspended"
       }

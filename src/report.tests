@@ -11,6 +11,8 @@ fn moved(cause: Cause) -> Decision {
 test "the journal says why a link couldn't start, and what was closed out" {
   expect describe(moved(:suspended))
     == "link L can't start, freeing 1,200 of C: the department is suspended"
+  expect describe(moved(:starts_too_late))
+    == "link L can't start, freeing 1,200 of C: the payment now comes first"
   expect describe(:closed_out("C", 1200)) == "1,200 of contract C is closed out"
 }
 
