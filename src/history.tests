@@ -27,6 +27,13 @@ test "a bad line is named, even if it's after the day that was asked for" {
     == "line 4: there's no forecast called G"
 }
 
+test "a field that doesn't belong is named, with the line that it's on" {
+  expect complaint(`{"on":"2027-01-02","event":"cancel","forecast":"F","memo":"lost at sea"}`)
+    == `line 4: "memo": isn't allowed here`
+  expect complaint(`{"on":"2027-01-02","event":"invoice","forecast":"F","amount":5,"finl":true}`)
+    == `line 4: "finl": isn't allowed here. Did you mean final?`
+}
+
 test "a line that's malformed or out of range is refused" {
   line = each(
     `{"on":"2027-01-02","event":"invoice","forecast":"F","amount":5,"finl":true}`,
