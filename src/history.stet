@@ -32,8 +32,10 @@ pub fn replay(policy: Policy, history: Str, as_of: Date) -> Book fails BadLine {
     }
 
     if text.is_blank() { continue }
-    line = json.decode_strict<Line>(text) catch e {
-      fail BadLine { number: index + 1, reason: "{e}" }
+
+    // Decoding the text directly would put "line 1" in some messages, whichever line this is.
+    line = json.parse(text).root().decode_strict<Line>() catch e {
+      fail BadLine { number: index + 1, reason: e.public_message() }
     }
 
     if line.on > as_of and snapshot is none { snapshot = brought_to(book, as_of) }
