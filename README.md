@@ -46,14 +46,12 @@ Each has `on`, its date, and `event`. Amounts are whole units of the trade's cur
 [NOTES.md](NOTES.md) has the finer rules, and the open questions.
 
 ## The library
-It uses no files and no clock. From a module in src/:
+It uses no files and no clock. In your own project, run `stet add DIR house/hedges`, where DIR is
+this folder. [hedges.stet](hedges.stet) lists what you can import.
 
 ```stet
 import time { Date }
-import ./events { NewContract, NewForecast, NewLink }
-import ./hedges { Book }
-import ./policy { Policy }
-import ./standing { Standing }
+import house/hedges { Book, NewContract, NewForecast, NewLink, Policy, Standing }
 
 pub fn copper_hedge(policy: Policy) -> Standing {
   today = Date { year: 2027, month: 1, day: 4 }
@@ -70,8 +68,8 @@ pub fn copper_hedge(policy: Policy) -> Standing {
 ```
 
 `record` fails with a `Mistake` for an event that makes no sense, such as an unknown id. A link that
-doesn't qualify is noted in `book.journal` instead. `history.read_policy` and `history.replay` read
-the files above.
+doesn't qualify is noted in `book.journal` instead. `read_policy` and `replay` read the text of the
+files above.
 
 ## What's proved
 These hold for every book that `Book.new` made, after any calls of `record` and `advance_to`. The

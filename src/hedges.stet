@@ -1,4 +1,4 @@
-// The library's front door. A Book takes a history, one event at a time, and applies the policy.
+// The heart of the library. A Book takes a history, one event at a time, and applies the policy.
 part promises, reasons
 
 import time { Date }
