@@ -12,6 +12,19 @@ SPEC.md is a short brief. These are the choices that the owner is most likely to
 - **Should a link break if its payment is brought forward to before its start?** It does, just as a
   new link like that is turned down. Otherwise it would keep the trade from being hedged in time. The
   contract can be linked again at once.
+- **Should a link that's to start during a suspension break as soon as the suspension begins?** It
+  breaks only on its own first day. Until then it's listed as qualifying and keeps its room, so a
+  shipment that shrinks may release a link that has started and keep this one.
+- **Should `max_shrink_percent` excuse lateness?** It does, for a remainder that's small enough to
+  cancel. So at 100 no forecast ever fails, even one that's years late with nothing paid. The
+  alternative is that any unpaid unit can be late.
+- **Should a stray space or capital make another department?** It does, so a trade of "Metals " can be
+  linked while "Metals" is suspended, and the report shows the two alike. The policy could list the
+  departments instead.
+- **Should invoices have ids?** They don't, so a line that's entered twice counts as two payments, and
+  the trade's exposure is understated without warning.
+- **Should a paid shipment that's reopened get a new first due date?** It doesn't. If it's enlarged
+  enough after `max_delay_days` have passed, it fails at once as too late. A new forecast avoids that.
 - **Is an invoice's date the day it's issued or the day it's paid?** The day it's paid, which is
   also what a forecast's due date predicts.
 - **Are there sales, rates or valuations?** No. Every trade is a payment and every contract buys the
@@ -47,9 +60,8 @@ SPEC.md is a short brief. These are the choices that the owner is most likely to
 - An invoice may exceed what was expected, or come after a cancellation. The excess is unhedged.
 - What a link releases or loses can be linked again until its contract matures. What it settles is
   spent.
-- A forecast fails at most once, for good, and that alone breaks none of its links. It doesn't fail
-  for lateness if the unpaid remainder could be canceled within `max_shrink_percent`, so at 100 no
-  forecast ever fails.
+- A forecast fails at most once, for good, and that alone breaks none of its links. Its largest size
+  counts even if a resize corrects it on the same day.
 - The failure window and a suspension both count the day of the latest failure as one of their days.
   A further failure that reaches the count starts the suspension afresh.
 - A contract needs attention for any unlinked part, even after maturity, until that's closed out. It

@@ -22,8 +22,8 @@ A JSON object, like [example/policy.json](example/policy.json). Every field is r
 |-|-|
 | `max_gap_days` | How far a contract's maturity may be from the payment, either way. A link that drifts further breaks. |
 | `release_order` | Which link gives way when a shipment shrinks: `newest_first`, `oldest_first`, `latest_maturity_first` or `earliest_maturity_first`. |
-| `max_delay_days` | A forecast fails if it slips further than this from its first due date. |
-| `max_shrink_percent` | A forecast fails if it shrinks by more than this from its largest size. |
+| `max_delay_days` | A forecast fails if it slips further than this from its first due date, unless what's unpaid could be canceled within `max_shrink_percent`. |
+| `max_shrink_percent` | A forecast fails if it shrinks by more than this from its largest size. At 100, no forecast fails, however late. |
 | `failures_to_suspend`, `failure_window_days` | This many failed forecasts within this many days suspend a department. |
 | `suspension_days` | How long none of its links may take effect. |
 | `warning_days` | How long before maturity a contract with an unpaid trade needs attention. |
@@ -111,11 +111,12 @@ They cover the calls that return, so they don't rule out a panic. These are chec
   overdue forecasts before that day's links start.
 - Remembering which link ids are in use, and which reason is given for a mistake or a rejection.
 - The journal, the lists of links, suspensions and contracts that need attention, and each list's order.
-- Reading the files, stopping at `--as-of`, the report's text and the exit codes.
+- Reading the files, stopping at `--as-of`, the report's text and date, and the exit codes.
 
 Besides examples, the whole standing is compared with a plain day-by-day model after each of 40,000
 random events. Generated histories with any policy, the largest amounts and dates at both ends of the
 calendar look for panics.
 
 A history of a million events takes about 2 seconds and 300 MB. An event's cost grows with the number
-of links on its own trade: 10,000 links on one trade take 0.1 seconds in all, and 100,000 take 22.
+of links on its own trade: making and settling 10,000 links on one trade takes 0.3 seconds, and
+100,000 take a minute.

@@ -55,7 +55,7 @@ pub type Book {
   agenda: Agenda = Agenda.new(),
 }
   claim every method { @policy == old @policy }
-  // A link that can't pay for its trade holds nothing, and what a link has lost never comes back.
+  // A link holds nothing unless its dates fit its trade, and what it has lost never comes back.
   claim every method except [review] {
     if (old self).is_sound() { @is_sound() }
   }

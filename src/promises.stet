@@ -15,7 +15,7 @@ spec fn Book.is_sound_at(self, id: Str, at: Int) -> Bool {
 
   // A link that's too far from its trade's payment holds nothing.
   (link.held == 0 or not trade.is_too_far(link.terms.matures, @policy, @today))
-    // No link takes up room in vain: what it holds could pay for the trade on the expected day.
+    // Its dates let what it holds pay for the trade, on the day that the payment is expected.
     and (link.held == 0 or can_settle(link, @policy, trade.expected_on(@today)))
     // The agenda has the days on which it starts, and would break if its trade were unpaid.
     and @will_review(id, link.terms.starts)
