@@ -73,16 +73,20 @@ spec fn has_trade_aged(id: Str, before: Book, after: Book) -> Bool {
     and has_same_amounts(was, now)
     and now.due == was.due
     and now.links.size == was.links.size
-    and every at, link in was.links {
-      terms = link.terms
-      is_stopped = before.today < terms.starts
-        and terms.starts <= after.today
-        and after.was_suspended(was.department, terms.starts)
-      breaks = is_stopped or was.is_too_far(terms.matures, after.policy, after.today)
-      now.links[at].terms == terms
-        and now.links[at].settled == link.settled
-        and now.links[at].held == if breaks { 0 } else { link.held }
-    }
+    and every at in 0..was.links.size { has_link_aged(was, now, at, before, after) }
+}
+
+spec fn has_link_aged(was: Forecast, now: Forecast, at: Int, before: Book, after: Book) -> Bool {
+  link = was.links.get(at) else return false
+  aged = now.links.get(at) else return false
+  terms = link.terms
+  is_stopped = before.today < terms.starts
+    and terms.starts <= after.today
+    and after.was_suspended(was.department, terms.starts)
+  breaks = is_stopped or was.is_too_far(terms.matures, after.policy, after.today)
+  aged.terms == terms
+    and aged.settled == link.settled
+    and aged.held == if breaks { 0 } else { link.held }
 }
 
 // The event's new id is free, its other ids are known, and its dates and amounts are possible.

@@ -51,7 +51,12 @@ proof fn skip_ages(before: Book, after: Book, reviewed: Set<Name>, id: Text) {
 
   if before.ledger.forecasts.get(id) is some(was) {
     prove after.is_suspended(was.department) == after.was_suspended(was.department, after.today)
-    prove every at in 0..was.links.size { before.is_sound_at(id, at) }
+    prove every at in 0..was.links.size {
+      has_link_aged(was, after.ledger.forecasts[id], at, before, after)
+    } by {
+      prove before.is_sound_at(id, at)
+      cases reviewed.has(id)
+    }
   }
 
   cases reviewed.has(id)
