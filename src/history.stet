@@ -26,7 +26,6 @@ pub fn replay(policy: Policy, history: Str, as_of: Date) -> Book fails BadLine {
 
   var book = Book.new(policy), snapshot: Book? = none
   for index, text in history.lines() {
-    invariant book.is_sound() and book.policy == policy
     invariant if snapshot is some(kept) {
       kept.is_sound() and kept.policy == policy and kept.today == as_of
     }

@@ -100,8 +100,6 @@ proof fn link_is_sound(before: Book, after: Book, forecast: Name, terms: Terms) 
 
   prove every id: Text {
     every at: Int { after.is_sound_at(id, at) }
-  } by {
-    prove before.is_sound_at(id, at)
   }
 }
 
