@@ -65,9 +65,13 @@ fn Model.matures(self, hedge: Int) -> Int { @deals[@hedges[hedge].deal].matures 
 
 // Enforces every rule, on everything, whatever has just happened.
 fn Model.enforce(edit self) {
+  for trade in 0..@trades.size { @judge(trade) }
+
   for at in 0..@hedges.size {
-    payday = @payday(@hedges[at].trade)
-    if not @is_near(@hedges[at].deal, payday) or @hedges[at].starts > payday {
+    hedge = @hedges[at]
+    payday = @payday(hedge.trade)
+    is_barred = @today < hedge.starts < @suspended_until[@trades[hedge.trade].department]
+    if is_barred or not @is_near(hedge.deal, payday) or hedge.starts > payday {
       @hedges[at].held = 0
     }
   }
@@ -83,8 +87,6 @@ fn Model.enforce(edit self) {
 
       @hedges[in_order[0]].held -= 1
     }
-
-    @judge(trade)
   }
 }
 

@@ -17,6 +17,8 @@ spec fn Book.is_sound_at(self, id: Str, at: Int) -> Bool {
   (link.held == 0 or not trade.is_too_far(link.terms.matures, @policy, @today))
     // Its dates let what it holds pay for the trade, on the day that the payment is expected.
     and (link.held == 0 or can_settle(link, @policy, trade.expected_on(@today)))
+    // It holds nothing while its first day is still to come and lies within a suspension.
+    and (link.held == 0 or not @is_barred(trade.department, link.terms.starts))
     // The agenda has the days on which it starts, and would break if its trade were unpaid.
     and @will_review(id, link.terms.starts)
     and @will_review(id, @policy.breaks_on(link.terms.matures))
@@ -32,6 +34,11 @@ spec fn Book.knows_suspensions(self) -> Bool {
 
 spec fn Book.was_suspended(self, department: Str, day: Date) -> Bool {
   @departments.get(department) is some(record) and record.was_suspended(@policy, day)
+}
+
+// The day is still to come, and the department is already suspended for it.
+spec fn Book.is_barred(self, department: Str, day: Date) -> Bool {
+  day > @today and @was_suspended(department, day)
 }
 
 // No suspension was lifted, and any new one began on day number `first` or later.
