@@ -12,9 +12,6 @@ SPEC.md is a short brief. These are the choices that the owner is most likely to
 - **Should a link break if its payment is brought forward to before its start?** It does, just as a
   new link like that is turned down. Otherwise it would keep the trade from being hedged in time. The
   contract can be linked again at once.
-- **Should a link that's to start during a suspension break as soon as the suspension begins?** It
-  breaks only on its own first day. Until then it's listed as qualifying and keeps its room, so a
-  shipment that shrinks may release a link that has started and keep this one.
 - **Should `max_shrink_percent` excuse lateness?** It does, for a remainder that's small enough to
   cancel. So at 100 no forecast ever fails, even one that's years late with nothing paid. The
   alternative is that any unpaid unit can be late.
@@ -37,7 +34,8 @@ SPEC.md is a short brief. These are the choices that the owner is most likely to
 4. When a shipment shrinks, links are released in the policy's order, and no more than is needed.
 5. A link that has drifted too far, or would start after the payment, holds nothing and never comes
    back.
-6. No link takes effect for a department while it's suspended.
+6. No link takes effect for a department while it's suspended. Nor does one hold anything while its
+   first day is still to come and lies within its department's suspension.
 7. Every unit that is still to be paid is reported as either covered or exposed.
 
 ## Other rules
@@ -46,8 +44,11 @@ SPEC.md is a short brief. These are the choices that the owner is most likely to
 - A link is turned down if it's backdated, its department is suspended, the currencies differ, it
   would start after maturity or after the expected payment, the dates are too far apart, or either
   side is full. The history goes on, and the link's id can be used again.
-- A link that starts later takes up room on both sides at once. It's broken if its department is
-  suspended on the day that it would start.
+- A link that starts later takes up room on both sides at once. It breaks as soon as a suspension of
+  its department begins, or begins afresh, that includes its first day.
+- If a resize, a cancellation or a final invoice brings a suspension, those links break first, and
+  only what still doesn't fit is released. The journal lists the releases first all the same. If a
+  delay brings one, the links that the delay itself breaks are put down to the delay.
 - An overdue trade stays open until it's invoiced or canceled, and is taken to be due today. So it
   drifts and can fail even if nobody reports a delay.
 - A delay may also bring a payment forward, and a resize may also enlarge or reopen a shipment. Links

@@ -64,3 +64,10 @@ pub fn Agenda.take_next(edit self, until: Date) -> Review? {
   first = @days.pop_first() else panic("the agenda has a first day")
   Review { day: first.key, forecasts: first.value }
 }
+
+// Removes every review up to and including `until`, and returns their forecasts.
+pub fn Agenda.take_all(edit self, until: Date) -> Set<Name> {
+  var found = Set<Name>()
+  while @take_next(until) is some(next) { found.add_all(next.forecasts) }
+  found
+}

@@ -11,7 +11,12 @@ import ./units { Amount, Currency, Name, Units }
 pub type Failure = shrank | slipped
 
 // What can happen to a trade.
-pub type Change = delay(Date) | resize(Units) | invoice(Amount) | new_day(is_suspended: Bool)
+pub type Change =
+  | delay(Date)
+  | resize(Units)
+  | invoice(Amount)
+  | new_day(is_suspended: Bool)
+  | suspension(last_day: Date)
 
 pub type Forecast {
   pub readonly department: Name,
@@ -69,6 +74,22 @@ spec fn is_review(
     }
 }
 
+// Exactly the links that can't start broke, and the trade is otherwise as it was.
+pub spec fn is_stop(
+  before: Forecast,
+  after: Forecast,
+  cannot_start: pure fn(Date) -> Bool,
+) -> Bool {
+  is_same_trade(before, after)
+    and has_same_amounts(before, after)
+    and after.due == before.due
+    and only_shrank(before.links, after.links)
+    and none_settled(before.links, after.links)
+    and every at, link in before.links {
+      after.links[at].held == if cannot_start(link.terms.starts) { 0 } else { link.held }
+    }
+}
+
 // The links settled what they could of an invoice, and then gave way to fit what's left to pay.
 pub spec fn is_payment(
   before: Forecast,
@@ -101,6 +122,7 @@ pub spec fn is_outcome(
       and is_review(before, after, policy, today, starts => starts > due and starts > today)
     :new_day(is_suspended) => after.due == before.due
       and is_review(before, after, policy, today, starts => is_suspended and starts == today)
+    :suspension(last_day) => is_stop(before, after, starts => today < starts and starts <= last_day)
     :resize(expected) => after.due == before.due
       and after.expected == expected
       and after.invoiced == before.invoiced
@@ -147,17 +169,28 @@ fn Forecast.held(self) -> Units { @links.sum(link => link.held) }
 // How much more could be linked to this trade.
 pub fn Forecast.room(self) -> Units { @outstanding() - @held() }
 
-// A forecast fails when too little of it can still be paid in time. So a remainder that's small
-// enough to cancel can also be late.
 pub fn Forecast.failure(self, policy: Policy, today: Date) -> Failure? {
-  if @is_too_little(@expected, policy) { return :shrank }
-
-  is_late = time.days_between(@first_due, @expected_on(today)) > policy.max_delay_days
-  if is_late and @is_too_little(@invoiced, policy) { :slipped } else { none }
+  @failure_with(@expected, @invoiced, policy, today)
 }
 
-fn Forecast.is_too_little(self, amount: Units, policy: Policy) -> Bool {
-  i128(amount) * 100 < i128(@largest) * (100 - policy.max_shrink_percent)
+// Why the forecast would fail if it had these amounts. It fails when too little of it can still be
+// paid in time. So a remainder that's small enough to cancel can also be late.
+pub fn Forecast.failure_with(
+  self,
+  expected: Units,
+  invoiced: Units,
+  policy: Policy,
+  today: Date,
+) -> Failure? {
+  largest = max(@largest, expected)
+  if is_too_little(expected, largest, policy) { return :shrank }
+
+  is_late = time.days_between(@first_due, @expected_on(today)) > policy.max_delay_days
+  if is_late and is_too_little(invoiced, largest, policy) { :slipped } else { none }
+}
+
+fn is_too_little(amount: Units, largest: Units, policy: Policy) -> Bool {
+  i128(amount) * 100 < i128(largest) * (100 - policy.max_shrink_percent)
 }
 
 pub fn Forecast.add_link(edit self, take terms: Terms) {
@@ -185,6 +218,11 @@ pub fn Forecast.apply(edit self, change: Change, policy: Policy, today: Date) ->
         + break_where(edit @links, :suspended, terms => is_suspended and terms.starts == today)
     }
     :resize(expected) => @resize(expected, policy.release_order)
+    :suspension(last_day) => break_where(
+      edit @links,
+      :suspended,
+      terms => today < terms.starts and terms.starts <= last_day,
+    )
   }
 }
 

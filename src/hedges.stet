@@ -6,15 +6,15 @@ import ./agenda { Agenda, Review }
 import ./departments { Department }
 import ./events { Event, Invoice, NewForecast, NewLink }
 import ./forecasts {
-  Change, Forecast, cancel_keeps_payment, gained_link, has_same_amounts, is_outcome, is_payment,
-  is_same_trade,
+  Change, Failure, Forecast, cancel_keeps_payment, gained_link, has_same_amounts, is_outcome,
+  is_payment, is_same_trade,
 }
 import ./journal { Decision, Entry }
 import ./ledger {
   Contract, Deal, Ledger, adds_links_from, deal_of, has_same_contracts, has_same_links, is_applied,
   keeps_others, regains_nothing,
 }
-import ./links { Terms, can_settle, only_shrank }
+import ./links { Movement, Terms, can_settle, only_shrank }
 import ./policy { Policy }
 import ./proposals { Proposal }
 import ./units { Name, Units }
@@ -53,6 +53,8 @@ pub type Book {
   link_ids: Set<Name> = Set(),
   failed_forecasts: Set<Name> = Set(),
   agenda: Agenda = Agenda.new(),
+  // For each department, the first days of its links that didn't start at once, with their trades.
+  waiting: Map<Name, Agenda> = Map(),
 }
   claim every method { @policy == old @policy }
   // A link holds nothing unless its dates fit its trade, and what it has lost never comes back.
@@ -231,9 +233,9 @@ fn Book.carry_out(edit self, event: Event) {
     :forecast(new) => @add_forecast(new)
     :contract(new) => @ledger.add_contract(new.id, new.currency, new.amount, new.matures)
     :link(request) => @link(request)
-    :delay(delay) => @change(delay.forecast, :delay(delay.due))
-    :resize(resize) => @change(resize.forecast, :resize(resize.amount))
-    :cancel(cancel) => @cancel_rest(cancel.forecast)
+    :delay(delay) => @delay(delay.forecast, delay.due)
+    :resize(resize) => @resize(resize.forecast, resize.amount)
+    :cancel(cancel) => @resize(cancel.forecast, @ledger.forecasts[cancel.forecast].invoiced)
     :invoice(invoice) => @pay(invoice)
     :close_out(closing) => {
       amount = @ledger.close_out(closing.contract)
@@ -274,6 +276,10 @@ fn Book.link(edit self, request: NewLink) {
     amount,
   }
 
+  if starts > @today {
+    @waiting.get_or_insert(forecast.department, Agenda.new()).add(starts, request.forecast)
+  }
+
   @ledger.add_link(request.forecast, terms)
   @link_ids.add(request.id)
   @review_on(starts, request.forecast)
@@ -282,45 +288,31 @@ fn Book.link(edit self, request: NewLink) {
   proof if (old self).is_sound() { link_is_sound(old self, self, request.forecast, terms) }
 }
 
+fn Book.delay(edit self, id: Name, due: Date) {
+  @apply(id, :delay(due))
+  @judge(id)
+}
+
+// The forecast is judged before anything is released, so that if it suspends its department, the
+// links that can no longer start are the first to go. The journal still has the releases first.
+fn Book.resize(edit self, id: Name, size: Units) {
+  trade = @ledger.forecasts[id]
+  verdict = @count_failure(id, trade.failure_with(size, trade.invoiced, @policy, @today))
+  @apply(id, :resize(size))
+  @note_all(verdict)
+}
+
+// Only a final invoice can fail a forecast. It's a shrink, and so is judged first too.
 fn Book.pay(edit self, invoice: Invoice) {
-  claim has_same_links(old @ledger, @ledger)
-  claim is_paid(invoice, old self, @ledger)
+  id = invoice.forecast
+  if not invoice.is_final { return @apply(id, :invoice(invoice.amount)) }
 
-  @change(invoice.forecast, :invoice(invoice.amount))
-  if invoice.is_final {
-    spec paid = @ledger.forecasts[invoice.forecast]
-    @cancel_rest(invoice.forecast)
-    proof cancel_keeps_payment(
-      old @ledger.forecasts[invoice.forecast],
-      paid,
-      @ledger.forecasts[invoice.forecast],
-      invoice.amount,
-      @policy,
-      @today,
-    )
-  }
-}
-
-fn Book.cancel_rest(edit self, forecast: Name) {
-  claim has_same_links(old @ledger, @ledger)
-  claim is_applied(
-    :resize(old @ledger.forecasts[forecast].invoiced),
-    forecast,
-    old @ledger,
-    @ledger,
-    @policy,
-    @today,
-  )
-
-  @change(forecast, :resize(@ledger.forecasts[forecast].invoiced))
-}
-
-fn Book.change(edit self, forecast: Name, change: Change) {
-  claim has_same_links(old @ledger, @ledger)
-  claim is_applied(change, forecast, old @ledger, @ledger, @policy, @today)
-
-  @apply(forecast, change)
-  @judge(forecast)
+  trade = @ledger.forecasts[id]
+  total = trade.invoiced + invoice.amount
+  verdict = @count_failure(id, trade.failure_with(total, total, @policy, @today))
+  @apply(id, :invoice(invoice.amount))
+  @apply(id, :resize(total))
+  @note_all(verdict)
 }
 
 fn Book.apply(edit self, forecast: Name, change: Change) {
@@ -330,19 +322,44 @@ fn Book.apply(edit self, forecast: Name, change: Change) {
   for movement in @ledger.apply(forecast, change, @policy, @today) { @note(:moved(movement)) }
 }
 
-// Counts a failed forecast against its department. Each forecast counts only once.
 fn Book.judge(edit self, id: Name) {
+  @note_all(@count_failure(id, @ledger.forecasts[id].failure(@policy, @today)))
+}
+
+// Counts a failed forecast against its department, and returns what the journal should say of it.
+// Each forecast counts only once.
+fn Book.count_failure(edit self, id: Name, failure: Failure?) -> List<Decision> {
   claim suspends_from(@today.day_number(), old self, self)
   claim if (old self).knows_suspensions() { @knows_suspensions() }
 
-  if @failed_forecasts.has(id) { return }
-  why = @ledger.forecasts[id].failure(@policy, @today) else return
+  why = failure else return []
+  if @failed_forecasts.has(id) { return [] }
   @failed_forecasts.add(id)
-  @note(:failed(id, why))
 
   name = @ledger.forecasts[id].department
   edit department = @departments.get_or_insert(name, Department.new())
-  if department.count_failure(@policy, @today) { @note(:suspended(name)) }
+  if not department.count_failure(@policy, @today) { return [:failed(id, why)] }
+
+  verdict: List<Decision> = [:failed(id, why), :suspended(name)]
+  verdict + @stop_waiting(name).map(movement => Decision.moved(movement))
+}
+
+// Breaks the links that are waiting to start during a suspension that begins today. Their days are
+// then forgotten, so the next suspension has none of this work to do again.
+fn Book.stop_waiting(edit self, department: Name) -> List<Movement> {
+  last_day = @policy.suspended_through(@today)
+  edit waiting = @waiting.get(department) else return []
+
+  var movements = List<Movement>()
+  for id in waiting.take_all(last_day) {
+    movements += @ledger.apply(id, :suspension(last_day), @policy, @today)
+  }
+
+  movements
 }
 
 fn Book.note(edit self, take decision: Decision) { @journal.push(Entry { on: @today, decision }) }
+
+fn Book.note_all(edit self, take decisions: List<Decision>) {
+  for decision in take decisions { @note(decision) }
+}

@@ -242,9 +242,9 @@ test "a suspension stops links from taking effect, and leaves those that already
     link("after", "C", "F", 10, 25),
     cancel("X"),
   ])
-  expect book.decide(5, cancel("Y")) == [:failed("Y", :shrank), :suspended("Metals")]
-  expect book.decide(24, link("L", "C", "F", 10))
-    == [moved("during", "C", 10, :suspended), :rejected("L", :suspended)]
+  expect book.decide(5, cancel("Y"))
+    == [:failed("Y", :shrank), :suspended("Metals"), moved("during", "C", 10, :suspended)]
+  expect book.decide(24, link("L", "C", "F", 10)) == [:rejected("L", :suspended)]
   expect book.decide(25, link("L", "C", "F", 10)) == [:linked("L", 10, 10)]
   expect book.held("F") == [10, 0, 10, 10]
 }

@@ -48,6 +48,11 @@ pub fn Policy.breaks_on(self, matures: Date) -> Date? {
   matures.plus_days(@max_gap_days + 1)
 }
 
+// The last day of a suspension that begins on `first`, or of the calendar if that ends sooner.
+pub fn Policy.suspended_through(self, first: Date) -> Date {
+  first.plus_days(@suspension_days - 1) else Date { year: 9999, month: 12, day: 31 }
+}
+
 // The day on which an unpaid trade becomes too late, or none if the calendar ends first.
 pub fn Policy.too_late_on(self, first_due: Date) -> Date? {
   first_due.plus_days(@max_delay_days + 1)

@@ -17,13 +17,13 @@ def event(on, kind, **fields):
     return json.dumps({"on": day(on), "event": kind, **fields}) + "\n"
 
 
-def forecast(on, name, amount):
+def forecast(on, name, amount, days=30):
     return event(on, "forecast", id=name, department="D", currency="EUR", amount=amount,
-                 due=day(on + 30))
+                 due=day(on + days))
 
 
-def contract(on, name, amount):
-    return event(on, "contract", id=name, currency="EUR", amount=amount, matures=day(on + 30))
+def contract(on, name, amount, days=30):
+    return event(on, "contract", id=name, currency="EUR", amount=amount, matures=day(on + days))
 
 
 def many_trades(count):
@@ -48,6 +48,20 @@ def many_links(count):
     yield event(0, "resize", forecast="F", amount=count * 4 // 5)
 
 
+def many_suspensions(count):
+    """One department has all the trades, and a hundred of their links are to start on each day from
+    day 200. It's suspended afresh a hundred times a day, so only the last 111 days' links start."""
+    last_start = 199 + count // 100
+    yield contract(0, "C", count * 80, days=last_start)
+    for n in range(count):
+        yield forecast(0, f"F{n}", 100, days=last_start)
+        yield event(0, "link", id=f"L{n}", contract="C", forecast=f"F{n}", amount=80,
+                    starts=day(200 + n // 100))
+    for n in range(count):
+        yield forecast(n // 100, f"X{n}", 1)
+        yield event(n // 100, "cancel", forecast=f"X{n}")
+
+
 def check(events, as_of, covered, exposed):
     with open("history.jsonl", "w") as file:
         file.writelines(events)
@@ -60,4 +74,5 @@ def check(events, as_of, covered, exposed):
 
 
 check(many_trades(250_000), as_of=2499, covered=3000 * 80, exposed=3000 * 10)
+check(many_suspensions(250_000), as_of=2699, covered=11_100 * 80, exposed=25_000_000 - 11_100 * 80)
 check(many_links(10_000), as_of=0, covered=8000, exposed=0)
