@@ -25,7 +25,7 @@ A JSON object, like [example/policy.json](example/policy.json). Every field is r
 | `max_delay_days` | A forecast fails if it slips further than this from its first due date, unless what's unpaid could be canceled within `max_shrink_percent`. |
 | `max_shrink_percent` | A forecast fails if it shrinks by more than this from its largest size. At 100, no forecast fails, however late. |
 | `failures_to_suspend`, `failure_window_days` | This many failed forecasts within this many days suspend a department. |
-| `suspension_days` | How long none of its links may take effect. |
+| `suspension_days` | How long none of its links may take effect. Those that were to start in that time break at once. |
 | `warning_days` | How long before maturity a contract with an unpaid trade needs attention. |
 
 ### The history
@@ -82,20 +82,23 @@ numbers are those of the rules in [NOTES.md](NOTES.md).
 3. No event adds a link that starts before that event's date or redates an existing link, and the
    book's date never goes back. A link covers and settles nothing before it starts.
 4. When a trade is resized, canceled or invoiced, its links give way in the policy's order, and by
-   exactly as much as is needed. Before that, an invoice is settled as far as it can be by the links
-   that have started and mature near it, earliest maturity first and then oldest first.
+   exactly as much as is needed. Before that, any suspension that the event brings has broken its
+   links, and an invoice is settled as far as it can be by the links that have started and mature
+   near it, earliest maturity first and then oldest first.
 5. No link holds anything if it's too far from its trade's payment or would start after it, however
-   many days were skipped. A delay breaks only such links, and no link gets back what it has lost.
-6. A suspended department gets no new link, and a link breaks if its department is suspended as its
-   first day begins. Time breaks no links but those and the drifted ones. Deciding when to suspend a
-   department is only tested.
+   many days were skipped. A delay breaks only such links, unless it brings a suspension, and no
+   link gets back what it has lost.
+6. A suspended department gets no new link. No link holds anything while its first day is still to
+   come and lies within its department's suspension, and one breaks if its department is suspended
+   as its first day begins. A suspension breaks no other link, and time breaks none but those and
+   the drifted ones. Deciding when to suspend a department is only tested.
 7. The standing lists each trade that has something left to pay exactly once. Its cover is what's
    held by its links that have started, and all the rest is exposed. Each currency's totals are the
    sums over all of the book's trades in that currency.
 
 Nor can the library keep those rules by refusing things. A link that qualifies is accepted, for as
 much as fits both sides. An event sets its trade's due date and amounts as it says, and changes no
-other trade. It's refused only for a mistake, and then changes nothing.
+other trade except by a suspension. It's refused only for a mistake, and then changes nothing.
 
 The claims on `Book` are in src/hedges.stet, and src/promises.stet defines their words.
 

@@ -67,7 +67,31 @@ pub fn Agenda.take_next(edit self, until: Date) -> Review? {
 
 // Removes every review up to and including `until`, and returns their forecasts.
 pub fn Agenda.take_all(edit self, until: Date) -> Set<Name> {
+  claim every day: Date {
+    every id: Text { @has(day, id) == ((old self).has(day, id) and day > until) }
+  }
+
+  claim every id: Text {
+    result.has(id) == any day: Date { day <= until and (old self).has(day, id) }
+  }
+
   var found = Set<Name>()
-  while @take_next(until) is some(next) { found.add_all(next.forecasts) }
+  while @take_next(until) is some(next) {
+    invariant (old self).includes(self)
+    invariant every day: Date {
+      every id: Text {
+        if (old self).has(day, id) { @has(day, id) or (day <= until and found.has(id)) }
+      }
+    }
+
+    invariant every id: Text {
+      if found.has(id) {
+        any day: Date { day <= until and (old self).has(day, id) }
+      }
+    }
+
+    found.add_all(next.forecasts)
+  }
+
   found
 }

@@ -7,7 +7,7 @@ import ./departments { Department }
 import ./events { Event, Invoice, NewForecast, NewLink }
 import ./forecasts {
   Change, Failure, Forecast, cancel_keeps_payment, gained_link, has_same_amounts, is_outcome,
-  is_payment, is_same_trade,
+  is_payment, is_same_trade, is_stop,
 }
 import ./journal { Decision, Entry }
 import ./ledger {
@@ -58,7 +58,7 @@ pub type Book {
 }
   claim every method { @policy == old @policy }
   // A link holds nothing unless its dates fit its trade, and what it has lost never comes back.
-  claim every method except [review] {
+  claim every method except [judge_all, review, stop_waiting] {
     if (old self).is_sound() { @is_sound() }
   }
   claim every method {
@@ -93,7 +93,9 @@ pub fn Book.record(edit self, on: Date, event: Event) fails Mistake {
     contracts_follow(event, old @ledger.contracts, @ledger.contracts)
   }
 
-  claim if succeeds { trades_follow(event, (old self).brought_to(on), @ledger) }
+  claim if succeeds and (old self).is_sound() {
+    trades_follow(event, (old self).brought_to(on), self)
+  }
 
   @check(on, event)
   @advance_to(on)
@@ -142,25 +144,41 @@ fn Book.skip_toward(edit self, date: Date) {
 
   next = @agenda.take_next(date) else Review { day: date, forecasts: Set() }
   @today = next.day
+  proof if (old self).is_sound() { prove @heeds_suspensions() }
+
+  // Failures come first, since a suspension stops the links that would start on the same day.
+  @judge_all(next.forecasts)
+  spec judged = @ledger
   @review(next.forecasts)
-  proof if (old self).is_sound() { skip_is_sound(old self, self, next.forecasts) }
+  proof if (old self).is_sound() { skip_is_sound(old self, judged, self, next.forecasts) }
+}
+
+fn Book.judge_all(edit self, forecasts: Set<Name>) {
+  claim has_same_links(old @ledger, @ledger)
+  claim suspends_from(@today.day_number(), old self, self)
+  claim if (old self).heeds_suspensions() {
+    @heeds_suspensions() and @has_stopped(old @ledger, @ledger)
+  }
+
+  for id in forecasts {
+    invariant suspends_from(@today.day_number(), old self, self)
+    invariant if (old self).heeds_suspensions() {
+      @heeds_suspensions() and @has_stopped(old @ledger, @ledger)
+    }
+
+    spec earlier = self
+    @judge(id)
+    proof if (old self).heeds_suspensions() { stops_add_up(old @ledger, earlier, self) }
+  }
 }
 
 fn Book.review(edit self, forecasts: Set<Name>) {
   claim has_same_links(old @ledger, @ledger)
-  claim suspends_from(@today.day_number(), old self, self)
-  claim if (old self).knows_suspensions() { @knows_suspensions() }
-  claim every id: Text {
-    if forecasts.has(id) {
-      @has_reviewed(id, old @ledger)
-    } else {
-      @ledger.forecasts.get(id) == (old @ledger).forecasts.get(id)
-    }
-  }
+  claim if (old self).heeds_suspensions() { @heeds_suspensions() }
+  claim @has_reviewed_all(forecasts, old @ledger)
 
-  // Failures come first, since a suspension stops the links that would start on the same day.
-  for id in forecasts { @judge(id) }
   for id in forecasts {
+    invariant if (old self).heeds_suspensions() { @heeds_suspensions() }
     invariant every other: Text {
       if forecasts.has(other) and not _rest.has(other) {
         @has_reviewed(other, old @ledger)
@@ -227,7 +245,7 @@ fn Book.contract(self, id: Name) -> read Contract fails Mistake {
 fn Book.carry_out(edit self, event: Event) {
   claim adds_links_from(@today, old @ledger, @ledger)
   claim contracts_follow(event, old @ledger.contracts, @ledger.contracts)
-  claim trades_follow(event, old self, @ledger)
+  claim if (old self).is_sound() { trades_follow(event, old self, self) }
 
   match event {
     :forecast(new) => @add_forecast(new)
@@ -289,6 +307,9 @@ fn Book.link(edit self, request: NewLink) {
 }
 
 fn Book.delay(edit self, id: Name, due: Date) {
+  claim has_same_links(old @ledger, @ledger)
+  claim if (old self).is_sound() { is_delayed(id, due, old @ledger, self) }
+
   @apply(id, :delay(due))
   @judge(id)
 }
@@ -296,6 +317,9 @@ fn Book.delay(edit self, id: Name, due: Date) {
 // The forecast is judged before anything is released, so that if it suspends its department, the
 // links that can no longer start are the first to go. The journal still has the releases first.
 fn Book.resize(edit self, id: Name, size: Units) {
+  claim has_same_links(old @ledger, @ledger)
+  claim if (old self).is_sound() { is_resized(id, size, old @ledger, self) }
+
   trade = @ledger.forecasts[id]
   verdict = @count_failure(id, trade.failure_with(size, trade.invoiced, @policy, @today))
   @apply(id, :resize(size))
@@ -304,25 +328,49 @@ fn Book.resize(edit self, id: Name, size: Units) {
 
 // Only a final invoice can fail a forecast. It's a shrink, and so is judged first too.
 fn Book.pay(edit self, invoice: Invoice) {
+  claim has_same_links(old @ledger, @ledger)
+  claim if (old self).is_sound() { is_invoiced(invoice, old @ledger, self) }
+
   id = invoice.forecast
   if not invoice.is_final { return @apply(id, :invoice(invoice.amount)) }
 
   trade = @ledger.forecasts[id]
   total = trade.invoiced + invoice.amount
   verdict = @count_failure(id, trade.failure_with(total, total, @policy, @today))
+  spec stopped = @ledger
   @apply(id, :invoice(invoice.amount))
+  spec paid = @ledger.forecasts[id]
   @apply(id, :resize(total))
+  proof if (old self).is_sound() {
+    cancel_keeps_payment(
+      stopped.forecasts[id],
+      paid,
+      @ledger.forecasts[id],
+      invoice.amount,
+      @policy,
+      @today,
+    )
+  }
+
+  prove if (old self).is_sound() { is_paid(invoice, stopped, self) }
   @note_all(verdict)
 }
 
 fn Book.apply(edit self, forecast: Name, change: Change) {
   claim has_same_links(old @ledger, @ledger)
   claim is_applied(change, forecast, old @ledger, @ledger, @policy, @today)
+  claim if (old self).heeds_suspensions() { @heeds_suspensions() }
 
   for movement in @ledger.apply(forecast, change, @policy, @today) { @note(:moved(movement)) }
 }
 
 fn Book.judge(edit self, id: Name) {
+  claim has_same_links(old @ledger, @ledger)
+  claim suspends_from(@today.day_number(), old self, self)
+  claim if (old self).heeds_suspensions() {
+    @heeds_suspensions() and @has_stopped(old @ledger, @ledger)
+  }
+
   @note_all(@count_failure(id, @ledger.forecasts[id].failure(@policy, @today)))
 }
 
@@ -330,7 +378,10 @@ fn Book.judge(edit self, id: Name) {
 // Each forecast counts only once.
 fn Book.count_failure(edit self, id: Name, failure: Failure?) -> List<Decision> {
   claim suspends_from(@today.day_number(), old self, self)
-  claim if (old self).knows_suspensions() { @knows_suspensions() }
+  claim has_same_links(old @ledger, @ledger)
+  claim if (old self).heeds_suspensions() {
+    @heeds_suspensions() and @has_stopped(old @ledger, @ledger)
+  }
 
   why = failure else return []
   if @failed_forecasts.has(id) { return [] }
@@ -340,18 +391,34 @@ fn Book.count_failure(edit self, id: Name, failure: Failure?) -> List<Decision> 
   edit department = @departments.get_or_insert(name, Department.new())
   if not department.count_failure(@policy, @today) { return [:failed(id, why)] }
 
+  spec suspended = self
+  broken = @stop_waiting(name)
+  proof if (old self).heeds_suspensions() { suspension_is_heeded(old self, suspended, self, name) }
+
   verdict: List<Decision> = [:failed(id, why), :suspended(name)]
-  verdict + @stop_waiting(name).map(movement => Decision.moved(movement))
+  verdict + broken.map(movement => Decision.moved(movement))
 }
 
 // Breaks the links that are waiting to start during a suspension that begins today. Their days are
 // then forgotten, so the next suspension has none of this work to do again.
 fn Book.stop_waiting(edit self, department: Name) -> List<Movement> {
+  claim has_same_links(old @ledger, @ledger)
+  claim if (old self).waits_for_own_trades() { is_sweep(department, old self, self) }
+
   last_day = @policy.suspended_through(@today)
   edit waiting = @waiting.get(department) else return []
+  trades = waiting.take_all(last_day)
 
   var movements = List<Movement>()
-  for id in waiting.take_all(last_day) {
+  for id in trades {
+    invariant every other: Text {
+      if trades.has(other) and not _rest.has(other) {
+        @has_swept(other, department, old @ledger) or not (old self).waits_for_own_trades()
+      } else {
+        @ledger.forecasts.get(other) == (old @ledger).forecasts.get(other)
+      }
+    }
+
     movements += @ledger.apply(id, :suspension(last_day), @policy, @today)
   }
 

@@ -50,6 +50,10 @@ pub fn Policy.breaks_on(self, matures: Date) -> Date? {
 
 // The last day of a suspension that begins on `first`, or of the calendar if that ends sooner.
 pub fn Policy.suspended_through(self, first: Date) -> Date {
+  claim every day: Date {
+    (day <= result) == (day.day_number() - first.day_number() < @suspension_days)
+  }
+
   first.plus_days(@suspension_days - 1) else Date { year: 9999, month: 12, day: 31 }
 }
 

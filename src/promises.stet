@@ -4,7 +4,7 @@ part of hedges
 // What's true of a book between calls. Its helpers break this while they work through a day, so it
 // can't be a claim on the type itself.
 pub spec fn Book.is_sound(self) -> Bool {
-  @agenda.is_after(@today) and @knows_suspensions() and every id: Text {
+  @agenda.is_after(@today) and @heeds_suspensions() and every id: Text {
     every at: Int { @is_sound_at(id, at) }
   }
 }
@@ -17,8 +17,6 @@ spec fn Book.is_sound_at(self, id: Str, at: Int) -> Bool {
   (link.held == 0 or not trade.is_too_far(link.terms.matures, @policy, @today))
     // Its dates let what it holds pay for the trade, on the day that the payment is expected.
     and (link.held == 0 or can_settle(link, @policy, trade.expected_on(@today)))
-    // It holds nothing while its first day is still to come and lies within a suspension.
-    and (link.held == 0 or not @is_barred(trade.department, link.terms.starts))
     // The agenda has the days on which it starts, and would break if its trade were unpaid.
     and @will_review(id, link.terms.starts)
     and @will_review(id, @policy.breaks_on(link.terms.matures))
@@ -26,6 +24,40 @@ spec fn Book.is_sound_at(self, id: Str, at: Int) -> Bool {
 
 spec fn Book.will_review(self, forecast: Str, date: Date?) -> Bool {
   if date is some(day) and day > @today { @agenda.has(day, forecast) } else { true }
+}
+
+// This part of soundness also holds partway through a day.
+spec fn Book.heeds_suspensions(self) -> Bool {
+  @knows_suspensions() and @waits_for_own_trades() and every id: Text {
+    every at: Int { @heeds_suspensions_at(id, at) }
+  }
+}
+
+spec fn Book.heeds_suspensions_at(self, id: Str, at: Int) -> Bool {
+  trade = @ledger.forecasts.get(id) else return true
+  link = trade.links.get(at) else return true
+  if link.held == 0 or link.terms.starts <= @today { return true }
+
+  // No link holds anything while its first day is still to come and lies within a suspension.
+  not @was_suspended(trade.department, link.terms.starts)
+    // The next suspension will find it.
+    and @is_waiting(trade.department, link.terms.starts, id)
+}
+
+spec fn Book.is_waiting(self, department: Str, day: Date, forecast: Str) -> Bool {
+  @waiting.get(department) is some(agenda) and agenda.has(day, forecast)
+}
+
+spec fn Book.waits_for_own_trades(self) -> Bool {
+  every name: Text {
+    every day: Date {
+      every id: Text {
+        if @is_waiting(name, day, id) {
+          @ledger.forecasts.get(id) is some(trade) and trade.department == name
+        }
+      }
+    }
+  }
 }
 
 spec fn Book.knows_suspensions(self) -> Bool {
@@ -39,6 +71,17 @@ spec fn Book.was_suspended(self, department: Str, day: Date) -> Bool {
 // The day is still to come, and the department is already suspended for it.
 spec fn Book.is_barred(self, department: Str, day: Date) -> Bool {
   day > @today and @was_suspended(department, day)
+}
+
+// Exactly the links whose first days this book bars were broken, and nothing else changed.
+spec fn Book.has_stopped(self, before: Ledger, after: Ledger) -> Bool {
+  every id: Text { @has_stopped_trade(id, before, after) }
+}
+
+spec fn Book.has_stopped_trade(self, id: Str, before: Ledger, after: Ledger) -> Bool {
+  was = before.forecasts.get(id) else return not after.forecasts.has(id)
+  after.forecasts.get(id) is some(now)
+    and is_stop(was, now, starts => @is_barred(was.department, starts))
 }
 
 // No suspension was lifted, and any new one began on day number `first` or later.
@@ -67,8 +110,8 @@ spec fn respects_suspension(id: Str, before: Book, after: Book) -> Bool {
     }
 }
 
-// Time alone breaks exactly the links that drift too far, and those whose department is suspended
-// on the day that they would start. It changes nothing else about a trade.
+// Time alone breaks exactly the links that drift too far, and those that were to start on a day
+// for which their department is by then suspended. It changes nothing else about a trade.
 spec fn has_aged(before: Book, after: Book) -> Bool {
   every id: Text { has_trade_aged(id, before, after) }
 }
@@ -87,9 +130,7 @@ spec fn has_link_aged(was: Forecast, now: Forecast, at: Int, before: Book, after
   link = was.links.get(at) else return false
   aged = now.links.get(at) else return false
   terms = link.terms
-  is_stopped = before.today < terms.starts
-    and terms.starts <= after.today
-    and after.was_suspended(was.department, terms.starts)
+  is_stopped = before.today < terms.starts and after.was_suspended(was.department, terms.starts)
   breaks = is_stopped or was.is_too_far(terms.matures, after.policy, after.today)
   aged.terms == terms
     and aged.settled == link.settled
@@ -145,33 +186,38 @@ spec fn Book.brought_to(self, date: Date) -> Book fails Mistake {
   book
 }
 
-// An event does what it says to the trade that it names, and nothing to any other.
-spec fn trades_follow(event: Event, before: Book, after: Ledger) -> Bool {
-  ledger = before.ledger
+// An event does what it says to the trade that it names. If it brings a suspension, the links that
+// this bars break too, and before a shrink releases anything. It does nothing else to any trade.
+spec fn trades_follow(event: Event, before: Book, after: Book) -> Bool {
   match event {
-    :forecast(new) => is_entered(new, ledger, after)
-    :link(request) => is_answered(request, before, after)
-    :delay(delay) =>
-      is_applied(:delay(delay.due), delay.forecast, ledger, after, before.policy, before.today)
-    :resize(resize) => is_applied(
-      :resize(resize.amount),
-      resize.forecast,
-      ledger,
-      after,
-      before.policy,
-      before.today,
-    )
-    :cancel(cancel) => ledger.forecasts.get(cancel.forecast) is some(trade)
-      and is_applied(
-        :resize(trade.invoiced),
-        cancel.forecast,
-        ledger,
-        after,
-        before.policy,
-        before.today,
-      )
-    :invoice(invoice) => is_paid(invoice, before, after)
-    :contract(_) | :close_out(_) => identical(after.forecasts, ledger.forecasts)
+    :forecast(new) => is_entered(new, before.ledger, after.ledger)
+    :link(request) => is_answered(request, before, after.ledger)
+    :delay(delay) => is_delayed(delay.forecast, delay.due, before.ledger, after)
+    :resize(resize) => is_resized(resize.forecast, resize.amount, before.ledger, after)
+    :cancel(cancel) => before.ledger.forecasts.get(cancel.forecast) is some(trade)
+      and is_resized(cancel.forecast, trade.invoiced, before.ledger, after)
+    :invoice(invoice) => is_invoiced(invoice, before.ledger, after)
+    :contract(_) | :close_out(_) => identical(after.ledger.forecasts, before.ledger.forecasts)
+  }
+}
+
+spec fn is_delayed(id: Str, due: Date, before: Ledger, after: Book) -> Bool {
+  any delayed: Ledger {
+    is_applied(:delay(due), id, before, delayed, after.policy, after.today)
+      and after.has_stopped(delayed, after.ledger)
+  }
+}
+
+spec fn is_resized(id: Str, size: Units, before: Ledger, after: Book) -> Bool {
+  any stopped: Ledger {
+    after.has_stopped(before, stopped)
+      and is_applied(:resize(size), id, stopped, after.ledger, after.policy, after.today)
+  }
+}
+
+spec fn is_invoiced(invoice: Invoice, before: Ledger, after: Book) -> Bool {
+  any stopped: Ledger {
+    after.has_stopped(before, stopped) and is_paid(invoice, stopped, after)
   }
 }
 
@@ -222,15 +268,52 @@ spec fn is_answered(request: NewLink, before: Book, after: Ledger) -> Bool {
     and link.terms.amount == amount
 }
 
-spec fn is_paid(invoice: Invoice, before: Book, after: Ledger) -> Bool {
-  keeps_others(invoice.forecast, before.ledger, after)
-    and before.ledger.forecasts.get(invoice.forecast) is some(was)
-    and after.forecasts.get(invoice.forecast) is some(now)
+spec fn is_paid(invoice: Invoice, before: Ledger, after: Book) -> Bool {
+  keeps_others(invoice.forecast, before, after.ledger)
+    and before.forecasts.get(invoice.forecast) is some(was)
+    and after.ledger.forecasts.get(invoice.forecast) is some(now)
     and is_same_trade(was, now)
     and only_shrank(was.links, now.links)
-    and is_payment(was, now, invoice.amount, before.policy, before.today)
+    and is_payment(was, now, invoice.amount, after.policy, after.today)
     and now.expected
       == if invoice.is_final { now.invoiced } else { max(was.expected, now.invoiced) }
+}
+
+// These trades have had today's review, and the others are as they were.
+spec fn Book.has_reviewed_all(self, forecasts: Set<Name>, before: Ledger) -> Bool {
+  every id: Text {
+    if forecasts.has(id) {
+      @has_reviewed(id, before)
+    } else {
+      @ledger.forecasts.get(id) == before.forecasts.get(id)
+    }
+  }
+}
+
+// The trade is this department's, and has lost the links that a suspension from today bars.
+spec fn Book.has_swept(self, id: Str, department: Str, before: Ledger) -> Bool {
+  before.forecasts.get(id) is some(was)
+    and @ledger.forecasts.get(id) is some(now)
+    and was.department == department
+    and is_outcome(:suspension(@policy.suspended_through(@today)), was, now, @policy, @today)
+}
+
+// A suspension from today has taken its days off the department's agenda, and swept their trades.
+spec fn is_sweep(department: Str, before: Book, after: Book) -> Bool {
+  last_day = after.policy.suspended_through(after.today)
+  every id: Text {
+    (after.has_swept(id, department, before.ledger)
+        or after.ledger.forecasts.get(id) == before.ledger.forecasts.get(id))
+      and every name: Text {
+        every day: Date {
+          if before.is_waiting(name, day, id) and name == department and day <= last_day {
+            after.has_swept(id, department, before.ledger) and not after.is_waiting(name, day, id)
+          } else {
+            after.is_waiting(name, day, id) == before.is_waiting(name, day, id)
+          }
+        }
+      }
+  }
 }
 
 // The trade has had today's review since the ledger was `before`.

@@ -1,11 +1,13 @@
 // The lemmas that a Book's proofs use. Nothing here adds to what's claimed.
 part of hedges
 
-// The book has gone to a later day, passing nothing on its agenda, and reviewed that day's trades.
-spec fn is_skip(before: Book, after: Book, reviewed: Set<Name>) -> Bool {
+// The book has gone to a later day, passing nothing on its agenda. That day's failures made its
+// ledger `judged`, and then that day's trades were reviewed.
+spec fn is_skip(before: Book, judged: Ledger, after: Book, reviewed: Set<Name>) -> Bool {
   after.policy == before.policy
     and after.today > before.today
-    and after.knows_suspensions()
+    and after.heeds_suspensions()
+    and suspends_from(after.today.day_number(), before, after)
     and after.agenda.is_after(after.today)
     and every day: Date {
       every id: Text {
@@ -14,40 +16,46 @@ spec fn is_skip(before: Book, after: Book, reviewed: Set<Name>) -> Bool {
         }
       }
     }
-    and every id: Text {
-      if reviewed.has(id) {
-        after.has_reviewed(id, before.ledger)
-      } else {
-        after.ledger.forecasts.get(id) == before.ledger.forecasts.get(id)
-      }
-    }
+    and after.has_stopped(before.ledger, judged)
+    and after.has_reviewed_all(reviewed, judged)
 }
 
-proof fn skip_is_sound(before: Book, after: Book, reviewed: Set<Name>) {
-  require before.is_sound(), is_skip(before, after, reviewed)
+proof fn skip_is_sound(before: Book, judged: Ledger, after: Book, reviewed: Set<Name>) {
+  require before.is_sound(), is_skip(before, judged, after, reviewed)
   claim after.is_sound() and has_aged(before, after)
 
   prove every id: Text {
     every at: Int { after.is_sound_at(id, at) }
   } by {
-    skip_is_sound_at(before, after, reviewed, id, at)
+    skip_is_sound_at(before, judged, after, reviewed, id, at)
   }
 
   prove every id: Text { has_trade_aged(id, before, after) } by {
-    skip_ages(before, after, reviewed, id)
+    skip_ages(before, judged, after, reviewed, id)
   }
 }
 
-proof fn skip_is_sound_at(before: Book, after: Book, reviewed: Set<Name>, id: Text, at: Int) {
-  require before.is_sound_at(id, at), is_skip(before, after, reviewed)
+proof fn skip_is_sound_at(
+  before: Book,
+  judged: Ledger,
+  after: Book,
+  reviewed: Set<Name>,
+  id: Text,
+  at: Int,
+) {
+  require before.is_sound_at(id, at), is_skip(before, judged, after, reviewed)
   claim after.is_sound_at(id, at)
+
+  prove after.has_stopped_trade(id, before.ledger, judged)
 
   cases reviewed.has(id)
 }
 
-proof fn skip_ages(before: Book, after: Book, reviewed: Set<Name>, id: Text) {
-  require before.is_sound(), is_skip(before, after, reviewed)
+proof fn skip_ages(before: Book, judged: Ledger, after: Book, reviewed: Set<Name>, id: Text) {
+  require before.is_sound(), is_skip(before, judged, after, reviewed)
   claim has_trade_aged(id, before, after)
+
+  prove after.has_stopped_trade(id, before.ledger, judged)
 
   if before.ledger.forecasts.get(id) is some(was) {
     prove after.is_suspended(was.department) == after.was_suspended(was.department, after.today)
@@ -55,11 +63,115 @@ proof fn skip_ages(before: Book, after: Book, reviewed: Set<Name>, id: Text) {
       has_link_aged(was, after.ledger.forecasts[id], at, before, after)
     } by {
       prove before.is_sound_at(id, at)
-      cases reviewed.has(id)
+      skip_ages_link(
+        before,
+        after,
+        was,
+        judged.forecasts[id],
+        after.ledger.forecasts[id],
+        reviewed.has(id),
+        at,
+      )
     }
   }
 
   cases reviewed.has(id)
+}
+
+proof fn skip_ages_link(
+  before: Book,
+  after: Book,
+  was: Forecast,
+  judged: Forecast,
+  now: Forecast,
+  is_reviewed: Bool,
+  at: Int,
+) {
+  require 0 <= at < was.links.size, before.today < after.today
+  require is_stop(was, judged, starts => after.is_barred(was.department, starts))
+  require if is_reviewed {
+    is_outcome(
+      :new_day(after.was_suspended(was.department, after.today)),
+      judged,
+      now,
+      after.policy,
+      after.today,
+    )
+  } else {
+    now == judged
+  }
+
+  // The agenda let no day pass on which the link would start or drift.
+  require if before.today < was.links[at].terms.starts {
+    after.today < was.links[at].terms.starts
+      or (is_reviewed and after.today == was.links[at].terms.starts)
+  }
+
+  require is_reviewed
+    or was.links[at].held == 0
+    or not was.is_too_far(was.links[at].terms.matures, after.policy, after.today)
+  claim has_link_aged(was, now, at, before, after)
+
+  cases is_reviewed
+}
+
+// Two rounds of suspensions on one day break what one round would.
+proof fn stops_add_up(first: Ledger, second: Book, third: Book) {
+  require second.today == third.today, suspends_from(third.today.day_number(), second, third)
+  require second.has_stopped(first, second.ledger), third.has_stopped(second.ledger, third.ledger)
+  claim third.has_stopped(first, third.ledger)
+
+  prove every id: Text { third.has_stopped_trade(id, first, third.ledger) } by {
+    prove second.has_stopped_trade(id, first, second.ledger)
+    prove third.has_stopped_trade(id, second.ledger, third.ledger)
+  }
+}
+
+// The department has been suspended from today, and its links haven't been looked at yet.
+spec fn is_suspending(department: Str, before: Book, after: Book) -> Bool {
+  after.policy == before.policy
+    and after.today == before.today
+    and identical(after.ledger, before.ledger)
+    and identical(after.waiting, before.waiting)
+    and after.knows_suspensions()
+    and every name: Text {
+      every day: Date {
+        after.is_barred(name, day)
+          == (before.is_barred(name, day)
+            or (name == department
+              and after.today < day
+              and day <= after.policy.suspended_through(after.today)))
+      }
+    }
+}
+
+proof fn suspension_is_heeded(before: Book, suspended: Book, after: Book, department: Name) {
+  require before.heeds_suspensions(), is_suspending(department, before, suspended)
+  require is_sweep(department, suspended, after),
+    identical(after.departments, suspended.departments)
+  require after.policy == before.policy, after.today == before.today
+  claim after.heeds_suspensions() and after.has_stopped(before.ledger, after.ledger)
+
+  prove every id: Text { after.has_stopped_trade(id, before.ledger, after.ledger) } by {
+    if before.ledger.forecasts.get(id) is some(was) {
+      prove every at, link in was.links {
+        after.ledger.forecasts[id].links[at].held
+          == if after.is_barred(was.department, link.terms.starts) { 0 } else { link.held }
+      } by {
+        prove before.heeds_suspensions_at(id, at)
+        prove after.is_barred(was.department, link.terms.starts)
+          == suspended.is_barred(was.department, link.terms.starts)
+        cases suspended.is_waiting(was.department, link.terms.starts, id)
+      }
+    }
+  }
+
+  prove every id: Text {
+    every at: Int { after.heeds_suspensions_at(id, at) }
+  } by {
+    prove before.heeds_suspensions_at(id, at)
+    prove after.has_stopped_trade(id, before.ledger, after.ledger)
+  }
 }
 
 // Two stretches of time, one after the other, do what one long one does.
@@ -88,6 +200,19 @@ spec fn is_linking(before: Book, after: Book, id: Name, terms: Terms) -> Bool {
     and after.will_review(id, after.policy.breaks_on(terms.matures))
     and keeps_others(id, before.ledger, after.ledger)
     and before.ledger.forecasts.get(id) is some(was)
+    and not before.is_suspended(was.department)
+    and every name: Text {
+      every day: Date {
+        every other: Text {
+          after.is_waiting(name, day, other)
+            == (before.is_waiting(name, day, other)
+              or (name == was.department
+                and day == terms.starts
+                and day > before.today
+                and other == id))
+        }
+      }
+    }
     and after.ledger.forecasts.get(id) is some(now)
     and gained_link(was, now, terms)
     and not was.is_too_far(terms.matures, before.policy, before.today)
@@ -100,6 +225,12 @@ proof fn link_is_sound(before: Book, after: Book, forecast: Name, terms: Terms) 
 
   prove every id: Text {
     every at: Int { after.is_sound_at(id, at) }
+  }
+
+  prove every id: Text {
+    every at: Int { after.heeds_suspensions_at(id, at) }
+  } by {
+    prove before.heeds_suspensions_at(id, at)
   }
 }
 
@@ -114,7 +245,7 @@ proof fn event_respects_suspension(
   require before.today <= morning.today, morning.today == after.today
   require suspends_from(before.today.day_number(), before, morning)
   require respects_suspension(id, before, morning), has_trade_aged(id, before, morning)
-  require trades_follow(event, morning, after.ledger)
+  require trades_follow(event, morning, after)
   claim respects_suspension(id, before, after)
 
   if before.ledger.forecasts.get(id) is some(was)
@@ -123,15 +254,15 @@ proof fn event_respects_suspension(
     prove before.was_suspended(was.department, morning.today)
     prove morning.was_suspended(was.department, morning.today)
     prove morning.is_suspended(was.department)
-    event_starts_nothing(event, id, morning, after.ledger)
+    event_starts_nothing(event, id, morning, after)
   }
 }
 
 // An event gives a suspended department no link, and an empty link settles nothing.
-proof fn event_starts_nothing(event: Event, id: Text, before: Book, after: Ledger) {
+proof fn event_starts_nothing(event: Event, id: Text, before: Book, after: Book) {
   require trades_follow(event, before, after)
   claim if before.ledger.forecasts.get(id) is some(was) and before.is_suspended(was.department) {
-    after.forecasts.get(id) is some(now)
+    after.ledger.forecasts.get(id) is some(now)
       and now.links.size == was.links.size
       and every at, link in was.links {
         if link.held == 0 {
