@@ -33,8 +33,9 @@ pub data Resize { forecast: Name, amount: Units }
 // Nothing more is expected of this shipment.
 pub data Cancel { forecast: Name }
 
-// Part of the shipment is paid for today. After a final invoice, nothing more is expected.
-pub data Invoice { forecast: Name, amount: Amount, is_final: Bool = false }
+// Part of the shipment is paid for today. After a final invoice, nothing more is expected. An `id`
+// keeps the invoice from counting twice toward this forecast.
+pub data Invoice { forecast: Name, amount: Amount, is_final: Bool = false, id: Name? = none }
 pub Invoice is Json { is_final as "final" }
 
 // The company has disposed of whatever part of this contract isn't linked.

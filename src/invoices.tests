@@ -1,6 +1,7 @@
 // What an invoice's id guards against.
 import time { Date }
-import ./helpers { usual_policy }
+import ./events { Invoice }
+import ./helpers { book_with, cancel, day, forecast, usual_policy }
 import ./history { replay }
 import ./standing { Standing }
 
@@ -52,4 +53,36 @@ test "invoices without an id all count" {
 
 test "an invoice's id can't be blank" {
   expect outcome([invoice_line("copper", 400, each("", " "))]) == `line 7: "id": can't be blank`
+}
+
+// These are few, so that they often meet, and "x" with "xx" can't be told from "xx" with "x" if the
+// two are run together.
+type Word = x | xx | xxx
+type Payment = Int where 1 <= it <= 1000
+type Step = pay(forecast: Word, id: Word?, Payment, is_final: Bool) | cancel(Word) | wait
+
+test "whatever else happens, each invoice counts exactly once" (steps: List<Step>) {
+  var book = book_with(Word.all.map(word => forecast(word.name, 2000)))
+  var counted = List<Invoice>(), today = 0
+  for step in steps {
+    match step {
+      :wait => today += 40
+      :cancel(word) => book.record(day(today), cancel(word.name))
+      :pay(word, id, amount, is_final) => {
+        new = Invoice { forecast: word.name, amount, is_final, id: id.map(some_id => some_id.name) }
+        if id is not none
+            and counted.any(past => past.forecast == new.forecast and past.id == new.id) {
+          expect book.record(day(today), :invoice(new)) fails _
+        } else {
+          book.record(day(today), :invoice(new))
+          counted.push(new)
+        }
+      }
+    }
+
+    for name, trade in book.ledger.forecasts {
+      expect trade.invoiced
+        == counted.filter(past => past.forecast == name).sum(past => past.amount)
+    }
+  }
 }
