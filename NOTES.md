@@ -18,8 +18,6 @@ SPEC.md is a short brief. These are the choices that the owner is most likely to
 - **Should a stray space or capital make another department?** It does, so a trade of "Metals " can be
   linked while "Metals" is suspended, and the report shows the two alike. The policy could list the
   departments instead.
-- **Should invoices have ids?** They don't, so a line that's entered twice counts as two payments, and
-  the trade's exposure is understated without warning.
 - **Should a paid shipment that's reopened get a new first due date?** It doesn't. If it's enlarged
   enough after `max_delay_days` have passed, it fails at once as too late. A new forecast avoids that.
 - **Is an invoice's date the day it's issued or the day it's paid?** The day it's paid, which is
@@ -37,6 +35,7 @@ SPEC.md is a short brief. These are the choices that the owner is most likely to
 6. No link takes effect for a department while it's suspended. Nor does one hold anything while its
    first day is still to come and lies within its department's suspension.
 7. Every unit that is still to be paid is reported as either covered or exposed.
+8. Two invoices with one id never both count toward one forecast.
 
 ## Other rules
 - What time alone brings about on a day (a break, a failure, a link's start) comes before that day's

@@ -40,8 +40,11 @@ Each has `on`, its date, and `event`. Amounts are whole units of the trade's cur
 | `delay` | `forecast`, `due` | The payment moves to another day. |
 | `resize` | `forecast`, `amount` | The whole shipment's new size, including what's been invoiced. |
 | `cancel` | `forecast` | Nothing more is expected. |
-| `invoice` | `forecast`, `amount`, optional `final` | A payment is made. If `final` is true, the rest is canceled. |
+| `invoice` | `forecast`, `amount`, optional `id` and `final` | A payment is made. If `final` is true, the rest is canceled. |
 | `close_out` | `contract` | The company disposes of the contract's unlinked part. |
+
+A second invoice with the same `id` for the same forecast is a mistake, whatever its date or amount.
+Different forecasts may use one id. An invoice without an id always counts, even if it's a repeat.
 
 [NOTES.md](NOTES.md) has the finer rules, and the open questions.
 
@@ -95,6 +98,7 @@ numbers are those of the rules in [NOTES.md](NOTES.md).
 7. The standing lists each trade that has something left to pay exactly once. Its cover is what's
    held by its links that have started, and all the rest is exposed. Each currency's totals are the
    sums over all of the book's trades in that currency.
+8. Two invoices with one id never both count toward one forecast, however far apart they are.
 
 Nor can the library keep those rules by refusing things. A link that qualifies is accepted, for as
 much as fits both sides. An event sets its trade's due date and amounts as it says, and changes no

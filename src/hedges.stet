@@ -24,6 +24,7 @@ import ./units { Name, Units }
 pub type Mistake =
   | out_of_order(latest: Date)
   | duplicate(id: Name)
+  | duplicate_invoice(forecast: Name, id: Name)
   | unknown_forecast(id: Name)
   | unknown_contract(id: Name)
   | already_past(date: Date)
@@ -35,6 +36,8 @@ Mistake is Shown {
     match self {
       :out_of_order(latest) => "the history has already reached {latest}"
       :duplicate(id) => "the id {id} is already in use"
+      :duplicate_invoice(forecast, id) =>
+        "forecast {forecast} already has an invoice with the id {id}"
       :unknown_forecast(id) => "there's no forecast called {id}"
       :unknown_contract(id) => "there's no contract called {id}"
       :already_past(date) => "{date} is before the event's own date"
@@ -51,6 +54,7 @@ pub type Book {
   pub readonly departments: Map<Name, Department> = Map(),  // Those with a failed forecast.
   pub readonly journal: List<Entry> = [],
   link_ids: Set<Name> = Set(),
+  invoice_ids: Set<(Name, Name)> = Set(),  // Each is a forecast's id, and then its invoice's.
   failed_forecasts: Set<Name> = Set(),
   agenda: Agenda = Agenda.new(),
   // For each department, the first days of its links that didn't start at once, with their trades.
@@ -70,6 +74,7 @@ pub type Book {
       every id: Text { respects_suspension(id, old self, self) }
     }
   }
+  claim every pub method except [record] { identical(@invoice_ids, old @invoice_ids) }
   claim every method { regains_nothing(old @ledger, @ledger) }
   claim every method except [record, carry_out] {
     has_same_contracts(old @ledger.contracts, @ledger.contracts)
@@ -78,6 +83,7 @@ pub type Book {
 pub fn Book.new(take policy: Policy) -> Book {
   claim result.is_sound() and result.policy == old policy
   claim result.ledger.contracts.is_empty() and result.ledger.forecasts.is_empty()
+  claim result.invoice_ids.is_empty()
 
   Book { policy }
 }
@@ -96,6 +102,9 @@ pub fn Book.record(edit self, on: Date, event: Event) fails Mistake {
   claim if succeeds and (old self).is_sound() {
     trades_follow(event, (old self).brought_to(on), self)
   }
+
+  // Two invoices with one id never both count toward one forecast.
+  claim if succeeds { invoice_ids_follow(event, old self, self) }
 
   @check(on, event)
   @advance_to(on)
@@ -226,6 +235,10 @@ fn Book.check(self, on: Date, event: Event) fails Mistake {
     }
     :invoice(invoice) => {
       invoiced = @forecast(invoice.forecast).invoiced
+      if invoice.id is some(id) and @invoice_ids.has((invoice.forecast, id)) {
+        fail :duplicate_invoice(invoice.forecast, id)
+      }
+
       if invoiced.checked_add(invoice.amount) is none { fail :too_large }
     }
     :cancel(cancel) => _ = @forecast(cancel.forecast)
@@ -332,6 +345,7 @@ fn Book.pay(edit self, invoice: Invoice) {
   claim if (old self).is_sound() { is_invoiced(invoice, old @ledger, self) }
 
   id = invoice.forecast
+  if invoice.id is some(invoice_id) { @invoice_ids.add((id, invoice_id)) }
   if not invoice.is_final { return @apply(id, :invoice(invoice.amount)) }
 
   trade = @ledger.forecasts[id]

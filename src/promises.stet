@@ -151,9 +151,21 @@ spec fn Book.makes_sense(self, on: Date, event: Event) -> Bool {
     :resize(resize) =>
       trades.get(resize.forecast) is some(trade) and trade.invoiced <= resize.amount
     :invoice(invoice) => trades.get(invoice.forecast) is some(trade)
+      and not (invoice.id is some(id) and @invoice_ids.has((invoice.forecast, id)))
       and trade.invoiced + invoice.amount <= Int.max_value()
     :cancel(cancel) => trades.has(cancel.forecast)
     :close_out(closing) => contracts.has(closing.contract)
+  }
+}
+
+// An invoice's id was new to its forecast, and is now known. No other id comes or goes.
+spec fn invoice_ids_follow(event: Event, before: Book, after: Book) -> Bool {
+  every key: (Name, Name) {
+    if event is :invoice(invoice) and invoice.forecast == key.0 and invoice.id == key.1 {
+      after.invoice_ids.has(key) and not before.invoice_ids.has(key)
+    } else {
+      after.invoice_ids.has(key) == before.invoice_ids.has(key)
+    }
   }
 }
 
