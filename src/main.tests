@@ -40,6 +40,17 @@ test "bad input prints no report" with scenarios {
   })
 }
 
+test "a misspelled department is a mistake, even after the day that was asked for" with scenarios {
+  with_tool(() => {
+    line = `{"on":"2027-04-01","event":"forecast","id":"tin","department":"Metals ","currency":"USD","amount":1,"due":"2027-04-30"}`
+    write_file("bad", concat([example_history, line]))
+    expect run_command("policy bad --as-of 2027-03-31") == CommandResult {
+      exit_code: 1,
+      stderr: "hedges: bad: line 15: the department \"Metals \" differs from \"Metals\" only in spacing or capitals\n",
+    }
+  })
+}
+
 test "a report that's lost ends with its own exit code" {
   var env = FakeEnv.new(), disk = FakeDisk.new(), stdout = FakeStdout.new()
   env.arguments = ["policy", "history", "--as-of", "2027-03-31"]
