@@ -1,6 +1,11 @@
-// A department's record of failed forecasts.
+// A department's name, and its record of failed forecasts.
 import time { Date }
 import ./policy { Policy }
+
+// What's left of a name without its spacing and its capitals from A to Z.
+pub fn plain_spelling(name: Str) -> Text {
+  name.replace(" ", "").replace("\t", "").replace("\u{a0}", "").lower_ascii()
+}
 
 pub type Department {
   pub readonly failures: List<Date> = [],  // Oldest first.

@@ -1,6 +1,7 @@
 // All the contracts and forecasts. A contract can be shared between trades, so this is where its
 // limit is kept.
 import time { Date }
+import ./departments { plain_spelling }
 import ./forecasts { Change, Forecast, gained_link, is_outcome }
 import ./links { Movement, Terms, freed, use_of }
 import ./policy { Policy }
@@ -21,11 +22,19 @@ pub type Ledger {
   claim every _, trade in @forecasts {
     every link in trade.links { is_backed(@contracts, link.terms, trade.currency) }
   }
+  // No two departments differ only in spacing or capitals.
+  claim every _, first in @forecasts {
+    every _, second in @forecasts { not is_respelling(first.department, second.department) }
+  }
   claim every method { regains_nothing(old self, self) }
   // A contract stays as it was recorded, except that a close-out lowers its amount.
   claim every method except [add_contract, close_out] {
     has_same_contracts(old @contracts, @contracts)
   }
+
+pub spec fn is_respelling(first: Str, second: Str) -> Bool {
+  first != second and plain_spelling(first) == plain_spelling(second)
+}
 
 spec fn is_backed(contracts: Map<Name, Contract>, terms: Terms, currency: Str) -> Bool {
   contracts.get(terms.contract) is some(contract)
