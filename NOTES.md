@@ -15,9 +15,6 @@ SPEC.md is a short brief. These are the choices that the owner is most likely to
 - **Should `max_shrink_percent` excuse lateness?** It does, for a remainder that's small enough to
   cancel. So at 100 no forecast ever fails, even one that's years late with nothing paid. The
   alternative is that any unpaid unit can be late.
-- **Should a stray space or capital make another department?** It does, so a trade of "Metals " can be
-  linked while "Metals" is suspended, and the report shows the two alike. The policy could list the
-  departments instead.
 - **Should a paid shipment that's reopened get a new first due date?** It doesn't. If it's enlarged
   enough after `max_delay_days` have passed, it fails at once as too late. A new forecast avoids that.
 - **Is an invoice's date the day it's issued or the day it's paid?** The day it's paid, which is
@@ -36,6 +33,7 @@ SPEC.md is a short brief. These are the choices that the owner is most likely to
    first day is still to come and lies within its department's suspension.
 7. Every unit that is still to be paid is reported as either covered or exposed.
 8. Two invoices with one id never both count toward one forecast.
+9. No two departments in a book differ only in spaces, tabs, no-break spaces or the case of A to Z.
 
 ## Other rules
 - What time alone brings about on a day (a break, a failure, a link's start) comes before that day's
@@ -66,8 +64,10 @@ SPEC.md is a short brief. These are the choices that the owner is most likely to
   A further failure that reaches the count starts the suspension afresh.
 - A contract needs attention for any unlinked part, even after maturity, until that's closed out. It
   also does for what its links still hold, from `warning_days` before maturity.
-- Ids and department names are compared exactly, so "Metals" and "metals" are two departments.
-  Forecasts, contracts and links each have their own ids. A currency is any three capital letters.
+- Ids are compared exactly, and can't be blank. Forecasts, contracts and links each have their own
+  ids, and so do each forecast's invoices. A currency is any three capital letters.
+- A department's first forecast settles its spelling for good, even if that forecast is canceled.
 - A mistake anywhere in the history stops the report, even if it's after `--as-of`: a malformed line,
-  an unknown field or id, a repeated id, a date out of order, a due date or maturity that has already
-  passed, a resize below what's been invoiced, or an amount that doesn't fit in 63 bits.
+  an unknown field or id, a repeated field or id, a department that's spelled in a second way, a date
+  out of order, a due date or maturity that has already passed, a resize below what's been invoiced,
+  or an amount that doesn't fit in 63 bits.

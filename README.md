@@ -46,6 +46,11 @@ Each has `on`, its date, and `event`. Amounts are whole units of the trade's cur
 A second invoice with the same `id` for the same forecast is a mistake, whatever its date or amount.
 Different forecasts may use one id. An invoice without an id always counts, even if it's a repeat.
 
+It's also a mistake for a forecast's department to differ from an earlier forecast's only in spaces,
+tabs, no-break spaces (U+00A0) or the case of the letters A to Z. Any other difference makes another
+department, which escapes the first one's suspensions. That includes a typo, the case of an accented
+letter, and any other kind of space or invisible character.
+
 [NOTES.md](NOTES.md) has the finer rules, and the open questions.
 
 ## The library
@@ -99,6 +104,8 @@ numbers are those of the rules in [NOTES.md](NOTES.md).
    held by its links that have started, and all the rest is exposed. Each currency's totals are the
    sums over all of the book's trades in that currency.
 8. Two invoices with one id never both count toward one forecast, however far apart they are.
+9. No two departments have names that are the same once spacing and capitals are taken out. Taking
+   them out is only tested.
 
 Nor can the library keep those rules by refusing things. A link that qualifies is accepted, for as
 much as fits both sides. An event sets its trade's due date and amounts as it says, and changes no

@@ -30,3 +30,50 @@ test "a forecast that's refused doesn't settle a spelling" {
   expect book.record(day(-1), forecast("oats", 100, department: "GRAIN")) fails :out_of_order(_)
   book.record(day(0), forecast("wheat", 100, department: "Grain"))
 }
+
+// The proofs take `plain_spelling` on trust, so this tries it on names that are built from letters.
+// No two of these letters are alike, even where their bytes or their cases nearly are.
+table Letter      | small: Str | capital: Str {
+  a               | "a"        | "A"
+  z               | "z"        | "Z"
+  at_sign         | "@"        | "@"
+  backtick        | "`"        | "`"
+  small_a_grave   | "à"        | "à"
+  capital_a_grave | "À"        | "À"
+  degree          | "°"        | "°"
+  em_space        | "\u{2003}" | "\u{2003}"
+  line_break      | "\n"       | "\n"
+}
+
+table Gap  | characters: Str {
+  nothing  | ""
+  space    | " "
+  tab      | "\t"
+  no_break | "\u{a0}"
+  several  | "\u{a0} \t  "
+}
+
+data Stroke { letter: Letter, is_capital: Bool, gap: Gap }
+
+fn spelled(strokes: [Stroke]) -> Text {
+  var name = "D"
+  for stroke in strokes {
+    name.add(if stroke.is_capital { stroke.letter.capital } else { stroke.letter.small })
+    name.add(stroke.gap.characters)
+  }
+
+  name
+}
+
+test "names are alike exactly when they have the same letters" (
+  start: List<Stroke>,
+  first: Stroke?,
+  second: Stroke?,
+) {
+  var one = start
+  var other = start.map(stroke => Stroke { ..stroke, is_capital: false, gap: :nothing })
+  if first is some(stroke) { one.push(stroke) }
+  if second is some(stroke) { other.push(stroke) }
+  expect (plain_spelling(spelled(one)) == plain_spelling(spelled(other)))
+    == (first?.letter == second?.letter)
+}

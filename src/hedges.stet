@@ -12,7 +12,7 @@ import ./forecasts {
 import ./journal { Decision, Entry }
 import ./ledger {
   Contract, Deal, Ledger, adds_links_from, deal_of, has_same_contracts, has_same_links, is_applied,
-  keeps_others, regains_nothing,
+  is_respelling, keeps_others, regains_nothing,
 }
 import ./links { Movement, Terms, can_settle, only_shrank }
 import ./policy { Policy }
@@ -25,6 +25,7 @@ pub type Mistake =
   | out_of_order(latest: Date)
   | duplicate(id: Name)
   | duplicate_invoice(forecast: Name, id: Name)
+  | respelled(department: Name, earlier: Name)
   | unknown_forecast(id: Name)
   | unknown_contract(id: Name)
   | already_past(date: Date)
@@ -38,6 +39,8 @@ Mistake is Shown {
       :duplicate(id) => "the id {id} is already in use"
       :duplicate_invoice(forecast, id) =>
         "forecast {forecast} already has an invoice with the id {id}"
+      :respelled(department, earlier) =>
+        "the department \"{department}\" differs from \"{earlier}\" only in spacing or capitals"
       :unknown_forecast(id) => "there's no forecast called {id}"
       :unknown_contract(id) => "there's no contract called {id}"
       :already_past(date) => "{date} is before the event's own date"
@@ -215,6 +218,9 @@ fn Book.check(self, on: Date, event: Event) fails Mistake {
     :forecast(new) => {
       if @ledger.forecasts.has(new.id) { fail :duplicate(new.id) }
       if new.due < on { fail :already_past(new.due) }
+      if @ledger.other_spelling(new.department) is some(earlier) {
+        fail :respelled(new.department, earlier)
+      }
     }
     :contract(new) => {
       if @ledger.contracts.has(new.id) { fail :duplicate(new.id) }

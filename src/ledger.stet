@@ -14,6 +14,8 @@ pub fn Contract.unlinked(self) -> Units { @amount - @linked }
 pub type Ledger {
   pub readonly contracts: Map<Name, Contract> = Map(),
   pub readonly forecasts: Map<Name, Forecast> = Map(),
+  // Each department's name, by its plain spelling.
+  pub readonly spellings: Map<Text, Name> = Map(),
 }
   // A contract's total is the sum of its links, over all trades, and never exceeds its amount.
   claim every id: Text { linked_to(@contracts, id) == total_use(@forecasts, id) }
@@ -25,6 +27,15 @@ pub type Ledger {
   // No two departments differ only in spacing or capitals.
   claim every _, first in @forecasts {
     every _, second in @forecasts { not is_respelling(first.department, second.department) }
+  }
+  // The spellings are exactly those of the trades.
+  claim every _, trade in @forecasts {
+    @spellings.get(plain_spelling(trade.department)) == trade.department
+  }
+  claim every plain, name in @spellings {
+    plain_spelling(name) == plain and any id: Text {
+      @forecasts.get(id) is some(trade) and trade.department == name
+    }
   }
   claim every method { regains_nothing(old self, self) }
   // A contract stays as it was recorded, except that a close-out lowers its amount.
@@ -141,9 +152,20 @@ pub fn Ledger.add_contract(edit self, id: Name, currency: Currency, amount: Amou
   @contracts[id] = Contract { currency, matures, amount }
 }
 
+// The name of a department that differs from this one only in spacing or capitals, if there is one.
+pub fn Ledger.other_spelling(self, department: Str) -> read Name? {
+  claim (result is none)
+    == every _, trade in @forecasts { not is_respelling(department, trade.department) }
+
+  known = try @spellings.get(plain_spelling(department))
+  if known == department { none } else { known }
+}
+
 pub fn Ledger.add_forecast(edit self, id: Name, take forecast: Forecast) {
   require not @forecasts.has(id) and forecast.links.is_empty()
+  require @other_spelling(forecast.department) is none
 
+  @spellings[plain_spelling(forecast.department)] = forecast.department
   @forecasts[id] = forecast
 }
 

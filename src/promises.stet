@@ -137,12 +137,15 @@ spec fn has_link_aged(was: Forecast, now: Forecast, at: Int, before: Book, after
     and aged.held == if breaks { 0 } else { link.held }
 }
 
-// The event's new id is free, its other ids are known, and its dates and amounts are possible.
+// The event's new id is free, its other ids are known, its dates and amounts are possible, and it
+// doesn't spell a department in a second way.
 spec fn Book.makes_sense(self, on: Date, event: Event) -> Bool {
   trades = @ledger.forecasts
   contracts = @ledger.contracts
   match event {
-    :forecast(new) => not trades.has(new.id) and on <= new.due
+    :forecast(new) => not trades.has(new.id)
+      and on <= new.due
+      and every _, trade in trades { not is_respelling(new.department, trade.department) }
     :contract(new) => not contracts.has(new.id) and on <= new.matures
     :link(request) => not @link_ids.has(request.id)
       and contracts.has(request.contract)

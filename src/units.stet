@@ -1,6 +1,6 @@
 // The names and quantities that the rest of the library is written in.
 
-// Names a forecast, a contract, a link or a department. Names are compared exactly.
+// Names a forecast, a contract, a link, an invoice or a department. Names are compared exactly.
 pub type Name = Text where not it.is_blank(), "can't be blank"
 
 // Money is counted in whole units of the trade's own currency.
