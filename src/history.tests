@@ -34,6 +34,11 @@ test "a field that doesn't belong is named, with the line that it's on" {
     == `line 4: "finl": isn't allowed here. Did you mean final?`
 }
 
+test "a repeated field is named, with the line that it's on" {
+  expect complaint(`{"on":"2027-02-01","event":"resize","forecast":"F","amount":900,"amount":90}`)
+    == `line 4: "amount": appears twice`
+}
+
 test "a line that's malformed or out of range is refused" {
   line = each(
     `{"on":"2027-01-02","event":"invoice","forecast":"F","amount":5,"finl":true}`,
