@@ -39,6 +39,26 @@ test "a repeated field is named, with the line that it's on" {
     == `line 4: "amount": appears twice`
 }
 
+test "any field of any event is refused by name if it's repeated, whatever its second value" {
+  members = each(
+    `"event":"forecast","id":"G","department":"D","currency":"EUR","amount":1,"due":"2027-03-01"`,
+    `"event":"contract","id":"C","currency":"EUR","amount":1,"matures":"2027-03-01"`,
+    `"event":"link","id":"L","contract":"C","forecast":"F","amount":1,"starts":null`,
+    `"event":"delay","forecast":"F","due":"2027-03-01"`,
+    `"event":"resize","forecast":"F","amount":1`,
+    `"event":"cancel","forecast":"F"`,
+    `"event":"invoice","forecast":"F","amount":1,"final":false,"id":"A"`,
+    `"event":"close_out","contract":"C"`,
+  )
+  whole = `"on":"2027-01-02",` + members
+  for member in whole.split(',') {
+    (name, _) = member.cut(':')
+    expect complaint("\{{member},{whole}}") == "line 4: {name}: appears twice"
+    expect complaint("\{{whole},{member}}") == "line 4: {name}: appears twice"
+    expect complaint("\{{whole},{name}:null}") == "line 4: {name}: appears twice"
+  }
+}
+
 test "a line that's malformed or out of range is refused" {
   line = each(
     `{"on":"2027-01-02","event":"invoice","forecast":"F","amount":5,"finl":true}`,
