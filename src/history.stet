@@ -32,8 +32,7 @@ pub fn replay(policy: Policy, history: Str, as_of: Date) -> Book fails BadLine {
 
     if text.is_blank() { continue }
 
-    // Decoding the text directly would put "line 1" in some messages, whichever line this is.
-    line = json.parse(text).root().decode_strict<Line>() catch e {
+    line = read_line(text) catch e {
       fail BadLine { number: index + 1, reason: e.public_message() }
     }
 
@@ -44,6 +43,13 @@ pub fn replay(policy: Policy, history: Str, as_of: Date) -> Book fails BadLine {
   }
 
   snapshot else brought_to(book, as_of)
+}
+
+// Decoding the text directly would put "line 1" in some messages, whichever line this is. A
+// repeated field is left for the decoder to refuse, since the parser doesn't say which one it is.
+fn read_line(text: Str) -> Line {
+  options = json.Options { allow_duplicates: true, keep_deeper_raw: true }
+  json.parse_with(text, options).root().decode_strict<Line>()
 }
 
 fn brought_to(take book: Book, date: Date) -> Book {
