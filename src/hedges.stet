@@ -125,6 +125,7 @@ pub fn Book.advance_to(edit self, date: Date) fails Mistake {
   claim fails == (date < old @today)
   claim if fails { identical(self, old self) } else { @today == date }
   claim has_same_links(old @ledger, @ledger)
+  claim identical(@ledger.spellings, old @ledger.spellings)
   claim if (old self).is_sound() { has_aged(old self, self) }
 
   if date < @today { fail :out_of_order(@today) }
@@ -262,6 +263,7 @@ fn Book.contract(self, id: Name) -> read Contract fails Mistake {
 
 // Applies an event that has passed its check, on the book's current day.
 fn Book.carry_out(edit self, event: Event) {
+  proved require if event is :forecast(new) { @ledger.other_spelling(new.department) is none }
   claim adds_links_from(@today, old @ledger, @ledger)
   claim contracts_follow(event, old @ledger.contracts, @ledger.contracts)
   claim if (old self).is_sound() { trades_follow(event, old self, self) }
@@ -282,6 +284,8 @@ fn Book.carry_out(edit self, event: Event) {
 }
 
 fn Book.add_forecast(edit self, new: NewForecast) {
+  proved require @ledger.other_spelling(new.department) is none
+
   @ledger.add_forecast(new.id, Forecast.new(new))
   @review_on(@policy.too_late_on(new.due), new.id)
 }

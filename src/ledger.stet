@@ -163,7 +163,7 @@ pub fn Ledger.other_spelling(self, department: Str) -> read Name? {
 
 pub fn Ledger.add_forecast(edit self, id: Name, take forecast: Forecast) {
   require not @forecasts.has(id) and forecast.links.is_empty()
-  require @other_spelling(forecast.department) is none
+  proved require @other_spelling(forecast.department) is none
 
   @spellings[plain_spelling(forecast.department)] = forecast.department
   @forecasts[id] = forecast
