@@ -1,26 +1,7 @@
 # Notes
 
 ## Open questions
-SPEC.md is a short brief. These are the choices that the owner is most likely to want otherwise.
-
-- **Should a backdated link be turned down, or start on the day it's recorded?** It's turned down,
-  so that nobody believes in cover that didn't exist. It can be entered again with a fair date.
-- **Does a suspension end the links that a department already has?** No. It only stops links from
-  taking effect, since ending good hedges would add to the company's exposure.
-- **Is drift about dates, amounts or both?** Dates. A shipment that shrinks keeps the portion of its
-  links that still fits, however small. Shrinkage counts against the department instead.
-- **Should a link break if its payment is brought forward to before its start?** It does, just as a
-  new link like that is turned down. Otherwise it would keep the trade from being hedged in time. The
-  contract can be linked again at once.
-- **Should `max_shrink_percent` excuse lateness?** It does, for a remainder that's small enough to
-  cancel. So at 100 no forecast ever fails, even one that's years late with nothing paid. The
-  alternative is that any unpaid unit can be late.
-- **Should a paid shipment that's reopened get a new first due date?** It doesn't. If it's enlarged
-  enough after `max_delay_days` have passed, it fails at once as too late. A new forecast avoids that.
-- **Is an invoice's date the day it's issued or the day it's paid?** The day it's paid, which is
-  also what a forecast's due date predicts.
-- **Are there sales, rates or valuations?** No. Every trade is a payment and every contract buys the
-  currency. Amounts are in that currency, so the agreed rate decides nothing and isn't recorded.
+None.
 
 ## Rules that must always hold
 1. No contract is linked for more than its amount, counting what has already been settled.
@@ -36,11 +17,20 @@ SPEC.md is a short brief. These are the choices that the owner is most likely to
 9. No two departments in a book differ only in spaces, tabs, no-break spaces or the case of A to Z.
 
 ## Other rules
+- Every trade is a payment, and every contract buys the currency. Amounts are in that currency, so
+  there are no sales, rates or valuations.
+- An invoice's date is the day it's paid, which is also what a forecast's due date predicts.
 - What time alone brings about on a day (a break, a failure, a link's start) comes before that day's
   events. Events of one day take effect in the order that they're written.
 - A link is turned down if it's backdated, its department is suspended, the currencies differ, it
   would start after maturity or after the expected payment, the dates are too far apart, or either
-  side is full. The history goes on, and the link's id can be used again.
+  side is full. The history goes on, and the link's id can be used again. A backdated link is never
+  moved to the day that it's recorded.
+- Drift is about dates alone. A shipment that shrinks keeps the portion of its links that still fits,
+  however small. Shrinkage counts against the department instead.
+- A link breaks if its payment is brought forward to before its start. The contract can be linked
+  again at once.
+- A suspension leaves alone the links that are already in effect.
 - A link that starts later takes up room on both sides at once. It breaks as soon as a suspension of
   its department begins, or begins afresh, that includes its first day.
 - If a resize, a cancellation or a final invoice brings a suspension, those links break first, and
@@ -60,6 +50,10 @@ SPEC.md is a short brief. These are the choices that the owner is most likely to
   spent.
 - A forecast fails at most once, for good, and that alone breaks none of its links. Its largest size
   counts even if a resize corrects it on the same day.
+- `max_shrink_percent` excuses lateness, for a remainder that's small enough to cancel. So at 100 no
+  forecast ever fails, even one that's years late with nothing paid.
+- A paid shipment that's reopened keeps its first due date. If it's enlarged enough after
+  `max_delay_days` have passed, it fails at once as too late. A new forecast avoids that.
 - The failure window and a suspension both count the day of the latest failure as one of their days.
   A further failure that reaches the count starts the suspension afresh.
 - A contract needs attention for any unlinked part, even after maturity, until that's closed out. It

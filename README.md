@@ -51,7 +51,7 @@ tabs, no-break spaces (U+00A0) or the case of the letters A to Z. Any other diff
 department, which escapes the first one's suspensions. That includes a typo, the case of an accented
 letter, and any other kind of space or invisible character.
 
-[NOTES.md](NOTES.md) has the finer rules, and the open questions.
+[NOTES.md](NOTES.md) has the finer rules.
 
 ## The library
 It uses no files and no clock. In your own project, run `stet add DIR house/hedges`, where DIR is
