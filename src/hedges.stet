@@ -174,7 +174,6 @@ fn Book.judge_all(edit self, forecasts: Set<Name>) {
   }
 
   for id in forecasts {
-    invariant suspends_from(@today.day_number(), old self, self)
     invariant if (old self).heeds_suspensions() {
       @heeds_suspensions() and @has_stopped(old @ledger, @ledger)
     }

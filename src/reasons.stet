@@ -74,8 +74,6 @@ proof fn skip_ages(before: Book, judged: Ledger, after: Book, reviewed: Set<Name
       )
     }
   }
-
-  cases reviewed.has(id)
 }
 
 proof fn skip_ages_link(
@@ -111,8 +109,6 @@ proof fn skip_ages_link(
     or was.links[at].held == 0
     or not was.is_too_far(was.links[at].terms.matures, after.policy, after.today)
   claim has_link_aged(was, now, at, before, after)
-
-  cases is_reviewed
 }
 
 // Two rounds of suspensions on one day break what one round would.
