@@ -124,6 +124,7 @@ They cover the calls that return, so they don't rule out a panic. These are chec
 - When a forecast fails, and when failures suspend a department. That includes counting a day's
   overdue forecasts before that day's links start.
 - Remembering which link ids are in use, and which reason is given for a mistake or a rejection.
+- Which characters count as spacing or capitals in a department's name.
 - The journal, the lists of links, suspensions and contracts that need attention, and each list's order.
 - Reading the files, stopping at `--as-of`, the report's text and date, and the exit codes.
 
@@ -131,6 +132,7 @@ Besides examples, the whole standing is compared with a plain day-by-day model a
 random events. Generated histories with any policy, the largest amounts and dates at both ends of the
 calendar look for panics.
 
-A history of a million events takes about 2 seconds and 300 MB. An event's cost grows with the number
-of links on its own trade: making and settling 10,000 links on one trade takes 0.3 seconds, and
-100,000 take a minute.
+A history of a million events takes about 2 seconds, even if one department has all the trades and is
+suspended again and again. It needs about 300 MB, or up to 1 GB if half of the events are new trades.
+An event's cost grows with the number of links on its own trade, and on any whose links it breaks:
+making and settling 10,000 links on one trade takes 0.3 seconds, and 100,000 take a minute.

@@ -64,7 +64,8 @@ pub type Book {
   waiting: Map<Name, Agenda> = Map(),
 }
   claim every method { @policy == old @policy }
-  // A link holds nothing unless its dates fit its trade, and what it has lost never comes back.
+  // A link holds nothing unless its dates fit its trade and no suspension bars its start, and what
+  // it has lost never comes back.
   claim every method except [judge_all, review, stop_waiting] {
     if (old self).is_sound() { @is_sound() }
   }
