@@ -15,6 +15,9 @@ None.
 7. Every unit that is still to be paid is reported as either covered or exposed.
 8. Two invoices with one id never both count toward one forecast.
 9. No two departments in a book differ only in spaces, tabs, no-break spaces or the case of A to Z.
+10. A roll neither creates nor loses currency: the new contract is for exactly what the old ones give
+    up.
+11. A roll never adds cover: no link holds more, starts earlier or comes back by it.
 
 ## Other rules
 - Every trade is a payment, and every contract buys the currency. Amounts are in that currency, so
@@ -35,11 +38,25 @@ None.
   its department begins, or begins afresh, that includes its first day.
 - If a resize, a cancellation or a final invoice brings a suspension, those links break first, and
   only what still doesn't fit is released. The journal lists the releases first all the same. If a
-  delay brings one, the links that the delay itself breaks are put down to the delay.
+  delay or a roll brings one, the links that the event itself breaks keep the event's reason.
 - An overdue trade stays open until it's invoiced or canceled, and is taken to be due today. So it
   drifts and can fail even if nobody reports a delay.
 - A delay may also bring a payment forward, and a resize may also enlarge or reopen a shipment. Links
   never grow back.
+- A roll moves all that each chosen link holds to one new contract, even from one that has matured.
+  An old contract keeps its other links, its unlinked part and what it has settled. A chosen link
+  that holds nothing is passed over, and that doesn't count as one of its rolls. If nothing moves, no
+  contract is made, the id stays free, and the roll is only a delay.
+- A rolled link keeps its id, start date and age, and is judged only by the new dates. Links that
+  aren't chosen, and the forecast's lateness, are treated as by a delay. A suspended department may
+  roll.
+- A rolled link breaks at once, and leaves its amount unlinked on the new contract, for the first of
+  these that applies: the new maturity is too far from the payment, the link would start after the
+  payment, it would start after the new maturity, or it's been rolled more than `max_rolls` times.
+- The journal lists a roll's moves first, oldest link first. Its breaks follow, chosen or not, by
+  reason in the order above and then by age, and then any failure and suspension.
+- A roll's `links` may name a link that has broken or been used up, but not one that was turned down.
+  Its `id` has to be free even if nothing moves.
 - A shipment's unlinked part shrinks first. Where maturities tie, the newer link gives way. A link's
   age is its place in the history, and not its start date.
 - An invoice is settled by links that have started and whose contracts mature within `max_gap_days`
@@ -64,4 +81,5 @@ None.
 - A mistake anywhere in the history stops the report, even if it's after `--as-of`: a malformed line,
   an unknown field or id, a repeated field or id, a department that's spelled in a second way, a date
   out of order, a due date or maturity that has already passed, a resize below what's been invoiced,
-  or an amount that doesn't fit in 63 bits.
+  a roll whose `links` is empty or has another forecast's link, or an amount that doesn't fit in 63
+  bits.
