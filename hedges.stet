@@ -30,6 +30,7 @@ pub type NewForecast = events.NewForecast
 pub type NewContract = events.NewContract
 pub type NewLink = events.NewLink
 pub type Delay = events.Delay
+pub type Roll = events.Roll
 pub type Resize = events.Resize
 pub type Cancel = events.Cancel
 pub type Invoice = events.Invoice
@@ -49,6 +50,7 @@ pub type Entry = journal.Entry
 pub type Decision = journal.Decision
 pub type Rejection = proposals.Rejection
 pub type Movement = links.Movement
+pub type Transfer = links.Transfer
 pub type Cause = links.Cause
 pub type Failure = forecasts.Failure
 

@@ -8,6 +8,7 @@ pub type Event =
   | contract(NewContract)
   | link(NewLink)
   | delay(Delay)
+  | roll(Roll)
   | resize(Resize)
   | cancel(Cancel)
   | invoice(Invoice)
@@ -26,6 +27,10 @@ pub data NewLink { id: Name, contract: Name, forecast: Name, amount: Amount, sta
 
 // The payment is now due on another day, which may also be an earlier one.
 pub data Delay { forecast: Name, due: Date }
+
+// The payment is now due on another day, and the bank has moved what the forecast's links hold to a
+// new contract, `id`, which matures on that day.
+pub data Roll { id: Name, forecast: Name, due: Date }
 
 // The whole shipment is now expected to come to `amount`, including what's been invoiced.
 pub data Resize { forecast: Name, amount: Units }

@@ -1,9 +1,9 @@
 // One expected trade, with the links that hedge it.
 import time { Date }
-import ./events { NewForecast }
+import ./events { NewForecast, Roll }
 import ./links {
-  Link, Movement, Terms, accounts_for, break_where, is_release, is_release_of_rest, is_settlement,
-  none_settled, only_shrank, release, settle,
+  Link, Movement, Terms, Transfer, move_links, accounts_for, break_where, is_release,
+  is_release_of_rest, is_settlement, none_settled, only_shrank, release, settle,
 }
 import ./policy { Policy, ReleaseOrder }
 import ./units { Amount, Currency, Name, Units }
@@ -197,6 +197,11 @@ pub fn Forecast.add_link(edit self, take terms: Terms) {
   proved require terms.amount <= @room()
 
   @links.push(Link { held: terms.amount, terms })
+}
+
+// Breaks nothing, since the links can't be judged until the payment has moved too.
+pub fn Forecast.move_links(edit self, roll: Roll) -> List<Transfer> {
+  move_links(edit @links, roll)
 }
 
 // Returns what the change took from each link.

@@ -4,7 +4,7 @@ part promises, reasons
 import time { Date }
 import ./agenda { Agenda, Review }
 import ./departments { Department }
-import ./events { Event, Invoice, NewForecast, NewLink }
+import ./events { Event, Invoice, NewForecast, NewLink, Roll }
 import ./forecasts {
   Change, Failure, Forecast, cancel_keeps_payment, gained_link, has_same_amounts, is_outcome,
   is_payment, is_same_trade, is_stop,
@@ -236,6 +236,11 @@ fn Book.check(self, on: Date, event: Event) fails Mistake {
       _ = @forecast(delay.forecast)
       if delay.due < on { fail :already_past(delay.due) }
     }
+    :roll(roll) => {
+      if @ledger.contracts.has(roll.id) { fail :duplicate(roll.id) }
+      _ = @forecast(roll.forecast)
+      if roll.due < on { fail :already_past(roll.due) }
+    }
     :resize(resize) => {
       invoiced = @forecast(resize.forecast).invoiced
       if resize.amount < invoiced { fail :below_invoiced(invoiced) }
@@ -273,6 +278,7 @@ fn Book.carry_out(edit self, event: Event) {
     :contract(new) => @ledger.add_contract(new.id, new.currency, new.amount, new.matures)
     :link(request) => @link(request)
     :delay(delay) => @delay(delay.forecast, delay.due)
+    :roll(roll) => @roll(roll)
     :resize(resize) => @resize(resize.forecast, resize.amount)
     :cancel(cancel) => @resize(cancel.forecast, @ledger.forecasts[cancel.forecast].invoiced)
     :invoice(invoice) => @pay(invoice)
@@ -335,6 +341,20 @@ fn Book.delay(edit self, id: Name, due: Date) {
 
   @apply(id, :delay(due))
   @judge(id)
+}
+
+// The currency moves before any link is judged, so what a rolled link loses is left on the new
+// contract.
+fn Book.roll(edit self, roll: Roll) {
+  transfers = @ledger.move_currency(roll)
+  if transfers.is_empty() {
+    @note(:nothing_rolled(roll.id))
+  } else {
+    @review_on(@policy.breaks_on(roll.due), roll.forecast)
+    @note_all(transfers.map(transfer => Decision.rolled(transfer)))
+  }
+
+  @delay(roll.forecast, roll.due)
 }
 
 // The forecast is judged before anything is released, so that if it suspends its department, the

@@ -1,7 +1,7 @@
 // The record of what the library decided, and when.
 import time { Date }
 import ./forecasts { Failure }
-import ./links { Movement }
+import ./links { Movement, Transfer }
 import ./proposals { Rejection }
 import ./units { Amount, Name, Units }
 
@@ -11,6 +11,8 @@ pub type Decision =
   | linked(link: Name, amount: Amount, asked: Amount)
   | rejected(link: Name, reason: Rejection)
   | moved(Movement)
+  | rolled(Transfer)
+  | nothing_rolled(roll: Name)
   | closed_out(contract: Name, amount: Units)
   | failed(forecast: Name, why: Failure)
   | suspended(department: Name)

@@ -2,8 +2,9 @@
 // limit is kept.
 import time { Date }
 import ./departments { plain_spelling }
+import ./events { Roll }
 import ./forecasts { Change, Forecast, gained_link, is_outcome }
-import ./links { Movement, Terms, freed, use_of }
+import ./links { Movement, Terms, Transfer, freed, use_of }
 import ./policy { Policy }
 import ./units { Amount, Currency, Name, Units }
 
@@ -190,6 +191,28 @@ pub fn Ledger.close_out(edit self, id: Name) -> Units {
   unlinked = contract.unlinked()
   contract.amount = contract.linked
   unlinked
+}
+
+// Moves what a roll's links hold out of their contracts, and makes a new one for exactly the sum.
+pub fn Ledger.move_currency(edit self, roll: Roll) -> List<Transfer> {
+  require not @contracts.has(roll.id)
+
+  transfers = @forecasts[roll.forecast].move_links(roll)
+  if transfers.is_empty() { return transfers }
+
+  take_out(edit @contracts, transfers)
+  amount = transfers.sum(transfer => transfer.amount)
+  currency = @forecasts[roll.forecast].currency
+  @contracts[roll.id] = Contract { currency, matures: roll.due, amount, linked: amount }
+  transfers
+}
+
+fn take_out(edit contracts: Map<Name, Contract>, transfers: [Transfer]) {
+  for transfer in transfers {
+    edit contract = contracts[transfer.from]
+    contract.linked -= transfer.amount
+    contract.amount -= transfer.amount
+  }
 }
 
 // Changes a forecast, and gives what its links lose back to their contracts.

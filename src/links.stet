@@ -1,10 +1,12 @@
-// The links of one trade, and how they're broken, settled and released. A list of links is always
-// oldest first.
+// The links of one trade, and how they're broken, settled, released and rolled. A list of links is
+// always oldest first.
 import time { Date }
+import ./events { Roll }
 import ./policy { Policy, ReleaseOrder }
 import ./units { Amount, Name, Units }
 
-// What was agreed when a link was recorded. It never changes.
+// What was agreed when a link was recorded. Only a roll changes it, by moving the link to another
+// contract.
 pub data Terms { id: Name, contract: Name, matures: Date, starts: Date, amount: Amount }
 
 // `held` is the portion of the link that still qualifies and waits for an invoice, and `settled` is
@@ -17,6 +19,9 @@ pub fn Link.has_started(self, today: Date) -> Bool { @terms.starts <= today }
 pub type Cause = released | drifted | starts_too_late | suspended | settled
 
 pub data Movement { link: Name, contract: Name, amount: Amount, cause: Cause }
+
+// All that a link held went from one contract to another.
+pub data Transfer { link: Name, from: Name, to: Name, amount: Amount }
 
 // How much of a contract these links take up.
 pub spec fn use_of(links: [Link], contract: Str) -> Int {
@@ -289,6 +294,25 @@ fn overtakes(order: ReleaseOrder, newer: Terms, older: Terms) -> Bool {
     :latest_maturity_first => newer.matures >= older.matures
     :earliest_maturity_first => newer.matures <= older.matures
   }
+}
+
+// Puts the links that hold something on the roll's contract.
+pub fn move_links(edit links: List<Link>, roll: Roll) -> List<Transfer> {
+  var transfers = List<Transfer>()
+  for at in 0..links.size {
+    if links[at].held > 0 { transfers.push(links[at].move_to(roll.id, roll.due)) }
+  }
+
+  transfers
+}
+
+fn Link.move_to(edit self, contract: Name, matures: Date) -> Transfer {
+  require @held > 0
+
+  transfer = Transfer { link: @terms.id, from: @terms.contract, to: contract, amount: @held }
+  @terms.contract = contract
+  @terms.matures = matures
+  transfer
 }
 
 fn Link.give_up(edit self, amount: Amount, cause: Cause) -> Movement {

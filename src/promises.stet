@@ -151,6 +151,7 @@ spec fn Book.makes_sense(self, on: Date, event: Event) -> Bool {
       and contracts.has(request.contract)
       and trades.has(request.forecast)
     :delay(delay) => trades.has(delay.forecast) and on <= delay.due
+    :roll(roll) => not contracts.has(roll.id) and trades.has(roll.forecast) and on <= roll.due
     :resize(resize) =>
       trades.get(resize.forecast) is some(trade) and trade.invoiced <= resize.amount
     :invoice(invoice) => trades.get(invoice.forecast) is some(trade)
@@ -208,6 +209,7 @@ spec fn trades_follow(event: Event, before: Book, after: Book) -> Bool {
     :forecast(new) => is_entered(new, before.ledger, after.ledger)
     :link(request) => is_answered(request, before, after.ledger)
     :delay(delay) => is_delayed(delay.forecast, delay.due, before.ledger, after)
+    :roll(_) => true
     :resize(resize) => is_resized(resize.forecast, resize.amount, before.ledger, after)
     :cancel(cancel) => before.ledger.forecasts.get(cancel.forecast) is some(trade)
       and is_resized(cancel.forecast, trade.invoiced, before.ledger, after)

@@ -87,6 +87,9 @@ fn describe(decision: Decision) -> Text {
           "link {movement.link} can't start, freeing {part}: the department is suspended"
       }
     }
+    :rolled(transfer) =>
+      "link {transfer.link} rolls {money(transfer.amount)} from {transfer.from} to {transfer.to}"
+    :nothing_rolled(roll) => "roll {roll} moves nothing"
     :closed_out(contract, amount) => "{money(amount)} of contract {contract} is closed out"
     :failed(forecast, :shrank) => "forecast {forecast} fails: it shrank too much"
     :failed(forecast, :slipped) => "forecast {forecast} fails: it's too late"

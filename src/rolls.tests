@@ -1,0 +1,160 @@
+// What a roll does, from the lines of a history to the standing and the journal's own words.
+import time { Date }
+import ./hedges { Book }
+import ./history { read_policy, replay }
+import ./policy { Policy }
+import ./report
+import ./standing { Standing }
+
+const example_policy: Str = embed "../example/policy.json"
+
+fn example() -> Policy { read_policy(example_policy) }
+
+// All dates are in 2027, and are written as in "03-20".
+fn date(month_and_day: Str) -> Date {
+  Date.parse("2027-{month_and_day}") else panic("that's a day of 2027")
+}
+
+fn line(on: Str, event: Str, fields: Str) -> Text {
+  "\{\"on\":\"2027-{on}\",\"event\":\"{event}\",{fields}}"
+}
+
+fn opening() -> List<Text> {
+  metals = `"department":"Metals","currency":"USD","due":"2027-03-31"`
+  [
+    line("01-04", "forecast", `"id":"copper","amount":1000,` + metals),
+    line("01-04", "forecast", `"id":"tin","amount":300,` + metals),
+    line("01-04", "contract", `"id":"A","currency":"USD","amount":1000,"matures":"2027-03-31"`),
+    line("01-04", "contract", `"id":"B","currency":"USD","amount":400,"matures":"2027-04-07"`),
+    line("01-04", "link", `"id":"L1","contract":"A","forecast":"copper","amount":600`),
+    line("01-04", "link", `"id":"L2","contract":"B","forecast":"copper","amount":400`),
+    line("01-04", "link", `"id":"L3","contract":"A","forecast":"tin","amount":300`),
+  ]
+}
+
+fn roll(on: Str = "03-20", id: Str = "R", due: Str = "04-30") -> Text {
+  line(on, "roll", "\"id\":\"{id}\",\"forecast\":\"copper\",\"due\":\"2027-{due}\"")
+}
+
+fn on_copper(on: Str, event: Str, fields: Str) -> Text {
+  line(on, event, `"forecast":"copper",` + fields)
+}
+
+// The book at the end of a day, with these lines after the opening.
+fn book_on(as_of: Str, lines: [Text], policy: Policy = example()) -> Book {
+  replay(policy, (opening() + lines).join("\n"), date(as_of))
+}
+
+fn complaint(lines: [Text]) -> Text {
+  _ = book_on("03-01", lines) catch e { return "{e}" }
+  "accepted"
+}
+
+// The journal's lines for the book's current day.
+fn Book.said(self) -> List<Text> {
+  report.journal_text(@journal).lines().filter_map(row => {
+    text: Text = try row.strip_prefix("{@today}  ")
+    text
+  })
+}
+
+// When copper is due, and how much of it is covered and exposed.
+fn Book.copper(self) -> (Date, Int, Int) {
+  trade = Standing.of(self).trades.filter(trade => trade.id == "copper")[0]
+  (trade.due, trade.covered, trade.exposed)
+}
+
+fn Book.listed_links(self) -> List<Text> {
+  Standing.of(self).links.map(link => "{link.id} {link.contract} {link.starts} {link.held}")
+}
+
+fn Book.concerns(self) -> List<Text> {
+  Standing.of(self).attention.map(item => "{item.contract} {item.amount} {item.concern.name}")
+}
+
+fn Book.amounts(self) -> List<Text> {
+  @ledger.contracts.map((id, contract) => "{id} {contract.amount}")
+}
+
+const both_roll: List<Text> = ["link L1 rolls 600 from A to R", "link L2 rolls 400 from B to R"]
+const too_far = "the payment is too far from maturity"
+
+test "a roll moves the links to a new contract, and the hedge goes on" {
+  book = book_on("03-20", [roll()])
+  expect book.said() == both_roll
+  expect book.copper() == (date("04-30"), 1000, 0)
+  expect book.listed_links()
+    == ["L3 A 2027-01-04 300", "L1 R 2027-01-04 600", "L2 R 2027-01-04 400"]
+  expect book.concerns() == ["A 100 unlinked", "A 300 maturing"]
+}
+
+test "the new maturity decides when a rolled link drifts" {
+  expect book_on("05-15", [roll()]).copper() == (date("04-30"), 1000, 0)
+  expect book_on("05-16", [roll()]).said().filter(text => text.starts_with("link")) == [
+    "link L1 breaks, freeing 600 of R: {too_far}",
+    "link L2 breaks, freeing 400 of R: {too_far}",
+  ]
+}
+
+test "a matured contract can be rolled, and keeps what it has settled" {
+  lines = [
+    on_copper("03-31", "invoice", `"amount":250`),
+    roll(on: "04-10"),
+    on_copper("04-30", "invoice", `"amount":700,"final":true`),
+  ]
+  expect book_on("03-31", lines).said() == ["link L1 settles 250 of A"]
+
+  book = book_on("04-10", lines)
+  expect book.said() == ["link L1 rolls 350 from A to R", "link L2 rolls 400 from B to R"]
+  expect book.amounts() == ["A 650", "B 0", "R 750"]
+  expect book.concerns() == ["A 100 matured_unlinked", "A 300 awaiting_invoice"]
+  expect book_on("04-30", lines).said() == [
+    "link L1 settles 350 of R",
+    "link L2 settles 350 of R",
+    "link L2 releases 50 of R: less of the trade is left",
+  ]
+}
+
+test "a roll can bring a suspension, and a suspended department may roll" {
+  strict = Policy { ..example(), failures_to_suspend: 1 }
+  lines = [roll(due: "05-16"), roll("03-21", "S", "05-31")]
+  expect book_on("03-20", lines, strict).said()
+    == both_roll + ["forecast copper fails: it's too late", "department Metals is suspended"]
+
+  book = book_on("03-21", lines, strict)
+  expect book.said() == ["link L1 rolls 600 from R to S", "link L2 rolls 400 from R to S"]
+  expect book.copper() == (date("05-31"), 1000, 0)
+  expect book_on("03-20", [roll(due: "05-15")], strict).said() == both_roll
+}
+
+test "a roll that moves nothing is only a delay, and leaves its id free" {
+  lines = [on_copper("03-20", "delay", `"due":"2027-04-30"`), roll(due: "05-03")]
+  book = book_on("03-20", lines)
+  expect book.said() == [
+    "link L1 breaks, freeing 600 of A: {too_far}",
+    "link L2 breaks, freeing 400 of B: {too_far}",
+    "roll R moves nothing",
+  ]
+  expect book.copper() == (date("05-03"), 0, 1000)
+  expect book.concerns() == ["A 700 unlinked", "A 300 maturing", "B 400 unlinked"]
+
+  contract =
+    line("03-20", "contract", `"id":"R","currency":"USD","amount":1,"matures":"2027-05-03"`)
+  expect complaint(lines + [contract]) == "accepted"
+  expect complaint([roll(), contract]) == "line 9: the id R is already in use"
+}
+
+test "a link that drifts on the morning of a roll doesn't come back" {
+  expect book_on("04-16", [roll(on: "04-16")]).said() == [
+    "link L1 breaks, freeing 600 of A: {too_far}",
+    "link L3 breaks, freeing 300 of A: {too_far}",
+    "link L2 rolls 400 from B to R",
+  ]
+}
+
+test "a roll needs a free id, a known forecast and a due date that hasn't passed" {
+  expect complaint([roll(id: "A")]) == "line 8: the id A is already in use"
+  expect complaint([roll().replace("copper", "zinc")]) == "line 8: there's no forecast called zinc"
+  expect complaint([roll(due: "03-19")]) == "line 8: 2027-03-19 is before the event's own date"
+  expect complaint([roll(due: "03-20")]) == "accepted"
+}
