@@ -28,6 +28,9 @@ pub type Mistake =
   | respelled(department: Name, earlier: Name)
   | unknown_forecast(id: Name)
   | unknown_contract(id: Name)
+  | no_links
+  | repeated_link(id: Name)
+  | unknown_link(forecast: Name, id: Name)
   | already_past(date: Date)
   | below_invoiced(invoiced: Units)
   | too_large
@@ -43,6 +46,9 @@ Mistake is Shown {
         "the department \"{department}\" differs from \"{earlier}\" only in spacing or capitals"
       :unknown_forecast(id) => "there's no forecast called {id}"
       :unknown_contract(id) => "there's no contract called {id}"
+      :no_links => "the list of links is empty"
+      :repeated_link(id) => "the link {id} is listed twice"
+      :unknown_link(forecast, id) => "forecast {forecast} has no link called {id}"
       :already_past(date) => "{date} is before the event's own date"
       :below_invoiced(invoiced) => "{invoiced} has already been invoiced"
       :too_large => "the invoices add up to more than {Int.max_value()}"
@@ -238,8 +244,9 @@ fn Book.check(self, on: Date, event: Event) fails Mistake {
     }
     :roll(roll) => {
       if @ledger.contracts.has(roll.id) { fail :duplicate(roll.id) }
-      _ = @forecast(roll.forecast)
+      trade = @forecast(roll.forecast)
       if roll.due < on { fail :already_past(roll.due) }
+      if roll.links is some(ids) { check_choice(ids, roll.forecast, trade) }
     }
     :resize(resize) => {
       invoiced = @forecast(resize.forecast).invoiced
@@ -255,6 +262,21 @@ fn Book.check(self, on: Date, event: Event) fails Mistake {
     }
     :cancel(cancel) => _ = @forecast(cancel.forecast)
     :close_out(closing) => _ = @contract(closing.contract)
+  }
+}
+
+// A roll's list names one or more of the trade's own links, once each.
+fn check_choice(ids: [Name], forecast: Name, trade: Forecast) fails Mistake {
+  if ids.is_empty() { fail :no_links }
+
+  var unseen = Set<Name>()
+  for id in ids {
+    if not unseen.add(id) { fail :repeated_link(id) }
+  }
+
+  for link in trade.links { unseen.swap_remove(link.terms.id) }
+  for id in ids {
+    if unseen.has(id) { fail :unknown_link(forecast, id) }
   }
 }
 

@@ -296,11 +296,14 @@ fn overtakes(order: ReleaseOrder, newer: Terms, older: Terms) -> Bool {
   }
 }
 
-// Puts the links that hold something on the roll's contract.
+// Puts the chosen links that hold something on the roll's contract.
 pub fn move_links(edit links: List<Link>, roll: Roll) -> List<Transfer> {
+  chosen = roll.links.map(ids => Set.of(ids))
   var transfers = List<Transfer>()
   for at in 0..links.size {
-    if links[at].held > 0 { transfers.push(links[at].move_to(roll.id, roll.due)) }
+    if links[at].held == 0 { continue }
+    if chosen is some(ids) and not ids.has(links[at].terms.id) { continue }
+    transfers.push(links[at].move_to(roll.id, roll.due))
   }
 
   transfers

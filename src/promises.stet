@@ -151,7 +151,10 @@ spec fn Book.makes_sense(self, on: Date, event: Event) -> Bool {
       and contracts.has(request.contract)
       and trades.has(request.forecast)
     :delay(delay) => trades.has(delay.forecast) and on <= delay.due
-    :roll(roll) => not contracts.has(roll.id) and trades.has(roll.forecast) and on <= roll.due
+    :roll(roll) => not contracts.has(roll.id)
+      and trades.get(roll.forecast) is some(trade)
+      and on <= roll.due
+      and if roll.links is some(ids) { is_choice(ids, trade) } else { true }
     :resize(resize) =>
       trades.get(resize.forecast) is some(trade) and trade.invoiced <= resize.amount
     :invoice(invoice) => trades.get(invoice.forecast) is some(trade)
@@ -159,6 +162,13 @@ spec fn Book.makes_sense(self, on: Date, event: Event) -> Bool {
       and trade.invoiced + invoice.amount <= Int.max_value()
     :cancel(cancel) => trades.has(cancel.forecast)
     :close_out(closing) => contracts.has(closing.contract)
+  }
+}
+
+// These are the ids of one or more of the trade's links, and none is repeated.
+spec fn is_choice(ids: [Name], trade: Forecast) -> Bool {
+  ids.size > 0 and every at, id in ids {
+    not ids[..at].has(id) and trade.links.any(link => link.terms.id == id)
   }
 }
 

@@ -32,8 +32,10 @@ fn opening() -> List<Text> {
   ]
 }
 
-fn roll(on: Str = "03-20", id: Str = "R", due: Str = "04-30") -> Text {
-  line(on, "roll", "\"id\":\"{id}\",\"forecast\":\"copper\",\"due\":\"2027-{due}\"")
+fn roll(on: Str = "03-20", id: Str = "R", due: Str = "04-30", links: Str? = none) -> Text {
+  var fields = "\"id\":\"{id}\",\"due\":\"2027-{due}\""
+  if links is some(list) { fields.add(",\"links\":{list}") }
+  on_copper(on, "roll", fields)
 }
 
 fn on_copper(on: Str, event: Str, fields: Str) -> Text {
@@ -157,4 +159,55 @@ test "a roll needs a free id, a known forecast and a due date that hasn't passed
   expect complaint([roll().replace("copper", "zinc")]) == "line 8: there's no forecast called zinc"
   expect complaint([roll(due: "03-19")]) == "line 8: 2027-03-19 is before the event's own date"
   expect complaint([roll(due: "03-20")]) == "accepted"
+}
+
+test "a link that isn't chosen is treated as by a delay" {
+  book = book_on("03-20", [roll(links: `["L1"]`)])
+  expect book.said()
+    == ["link L1 rolls 600 from A to R", "link L2 breaks, freeing 400 of B: {too_far}"]
+  expect book.copper() == (date("04-30"), 600, 400)
+
+  nearer = book_on("03-20", [roll(due: "04-20", links: `["L1"]`)])
+  expect nearer.listed_links()[1..] == ["L1 R 2027-01-04 600", "L2 B 2027-01-04 400"]
+  expect nearer.copper() == (date("04-20"), 1000, 0)
+}
+
+test "a rolled link keeps its age, and settles and gives way by its new maturity" {
+  rolled = roll(due: "04-20", links: `["L1"]`)
+  expect book_on("04-20", [rolled, on_copper("04-20", "invoice", `"amount":500`)]).said()
+    == ["link L2 settles 400 of B", "link L1 settles 100 of R"]
+
+  lines = [rolled, on_copper("03-21", "resize", `"amount":900`)]
+  expect book_on("03-21", lines).said() == ["link L2 releases 100 of B: less of the trade is left"]
+  expect book_on("03-21", lines, Policy { ..example(), release_order: :latest_maturity_first })
+      .said()
+    == ["link L1 releases 100 of R: less of the trade is left"]
+}
+
+test "links roll oldest first, however they're listed" {
+  expect book_on("03-20", [roll(links: each(`["L2","L1"]`, "null"))]).said() == both_roll
+}
+
+test "a chosen link that holds nothing is passed over" {
+  paid = on_copper("03-20", "invoice", `"amount":600`)
+  expect book_on("03-20", [paid, roll(links: `["L1","L2"]`)]).said()
+    == ["link L1 settles 600 of A", "link L2 rolls 400 from B to R"]
+  expect book_on("03-20", [paid, roll(links: `["L1"]`)]).said() == [
+    "link L1 settles 600 of A",
+    "roll R moves nothing",
+    "link L2 breaks, freeing 400 of B: {too_far}",
+  ]
+}
+
+test "a roll lists some of its own forecast's links, once each" {
+  expect complaint([roll(links: `[]`)]) == "line 8: the list of links is empty"
+  expect complaint([roll(links: `["L1","L1"]`)]) == "line 8: the link L1 is listed twice"
+  expect complaint([roll(links: `["L3"]`)]) == "line 8: forecast copper has no link called L3"
+  expect complaint([roll(links: `["L9"]`)]) == "line 8: forecast copper has no link called L9"
+  expect complaint([roll(links: `["L1","L9","L8","L2"]`)])
+    == "line 8: forecast copper has no link called L9"
+
+  turned_down = on_copper("01-04", "link", `"id":"L4","contract":"A","amount":1`)
+  expect complaint([turned_down, roll(links: `["L4"]`)])
+    == "line 9: forecast copper has no link called L4"
 }
