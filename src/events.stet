@@ -29,8 +29,17 @@ pub data NewLink { id: Name, contract: Name, forecast: Name, amount: Amount, sta
 pub data Delay { forecast: Name, due: Date }
 
 // The payment is now due on another day, and the bank has moved what the forecast's links hold to a
-// new contract, `id`, which matures on that day. Without `links`, they all move.
-pub data Roll { id: Name, forecast: Name, due: Date, links: List<Name>? = none }
+// new contract, `id`, which matures on that day unless `matures` gives another. Without `links`,
+// they all move.
+pub data Roll {
+  id: Name,
+  forecast: Name,
+  due: Date,
+  matures: Date? = none,
+  links: List<Name>? = none,
+}
+
+pub fn Roll.maturity(self) -> Date { @matures else @due }
 
 // The whole shipment is now expected to come to `amount`, including what's been invoiced.
 pub data Resize { forecast: Name, amount: Units }

@@ -13,6 +13,7 @@ pub type Failure = shrank | slipped
 // What can happen to a trade.
 pub type Change =
   | delay(Date)
+  | roll(due: Date)  // The payment follows links that have just been moved.
   | resize(Units)
   | invoice(Amount)
   | new_day(is_suspended: Bool)
@@ -57,19 +58,18 @@ pub spec fn gained_link(before: Forecast, after: Forecast, terms: Terms) -> Bool
     and after.links == before.links + [Link { terms, held: terms.amount }]
 }
 
-// Exactly these links broke: those too far from the payment, and those that can't start.
+// Exactly these links broke: those too far from the payment, and those that are otherwise unfit.
 spec fn is_review(
   before: Forecast,
   after: Forecast,
   policy: Policy,
   today: Date,
-  cannot_start: pure fn(Date) -> Bool,
+  is_unfit: pure fn(Terms) -> Bool,
 ) -> Bool {
   has_same_amounts(before, after)
     and none_settled(before.links, after.links)
     and every at, link in before.links {
-      breaks =
-        after.is_too_far(link.terms.matures, policy, today) or cannot_start(link.terms.starts)
+      breaks = after.is_too_far(link.terms.matures, policy, today) or is_unfit(link.terms)
       after.links[at].held == if breaks { 0 } else { link.held }
     }
 }
@@ -119,9 +119,23 @@ pub spec fn is_outcome(
 ) -> Bool {
   is_same_trade(before, after) and only_shrank(before.links, after.links) and match change {
     :delay(due) => after.due == due
-      and is_review(before, after, policy, today, starts => starts > due and starts > today)
+      and is_review(
+        before,
+        after,
+        policy,
+        today,
+        terms => terms.starts > due and terms.starts > today,
+      )
+    :roll(due) => after.due == due
+      and is_review(
+        before,
+        after,
+        policy,
+        today,
+        terms => (terms.starts > due and terms.starts > today) or terms.starts > terms.matures,
+      )
     :new_day(is_suspended) => after.due == before.due
-      and is_review(before, after, policy, today, starts => is_suspended and starts == today)
+      and is_review(before, after, policy, today, terms => is_suspended and terms.starts == today)
     :suspension(last_day) => is_stop(before, after, starts => today < starts and starts <= last_day)
     :resize(expected) => after.due == before.due
       and after.expected == expected
@@ -210,11 +224,10 @@ pub fn Forecast.apply(edit self, change: Change, policy: Policy, today: Date) ->
   claim accounts_for(result, old @links, @links)
 
   match change {
-    :delay(due) => {
-      @due = due
-      paid = @expected_on(today)
-      drifted = @break_drifted(policy, today)
-      drifted + break_where(edit @links, :starts_too_late, terms => terms.starts > paid)
+    :delay(due) => @delay(due, policy, today)
+    :roll(due) => {
+      delayed = @delay(due, policy, today)
+      delayed + break_where(edit @links, :matures_first, terms => terms.starts > terms.matures)
     }
     :invoice(amount) => @invoice(amount, policy, today)
     :new_day(is_suspended) => {
@@ -229,6 +242,16 @@ pub fn Forecast.apply(edit self, change: Change, policy: Policy, today: Date) ->
       terms => today < terms.starts and terms.starts <= last_day,
     )
   }
+}
+
+fn Forecast.delay(edit self, due: Date, policy: Policy, today: Date) -> List<Movement> {
+  claim is_outcome(:delay(due), old self, self, policy, today)
+  claim accounts_for(result, old @links, @links)
+
+  @due = due
+  paid = @expected_on(today)
+  drifted = @break_drifted(policy, today)
+  drifted + break_where(edit @links, :starts_too_late, terms => terms.starts > paid)
 }
 
 fn Forecast.break_drifted(edit self, policy: Policy, today: Date) -> List<Movement> {

@@ -246,6 +246,7 @@ fn Book.check(self, on: Date, event: Event) fails Mistake {
       if @ledger.contracts.has(roll.id) { fail :duplicate(roll.id) }
       trade = @forecast(roll.forecast)
       if roll.due < on { fail :already_past(roll.due) }
+      if roll.maturity() < on { fail :already_past(roll.maturity()) }
       if roll.links is some(ids) { check_choice(ids, roll.forecast, trade) }
     }
     :resize(resize) => {
@@ -372,11 +373,12 @@ fn Book.roll(edit self, roll: Roll) {
   if transfers.is_empty() {
     @note(:nothing_rolled(roll.id))
   } else {
-    @review_on(@policy.breaks_on(roll.due), roll.forecast)
+    @review_on(@policy.breaks_on(roll.maturity()), roll.forecast)
     @note_all(transfers.map(transfer => Decision.rolled(transfer)))
   }
 
-  @delay(roll.forecast, roll.due)
+  @apply(roll.forecast, :roll(roll.due))
+  @judge(roll.forecast)
 }
 
 // The forecast is judged before anything is released, so that if it suspends its department, the

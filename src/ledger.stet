@@ -203,7 +203,7 @@ pub fn Ledger.move_currency(edit self, roll: Roll) -> List<Transfer> {
   take_out(edit @contracts, transfers)
   amount = transfers.sum(transfer => transfer.amount)
   currency = @forecasts[roll.forecast].currency
-  @contracts[roll.id] = Contract { currency, matures: roll.due, amount, linked: amount }
+  @contracts[roll.id] = Contract { currency, matures: roll.maturity(), amount, linked: amount }
   transfers
 }
 

@@ -16,7 +16,7 @@ pub data Link { terms: Terms, held: Units, settled: Units = 0 } where settled <=
 pub fn Link.has_started(self, today: Date) -> Bool { @terms.starts <= today }
 
 // Why part of a link stopped being held.
-pub type Cause = released | drifted | starts_too_late | suspended | settled
+pub type Cause = released | drifted | starts_too_late | matures_first | suspended | settled
 
 pub data Movement { link: Name, contract: Name, amount: Amount, cause: Cause }
 
@@ -303,7 +303,7 @@ pub fn move_links(edit links: List<Link>, roll: Roll) -> List<Transfer> {
   for at in 0..links.size {
     if links[at].held == 0 { continue }
     if chosen is some(ids) and not ids.has(links[at].terms.id) { continue }
-    transfers.push(links[at].move_to(roll.id, roll.due))
+    transfers.push(links[at].move_to(roll.id, roll.maturity()))
   }
 
   transfers

@@ -154,6 +154,7 @@ spec fn Book.makes_sense(self, on: Date, event: Event) -> Bool {
     :roll(roll) => not contracts.has(roll.id)
       and trades.get(roll.forecast) is some(trade)
       and on <= roll.due
+      and on <= (roll.matures else roll.due)
       and if roll.links is some(ids) { is_choice(ids, trade) } else { true }
     :resize(resize) =>
       trades.get(resize.forecast) is some(trade) and trade.invoiced <= resize.amount

@@ -83,6 +83,8 @@ fn describe(decision: Decision) -> Text {
           "link {movement.link} breaks, freeing {part}: the payment is too far from maturity"
         :starts_too_late =>
           "link {movement.link} can't start, freeing {part}: the payment now comes first"
+        :matures_first =>
+          "link {movement.link} can't start, freeing {part}: the contract now matures first"
         :suspended =>
           "link {movement.link} can't start, freeing {part}: the department is suspended"
       }

@@ -32,8 +32,15 @@ fn opening() -> List<Text> {
   ]
 }
 
-fn roll(on: Str = "03-20", id: Str = "R", due: Str = "04-30", links: Str? = none) -> Text {
+fn roll(
+  on: Str = "03-20",
+  id: Str = "R",
+  due: Str = "04-30",
+  matures: Str? = none,
+  links: Str? = none,
+) -> Text {
   var fields = "\"id\":\"{id}\",\"due\":\"2027-{due}\""
+  if matures is some(day) { fields.add(",\"matures\":\"2027-{day}\"") }
   if links is some(list) { fields.add(",\"links\":{list}") }
   on_copper(on, "roll", fields)
 }
@@ -45,6 +52,12 @@ fn on_copper(on: Str, event: Str, fields: Str) -> Text {
 // The book at the end of a day, with these lines after the opening.
 fn book_on(as_of: Str, lines: [Text], policy: Policy = example()) -> Book {
   replay(policy, (opening() + lines).join("\n"), date(as_of))
+}
+
+// The same, except that L2 waits until 1 March to start.
+fn waiting_book_on(as_of: Str, lines: [Text], policy: Policy = example()) -> Book {
+  history = (opening() + lines).join("\n").replace(`"id":"L2"`, `"id":"L2","starts":"2027-03-01"`)
+  replay(policy, history, date(as_of))
 }
 
 fn complaint(lines: [Text]) -> Text {
@@ -154,10 +167,13 @@ test "a link that drifts on the morning of a roll doesn't come back" {
   ]
 }
 
-test "a roll needs a free id, a known forecast and a due date that hasn't passed" {
+test "a roll needs a free id, a known forecast and dates that haven't passed" {
   expect complaint([roll(id: "A")]) == "line 8: the id A is already in use"
   expect complaint([roll().replace("copper", "zinc")]) == "line 8: there's no forecast called zinc"
   expect complaint([roll(due: "03-19")]) == "line 8: 2027-03-19 is before the event's own date"
+  expect complaint([roll(matures: "03-19")]) == "line 8: 2027-03-19 is before the event's own date"
+  expect complaint([roll(due: "03-19", matures: "03-20")])
+    == "line 8: 2027-03-19 is before the event's own date"
   expect complaint([roll(due: "03-20")]) == "accepted"
 }
 
@@ -210,4 +226,44 @@ test "a roll lists some of its own forecast's links, once each" {
   turned_down = on_copper("01-04", "link", `"id":"L4","contract":"A","amount":1`)
   expect complaint([turned_down, roll(links: `["L4"]`)])
     == "line 9: forecast copper has no link called L4"
+}
+
+test "the bank's deal stands, even if it matures too far from the payment" {
+  book = book_on("03-20", [roll(matures: each("04-14", "05-16"))])
+  expect book.said()
+    == both_roll + [
+      "link L1 breaks, freeing 600 of R: {too_far}",
+      "link L2 breaks, freeing 400 of R: {too_far}",
+    ]
+  expect book.concerns() == ["A 100 unlinked", "A 300 maturing", "R 1000 unlinked"]
+  expect book_on("03-20", [roll(matures: each("04-15", "05-15"))]).said() == both_roll
+}
+
+test "a rolled link can't start after the payment" {
+  lines = [roll(on: "02-01", due: "02-10"), on_copper("02-10", "invoice", `"amount":1000`)]
+  expect waiting_book_on("02-01", lines).said()
+    == both_roll + ["link L2 can't start, freeing 400 of R: the payment now comes first"]
+  expect waiting_book_on("02-10", lines).said() == ["link L1 settles 600 of R"]
+}
+
+test "a rolled link can't start after the new maturity" {
+  expect waiting_book_on("02-01", [roll(on: "02-01", due: "03-05", matures: "02-25")]).said()
+    == both_roll + ["link L2 can't start, freeing 400 of R: the contract now matures first"]
+}
+
+test "a rolled link still waits for its first day" {
+  lines = [roll(on: "02-01", due: "03-01")]
+  expect waiting_book_on("02-01", lines).said() == both_roll
+  expect waiting_book_on("02-28", lines).copper() == (date("03-01"), 600, 400)
+  expect waiting_book_on("03-01", lines).copper() == (date("03-01"), 1000, 0)
+}
+
+test "a suspension that a roll brings breaks a waiting link on the new contract" {
+  strict = Policy { ..example(), failures_to_suspend: 1 }
+  expect waiting_book_on("02-01", [roll(on: "02-01", due: "05-16")], strict).said()
+    == both_roll + [
+      "forecast copper fails: it's too late",
+      "department Metals is suspended",
+      "link L2 can't start, freeing 400 of R: the department is suspended",
+    ]
 }
