@@ -72,6 +72,7 @@ pub type Days = units.Days
 pub type Period = units.Period
 pub type Percent = policies.Percent
 pub type FailureCount = policies.FailureCount
+pub type RollCount = policies.RollCount
 
 pub type BadLine = history.BadLine
 

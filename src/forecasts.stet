@@ -132,7 +132,7 @@ pub spec fn is_outcome(
         after,
         policy,
         today,
-        terms => (terms.starts > due and terms.starts > today) or terms.starts > terms.matures,
+        terms => (terms.starts > due and terms.starts > today) or terms.is_ruled_out(policy),
       )
     :new_day(is_suspended) => after.due == before.due
       and is_review(before, after, policy, today, terms => is_suspended and terms.starts == today)
@@ -227,7 +227,10 @@ pub fn Forecast.apply(edit self, change: Change, policy: Policy, today: Date) ->
     :delay(due) => @delay(due, policy, today)
     :roll(due) => {
       delayed = @delay(due, policy, today)
-      delayed + break_where(edit @links, :matures_first, terms => terms.starts > terms.matures)
+      too_late = break_where(edit @links, :matures_first, terms => terms.starts > terms.matures)
+      too_often =
+        break_where(edit @links, :rolled_too_often, terms => not policy.allows_rolls(terms.rolls))
+      delayed + too_late + too_often
     }
     :invoice(amount) => @invoice(amount, policy, today)
     :new_day(is_suspended) => {

@@ -82,3 +82,9 @@ test "a policy has to state every tolerance" {
   expect read_policy(source.replace(`"max_gap_days":10,`, "")) fails json.Error { .. }
   expect read_policy(source.replace(":40", ":101")) fails json.Error { .. }
 }
+
+test "a policy may limit rolls, to a whole number that's 0 or more" {
+  source = json.encode(usual_policy).replace("}", `,"max_rolls":LIMIT}`)
+  expect read_policy(source.replace("LIMIT", "0")).max_rolls == 0
+  expect read_policy(source.replace("LIMIT", each("-1", "1.5", `"1"`))) fails json.Error { .. }
+}

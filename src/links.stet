@@ -2,12 +2,24 @@
 // always oldest first.
 import time { Date }
 import ./events { Roll }
-import ./policy { Policy, ReleaseOrder }
+import ./policy { Policy, ReleaseOrder, RollCount }
 import ./units { Amount, Name, Units }
 
 // What was agreed when a link was recorded. Only a roll changes it, by moving the link to another
-// contract.
-pub data Terms { id: Name, contract: Name, matures: Date, starts: Date, amount: Amount }
+// contract and counting that in `rolls`.
+pub data Terms {
+  id: Name,
+  contract: Name,
+  matures: Date,
+  starts: Date,
+  amount: Amount,
+  rolls: RollCount = 0,
+}
+
+// The link would start after its contract matures, or has been rolled too often.
+pub spec fn Terms.is_ruled_out(self, policy: Policy) -> Bool {
+  @starts > @matures or (policy.max_rolls is some(most) and @rolls > most)
+}
 
 // `held` is the portion of the link that still qualifies and waits for an invoice, and `settled` is
 // the portion that has paid one. The rest was released or broken.
@@ -16,7 +28,14 @@ pub data Link { terms: Terms, held: Units, settled: Units = 0 } where settled <=
 pub fn Link.has_started(self, today: Date) -> Bool { @terms.starts <= today }
 
 // Why part of a link stopped being held.
-pub type Cause = released | drifted | starts_too_late | matures_first | suspended | settled
+pub type Cause =
+  | released
+  | drifted
+  | starts_too_late
+  | matures_first
+  | rolled_too_often
+  | suspended
+  | settled
 
 pub data Movement { link: Name, contract: Name, amount: Amount, cause: Cause }
 
@@ -315,6 +334,7 @@ fn Link.move_to(edit self, contract: Name, matures: Date) -> Transfer {
   transfer = Transfer { link: @terms.id, from: @terms.contract, to: contract, amount: @held }
   @terms.contract = contract
   @terms.matures = matures
+  @terms.rolls += 1
   transfer
 }
 

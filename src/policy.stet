@@ -13,6 +13,7 @@ pub type ReleaseOrder =
 
 pub type Percent = Int where 0 <= it <= 100
 pub type FailureCount = Int where it >= 1
+pub type RollCount = Int where it >= 0
 
 pub data Policy is Json {
   max_gap_days: Days,  // How far a contract's maturity may be from the payment, either way.
@@ -28,6 +29,11 @@ pub data Policy is Json {
   suspension_days: Period,
 
   warning_days: Days,  // How long before maturity a contract with an unpaid trade needs attention.
+  max_rolls: RollCount? = none,  // A link breaks if it's rolled more often than this.
+}
+
+pub fn Policy.allows_rolls(self, count: RollCount) -> Bool {
+  if @max_rolls is some(most) { count <= most } else { true }
 }
 
 pub fn Policy.is_close_enough(self, matures: Date, paid: Date) -> Bool {

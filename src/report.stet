@@ -85,6 +85,8 @@ fn describe(decision: Decision) -> Text {
           "link {movement.link} can't start, freeing {part}: the payment now comes first"
         :matures_first =>
           "link {movement.link} can't start, freeing {part}: the contract now matures first"
+        :rolled_too_often =>
+          "link {movement.link} breaks, freeing {part}: it's been rolled too often"
         :suspended =>
           "link {movement.link} can't start, freeing {part}: the department is suspended"
       }

@@ -267,3 +267,50 @@ test "a suspension that a roll brings breaks a waiting link on the new contract"
       "link L2 can't start, freeing 400 of R: the department is suspended",
     ]
 }
+
+const too_often = "it's been rolled too often"
+
+test "a link that's rolled too often breaks, and its contract can be linked again" {
+  once = Policy { ..example(), max_rolls: 1 }
+  lines = [roll(), roll("03-21", "S", "05-10")]
+  expect book_on("03-20", lines, once).said() == both_roll
+
+  book = book_on("03-21", lines, once)
+  expect book.said() == [
+    "link L1 rolls 600 from R to S",
+    "link L2 rolls 400 from R to S",
+    "link L1 breaks, freeing 600 of S: {too_often}",
+    "link L2 breaks, freeing 400 of S: {too_often}",
+  ]
+  expect book.copper() == (date("05-10"), 0, 1000)
+  expect book.concerns() == ["A 100 unlinked", "A 300 maturing", "S 1000 unlinked"]
+
+  relink = on_copper("03-21", "link", `"id":"L4","contract":"S","amount":1000`)
+  expect book_on("03-21", lines + [relink], once).listed_links()[1..] == ["L4 S 2027-03-21 1000"]
+}
+
+test "each link counts only the rolls that moved it" {
+  lines = [roll(due: "04-20", links: `["L1"]`), roll("03-21", "S")]
+  expect book_on("03-21", lines, Policy { ..example(), max_rolls: 1 }).said() == [
+    "link L1 rolls 600 from R to S",
+    "link L2 rolls 400 from B to S",
+    "link L1 breaks, freeing 600 of S: {too_often}",
+  ]
+}
+
+test "a rolled link breaks for the first reason that applies" {
+  (due, matures, why) = each(
+    ("02-10", "02-26", too_far),
+    ("02-10", "02-25", "the payment now comes first"),
+    ("03-01", "02-25", "the contract now matures first"),
+    ("03-01", "03-01", too_often),
+  )
+  book = waiting_book_on("02-01", [roll("02-01", "R", due, matures)], Policy {
+    ..example(),
+    max_rolls: 0,
+  })
+
+  [_, broken] =
+    book.said().filter(text => text.starts_with("link L2")) else panic("L2 rolls, and breaks once")
+  expect broken.ends_with("freeing 400 of R: {why}")
+}
