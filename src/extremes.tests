@@ -2,13 +2,13 @@
 // These have any policy, amounts of any size, mistakes, and dates at both ends of the calendar.
 import time { Date }
 import ./events {
-  Cancel, CloseOut, Delay, Event, Invoice, NewContract, NewForecast, NewLink, Resize,
+  Cancel, CloseOut, Delay, Event, Invoice, NewContract, NewForecast, NewLink, Resize, Roll,
 }
 import ./hedges { Book }
 import ./policy { Policy }
 import ./report
 import ./standing { Standing }
-import ./units { Amount, Units }
+import ./units { Amount, Name, Units }
 
 const last_day = Date { year: 9999, month: 12, day: 31 }
 
@@ -26,6 +26,7 @@ type Step =
   | contract(Id, Amount, matures: Offset)
   | link(contract: Id, forecast: Id, Amount, starts: Offset)
   | delay(Id, due: Offset)
+  | roll(Id, due: Offset, matures: Offset?, links: List<Id>?)
   | resize(Id, Units)
   | cancel(Id)
   | invoice(Id, Amount, is_final: Bool)
@@ -57,6 +58,13 @@ fn Book.take_step(edit self, step: Step) {
       starts: later(@today, starts),
     })
     :delay(id, due) => :delay(Delay { forecast: id.name, due: later(@today, due) })
+    :roll(id, due, matures, links) => :roll(Roll {
+      id: "R{@journal.size}",
+      forecast: id.name,
+      due: later(@today, due),
+      matures: matures.map(days => later(@today, days)),
+      links: links.map(ids => ids.map(link => Name("L{Int(link)}"))),
+    })
     :resize(id, amount) => :resize(Resize { forecast: id.name, amount })
     :cancel(id) => :cancel(Cancel { forecast: id.name })
     :invoice(id, amount, is_final) => :invoice(Invoice { forecast: id.name, amount, is_final })

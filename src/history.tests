@@ -45,6 +45,7 @@ test "any field of any event is refused by name if it's repeated, whatever its s
     `"event":"contract","id":"C","currency":"EUR","amount":1,"matures":"2027-03-01"`,
     `"event":"link","id":"L","contract":"C","forecast":"F","amount":1,"starts":null`,
     `"event":"delay","forecast":"F","due":"2027-03-01"`,
+    `"event":"roll","id":"R","forecast":"F","due":"2027-03-01","matures":null,"links":["L"]`,
     `"event":"resize","forecast":"F","amount":1`,
     `"event":"cancel","forecast":"F"`,
     `"event":"invoice","forecast":"F","amount":1,"final":false,"id":"A"`,

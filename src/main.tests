@@ -51,6 +51,21 @@ test "a misspelled department is a mistake, even after the day that was asked fo
   })
 }
 
+test "a bad roll or a bad limit on rolls prints no report" with scenarios {
+  with_tool(() => {
+    line = `{"on":"2027-04-01","event":"roll","id":"R","forecast":"copper","due":"2027-04-30","links":["L3"]}`
+    write_file("bad", concat([example_history, line]))
+    expect run_command("policy bad --as-of 2027-03-01") == CommandResult {
+      exit_code: 1,
+      stderr: "hedges: bad: line 15: forecast copper has no link called L3\n",
+    }
+
+    write_file("bad", example_policy.replace("}", `,"max_rolls":-1}`))
+    expect run_command("bad history --as-of 2027-03-01")
+      == CommandResult { exit_code: 1, stderr: "hedges: bad: \"max_rolls\": must be at least 0\n" }
+  })
+}
+
 test "a report that's lost ends with its own exit code" {
   var env = FakeEnv.new(), disk = FakeDisk.new(), stdout = FakeStdout.new()
   env.arguments = ["policy", "history", "--as-of", "2027-03-31"]

@@ -2,12 +2,12 @@
 // library's rules. It keeps no totals and no agenda: it lives through every day, and moves money
 // one unit at a time.
 import random
-import ./events { Event, NewContract, NewForecast }
+import ./events { Event, NewContract, NewForecast, Roll }
 import ./helpers { cancel, close_out, day, delay, invoice, link, resize }
 import ./hedges { Book }
 import ./policy { Policy, ReleaseOrder }
 import ./standing { Attention, Concern, LiveLink, Standing, Suspension, Total }
-import ./units { Currency }
+import ./units { Currency, Name }
 
 data Trade {
   department: Int,
@@ -20,8 +20,17 @@ data Trade {
   failed_on: Int? = none,
 }
 
-data Deal { amount: Int, matures: Int, currency: Currency }
-data Hedge { id: Text, trade: Int, deal: Int, starts: Int, held: Int, settled: Int = 0 }
+data Deal { amount: Int, matures: Int, currency: Currency, spent: Int = 0 }
+
+data Hedge {
+  id: Text,
+  trade: Int,
+  deal: Int,
+  starts: Int,
+  held: Int,
+  settled: Int = 0,
+  rolls: Int = 0,
+}
 
 data Model {
   policy: Policy,
@@ -47,8 +56,8 @@ fn Model.held(self, trade: Int) -> Int {
 }
 
 fn Model.spare(self, deal: Int) -> Int {
-  used = @hedges.filter(hedge => hedge.deal == deal).sum(hedge => hedge.held + hedge.settled)
-  @deals[deal].amount - used
+  held = @hedges.filter(hedge => hedge.deal == deal).sum(hedge => hedge.held)
+  @deals[deal].amount - @deals[deal].spent - held
 }
 
 // The positions of a trade's links that still hold something, oldest first.
@@ -136,13 +145,58 @@ fn Model.pay_one_unit(edit self, trade: Int) {
   if usable.min_by(at => (@matures(at), at)) is some(first) {
     @hedges[first].held -= 1
     @hedges[first].settled += 1
+    @deals[@hedges[first].deal].spent += 1
   }
+}
+
+// `enforce` then judges the links by the payment's new date, whether or not they moved.
+fn Model.roll(edit self, trade: Int, due: Int, matures: Int, chosen: List<Text>?) {
+  @trades[trade].due = due
+  moving =
+    @live(trade).filter(at => if chosen is some(ids) { ids.has(@hedges[at].id) } else { true })
+  if moving.is_empty() { return }
+
+  @deals.push(Deal { amount: 0, matures, currency: @trades[trade].currency })
+  new = @deals.size - 1
+  for at in moving {
+    edit hedge = @hedges[at]
+    for _ in 0..hedge.held {
+      @deals[hedge.deal].amount -= 1
+      @deals[new].amount += 1
+    }
+
+    hedge.deal = new
+    hedge.rolls += 1
+    if hedge.starts > matures or hedge.rolls > (@policy.max_rolls else hedge.rolls) {
+      hedge.held = 0
+    }
+  }
+}
+
+// Makes up a roll, mostly of a trade that has something to move.
+fn Model.invent_roll(edit self, edit rng: random.Rng, recent: Int, due: Int) -> Event {
+  live = @hedges.filter(hedge => hedge.held > 0)
+  trade = if rng.below(5) > 0 and rng.choice(live) is some(hedge) { hedge.trade } else { recent }
+  matures = if rng.below(2) == 0 { none } else { some(@today + rng.below(10)) }
+  var ids =
+    @hedges.filter(hedge => hedge.trade == trade and rng.below(2) == 0).map(hedge => hedge.id)
+  rng.shuffle(edit ids)
+  chosen = if ids.is_empty() or rng.below(3) == 0 { none } else { some(ids) }
+  id = "C{@deals.size}"
+  @roll(trade, due, matures else due, chosen)
+  :roll(Roll {
+    id,
+    forecast: "F{trade}",
+    due: day(due),
+    matures: matures.map(on => day(on)),
+    links: chosen.map(names => names.map(name => Name(name))),
+  })
 }
 
 // Makes up an event, applies it to the model and returns it. Events mostly concern the latest
 // trades and contracts, so that they meet.
 fn Model.invent(edit self, edit rng: random.Rng, step: Int) -> Event {
-  kind = if step < 2 { step * 2 } else { rng.below(20) }
+  kind = if step < 2 { step * 2 } else { rng.below(23) }
   trade = max(@trades.size - 1 - rng.below(3), 0)
   deal = max(@deals.size - 1 - rng.below(3), 0)
   amount = 1 + rng.below(12)
@@ -199,6 +253,7 @@ fn Model.invent(edit self, edit rng: random.Rng, step: Int) -> Event {
       @trades[trade].left = 0
       cancel("F{trade}")
     }
+    19..=21 => @invent_roll(edit rng, trade, date)
     else => {
       @deals[deal].amount -= @spare(deal)
       close_out("C{deal}")
@@ -290,6 +345,8 @@ fn expect_agreement(book: Book, model: Model) {
     expect book.is_suspended("D{trade.department}") == model.is_suspended(at)
   }
 
+  expect book.ledger.contracts.values().map(real => Int(real.amount))
+    == model.deals.map(deal => deal.amount)
   expect book.journal.filter(entry => entry.decision is :failed(_, _)).map(entry => entry.on)
     == model.trades.filter_map(trade => trade.failed_on).sorted().map(on => day(on))
 }
@@ -299,6 +356,7 @@ fn expect_journal_to_add_up(book: Book, model: Model) {
   var balances = Map<Text, (Int, Int)>()
   for entry in book.journal {
     if entry.decision is :linked(id, amount, _) { balances[id] = (amount, 0) }
+    if entry.decision is :rolled(transfer) { expect transfer.amount == balances[transfer.link].0 }
     if entry.decision is :moved(movement) {
       edit balance = balances[movement.link]
       balance.0 -= movement.amount
@@ -320,6 +378,7 @@ fn any_policy(edit rng: random.Rng) -> Policy {
     failure_window_days: 1 + rng.below(12),
     suspension_days: 1 + rng.below(6),
     warning_days: rng.below(4),
+    max_rolls: if rng.below(2) == 0 { none } else { rng.below(3) },
   }
 }
 
@@ -329,7 +388,7 @@ test "the library agrees with a plain model after every event" {
     var rng = random.new(u64(seed))
     var model = Model { policy: any_policy(edit rng) }
     var book = Book.new(model.policy)
-    for step in 0..80 {
+    for step in 0..92 {
       if rng.below(4) == 0 {
         for _ in 0..=rng.below(4) { model.next_day() }
       }

@@ -1,5 +1,6 @@
 // What a roll does, from the lines of a history to the standing and the journal's own words.
 import time { Date }
+import ./events { Roll }
 import ./hedges { Book }
 import ./history { read_policy, replay }
 import ./policy { Policy }
@@ -313,4 +314,23 @@ test "a rolled link breaks for the first reason that applies" {
   [_, broken] =
     book.said().filter(text => text.starts_with("link L2")) else panic("L2 rolls, and breaks once")
   expect broken.ends_with("freeing 400 of R: {why}")
+}
+
+test "a roll that's a mistake changes nothing" {
+  good = Roll { id: "R", forecast: "copper", due: date("04-30") }
+  bad = each(
+    Roll { ..good, id: "A" },
+    Roll { ..good, forecast: "zinc" },
+    Roll { ..good, due: date("03-19") },
+    Roll { ..good, matures: date("03-19") },
+    Roll { ..good, links: some([]) },
+    Roll { ..good, links: some(["L1", "L1"]) },
+    Roll { ..good, links: some(["L3"]) },
+    Roll { ..good, links: some(["L1", "L9"]) },
+  )
+  before = book_on("03-01", [])
+  var book = copy before
+  expect book.record(date("03-20"), :roll(bad)) fails _
+  expect Standing.of(book) == Standing.of(before) and book.journal == before.journal
+  expect book.amounts() == before.amounts()
 }

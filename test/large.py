@@ -62,6 +62,36 @@ def many_suspensions(count):
         yield event(n // 100, "cancel", forecast=f"X{n}")
 
 
+def many_rolls(count):
+    """A hundred trades a day share a contract. Each is rolled to one of its own, and paid late."""
+    for n in range(count):
+        today = n // 100
+        if n % 100 == 0:
+            yield contract(today, f"C{today}", 100 * 80)
+        yield forecast(today, f"F{n}", 100)
+        yield event(today, "link", id=f"L{n}", contract=f"C{today}", forecast=f"F{n}", amount=80)
+        yield event(today, "roll", id=f"R{n}", forecast=f"F{n}", due=day(today + 60),
+                    links=[f"L{n}"])
+        if n >= 6000:
+            yield event(today, "invoice", forecast=f"F{n - 6000}", amount=100)
+
+
+def one_link_rolled(count):
+    """One link settles a unit and is rolled, again and again, a hundred times a day."""
+    yield forecast(0, "F", count + 7, days=0)
+    yield contract(0, "C", count + 7, days=0)
+    yield event(0, "link", id="L", contract="C", forecast="F", amount=count + 7)
+    for n in range(count):
+        yield event(n // 100, "invoice", forecast="F", amount=1)
+        yield event(n // 100, "roll", id=f"R{n}", forecast="F", due=day(n // 100 + 1))
+
+
+def many_links_rolled(count):
+    """One trade has all the links, and one roll names them all."""
+    yield from many_links(count)
+    yield event(0, "roll", id="R", forecast="F", due=day(60), links=[f"L{n}" for n in range(count)])
+
+
 def check(events, as_of, covered, exposed):
     with open("history.jsonl", "w") as file:
         file.writelines(events)
@@ -76,3 +106,6 @@ def check(events, as_of, covered, exposed):
 check(many_trades(250_000), as_of=2499, covered=3000 * 80, exposed=3000 * 10)
 check(many_suspensions(250_000), as_of=2699, covered=11_100 * 80, exposed=25_000_000 - 11_100 * 80)
 check(many_links(10_000), as_of=0, covered=8000, exposed=0)
+check(many_rolls(250_000), as_of=2499, covered=6000 * 80, exposed=6000 * 20)
+check(one_link_rolled(500_000), as_of=4999, covered=7, exposed=0)
+check(many_links_rolled(10_000), as_of=0, covered=8000, exposed=0)
