@@ -61,6 +61,7 @@ pub type Forecast = forecasts.Forecast
 pub type Change = forecasts.Change
 pub type Link = links.Link
 pub type Terms = links.Terms
+pub type Spent = links.Spent
 pub type Department = departments.Department
 
 // Names and quantities.

@@ -41,6 +41,10 @@ pub data Roll {
 
 pub fn Roll.maturity(self) -> Date { @matures else @due }
 
+pub spec fn Roll.chooses(self, link: Name) -> Bool {
+  if @links is some(ids) { ids.has(link) } else { true }
+}
+
 // The whole shipment is now expected to come to `amount`, including what's been invoiced.
 pub data Resize { forecast: Name, amount: Units }
 

@@ -2,8 +2,9 @@
 import time { Date }
 import ./events { NewForecast, Roll }
 import ./links {
-  Link, Movement, Terms, Transfer, move_links, accounts_for, break_where, is_release,
-  is_release_of_rest, is_settlement, none_settled, only_shrank, release, settle,
+  Link, Movement, Terms, Transfer, is_move, lists_moves, terms_follow, move_links, accounts_for,
+  break_where, is_release, is_release_of_rest, is_settlement, none_settled, only_shrank, release,
+  settle,
 }
 import ./policy { Policy, ReleaseOrder }
 import ./units { Amount, Currency, Name, Units }
@@ -107,6 +108,28 @@ pub spec fn is_payment(
       after.expected - after.invoiced,
       policy.release_order,
     )
+}
+
+// The chosen links moved, the payment did too, and then exactly these links broke: those that a
+// delay would break with their new terms, and the moved ones that those terms rule out.
+pub spec fn is_roll(
+  roll: Roll,
+  before: Forecast,
+  after: Forecast,
+  policy: Policy,
+  today: Date,
+) -> Bool {
+  is_same_trade(before, after)
+    and has_same_amounts(before, after)
+    and after.due == roll.due
+    and none_settled(before.links, after.links)
+    and every at, link in before.links {
+      terms = after.links[at].terms
+      breaks = after.is_too_far(terms.matures, policy, today)
+        or (terms.starts > roll.due and terms.starts > today)
+        or (link.is_moved_by(roll) and terms.is_ruled_out(policy))
+      terms_follow(roll, link, terms) and after.links[at].held == if breaks { 0 } else { link.held }
+    }
 }
 
 // What each change does to a trade. None gives a link back what it has lost.
@@ -215,6 +238,12 @@ pub fn Forecast.add_link(edit self, take terms: Terms) {
 
 // Breaks nothing, since the links can't be judged until the payment has moved too.
 pub fn Forecast.move_links(edit self, roll: Roll) -> List<Transfer> {
+  claim is_move(roll, old @links, @links) and lists_moves(result, roll, old @links, @links)
+  claim result.is_empty() == every link in old @links { not link.is_moved_by(roll) }
+  claim every transfer in result {
+    any link in old @links { link.terms.contract == transfer.from }
+  }
+
   move_links(edit @links, roll)
 }
 

@@ -7,12 +7,13 @@ import ./departments { Department }
 import ./events { Event, Invoice, NewForecast, NewLink, Roll }
 import ./forecasts {
   Change, Failure, Forecast, cancel_keeps_payment, gained_link, has_same_amounts, is_outcome,
-  is_payment, is_same_trade, is_stop,
+  is_payment, is_roll, is_same_trade, is_stop,
 }
 import ./journal { Decision, Entry }
 import ./ledger {
-  Contract, Deal, Ledger, adds_links_from, deal_of, has_same_contracts, has_same_links, is_applied,
-  is_respelling, keeps_others, regains_nothing,
+  Contract, Deal, Ledger, adds_links_from, deal_of, deals_follow, has_moved, has_same_starts,
+  has_same_totals, has_same_contracts, has_same_links, is_applied, is_respelling, keeps_others,
+  regains_nothing,
 }
 import ./links { Movement, Terms, can_settle, only_shrank }
 import ./policy { Policy }
@@ -86,8 +87,11 @@ pub type Book {
   }
   claim every pub method except [record] { identical(@invoice_ids, old @invoice_ids) }
   claim every method { regains_nothing(old @ledger, @ledger) }
-  claim every method except [record, carry_out] {
+  claim every method except [record, carry_out, roll] {
     has_same_contracts(old @ledger.contracts, @ledger.contracts)
+  }
+  claim every method except [record, carry_out] {
+    has_same_totals(old @ledger.contracts, @ledger.contracts)
   }
 
 pub fn Book.new(take policy: Policy) -> Book {
@@ -104,10 +108,13 @@ pub fn Book.record(edit self, on: Date, event: Event) fails Mistake {
   claim if fails { identical(self, old self) } else { @today == on and on >= old @today }
 
   // A new link never takes effect in the past, and an existing one is never redated.
-  claim adds_links_from(on, old @ledger, @ledger)
+  claim links_follow(event, on, old @ledger, @ledger)
   claim if succeeds {
     contracts_follow(event, old @ledger.contracts, @ledger.contracts)
   }
+
+  // A roll neither creates nor loses currency.
+  claim if event is :roll(_) { has_same_totals(old @ledger.contracts, @ledger.contracts) }
 
   claim if succeeds and (old self).is_sound() {
     trades_follow(event, (old self).brought_to(on), self)
@@ -268,14 +275,26 @@ fn Book.check(self, on: Date, event: Event) fails Mistake {
 
 // A roll's list names one or more of the trade's own links, once each.
 fn check_choice(ids: [Name], forecast: Name, trade: Forecast) fails Mistake {
+  claim succeeds == is_choice(ids, trade)
+
   if ids.is_empty() { fail :no_links }
 
   var unseen = Set<Name>()
-  for id in ids {
+  for at, id in ids {
+    invariant every other: Name { unseen.has(other) == ids[..at].has(other) }
+    invariant every earlier in 0..at { not ids[..earlier].has(ids[earlier]) }
+
     if not unseen.add(id) { fail :repeated_link(id) }
   }
 
-  for link in trade.links { unseen.swap_remove(link.terms.id) }
+  for at, link in trade.links {
+    invariant every id: Name {
+      unseen.has(id) == (ids.has(id) and not trade.links[..at].any(past => past.terms.id == id))
+    }
+
+    unseen.swap_remove(link.terms.id)
+  }
+
   for id in ids {
     if unseen.has(id) { fail :unknown_link(forecast, id) }
   }
@@ -292,8 +311,9 @@ fn Book.contract(self, id: Name) -> read Contract fails Mistake {
 // Applies an event that has passed its check, on the book's current day.
 fn Book.carry_out(edit self, event: Event) {
   proved require if event is :forecast(new) { @ledger.other_spelling(new.department) is none }
-  claim adds_links_from(@today, old @ledger, @ledger)
+  claim links_follow(event, @today, old @ledger, @ledger)
   claim contracts_follow(event, old @ledger.contracts, @ledger.contracts)
+  claim if event is :roll(_) { has_same_totals(old @ledger.contracts, @ledger.contracts) }
   claim if (old self).is_sound() { trades_follow(event, old self, self) }
 
   match event {
@@ -369,6 +389,10 @@ fn Book.delay(edit self, id: Name, due: Date) {
 // The currency moves before any link is judged, so what a rolled link loses is left on the new
 // contract.
 fn Book.roll(edit self, roll: Roll) {
+  claim has_same_starts(old @ledger, @ledger)
+  claim contracts_follow(:roll(roll), old @ledger.contracts, @ledger.contracts)
+  claim if (old self).is_sound() { is_rolled(roll, old @ledger, self) }
+
   transfers = @ledger.move_currency(roll)
   if transfers.is_empty() {
     @note(:nothing_rolled(roll.id))
@@ -377,7 +401,10 @@ fn Book.roll(edit self, roll: Roll) {
     @note_all(transfers.map(transfer => Decision.rolled(transfer)))
   }
 
+  spec moved = self
+  proof if (old self).is_sound() { move_heeds_suspensions(roll, old self, moved) }
   @apply(roll.forecast, :roll(roll.due))
+  proof if (old self).is_sound() { roll_is_sound(roll, old self, moved.ledger, self) }
   @judge(roll.forecast)
 }
 

@@ -3,8 +3,10 @@
 import time { Date }
 import ./departments { plain_spelling }
 import ./events { Roll }
-import ./forecasts { Change, Forecast, gained_link, is_outcome }
-import ./links { Movement, Terms, Transfer, freed, use_of }
+import ./forecasts { Change, Forecast, gained_link, is_outcome, has_same_amounts, is_same_trade }
+import ./links {
+  Movement, Terms, Transfer, freed, is_move, moving, moving_from, taken_from, use_of,
+}
 import ./policy { Policy }
 import ./units { Amount, Currency, Name, Units }
 
@@ -39,9 +41,13 @@ pub type Ledger {
     }
   }
   claim every method { regains_nothing(old self, self) }
-  // A contract stays as it was recorded, except that a close-out lowers its amount.
-  claim every method except [add_contract, close_out] {
+  // A contract stays as it was recorded, except that a close-out or a roll lowers its amount.
+  claim every method except [add_contract, close_out, move_currency] {
     has_same_contracts(old @contracts, @contracts)
+  }
+  // A roll neither creates nor loses currency.
+  claim every method except [add_contract, close_out] {
+    has_same_totals(old @contracts, @contracts)
   }
 
 pub spec fn is_respelling(first: Str, second: Str) -> Bool {
@@ -64,6 +70,36 @@ pub spec fn deal_of(contracts: Map<Name, Contract>, id: Str) -> Deal? {
 
 pub spec fn has_same_contracts(before: Map<Name, Contract>, after: Map<Name, Contract>) -> Bool {
   every id: Text { deal_of(after, id) == deal_of(before, id) }
+}
+
+spec fn bought(contracts: Map<Name, Contract>, currency: Str) -> Int {
+  contracts.values()
+    .sum(contract => if contract.currency == currency { contract.amount } else { 0 })
+}
+
+// The contracts add up to as much of each currency as they did.
+pub spec fn has_same_totals(before: Map<Name, Contract>, after: Map<Name, Contract>) -> Bool {
+  every currency: Text { bought(after, currency) == bought(before, currency) }
+}
+
+// Each old contract fell by what left it, and if anything did, there's a new one for the sum.
+pub spec fn deals_follow(
+  roll: Roll,
+  trade: Forecast,
+  before: Map<Name, Contract>,
+  after: Map<Name, Contract>,
+) -> Bool {
+  amount = moving(trade.links, roll)
+  every id: Text {
+    deal_of(after, id)
+      == if deal_of(before, id) is some(deal) {
+        some(Deal { ..deal, amount: deal.amount - moving_from(trade.links, roll, id) })
+      } else if id == roll.id and amount > 0 {
+        some(Deal { currency: trade.currency, matures: roll.matures else roll.due, amount })
+      } else {
+        none
+      }
+  }
 }
 
 spec fn linked_to(contracts: Map<Name, Contract>, id: Str) -> Int {
@@ -95,6 +131,22 @@ pub spec fn adds_links_from(date: Date, before: Ledger, after: Ledger) -> Bool {
       was = before.terms_at(forecast, at)
       now = after.terms_at(forecast, at)
       now == was or (was is none and now is some(terms) and terms.starts >= date)
+    }
+  }
+}
+
+// No link was added or removed, and each has the id, the start and the amount that it had.
+pub spec fn has_same_starts(before: Ledger, after: Ledger) -> Bool {
+  every forecast: Text {
+    every at: Int {
+      if before.terms_at(forecast, at) is some(was) {
+        after.terms_at(forecast, at) is some(now)
+          and now.id == was.id
+          and now.starts == was.starts
+          and now.amount == was.amount
+      } else {
+        after.terms_at(forecast, at) is none
+      }
     }
   }
 }
@@ -135,6 +187,16 @@ pub spec fn is_applied(
     and before.forecasts.get(forecast) is some(was)
     and after.forecasts.get(forecast) is some(now)
     and is_outcome(change, was, now, policy, today)
+}
+
+// The roll's links have moved, and none has been judged yet.
+pub spec fn has_moved(roll: Roll, before: Ledger, after: Ledger) -> Bool {
+  keeps_others(roll.forecast, before, after)
+    and before.forecasts.get(roll.forecast) is some(was)
+    and after.forecasts.get(roll.forecast) is some(now)
+    and is_same_trade(was, now)
+    and has_same_amounts(was, now)
+    and is_move(roll, was.links, now.links)
 }
 
 pub fn Ledger.new() -> Ledger { Ledger {} }
@@ -196,19 +258,70 @@ pub fn Ledger.close_out(edit self, id: Name) -> Units {
 // Moves what a roll's links hold out of their contracts, and makes a new one for exactly the sum.
 pub fn Ledger.move_currency(edit self, roll: Roll) -> List<Transfer> {
   require not @contracts.has(roll.id)
+  claim has_moved(roll, old self, self) and has_same_starts(old self, self)
+  claim deals_follow(roll, old @forecasts[roll.forecast], old @contracts, @contracts)
+  claim result.is_empty()
+    == every link in old @forecasts[roll.forecast].links { not link.is_moved_by(roll) }
 
   transfers = @forecasts[roll.forecast].move_links(roll)
   if transfers.is_empty() { return transfers }
 
+  currency = @forecasts[roll.forecast].currency
   take_out(edit @contracts, transfers)
   amount = transfers.sum(transfer => transfer.amount)
-  currency = @forecasts[roll.forecast].currency
+  prove every transfer in transfers {
+    (old @contracts).get(transfer.from) is some(from) and from.currency == currency
+  }
+
+  prove every other: Text {
+    taken_in(transfers, old @contracts, other) == if other == currency { Int(amount) } else { 0 }
+  }
+
+  prove every other: Text {
+    bought(@contracts, other)
+      == bought(old @contracts, other) - if other == currency { Int(amount) } else { 0 }
+  }
+
+  prove deal_of(@contracts, roll.id) is none
   @contracts[roll.id] = Contract { currency, matures: roll.maturity(), amount, linked: amount }
   transfers
 }
 
+spec fn taken_in(transfers: [Transfer], contracts: Map<Name, Contract>, currency: Str) -> Int {
+  transfers.sum(
+    transfer => if contracts.get(transfer.from) is some(contract)
+        and contract.currency == currency {
+      transfer.amount
+    } else {
+      0
+    }
+  )
+}
+
+spec fn has_given_up(
+  transfers: [Transfer],
+  before: Map<Name, Contract>,
+  after: Map<Name, Contract>,
+) -> Bool {
+  every id: Text {
+    taken = taken_from(transfers, id)
+    linked_to(after, id) == linked_to(before, id) - taken
+      and deal_of(after, id)
+        == deal_of(before, id).map(deal => Deal { ..deal, amount: deal.amount - taken })
+  }
+    and every currency: Text {
+      bought(after, currency) == bought(before, currency) - taken_in(transfers, before, currency)
+    }
+}
+
 fn take_out(edit contracts: Map<Name, Contract>, transfers: [Transfer]) {
-  for transfer in transfers {
+  proved require every _, contract in contracts { contract.linked <= contract.amount }
+  claim every _, contract in contracts { contract.linked <= contract.amount }
+  claim has_given_up(transfers, old contracts, contracts)
+
+  for at, transfer in transfers {
+    invariant has_given_up(transfers[..at], old contracts, contracts)
+
     edit contract = contracts[transfer.from]
     contract.linked -= transfer.amount
     contract.amount -= transfer.amount

@@ -23,7 +23,15 @@ pub spec fn Terms.is_ruled_out(self, policy: Policy) -> Bool {
 
 // `held` is the portion of the link that still qualifies and waits for an invoice, and `settled` is
 // the portion that has paid one. The rest was released or broken.
-pub data Link { terms: Terms, held: Units, settled: Units = 0 } where settled <= terms.amount - held
+pub data Link {
+  terms: Terms,
+  held: Units,
+  settled: Units = 0,
+  settled_earlier: Units = 0,     // The part of `settled` that came before its latest roll.
+  left_behind: List<Spent> = [],  // The contracts that paid that part.
+} where settled <= terms.amount - held
+
+pub data Spent { contract: Name, amount: Amount }
 
 pub fn Link.has_started(self, today: Date) -> Bool { @terms.starts <= today }
 
@@ -42,10 +50,14 @@ pub data Movement { link: Name, contract: Name, amount: Amount, cause: Cause }
 // All that a link held went from one contract to another.
 pub data Transfer { link: Name, from: Name, to: Name, amount: Amount }
 
-// How much of a contract these links take up.
-pub spec fn use_of(links: [Link], contract: Str) -> Int {
-  links.sum(link => if link.terms.contract == contract { link.held + link.settled } else { 0 })
+// What a link has settled stays with the contract that paid it.
+spec fn Link.use_of(self, contract: Str) -> Int {
+  (if @terms.contract == contract { @held + @settled - @settled_earlier } else { 0 })
+    + @left_behind.sum(spent => if spent.contract == contract { spent.amount } else { 0 })
 }
+
+// How much of a contract these links take up.
+pub spec fn use_of(links: [Link], contract: Str) -> Int { links.sum(link => link.use_of(contract)) }
 
 // How much of a contract these movements leave free to be linked again.
 pub spec fn freed(movements: [Movement], contract: Str) -> Int {
@@ -315,11 +327,96 @@ fn overtakes(order: ReleaseOrder, newer: Terms, older: Terms) -> Bool {
   }
 }
 
+pub spec fn Link.is_moved_by(self, roll: Roll) -> Bool { @held > 0 and roll.chooses(@terms.id) }
+
+// How much a roll moves, in all and out of one contract.
+pub spec fn moving(links: [Link], roll: Roll) -> Int {
+  links.sum(link => if link.is_moved_by(roll) { link.held } else { 0 })
+}
+
+pub spec fn moving_from(links: [Link], roll: Roll, contract: Str) -> Int {
+  links.sum(link => if link.is_moved_by(roll) and link.terms.contract == contract {
+    link.held
+  } else {
+    0
+  })
+}
+
+pub spec fn taken_from(transfers: [Transfer], contract: Str) -> Int {
+  transfers.sum(transfer => if transfer.from == contract { transfer.amount } else { 0 })
+}
+
+// A link that moves gets the roll's contract and maturity, and counts one more roll. No other term
+// of any link changes.
+pub spec fn terms_follow(roll: Roll, link: Link, after: Terms) -> Bool {
+  before = link.terms
+  if not link.is_moved_by(roll) { return after == before }
+
+  after.id == before.id
+    and after.starts == before.starts
+    and after.amount == before.amount
+    and after.contract == roll.id
+    and after.matures == (roll.matures else roll.due)
+    and after.rolls == before.rolls + 1
+}
+
+// The links have their new terms, and still hold all that they did.
+pub spec fn is_move(roll: Roll, before: [Link], after: [Link]) -> Bool {
+  none_settled(before, after)
+    and after.sum(link => link.held) == before.sum(link => link.held)
+    and every at, link in before {
+      after[at].held == link.held and terms_follow(roll, link, after[at].terms)
+    }
+}
+
+// The transfers are what the roll moves, and explain the whole change in each contract's use.
+pub spec fn lists_moves(transfers: [Transfer], roll: Roll, before: [Link], after: [Link]) -> Bool {
+  total = transfers.sum(transfer => transfer.amount)
+  total == moving(before, roll) and every contract: Text {
+    taken = taken_from(transfers, contract)
+    taken == moving_from(before, roll, contract)
+      and use_of(after, contract)
+        == use_of(before, contract) - taken + if contract == roll.id { total } else { 0 }
+  }
+}
+
 // Puts the chosen links that hold something on the roll's contract.
 pub fn move_links(edit links: List<Link>, roll: Roll) -> List<Transfer> {
+  claim is_move(roll, old links, links) and lists_moves(result, roll, old links, links)
+  claim result.is_empty() == every link in old links { not link.is_moved_by(roll) }
+  claim every transfer in result {
+    any link in old links { link.terms.contract == transfer.from }
+  }
+
   chosen = roll.links.map(ids => Set.of(ids))
   var transfers = List<Transfer>()
   for at in 0..links.size {
+    invariant links.size == (old links).size
+    invariant every other in 0..at {
+      links[other].held == (old links)[other].held
+        and links[other].settled == (old links)[other].settled
+        and terms_follow(roll, (old links)[other], links[other].terms)
+    }
+
+    invariant every other in at..links.size { identical(links[other], (old links)[other]) }
+    invariant transfers.sum(transfer => transfer.amount) == moving((old links)[..at], roll)
+    invariant every contract: Text {
+      taken_from(transfers, contract) == moving_from((old links)[..at], roll, contract)
+    }
+
+    invariant every contract: Text {
+      use_of(links, contract)
+        == use_of(old links, contract)
+          - taken_from(transfers, contract)
+          + if contract == roll.id { transfers.sum(transfer => transfer.amount) } else { 0 }
+    }
+
+    invariant transfers.is_empty()
+      == every other in 0..at { not (old links)[other].is_moved_by(roll) }
+    invariant every transfer in transfers {
+      any link in old links { link.terms.contract == transfer.from }
+    }
+
     if links[at].held == 0 { continue }
     if chosen is some(ids) and not ids.has(links[at].terms.id) { continue }
     transfers.push(links[at].move_to(roll.id, roll.maturity()))
@@ -332,6 +429,11 @@ fn Link.move_to(edit self, contract: Name, matures: Date) -> Transfer {
   require @held > 0
 
   transfer = Transfer { link: @terms.id, from: @terms.contract, to: contract, amount: @held }
+  if @settled != @settled_earlier {
+    @left_behind.push(Spent { contract: @terms.contract, amount: @settled - @settled_earlier })
+    @settled_earlier = @settled
+  }
+
   @terms.contract = contract
   @terms.matures = matures
   @terms.rolls += 1

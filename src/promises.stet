@@ -17,6 +17,8 @@ spec fn Book.is_sound_at(self, id: Str, at: Int) -> Bool {
   (link.held == 0 or not trade.is_too_far(link.terms.matures, @policy, @today))
     // Its dates let what it holds pay for the trade, on the day that the payment is expected.
     and (link.held == 0 or can_settle(link, @policy, trade.expected_on(@today)))
+    // It starts by the day that its contract matures, and hasn't been rolled too often.
+    and (link.held == 0 or not link.terms.is_ruled_out(@policy))
     // The agenda has the days on which it starts, and would break if its trade were unpaid.
     and @will_review(id, link.terms.starts)
     and @will_review(id, @policy.breaks_on(link.terms.matures))
@@ -184,8 +186,19 @@ spec fn invoice_ids_follow(event: Event, before: Book, after: Book) -> Bool {
   }
 }
 
-// A contract is entered as it was recorded, and once only. After that only a close-out changes it,
-// by lowering its amount to what's linked.
+// A roll adds no link and redates none. Any other event leaves every link's terms alone, and a link
+// that it adds starts on its date or later.
+spec fn links_follow(event: Event, on: Date, before: Ledger, after: Ledger) -> Bool {
+  if event is :roll(_) {
+    has_same_starts(before, after)
+  } else {
+    adds_links_from(on, before, after)
+  }
+}
+
+// A contract is entered as it was recorded, and once only. After that a close-out lowers its amount
+// to what's linked, a roll may lower it too, and nothing else changes it. `is_rolled` gives a
+// roll's exact amounts.
 spec fn contracts_follow(
   event: Event,
   before: Map<Name, Contract>,
@@ -201,6 +214,10 @@ spec fn contracts_follow(
         and after.get(id) is some(contract)
         and contract.linked <= deal.amount
         and now == Deal { ..deal, amount: contract.linked }
+      :roll(roll) if roll.id == id => was is none
+      :roll(_) if was is some(deal) => now is some(rest)
+        and rest.amount <= deal.amount
+        and rest == Deal { ..deal, amount: rest.amount }
       else => now == was
     }
   }
@@ -220,7 +237,7 @@ spec fn trades_follow(event: Event, before: Book, after: Book) -> Bool {
     :forecast(new) => is_entered(new, before.ledger, after.ledger)
     :link(request) => is_answered(request, before, after.ledger)
     :delay(delay) => is_delayed(delay.forecast, delay.due, before.ledger, after)
-    :roll(_) => true
+    :roll(roll) => is_rolled(roll, before.ledger, after)
     :resize(resize) => is_resized(resize.forecast, resize.amount, before.ledger, after)
     :cancel(cancel) => before.ledger.forecasts.get(cancel.forecast) is some(trade)
       and is_resized(cancel.forecast, trade.invoiced, before.ledger, after)
@@ -234,6 +251,22 @@ spec fn is_delayed(id: Str, due: Date, before: Ledger, after: Book) -> Bool {
     is_applied(:delay(due), id, before, delayed, after.policy, after.today)
       and after.has_stopped(delayed, after.ledger)
   }
+}
+
+spec fn is_rolled(roll: Roll, before: Ledger, after: Book) -> Bool {
+  before.forecasts.get(roll.forecast) is some(trade)
+    and deals_follow(roll, trade, before.contracts, after.ledger.contracts)
+    and any rolled: Ledger {
+      has_rolled(roll, before, rolled, after.policy, after.today)
+        and after.has_stopped(rolled, after.ledger)
+    }
+}
+
+spec fn has_rolled(roll: Roll, before: Ledger, after: Ledger, policy: Policy, today: Date) -> Bool {
+  keeps_others(roll.forecast, before, after)
+    and before.forecasts.get(roll.forecast) is some(was)
+    and after.forecasts.get(roll.forecast) is some(now)
+    and is_roll(roll, was, now, policy, today)
 }
 
 spec fn is_resized(id: Str, size: Units, before: Ledger, after: Book) -> Bool {

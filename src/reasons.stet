@@ -213,6 +213,7 @@ spec fn is_linking(before: Book, after: Book, id: Name, terms: Terms) -> Bool {
     and gained_link(was, now, terms)
     and not was.is_too_far(terms.matures, before.policy, before.today)
     and terms.starts <= was.expected_on(before.today)
+    and not terms.is_ruled_out(before.policy)
 }
 
 proof fn link_is_sound(before: Book, after: Book, forecast: Name, terms: Terms) {
@@ -227,6 +228,53 @@ proof fn link_is_sound(before: Book, after: Book, forecast: Name, terms: Terms) 
     every at: Int { after.heeds_suspensions_at(id, at) }
   } by {
     prove before.heeds_suspensions_at(id, at)
+  }
+}
+
+proof fn move_heeds_suspensions(roll: Roll, before: Book, after: Book) {
+  require before.heeds_suspensions(), has_moved(roll, before.ledger, after.ledger)
+  require after.policy == before.policy, after.today == before.today
+  require identical(after.departments, before.departments), identical(after.waiting, before.waiting)
+  claim after.heeds_suspensions()
+
+  prove every id: Text {
+    every at: Int { after.heeds_suspensions_at(id, at) }
+  } by {
+    prove before.heeds_suspensions_at(id, at)
+  }
+}
+
+// A roll's links moved, which made the ledger `moved`. Then their review was planned, and the
+// payment followed them.
+spec fn is_rolling(roll: Roll, before: Book, moved: Ledger, after: Book) -> Bool {
+  after.policy == before.policy
+    and after.today == before.today
+    and after.heeds_suspensions()
+    and after.agenda.includes(before.agenda)
+    and after.agenda.is_after(after.today)
+    and has_moved(roll, before.ledger, moved)
+    and is_applied(:roll(roll.due), roll.forecast, moved, after.ledger, after.policy, after.today)
+    and before.ledger.forecasts.get(roll.forecast) is some(was)
+    and (after.will_review(roll.forecast, after.policy.breaks_on(roll.maturity()))
+      or every link in was.links { not link.is_moved_by(roll) })
+}
+
+proof fn roll_is_sound(roll: Roll, before: Book, moved: Ledger, after: Book) {
+  require before.is_sound(), is_rolling(roll, before, moved, after)
+  claim after.is_sound()
+  claim has_rolled(roll, before.ledger, after.ledger, after.policy, after.today)
+
+  prove every id: Text {
+    every at: Int { after.is_sound_at(id, at) }
+  } by {
+    prove before.is_sound_at(id, at)
+    cases id == roll.forecast
+  }
+
+  prove every at, link in before.ledger.forecasts[roll.forecast].links {
+    link.held == 0 or not link.terms.is_ruled_out(before.policy)
+  } by {
+    prove before.is_sound_at(roll.forecast, at)
   }
 }
 

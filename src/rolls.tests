@@ -3,6 +3,7 @@ import time { Date }
 import ./events { Roll }
 import ./hedges { Book }
 import ./history { read_policy, replay }
+import ./links { Spent }
 import ./policy { Policy }
 import ./report
 import ./standing { Standing }
@@ -122,6 +123,8 @@ test "a matured contract can be rolled, and keeps what it has settled" {
 
   book = book_on("04-10", lines)
   expect book.said() == ["link L1 rolls 350 from A to R", "link L2 rolls 400 from B to R"]
+  expect book.ledger.forecasts["copper"].links.map(link => link.left_behind)
+    == [[Spent { contract: "A", amount: 250 }], []]
   expect book.amounts() == ["A 650", "B 0", "R 750"]
   expect book.concerns() == ["A 100 matured_unlinked", "A 300 awaiting_invoice"]
   expect book_on("04-30", lines).said() == [
