@@ -1,9 +1,9 @@
 # Currency Hedge Standing
 
 A library, with a small command, that follows the links between currency contracts and expected
-trades through delays, shrinkage and settlement. It keeps the portion of each link that qualifies as
-a hedge, breaks links that drift too far, and suspends departments whose forecasts keep failing. It
-reports what is covered, what is exposed and which contracts need attention.
+trades through delays, rolls, shrinkage and settlement. It keeps the portion of each link that
+qualifies as a hedge, breaks links that drift too far, and suspends departments whose forecasts keep
+failing. It reports what is covered, what is exposed and which contracts need attention.
 
 ## The command
 
@@ -16,7 +16,8 @@ policy or the history, 2 for a bad option or an unreadable file, and 3 if output
 pipe's reader stops early, as `head` does, it's the usual 141.
 
 ### The policy
-A JSON object, like [example/policy.json](example/policy.json). Every field is required.
+A JSON object, like [example/policy.json](example/policy.json). Every field but `max_rolls` is
+required.
 
 | Field | Meaning |
 |-|-|
@@ -27,6 +28,7 @@ A JSON object, like [example/policy.json](example/policy.json). Every field is r
 | `failures_to_suspend`, `failure_window_days` | This many failed forecasts within this many days suspend a department. |
 | `suspension_days` | How long none of its links may take effect. Those that were to start in that time break at once. |
 | `warning_days` | How long before maturity a contract with an unpaid trade needs attention. |
+| `max_rolls` | How many times one link may be rolled, from 0 up. One more roll breaks it. Without this there's no limit. |
 
 ### The history
 One JSON object on each line, in date order, like [example/history.jsonl](example/history.jsonl).
@@ -38,6 +40,7 @@ Each has `on`, its date, and `event`. Amounts are whole units of the trade's cur
 | `contract` | `id`, `currency`, `amount`, `matures` | The company buys currency in advance. |
 | `link` | `id`, `contract`, `forecast`, `amount`, optional `starts` | Asks for part of a contract to hedge a forecast. It's trimmed to fit both. |
 | `delay` | `forecast`, `due` | The payment moves to another day. |
+| `roll` | `id`, `forecast`, `due`, optional `matures` and `links` | The payment moves, and the bank moves its links' currency to a new contract, `id`. |
 | `resize` | `forecast`, `amount` | The whole shipment's new size, including what's been invoiced. |
 | `cancel` | `forecast` | Nothing more is expected. |
 | `invoice` | `forecast`, `amount`, optional `id` and `final` | A payment is made. If `final` is true, the rest is canceled. |
@@ -50,6 +53,29 @@ It's also a mistake for a forecast's department to differ from an earlier foreca
 tabs, no-break spaces (U+00A0) or the case of the letters A to Z. Any other difference makes another
 department, which escapes the first one's suspensions. That includes a typo, the case of an accented
 letter, and any other kind of space or invisible character.
+
+### Rolling a hedge
+When a payment moves and the bank moves the currency with it, record a `roll` in place of the delay.
+Say that copper is due on 31 March, and is hedged by L1 for 600 of contract A and L2 for 400 of B:
+
+    {"on":"2027-03-20","event":"roll","id":"R","forecast":"copper","due":"2027-04-30"}
+
+That makes a contract R for 1,000, and lowers A by 600 and B by 400. The links keep their ids, start
+dates and ages, copper stays covered, and the journal says:
+
+    link L1 rolls 600 from A to R
+    link L2 rolls 400 from B to R
+
+R matures on `due`, unless `matures` gives another day. To roll only some of the forecast's links,
+list them, as in `"links":["L1"]`. The others are treated as by a delay. Lateness still counts from
+the first due date, so a roll can fail a forecast. A suspended department may roll.
+
+**Don't record a delay first.** It may already have broken the links, and a roll doesn't bring them
+back. If they're all broken, the journal says `roll R moves nothing`, and no contract is made.
+
+A rolled link breaks at once if the new maturity is too far from the payment, if it would start after
+the payment or the new maturity, or if it's now been rolled more than `max_rolls` times. The bank's
+deal stands, so its amount is left unlinked on the new contract.
 
 [NOTES.md](NOTES.md) has the finer rules.
 
@@ -84,18 +110,20 @@ These hold for every book that `Book.new` made, after any calls of `record` and 
 numbers are those of the rules in [NOTES.md](NOTES.md).
 
 1. A contract's links, over all trades and counting what they've settled, never exceed the amount
-   that was recorded for it. Only a close-out changes a contract, by lowering its amount to what's
-   linked. Each link has its contract's maturity, and that contract is in the trade's currency.
+   that was recorded for it. Only a roll or a close-out changes a contract, and a close-out lowers
+   its amount to what's linked. What's settled stays with the contract that paid it. Each link has
+   its contract's maturity, and that contract is in the trade's currency.
 2. A trade's links never hold more than is left to pay, and never settle more than was invoiced.
-3. No event adds a link that starts before that event's date or redates an existing link, and the
-   book's date never goes back. A link covers and settles nothing before it starts.
+3. No event adds a link that starts before that event's date or changes an existing link's start,
+   and the book's date never goes back. A link covers and settles nothing before it starts.
 4. When a trade is resized, canceled or invoiced, its links give way in the policy's order, and by
    exactly as much as is needed. Before that, any suspension that the event brings has broken its
    links, and an invoice is settled as far as it can be by the links that have started and mature
    near it, earliest maturity first and then oldest first.
 5. No link holds anything if it's too far from its trade's payment or would start after it, however
-   many days were skipped. A delay breaks only such links, unless it brings a suspension, and no
-   link gets back what it has lost.
+   many days were skipped. Nor does one that would start after its contract matures, or that's been
+   rolled more than `max_rolls` times. A delay or a roll breaks only such links, unless it brings a
+   suspension, and no link gets back what it has lost.
 6. A suspended department gets no new link. No link holds anything while its first day is still to
    come and lies within its department's suspension, and one breaks if its department is suspended
    as its first day begins. A suspension breaks no other link, and time breaks none but those and
@@ -106,6 +134,11 @@ numbers are those of the rules in [NOTES.md](NOTES.md).
 8. Two invoices with one id never both count toward one forecast, however far apart they are.
 9. No two departments have names that are the same once spacing and capitals are taken out. Taking
    them out is only tested.
+10. A roll leaves the contracts' total in each currency as it was. Each old contract falls by exactly
+    what its chosen links held, and the new one is for their sum, in the trade's currency and with
+    the roll's maturity. If they held nothing, there's no new contract.
+11. A roll adds no link, and no link holds more, starts on another day or comes back by it. Exactly
+    the chosen links that hold something go to the new contract, and each counts one more roll.
 
 Nor can the library keep those rules by refusing things. A link that qualifies is accepted, for as
 much as fits both sides. An event sets its trade's due date and amounts as it says, and changes no
@@ -123,16 +156,18 @@ They cover the calls that return, so they don't rule out a panic. These are chec
 ## What's only tested
 - When a forecast fails, and when failures suspend a department. That includes counting a day's
   overdue forecasts before that day's links start.
-- Remembering which link ids are in use, and which reason is given for a mistake or a rejection.
+- Remembering which link ids are in use, and which reason is given for a mistake, a rejection or a
+  break.
 - Which characters count as spacing or capitals in a department's name.
 - The journal, the lists of links, suspensions and contracts that need attention, and each list's order.
 - Reading the files, stopping at `--as-of`, the report's text and date, and the exit codes.
 
-Besides examples, the whole standing is compared with a plain day-by-day model after each of 40,000
+Besides examples, the whole standing is compared with a plain day-by-day model after each of 46,000
 random events. Generated histories with any policy, the largest amounts and dates at both ends of the
 calendar look for panics.
 
 A history of a million events takes about 2 seconds, even if one department has all the trades and is
-suspended again and again. It needs about 300 MB, or up to 1 GB if half of the events are new trades.
+suspended again and again, or every trade is rolled. It needs about 300 MB, or 650 MB if a third of
+the events are rolls, and up to 1 GB if half of them are new trades.
 An event's cost grows with the number of links on its own trade, and on any whose links it breaks:
 making and settling 10,000 links on one trade takes 0.3 seconds, and 100,000 take a minute.
