@@ -162,7 +162,7 @@ They cover the calls that return, so they don't rule out a panic. These are chec
 - The journal, the lists of links, suspensions and contracts that need attention, and each list's order.
 - Reading the files, stopping at `--as-of`, the report's text and date, and the exit codes.
 
-Besides examples, the whole standing is compared with a plain day-by-day model after each of 46,000
+Besides examples, the whole standing is compared with a plain day-by-day model after each of 92,000
 random events. Generated histories with any policy, the largest amounts and dates at both ends of the
 calendar look for panics.
 

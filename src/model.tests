@@ -382,32 +382,52 @@ fn any_policy(edit rng: random.Rng) -> Policy {
   }
 }
 
+fn compare_one_history(edit rng: random.Rng, policy: Policy) {
+  var model = Model { policy }
+  var book = Book.new(model.policy)
+  for step in 0..92 {
+    if rng.below(4) == 0 {
+      for _ in 0..=rng.below(4) { model.next_day() }
+    }
+
+    event = model.invent(edit rng, step)
+    model.enforce()
+    book.record(day(model.today), event)
+    expect_agreement(book, model)
+  }
+
+  // Then nothing more is reported, and every open trade becomes overdue.
+  for _ in 0..20 {
+    model.next_day()
+    if rng.below(3) > 0 { continue }
+    book.advance_to(day(model.today))
+    expect_agreement(book, model)
+  }
+
+  book.advance_to(day(model.today))
+  expect_journal_to_add_up(book, model)
+}
+
 test "the library agrees with a plain model after every event" {
   set_time_limit(120s)
   for seed in 0..500 {
     var rng = random.new(u64(seed))
-    var model = Model { policy: any_policy(edit rng) }
-    var book = Book.new(model.policy)
-    for step in 0..92 {
-      if rng.below(4) == 0 {
-        for _ in 0..=rng.below(4) { model.next_day() }
-      }
+    policy = any_policy(edit rng)
+    compare_one_history(edit rng, policy)
+  }
+}
 
-      event = model.invent(edit rng, step)
-      model.enforce()
-      book.record(day(model.today), event)
-      expect_agreement(book, model)
+// Under most policies few links last long enough to be part settled and rolled again.
+test "it also agrees under a lenient policy, where links last" {
+  set_time_limit(120s)
+  for seed in 500..1000 {
+    var rng = random.new(u64(seed))
+    policy = Policy {
+      ..any_policy(edit rng),
+      max_gap_days: 6 + rng.below(20),
+      failures_to_suspend: 4,
     }
 
-    // Then nothing more is reported, and every open trade becomes overdue.
-    for _ in 0..20 {
-      model.next_day()
-      if rng.below(3) > 0 { continue }
-      book.advance_to(day(model.today))
-      expect_agreement(book, model)
-    }
-
-    book.advance_to(day(model.today))
-    expect_journal_to_add_up(book, model)
+    compare_one_history(edit rng, policy)
   }
 }
