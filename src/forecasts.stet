@@ -2,9 +2,9 @@
 import time { Date }
 import ./events { NewForecast, Roll }
 import ./links {
-  Link, Movement, Terms, Transfer, is_move, lists_moves, terms_follow, move_links, accounts_for,
-  break_where, is_release, is_release_of_rest, is_settlement, none_settled, only_shrank, release,
-  settle,
+  Link, Movement, Terms, Transfer, accounts_for, break_where, is_move, is_release,
+  is_release_of_rest, is_settlement, lists_moves, move_links, none_settled, only_shrank, release,
+  settle, terms_follow,
 }
 import ./policy { Policy, ReleaseOrder }
 import ./units { Amount, Currency, Name, Units }

@@ -11,8 +11,8 @@ import ./forecasts {
 }
 import ./journal { Decision, Entry }
 import ./ledger {
-  Contract, Deal, Ledger, adds_links_from, deal_of, deals_follow, has_moved, has_same_starts,
-  has_same_totals, has_same_contracts, has_same_links, is_applied, is_respelling, keeps_others,
+  Contract, Deal, Ledger, adds_links_from, deal_of, deals_follow, has_moved, has_same_contracts,
+  has_same_links, has_same_starts, has_same_totals, is_applied, is_respelling, keeps_others,
   regains_nothing,
 }
 import ./links { Movement, Terms, can_settle, only_shrank }

@@ -3,7 +3,7 @@
 import time { Date }
 import ./departments { plain_spelling }
 import ./events { Roll }
-import ./forecasts { Change, Forecast, gained_link, is_outcome, has_same_amounts, is_same_trade }
+import ./forecasts { Change, Forecast, gained_link, has_same_amounts, is_outcome, is_same_trade }
 import ./links {
   Movement, Terms, Transfer, freed, is_move, moving, moving_from, taken_from, use_of,
 }

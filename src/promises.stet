@@ -327,6 +327,7 @@ spec fn is_answered(request: NewLink, before: Book, after: Ledger) -> Bool {
     and link.terms.contract == request.contract
     and link.terms.starts == (request.starts else before.today)
     and link.terms.amount == amount
+    and link.terms.rolls == 0
 }
 
 spec fn is_paid(invoice: Invoice, before: Ledger, after: Book) -> Bool {
