@@ -1,7 +1,9 @@
 # Notes
 
 ## Open questions
-None.
+- Should a link that hasn't started survive a move into a department that's suspended on its first
+  day? The ticket for `reassign` says that links go with their trade as they are, but rule 6 forbids
+  such a link. Rule 6 is kept, so the link breaks at the move. It gave no cover yet, so rule 12 holds.
 
 ## Rules that must always hold
 1. No contract is linked for more than its amount, counting what has already been settled.
@@ -18,6 +20,8 @@ None.
 10. A roll neither creates nor loses currency: the new contract is for exactly what the old ones give
     up.
 11. A roll never adds cover: no link holds more, starts earlier or comes back by it.
+12. What's covered and what's exposed are the same just after a reassignment as just before it.
+13. A forecast's failure counts against one department only.
 
 ## Other rules
 - Every trade is a payment, and every contract buys the currency. Amounts are in that currency, so
@@ -57,6 +61,11 @@ None.
   reason in the order above and then by age, and then any failure and suspension.
 - A roll's `links` may name a link that has broken or been used up, but not one that was turned down.
   Its `id` has to be free even if nothing moves.
+- A reassigned trade's waiting links answer to its new department's suspensions, and no longer to the
+  old one's. Those that would start within a suspension that has already begun break at once, and the
+  journal lists them after the move, oldest first. Moving the trade back doesn't restore them.
+- A trade that becomes too late on the day that it's reassigned fails against its old department,
+  since time comes before that day's events.
 - A shipment's unlinked part shrinks first. Where maturities tie, the newer link gives way. A link's
   age is its place in the history, and not its start date.
 - An invoice is settled by links that have started and whose contracts mature within `max_gap_days`
@@ -77,7 +86,8 @@ None.
   also does for what its links still hold, from `warning_days` before maturity.
 - Ids are compared exactly, and can't be blank. Forecasts, contracts and links each have their own
   ids, and so do each forecast's invoices. A currency is any three capital letters.
-- A department's first forecast settles its spelling for good, even if that forecast is canceled.
+- The first forecast or reassignment that names a department settles its spelling for good, even if
+  its trades are all canceled or reassigned.
 - A mistake anywhere in the history stops the report, even if it's after `--as-of`: a malformed line,
   an unknown field or id, a repeated field or id, a department that's spelled in a second way, a date
   out of order, a due date or maturity that has already passed, a resize below what's been invoiced,
