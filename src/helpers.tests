@@ -3,6 +3,7 @@ import ./events {
   Cancel, CloseOut, Delay, Event, Invoice, NewContract, NewForecast, NewLink, Resize,
 }
 import ./hedges { Book }
+import ./history { read_policy }
 import ./policy { Policy }
 import ./units { Amount, Name, Units }
 
@@ -52,4 +53,17 @@ pub fn book_with(history: [Event], policy: Policy = usual_policy) -> Book {
   var book = Book.new(policy)
   for event in history { book.record(day(0), event) }
   book
+}
+
+const example_policy: Str = embed "../example/policy.json"
+
+pub fn example() -> Policy { read_policy(example_policy) }
+
+// All dates are in 2027, and are written as in "03-20".
+pub fn date(month_and_day: Str) -> Date {
+  Date.parse("2027-{month_and_day}") else panic("that's a day of 2027")
+}
+
+pub fn line(on: Str, event: Str, fields: Str) -> Text {
+  "\{\"on\":\"2027-{on}\",\"event\":\"{event}\",{fields}}"
 }

@@ -2,24 +2,12 @@
 import time { Date }
 import ./events { Roll }
 import ./hedges { Book }
-import ./history { read_policy, replay }
+import ./helpers { date, example, line }
+import ./history { replay }
 import ./links { Spent }
 import ./policy { Policy }
 import ./report
 import ./standing { Standing }
-
-const example_policy: Str = embed "../example/policy.json"
-
-fn example() -> Policy { read_policy(example_policy) }
-
-// All dates are in 2027, and are written as in "03-20".
-fn date(month_and_day: Str) -> Date {
-  Date.parse("2027-{month_and_day}") else panic("that's a day of 2027")
-}
-
-fn line(on: Str, event: Str, fields: Str) -> Text {
-  "\{\"on\":\"2027-{on}\",\"event\":\"{event}\",{fields}}"
-}
 
 fn opening() -> List<Text> {
   metals = `"department":"Metals","currency":"USD","due":"2027-03-31"`
