@@ -31,6 +31,7 @@ pub type NewContract = events.NewContract
 pub type NewLink = events.NewLink
 pub type Delay = events.Delay
 pub type Roll = events.Roll
+pub type Reassign = events.Reassign
 pub type Resize = events.Resize
 pub type Cancel = events.Cancel
 pub type Invoice = events.Invoice

@@ -9,6 +9,7 @@ pub type Event =
   | link(NewLink)
   | delay(Delay)
   | roll(Roll)
+  | reassign(Reassign)
   | resize(Resize)
   | cancel(Cancel)
   | invoice(Invoice)
@@ -44,6 +45,9 @@ pub fn Roll.maturity(self) -> Date { @matures else @due }
 pub spec fn Roll.chooses(self, link: Name) -> Bool {
   if @links is some(ids) { ids.has(link) } else { true }
 }
+
+// From now on, the trade belongs to this department, which may be a new one.
+pub data Reassign { forecast: Name, department: Name }
 
 // The whole shipment is now expected to come to `amount`, including what's been invoiced.
 pub data Resize { forecast: Name, amount: Units }

@@ -230,6 +230,8 @@ fn is_too_little(amount: Units, largest: Units, policy: Policy) -> Bool {
   i128(amount) * 100 < i128(largest) * (100 - policy.max_shrink_percent)
 }
 
+pub fn Forecast.reassign(edit self, department: Name) { @department = department }
+
 pub fn Forecast.add_link(edit self, take terms: Terms) {
   proved require terms.amount <= @room()
 

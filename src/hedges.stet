@@ -232,9 +232,7 @@ fn Book.check(self, on: Date, event: Event) fails Mistake {
     :forecast(new) => {
       if @ledger.forecasts.has(new.id) { fail :duplicate(new.id) }
       if new.due < on { fail :already_past(new.due) }
-      if @ledger.other_spelling(new.department) is some(earlier) {
-        fail :respelled(new.department, earlier)
-      }
+      @check_spelling(new.department)
     }
     :contract(new) => {
       if @ledger.contracts.has(new.id) { fail :duplicate(new.id) }
@@ -256,6 +254,10 @@ fn Book.check(self, on: Date, event: Event) fails Mistake {
       if roll.maturity() < on { fail :already_past(roll.maturity()) }
       if roll.links is some(ids) { check_choice(ids, roll.forecast, trade) }
     }
+    :reassign(move) => {
+      _ = @forecast(move.forecast)
+      @check_spelling(move.department)
+    }
     :resize(resize) => {
       invoiced = @forecast(resize.forecast).invoiced
       if resize.amount < invoiced { fail :below_invoiced(invoiced) }
@@ -271,6 +273,10 @@ fn Book.check(self, on: Date, event: Event) fails Mistake {
     :cancel(cancel) => _ = @forecast(cancel.forecast)
     :close_out(closing) => _ = @contract(closing.contract)
   }
+}
+
+fn Book.check_spelling(self, department: Name) fails Mistake {
+  if @ledger.other_spelling(department) is some(earlier) { fail :respelled(department, earlier) }
 }
 
 // A roll's list names one or more of the trade's own links, once each.
@@ -322,6 +328,7 @@ fn Book.carry_out(edit self, event: Event) {
     :link(request) => @link(request)
     :delay(delay) => @delay(delay.forecast, delay.due)
     :roll(roll) => @roll(roll)
+    :reassign(move) => @reassign(move.forecast, move.department)
     :resize(resize) => @resize(resize.forecast, resize.amount)
     :cancel(cancel) => @resize(cancel.forecast, @ledger.forecasts[cancel.forecast].invoiced)
     :invoice(invoice) => @pay(invoice)
@@ -406,6 +413,14 @@ fn Book.roll(edit self, roll: Roll) {
   @apply(roll.forecast, :roll(roll.due))
   proof if (old self).is_sound() { roll_is_sound(roll, old self, moved.ledger, self) }
   @judge(roll.forecast)
+}
+
+fn Book.reassign(edit self, id: Name, department: Name) {
+  from = @ledger.forecasts[id].department
+  if from == department { return }
+
+  @note(:reassigned(id, from, department))
+  @ledger.reassign(id, department)
 }
 
 // The forecast is judged before anything is released, so that if it suspends its department, the

@@ -46,6 +46,7 @@ test "any field of any event is refused by name if it's repeated, whatever its s
     `"event":"link","id":"L","contract":"C","forecast":"F","amount":1,"starts":null`,
     `"event":"delay","forecast":"F","due":"2027-03-01"`,
     `"event":"roll","id":"R","forecast":"F","due":"2027-03-01","matures":null,"links":["L"]`,
+    `"event":"reassign","forecast":"F","department":"D"`,
     `"event":"resize","forecast":"F","amount":1`,
     `"event":"cancel","forecast":"F"`,
     `"event":"invoice","forecast":"F","amount":1,"final":false,"id":"A"`,

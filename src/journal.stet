@@ -13,6 +13,7 @@ pub type Decision =
   | moved(Movement)
   | rolled(Transfer)
   | nothing_rolled(roll: Name)
+  | reassigned(forecast: Name, from: Name, to: Name)
   | closed_out(contract: Name, amount: Units)
   | failed(forecast: Name, why: Failure)
   | suspended(department: Name)

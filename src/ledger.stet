@@ -17,7 +17,7 @@ pub fn Contract.unlinked(self) -> Units { @amount - @linked }
 pub type Ledger {
   pub readonly contracts: Map<Name, Contract> = Map(),
   pub readonly forecasts: Map<Name, Forecast> = Map(),
-  // Each department's name, by its plain spelling.
+  // Each department's name, by its plain spelling, even if it no longer has a trade.
   pub readonly spellings: Map<Text, Name> = Map(),
 }
   // A contract's total is the sum of its links, over all trades, and never exceeds its amount.
@@ -230,6 +230,13 @@ pub fn Ledger.add_forecast(edit self, id: Name, take forecast: Forecast) {
 
   @spellings[plain_spelling(forecast.department)] = forecast.department
   @forecasts[id] = forecast
+}
+
+pub fn Ledger.reassign(edit self, forecast: Name, department: Name) {
+  proved require @other_spelling(department) is none
+
+  @spellings[plain_spelling(department)] = department
+  @forecasts[forecast].reassign(department)
 }
 
 pub fn Ledger.add_link(edit self, forecast: Name, take terms: Terms) {

@@ -66,6 +66,28 @@ test "a bad roll or a bad limit on rolls prints no report" with scenarios {
   })
 }
 
+test "a bad reassignment prints no report, even of an earlier day" with scenarios {
+  opening = """
+    \{"on":"2027-01-04","event":"forecast","id":"copper","department":"Metals","currency":"USD","amount":1000,"due":"2027-03-31"}
+    \{"on":"2027-01-04","event":"forecast","id":"tin","department":"Metals","currency":"USD","amount":300,"due":"2027-03-31"}
+    \{"on":"2027-01-04","event":"forecast","id":"cocoa","department":"Softs","currency":"USD","amount":500,"due":"2027-03-31"}
+    \{"on":"2027-01-04","event":"forecast","id":"sugar","department":"Softs","currency":"USD","amount":200,"due":"2027-03-31"}
+    \{"on":"2027-01-04","event":"contract","id":"A","currency":"USD","amount":2000,"matures":"2027-03-31"}
+    \{"on":"2027-01-04","event":"link","id":"L1","contract":"A","forecast":"copper","amount":600}
+    """
+  move = `{"on":"2027-02-01","event":"reassign","forecast":"copper","department":"Softs"}`
+  (good, bad, why) = each(
+    ("copper", "zinc", "there's no forecast called zinc"),
+    ("Softs", "softs", `the department "softs" differs from "Softs" only in spacing or capitals`),
+    ("Softs", " ", `"department": can't be blank`),
+  )
+  with_tool(() => {
+    write_file("bad", "{opening}\n{move.replace(good, bad)}")
+    expect run_command("policy bad --as-of 2027-01-15")
+      == CommandResult { exit_code: 1, stderr: "hedges: bad: line 7: {why}\n" }
+  })
+}
+
 test "a report that's lost ends with its own exit code" {
   var env = FakeEnv.new(), disk = FakeDisk.new(), stdout = FakeStdout.new()
   env.arguments = ["policy", "history", "--as-of", "2027-03-31"]

@@ -158,6 +158,7 @@ spec fn Book.makes_sense(self, on: Date, event: Event) -> Bool {
       and on <= roll.due
       and on <= (roll.matures else roll.due)
       and if roll.links is some(ids) { is_choice(ids, trade) } else { true }
+    :reassign(move) => trades.has(move.forecast)
     :resize(resize) =>
       trades.get(resize.forecast) is some(trade) and trade.invoiced <= resize.amount
     :invoice(invoice) => trades.get(invoice.forecast) is some(trade)
@@ -238,6 +239,7 @@ spec fn trades_follow(event: Event, before: Book, after: Book) -> Bool {
     :link(request) => is_answered(request, before, after.ledger)
     :delay(delay) => is_delayed(delay.forecast, delay.due, before.ledger, after)
     :roll(roll) => is_rolled(roll, before.ledger, after)
+    :reassign(move) => keeps_others(move.forecast, before.ledger, after.ledger)
     :resize(resize) => is_resized(resize.forecast, resize.amount, before.ledger, after)
     :cancel(cancel) => before.ledger.forecasts.get(cancel.forecast) is some(trade)
       and is_resized(cancel.forecast, trade.invoiced, before.ledger, after)

@@ -94,6 +94,7 @@ fn describe(decision: Decision) -> Text {
     :rolled(transfer) =>
       "link {transfer.link} rolls {money(transfer.amount)} from {transfer.from} to {transfer.to}"
     :nothing_rolled(roll) => "roll {roll} moves nothing"
+    :reassigned(forecast, from, to) => "forecast {forecast} moves from {from} to {to}"
     :closed_out(contract, amount) => "{money(amount)} of contract {contract} is closed out"
     :failed(forecast, :shrank) => "forecast {forecast} fails: it shrank too much"
     :failed(forecast, :slipped) => "forecast {forecast} fails: it's too late"
