@@ -68,6 +68,7 @@ pub type Book {
   failed_forecasts: Set<Name> = Set(),
   agenda: Agenda = Agenda.new(),
   // For each department, the first days of its links that didn't start at once, with their trades.
+  // A trade that's reassigned stays on its old department's list too.
   waiting: Map<Name, Agenda> = Map(),
 }
   claim every method { @policy == old @policy }
@@ -415,12 +416,28 @@ fn Book.roll(edit self, roll: Roll) {
   @judge(roll.forecast)
 }
 
+// The links that are waiting to start answer to the new department's suspensions, including one
+// that has already begun.
 fn Book.reassign(edit self, id: Name, department: Name) {
   from = @ledger.forecasts[id].department
   if from == department { return }
 
   @note(:reassigned(id, from, department))
   @ledger.reassign(id, department)
+  if @departments.get(department)?.last_suspended is some(since) {
+    @apply(id, :suspension(@policy.suspended_through(since)))
+  }
+
+  @add_waiting(id)
+}
+
+// Lets the next suspension of a trade's department find the links that are waiting to start.
+fn Book.add_waiting(edit self, id: Name) {
+  trade = @ledger.forecasts[id]
+  for link in trade.links {
+    if link.held == 0 or link.has_started(@today) { continue }
+    @waiting.get_or_insert(trade.department, Agenda.new()).add(link.terms.starts, id)
+  }
 }
 
 // The forecast is judged before anything is released, so that if it suspends its department, the
@@ -529,6 +546,7 @@ fn Book.stop_waiting(edit self, department: Name) -> List<Movement> {
       }
     }
 
+    if @ledger.forecasts[id].department != department { continue }  // It's been reassigned.
     movements += @ledger.apply(id, :suspension(last_day), @policy, @today)
   }
 

@@ -45,6 +45,11 @@ fn link(on: Str) -> Text {
   on_copper(on, "link", `"id":"L2","contract":"A","amount":400`)
 }
 
+// The same on 4 January, for a link that waits until `starts`.
+fn waiting_link(starts: Str) -> Text {
+  link("01-04").replace("}", ",\"starts\":\"2027-{starts}\"}")
+}
+
 // The book at the end of a day, with these lines after the opening.
 fn book_on(as_of: Str, lines: [Text], policy: Policy = example()) -> Book {
   replay(policy, (opening() + lines).join("\n"), date(as_of))
@@ -197,4 +202,51 @@ test "a move that's a mistake changes nothing, and settles no spelling" {
   ) fails :respelled("softs", "Softs")
   expect Standing.of(book) == Standing.of(before) and book.journal == before.journal
   expect book.ledger.spellings == before.ledger.spellings
+}
+
+const cannot_start: Text = "link L2 can't start, freeing 400 of A: the department is suspended"
+
+// Softs is suspended from 10 January to 19 February.
+fn into_suspension(as_of: Str, starts: Str, later: [Text] = []) -> Book {
+  lines: List<Text> = [waiting_link(starts), cancel("01-10", "cocoa"), move()]
+  book_on(as_of, lines + later, Policy { ..strict(), suspension_days: 41 })
+}
+
+test "a link that would start within the new department's suspension breaks at the move" {
+  starts = each("02-02", "02-19")
+  expect into_suspension("01-31", starts).copper() == ("Metals", 600, 400)
+
+  book = into_suspension("02-01", starts)
+  expect book.said("02-01") == [moves, cannot_start] and book.copper() == ("Softs", 600, 400)
+  expect book.ledger.contracts["A"].unlinked() == 1400
+  expect into_suspension("03-01", starts, [move(to: "Metals")]).copper() == ("Metals", 600, 400)
+}
+
+test "a link goes along if it has started that day, or starts after the suspension" {
+  book = into_suspension("02-20", each("02-01", "02-20"))
+  expect book.said("02-01") == [moves] and book.copper() == ("Softs", 1000, 0)
+}
+
+test "a later suspension of the new department breaks a waiting link" {
+  book = book_on("02-10", [waiting_link("03-01"), move(), cancel("02-10", "cocoa")], strict())
+  expect book.said("02-10")[1..] == ["department Softs is suspended", cannot_start]
+
+  afresh = into_suspension("02-10", "02-20", [cancel("02-10", "sugar")])
+  expect afresh.said("02-10")[1..] == ["department Softs is suspended", cannot_start]
+}
+
+test "a later suspension of the old department leaves a waiting link alone" {
+  book = book_on("03-01", [waiting_link("03-01"), move(), cancel("02-10", "tin")], strict())
+  expect book.suspended() == ["Metals until 2027-05-11"] and book.copper() == ("Softs", 1000, 0)
+}
+
+test "a trade that comes back answers to its first department again" {
+  away: List<Text> = [waiting_link("03-01"), move(), cancel("02-10", "tin")]
+  back = move("02-11", to: "Metals")
+  expect book_on("02-11", away + [back], strict()).said("02-11")
+    == ["forecast copper moves from Softs to Metals", cannot_start]
+
+  lines = [waiting_link("03-01"), move(), back, cancel("02-12", "tin")]
+  expect book_on("02-12", lines, strict()).said("02-12")[1..]
+    == ["department Metals is suspended", cannot_start]
 }
