@@ -2,7 +2,8 @@
 // These have any policy, amounts of any size, mistakes, and dates at both ends of the calendar.
 import time { Date }
 import ./events {
-  Cancel, CloseOut, Delay, Event, Invoice, NewContract, NewForecast, NewLink, Resize, Roll,
+  Cancel, CloseOut, Delay, Event, Invoice, NewContract, NewForecast, NewLink, Reassign, Resize,
+  Roll,
 }
 import ./hedges { Book }
 import ./policy { Policy }
@@ -18,6 +19,13 @@ table Start | date: Date {
 }
 
 type Id = a | b | c  // With so few, steps often meet.
+
+table Desk  | spelling: Str {
+  first     | "D"
+  second    | "E"
+  respelled | "e"
+}
+
 type Offset = Int where -1 <= it <= 8
 
 type Step =
@@ -27,6 +35,7 @@ type Step =
   | link(contract: Id, forecast: Id, Amount, starts: Offset)
   | delay(Id, due: Offset)
   | roll(Id, due: Offset, matures: Offset?, links: List<Id>?)
+  | reassign(Id, department: Desk)
   | resize(Id, Units)
   | cancel(Id)
   | invoice(Id, Amount, is_final: Bool)
@@ -65,6 +74,7 @@ fn Book.take_step(edit self, step: Step) {
       matures: matures.map(days => later(@today, days)),
       links: links.map(ids => ids.map(link => Name("L{Int(link)}"))),
     })
+    :reassign(id, desk) => :reassign(Reassign { forecast: id.name, department: desk.spelling })
     :resize(id, amount) => :resize(Resize { forecast: id.name, amount })
     :cancel(id) => :cancel(Cancel { forecast: id.name })
     :invoice(id, amount, is_final) => :invoice(Invoice { forecast: id.name, amount, is_final })

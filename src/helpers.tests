@@ -1,6 +1,6 @@
 import time { Date }
 import ./events {
-  Cancel, CloseOut, Delay, Event, Invoice, NewContract, NewForecast, NewLink, Resize,
+  Cancel, CloseOut, Delay, Event, Invoice, NewContract, NewForecast, NewLink, Reassign, Resize,
 }
 import ./hedges { Book }
 import ./history { read_policy }
@@ -43,6 +43,10 @@ pub fn delay(id: Name, due: Int) -> Event { :delay(Delay { forecast: id, due: da
 pub fn resize(id: Name, amount: Units) -> Event { :resize(Resize { forecast: id, amount }) }
 pub fn close_out(id: Name) -> Event { :close_out(CloseOut { contract: id }) }
 pub fn cancel(id: Name) -> Event { :cancel(Cancel { forecast: id }) }
+
+pub fn reassign(id: Name, department: Name) -> Event {
+  :reassign(Reassign { forecast: id, department })
+}
 
 pub fn invoice(id: Name, amount: Amount, is_final: Bool = false) -> Event {
   :invoice(Invoice { forecast: id, amount, is_final })

@@ -3,7 +3,7 @@
 // one unit at a time.
 import random
 import ./events { Event, NewContract, NewForecast, Roll }
-import ./helpers { cancel, close_out, day, delay, invoice, link, resize }
+import ./helpers { cancel, close_out, day, delay, invoice, link, reassign, resize }
 import ./hedges { Book }
 import ./policy { Policy, ReleaseOrder }
 import ./standing { Attention, Concern, LiveLink, Standing, Suspension, Total }
@@ -18,6 +18,7 @@ data Trade {
   left: Int,
   paid: Int = 0,
   failed_on: Int? = none,
+  failed_in: Int? = none,  // The department that had it then.
 }
 
 data Deal { amount: Int, matures: Int, currency: Currency, spent: Int = 0 }
@@ -34,11 +35,12 @@ data Hedge {
 
 data Model {
   policy: Policy,
+  lead: Int,  // Trades and contracts fall due this many days later, so that links can wait longer.
   today: Int = 0,
   trades: List<Trade> = [],
   deals: List<Deal> = [],
   hedges: List<Hedge> = [],
-  suspended_until: [Int; 2] = [0, 0],
+  suspended_until: [Int; 3] = [0, 0, 0],  // The last department only gets trades by reassignment.
 }
 
 fn Model.payday(self, trade: Int) -> Int { max(@trades[trade].due, @today) }
@@ -108,8 +110,9 @@ fn Model.judge(edit self, at: Int) {
   }
 
   @trades[at].failed_on = @today
+  @trades[at].failed_in = trade.department
   recent = @trades.count(
-    other => other.department == trade.department
+    other => other.failed_in == trade.department
       and other.failed_on is some(on)
       and on > @today - @policy.failure_window_days
   )
@@ -193,14 +196,23 @@ fn Model.invent_roll(edit self, edit rng: random.Rng, recent: Int, due: Int) -> 
   })
 }
 
+// Makes up a reassignment, often of a trade with a link that's waiting to start.
+fn Model.invent_reassignment(edit self, edit rng: random.Rng, recent: Int) -> Event {
+  waiting = @hedges.filter(hedge => hedge.held > 0 and hedge.starts > @today)
+  trade = if rng.below(3) > 0 and rng.choice(waiting) is some(hedge) { hedge.trade } else { recent }
+  department = rng.below(3)
+  @trades[trade].department = department
+  reassign("F{trade}", "D{department}")
+}
+
 // Makes up an event, applies it to the model and returns it. Events mostly concern the latest
 // trades and contracts, so that they meet.
 fn Model.invent(edit self, edit rng: random.Rng, step: Int) -> Event {
-  kind = if step < 2 { step * 2 } else { rng.below(23) }
+  kind = if step < 2 { step * 2 } else { rng.below(26) }
   trade = max(@trades.size - 1 - rng.below(3), 0)
   deal = max(@deals.size - 1 - rng.below(3), 0)
   amount = 1 + rng.below(12)
-  date = @today + rng.below(10)
+  date = @today + @lead + rng.below(10)
   currency: Currency = if rng.below(10) == 0 { "CHF" } else { "EUR" }
   match kind {
     0 | 1 => {
@@ -229,7 +241,7 @@ fn Model.invent(edit self, edit rng: random.Rng, step: Int) -> Event {
       :contract(NewContract { id: "C{@deals.size - 1}", currency, amount, matures: day(date) })
     }
     5..=12 => {
-      starts = if rng.below(2) == 0 { @today } else { @today - 1 + rng.below(5) }
+      starts = if rng.below(2) == 0 { @today } else { @today - 1 + rng.below(5 + @lead) }
       @link(Hedge { id: "L{step}", trade, deal, starts, held: amount })
       link("L{step}", "C{deal}", "F{trade}", amount, starts)
     }
@@ -254,6 +266,7 @@ fn Model.invent(edit self, edit rng: random.Rng, step: Int) -> Event {
       cancel("F{trade}")
     }
     19..=21 => @invent_roll(edit rng, trade, date)
+    22..=24 => @invent_reassignment(edit rng, trade)
     else => {
       @deals[deal].amount -= @spare(deal)
       close_out("C{deal}")
@@ -345,6 +358,11 @@ fn expect_agreement(book: Book, model: Model) {
     expect book.is_suspended("D{trade.department}") == model.is_suspended(at)
   }
 
+  for department in 0..3 {
+    expect (book.departments.get("D{department}")?.failures.size else 0)
+      == model.trades.count(trade => trade.failed_in == department)
+  }
+
   expect book.ledger.contracts.values().map(real => Int(real.amount))
     == model.deals.map(deal => deal.amount)
   expect book.journal.filter(entry => entry.decision is :failed(_, _)).map(entry => entry.on)
@@ -382,10 +400,10 @@ fn any_policy(edit rng: random.Rng) -> Policy {
   }
 }
 
-fn compare_one_history(edit rng: random.Rng, policy: Policy) {
-  var model = Model { policy }
+fn compare_one_history(edit rng: random.Rng, policy: Policy, lead: Int = 0) {
+  var model = Model { policy, lead }
   var book = Book.new(model.policy)
-  for step in 0..92 {
+  for step in 0..104 {
     if rng.below(4) == 0 {
       for _ in 0..=rng.below(4) { model.next_day() }
     }
@@ -429,5 +447,21 @@ test "it also agrees under a lenient policy, where links last" {
     }
 
     compare_one_history(edit rng, policy)
+  }
+}
+
+// Otherwise a link is seldom still waiting when its trade moves and a department is suspended.
+test "it also agrees when links wait long, and each failure brings a suspension" {
+  set_time_limit(120s)
+  for seed in 1000..1500 {
+    var rng = random.new(u64(seed))
+    policy = Policy {
+      ..any_policy(edit rng),
+      max_gap_days: 6 + rng.below(20),
+      failures_to_suspend: 1,
+      suspension_days: 1 + rng.below(12),
+    }
+
+    compare_one_history(edit rng, policy, lead: 9)
   }
 }

@@ -92,6 +92,30 @@ def many_links_rolled(count):
     yield event(0, "roll", id="R", forecast="F", due=day(60), links=[f"L{n}" for n in range(count)])
 
 
+def many_reassignments(count):
+    """Every trade has a link that waits until day 200, and leaves for a department of its own or
+    for E. Then D and E are suspended, which breaks only the links that went to E."""
+    yield contract(0, "C", count * 80, days=200)
+    for n in range(count):
+        yield forecast(0, f"F{n}", 100, days=200)
+        yield event(0, "link", id=f"L{n}", contract="C", forecast=f"F{n}", amount=80, starts=day(200))
+        yield event(0, "reassign", forecast=f"F{n}", department="E" if n % 4 == 0 else f"E{n}")
+    for n, department in enumerate("DDEE"):
+        yield forecast(150, f"X{n}", 1)
+        yield event(150, "reassign", forecast=f"X{n}", department=department)
+        yield event(150, "cancel", forecast=f"X{n}")
+
+
+def one_trade_reassigned(count):
+    """One trade with a waiting link goes back and forth, a hundred times a day."""
+    last = count // 100
+    yield forecast(0, "F", 100, days=last)
+    yield contract(0, "C", 80, days=last)
+    yield event(0, "link", id="L", contract="C", forecast="F", amount=80, starts=day(last))
+    for n in range(count):
+        yield event(n // 100, "reassign", forecast="F", department="ED"[n % 2])
+
+
 def check(events, as_of, covered, exposed):
     with open("history.jsonl", "w") as file:
         file.writelines(events)
@@ -109,3 +133,6 @@ check(many_links(10_000), as_of=0, covered=8000, exposed=0)
 check(many_rolls(250_000), as_of=2499, covered=6000 * 80, exposed=6000 * 20)
 check(one_link_rolled(500_000), as_of=4999, covered=7, exposed=0)
 check(many_links_rolled(10_000), as_of=0, covered=8000, exposed=0)
+check(many_reassignments(333_332), as_of=200, covered=249_999 * 80,
+      exposed=33_333_200 - 249_999 * 80)
+check(one_trade_reassigned(1_000_000), as_of=10_000, covered=80, exposed=20)
