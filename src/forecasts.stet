@@ -59,6 +59,17 @@ pub spec fn gained_link(before: Forecast, after: Forecast, terms: Terms) -> Bool
     and after.links == before.links + [Link { terms, held: terms.amount }]
 }
 
+// The trade belongs to this department, and is otherwise as it was.
+pub spec fn is_handover(department: Str, before: Forecast, after: Forecast) -> Bool {
+  after.department == department
+    and after.currency == before.currency
+    and after.first_due == before.first_due
+    and after.due == before.due
+    and after.largest == before.largest
+    and has_same_amounts(before, after)
+    and identical(after.links, before.links)
+}
+
 // Exactly these links broke: those too far from the payment, and those that are otherwise unfit.
 spec fn is_review(
   before: Forecast,

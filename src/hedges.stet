@@ -13,7 +13,7 @@ import ./journal { Decision, Entry }
 import ./ledger {
   Contract, Deal, Ledger, adds_links_from, deal_of, deals_follow, has_moved, has_same_contracts,
   has_same_links, has_same_starts, has_same_totals, is_applied, is_respelling, keeps_others,
-  regains_nothing,
+  regains_nothing, has_changed_hands, settles_spelling,
 }
 import ./links { Movement, Terms, can_settle, only_shrank }
 import ./policy { Policy }
@@ -98,7 +98,7 @@ pub type Book {
 pub fn Book.new(take policy: Policy) -> Book {
   claim result.is_sound() and result.policy == old policy
   claim result.ledger.contracts.is_empty() and result.ledger.forecasts.is_empty()
-  claim result.invoice_ids.is_empty()
+  claim result.invoice_ids.is_empty() and result.ledger.spellings.is_empty()
 
   Book { policy }
 }
@@ -120,6 +120,8 @@ pub fn Book.record(edit self, on: Date, event: Event) fails Mistake {
   claim if succeeds and (old self).is_sound() {
     trades_follow(event, (old self).brought_to(on), self)
   }
+
+  claim if succeeds { spellings_follow(event, old @ledger, @ledger) }
 
   // Two invoices with one id never both count toward one forecast.
   claim if succeeds { invoice_ids_follow(event, old self, self) }
@@ -318,6 +320,8 @@ fn Book.contract(self, id: Name) -> read Contract fails Mistake {
 // Applies an event that has passed its check, on the book's current day.
 fn Book.carry_out(edit self, event: Event) {
   proved require if event is :forecast(new) { @ledger.other_spelling(new.department) is none }
+  proved require if event is :reassign(move) { @ledger.other_spelling(move.department) is none }
+  claim spellings_follow(event, old @ledger, @ledger)
   claim links_follow(event, @today, old @ledger, @ledger)
   claim contracts_follow(event, old @ledger.contracts, @ledger.contracts)
   claim if event is :roll(_) { has_same_totals(old @ledger.contracts, @ledger.contracts) }
@@ -419,22 +423,33 @@ fn Book.roll(edit self, roll: Roll) {
 // The links that are waiting to start answer to the new department's suspensions, including one
 // that has already begun.
 fn Book.reassign(edit self, id: Name, department: Name) {
+  proved require @ledger.other_spelling(department) is none
+  claim has_same_links(old @ledger, @ledger) and settles_spelling(department, old @ledger, @ledger)
+  claim if (old self).is_sound() { is_reassigned(id, department, old self, self) }
+
   from = @ledger.forecasts[id].department
   if from == department { return }
 
   @note(:reassigned(id, from, department))
   @ledger.reassign(id, department)
+  spec moved = @ledger
+  proof if (old self).is_sound() { latest_suspension_bars(old self, department) }
   if @departments.get(department)?.last_suspended is some(since) {
     @apply(id, :suspension(@policy.suspended_through(since)))
   }
 
   @add_waiting(id)
+  proof if (old self).is_sound() { reassignment_is_sound(id, department, old self, moved, self) }
 }
 
 // Lets the next suspension of a trade's department find the links that are waiting to start.
 fn Book.add_waiting(edit self, id: Name) {
+  claim @has_listed(id, old self, @ledger.forecasts[id].links.size)
+
   trade = @ledger.forecasts[id]
-  for link in trade.links {
+  for at, link in trade.links {
+    invariant @has_listed(id, old self, at)
+
     if link.held == 0 or link.has_started(@today) { continue }
     @waiting.get_or_insert(trade.department, Agenda.new()).add(link.terms.starts, id)
   }
@@ -530,7 +545,7 @@ fn Book.count_failure(edit self, id: Name, failure: Failure?) -> List<Decision> 
 // then forgotten, so the next suspension has none of this work to do again.
 fn Book.stop_waiting(edit self, department: Name) -> List<Movement> {
   claim has_same_links(old @ledger, @ledger)
-  claim if (old self).waits_for_own_trades() { is_sweep(department, old self, self) }
+  claim is_sweep(department, old self, self)
 
   last_day = @policy.suspended_through(@today)
   edit waiting = @waiting.get(department) else return []
@@ -539,8 +554,8 @@ fn Book.stop_waiting(edit self, department: Name) -> List<Movement> {
   var movements = List<Movement>()
   for id in trades {
     invariant every other: Text {
-      if trades.has(other) and not _rest.has(other) {
-        @has_swept(other, department, old @ledger) or not (old self).waits_for_own_trades()
+      if trades.has(other) and not _rest.has(other) and (old self).owns(department, other) {
+        @has_swept(other, department, old @ledger)
       } else {
         @ledger.forecasts.get(other) == (old @ledger).forecasts.get(other)
       }

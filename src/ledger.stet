@@ -3,7 +3,9 @@
 import time { Date }
 import ./departments { plain_spelling }
 import ./events { Roll }
-import ./forecasts { Change, Forecast, gained_link, has_same_amounts, is_outcome, is_same_trade }
+import ./forecasts {
+  Change, Forecast, gained_link, has_same_amounts, is_handover, is_outcome, is_same_trade,
+}
 import ./links {
   Movement, Terms, Transfer, freed, is_move, moving, moving_from, taken_from, use_of,
 }
@@ -31,15 +33,15 @@ pub type Ledger {
   claim every _, first in @forecasts {
     every _, second in @forecasts { not is_respelling(first.department, second.department) }
   }
-  // The spellings are exactly those of the trades.
+  claim every _, first in @spellings {
+    every _, second in @spellings { not is_respelling(first, second) }
+  }
+  // Each trade's department is among the spellings, and a spelling is settled for good.
   claim every _, trade in @forecasts {
     @spellings.get(plain_spelling(trade.department)) == trade.department
   }
-  claim every plain, name in @spellings {
-    plain_spelling(name) == plain and any id: Text {
-      @forecasts.get(id) is some(trade) and trade.department == name
-    }
-  }
+  claim every plain, name in @spellings { plain_spelling(name) == plain }
+  claim every method except [add_forecast, reassign] { identical(@spellings, old @spellings) }
   claim every method { regains_nothing(old self, self) }
   // A contract stays as it was recorded, except that a close-out or a roll lowers its amount.
   claim every method except [add_contract, close_out, move_currency] {
@@ -52,6 +54,18 @@ pub type Ledger {
 
 pub spec fn is_respelling(first: Str, second: Str) -> Bool {
   first != second and plain_spelling(first) == plain_spelling(second)
+}
+
+// The department's spelling is now known, and no other has come, gone or changed.
+pub spec fn settles_spelling(department: Name, before: Ledger, after: Ledger) -> Bool {
+  every plain: Text {
+    after.spellings.get(plain)
+      == if plain == plain_spelling(department) and not before.spellings.has(plain) {
+        some(department)
+      } else {
+        before.spellings.get(plain)
+      }
+  }
 }
 
 spec fn is_backed(contracts: Map<Name, Contract>, terms: Terms, currency: Str) -> Bool {
@@ -199,6 +213,19 @@ pub spec fn has_moved(roll: Roll, before: Ledger, after: Ledger) -> Bool {
     and is_move(roll, was.links, now.links)
 }
 
+// This trade belongs to the department, and nothing else about any trade has changed.
+pub spec fn has_changed_hands(
+  forecast: Str,
+  department: Str,
+  before: Ledger,
+  after: Ledger,
+) -> Bool {
+  keeps_others(forecast, before, after)
+    and before.forecasts.get(forecast) is some(was)
+    and after.forecasts.get(forecast) is some(now)
+    and is_handover(department, was, now)
+}
+
 pub fn Ledger.new() -> Ledger { Ledger {} }
 
 pub fn Ledger.add_contract(edit self, id: Name, currency: Currency, amount: Amount, matures: Date) {
@@ -217,8 +244,7 @@ pub fn Ledger.add_contract(edit self, id: Name, currency: Currency, amount: Amou
 
 // The name of a department that differs from this one only in spacing or capitals, if there is one.
 pub fn Ledger.other_spelling(self, department: Str) -> read Name? {
-  claim (result is none)
-    == every _, trade in @forecasts { not is_respelling(department, trade.department) }
+  claim (result is none) == every _, name in @spellings { not is_respelling(department, name) }
 
   known = try @spellings.get(plain_spelling(department))
   if known == department { none } else { known }
@@ -227,6 +253,7 @@ pub fn Ledger.other_spelling(self, department: Str) -> read Name? {
 pub fn Ledger.add_forecast(edit self, id: Name, take forecast: Forecast) {
   require not @forecasts.has(id) and forecast.links.is_empty()
   proved require @other_spelling(forecast.department) is none
+  claim settles_spelling(old forecast.department, old self, self)
 
   @spellings[plain_spelling(forecast.department)] = forecast.department
   @forecasts[id] = forecast
@@ -234,6 +261,8 @@ pub fn Ledger.add_forecast(edit self, id: Name, take forecast: Forecast) {
 
 pub fn Ledger.reassign(edit self, forecast: Name, department: Name) {
   proved require @other_spelling(department) is none
+  claim settles_spelling(department, old self, self) and has_same_links(old self, self)
+  claim has_changed_hands(forecast, department, old self, self)
 
   @spellings[plain_spelling(department)] = department
   @forecasts[forecast].reassign(department)

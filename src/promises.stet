@@ -30,7 +30,7 @@ spec fn Book.will_review(self, forecast: Str, date: Date?) -> Bool {
 
 // This part of soundness also holds partway through a day.
 spec fn Book.heeds_suspensions(self) -> Bool {
-  @knows_suspensions() and @waits_for_own_trades() and every id: Text {
+  @knows_suspensions() and every id: Text {
     every at: Int { @heeds_suspensions_at(id, at) }
   }
 }
@@ -48,18 +48,6 @@ spec fn Book.heeds_suspensions_at(self, id: Str, at: Int) -> Bool {
 
 spec fn Book.is_waiting(self, department: Str, day: Date, forecast: Str) -> Bool {
   @waiting.get(department) is some(agenda) and agenda.has(day, forecast)
-}
-
-spec fn Book.waits_for_own_trades(self) -> Bool {
-  every name: Text {
-    every day: Date {
-      every id: Text {
-        if @is_waiting(name, day, id) {
-          @ledger.forecasts.get(id) is some(trade) and trade.department == name
-        }
-      }
-    }
-  }
 }
 
 spec fn Book.knows_suspensions(self) -> Bool {
@@ -145,9 +133,7 @@ spec fn Book.makes_sense(self, on: Date, event: Event) -> Bool {
   trades = @ledger.forecasts
   contracts = @ledger.contracts
   match event {
-    :forecast(new) => not trades.has(new.id)
-      and on <= new.due
-      and every _, trade in trades { not is_respelling(new.department, trade.department) }
+    :forecast(new) => not trades.has(new.id) and on <= new.due and @is_well_spelled(new.department)
     :contract(new) => not contracts.has(new.id) and on <= new.matures
     :link(request) => not @link_ids.has(request.id)
       and contracts.has(request.contract)
@@ -158,7 +144,7 @@ spec fn Book.makes_sense(self, on: Date, event: Event) -> Bool {
       and on <= roll.due
       and on <= (roll.matures else roll.due)
       and if roll.links is some(ids) { is_choice(ids, trade) } else { true }
-    :reassign(move) => trades.has(move.forecast)
+    :reassign(move) => trades.has(move.forecast) and @is_well_spelled(move.department)
     :resize(resize) =>
       trades.get(resize.forecast) is some(trade) and trade.invoiced <= resize.amount
     :invoice(invoice) => trades.get(invoice.forecast) is some(trade)
@@ -166,6 +152,19 @@ spec fn Book.makes_sense(self, on: Date, event: Event) -> Bool {
       and trade.invoiced + invoice.amount <= Int.max_value()
     :cancel(cancel) => trades.has(cancel.forecast)
     :close_out(closing) => contracts.has(closing.contract)
+  }
+}
+
+spec fn Book.is_well_spelled(self, department: Str) -> Bool {
+  every _, name in @ledger.spellings { not is_respelling(department, name) }
+}
+
+// The known spellings are exactly those of the departments that events have named.
+spec fn spellings_follow(event: Event, before: Ledger, after: Ledger) -> Bool {
+  match event {
+    :forecast(new) => settles_spelling(new.department, before, after)
+    :reassign(move) => settles_spelling(move.department, before, after)
+    else => identical(after.spellings, before.spellings)
   }
 }
 
@@ -239,7 +238,7 @@ spec fn trades_follow(event: Event, before: Book, after: Book) -> Bool {
     :link(request) => is_answered(request, before, after.ledger)
     :delay(delay) => is_delayed(delay.forecast, delay.due, before.ledger, after)
     :roll(roll) => is_rolled(roll, before.ledger, after)
-    :reassign(move) => keeps_others(move.forecast, before.ledger, after.ledger)
+    :reassign(move) => is_reassigned(move.forecast, move.department, before, after)
     :resize(resize) => is_resized(resize.forecast, resize.amount, before.ledger, after)
     :cancel(cancel) => before.ledger.forecasts.get(cancel.forecast) is some(trade)
       and is_resized(cancel.forecast, trade.invoiced, before.ledger, after)
@@ -269,6 +268,20 @@ spec fn has_rolled(roll: Roll, before: Ledger, after: Ledger, policy: Policy, to
     and before.forecasts.get(roll.forecast) is some(was)
     and after.forecasts.get(roll.forecast) is some(now)
     and is_roll(roll, was, now, policy, today)
+}
+
+// The trade changed hands, and then lost exactly the links that its new department's suspension
+// bars. No failure or suspension was added, moved or taken away. Naming its own department
+// changes nothing at all.
+spec fn is_reassigned(id: Str, department: Str, before: Book, after: Book) -> Bool {
+  if before.owns(department, id) { return identical(after, before) }
+
+  identical(after.departments, before.departments)
+    and identical(after.failed_forecasts, before.failed_forecasts)
+    and any moved: Ledger {
+      has_changed_hands(id, department, before.ledger, moved)
+        and after.has_stopped(moved, after.ledger)
+    }
 }
 
 spec fn is_resized(id: Str, size: Units, before: Ledger, after: Book) -> Bool {
@@ -354,6 +367,10 @@ spec fn Book.has_reviewed_all(self, forecasts: Set<Name>, before: Ledger) -> Boo
   }
 }
 
+spec fn Book.owns(self, department: Str, id: Str) -> Bool {
+  @ledger.forecasts.get(id) is some(trade) and trade.department == department
+}
+
 // The trade is this department's, and has lost the links that a suspension from today bars.
 spec fn Book.has_swept(self, id: Str, department: Str, before: Ledger) -> Bool {
   before.forecasts.get(id) is some(was)
@@ -362,7 +379,8 @@ spec fn Book.has_swept(self, id: Str, department: Str, before: Ledger) -> Bool {
     and is_outcome(:suspension(@policy.suspended_through(@today)), was, now, @policy, @today)
 }
 
-// A suspension from today has taken its days off the department's agenda, and swept their trades.
+// A suspension from today has taken its days off the department's agenda, and swept those of their
+// trades that are still its own.
 spec fn is_sweep(department: Str, before: Book, after: Book) -> Bool {
   last_day = after.policy.suspended_through(after.today)
   every id: Text {
@@ -371,13 +389,33 @@ spec fn is_sweep(department: Str, before: Book, after: Book) -> Bool {
       and every name: Text {
         every day: Date {
           if before.is_waiting(name, day, id) and name == department and day <= last_day {
-            after.has_swept(id, department, before.ledger) and not after.is_waiting(name, day, id)
+            not after.is_waiting(name, day, id)
+              and (after.has_swept(id, department, before.ledger)
+                or not before.owns(department, id))
           } else {
             after.is_waiting(name, day, id) == before.is_waiting(name, day, id)
           }
         }
       }
   }
+}
+
+// Those of the trade's first `count` links that are waiting to start are on its department's list,
+// and nothing has left any list.
+spec fn Book.has_listed(self, id: Str, before: Book, count: Int) -> Bool {
+  trade = @ledger.forecasts.get(id) else return false
+  every at, link in trade.links {
+    if at < count and link.held > 0 and link.terms.starts > @today {
+      @is_waiting(trade.department, link.terms.starts, id)
+    }
+  }
+    and every name: Text {
+      every day: Date {
+        every other: Text {
+          if before.is_waiting(name, day, other) { @is_waiting(name, day, other) }
+        }
+      }
+    }
 }
 
 // The trade has had today's review since the ledger was `before`.

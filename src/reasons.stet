@@ -278,6 +278,62 @@ proof fn roll_is_sound(roll: Roll, before: Book, moved: Ledger, after: Book) {
   }
 }
 
+// Of the days to come, a department is barred for just those of its latest suspension.
+proof fn latest_suspension_bars(book: Book, department: Name) {
+  require book.knows_suspensions()
+  claim every day: Date {
+    book.is_barred(department, day)
+      == (book.departments.get(department)?.last_suspended is some(since)
+        and book.today < day
+        and day <= book.policy.suspended_through(since))
+  }
+}
+
+// The trade changed hands, which made the ledger `moved`. Then it lost the links that its new
+// department's suspension bars, and those that still wait were listed.
+spec fn is_reassigning(id: Str, department: Str, before: Book, moved: Ledger, after: Book) -> Bool {
+  after.policy == before.policy
+    and after.today == before.today
+    and identical(after.departments, before.departments)
+    and identical(after.agenda, before.agenda)
+    and has_changed_hands(id, department, before.ledger, moved)
+    and keeps_others(id, moved, after.ledger)
+    and after.has_stopped_trade(id, moved, after.ledger)
+    and after.ledger.forecasts.get(id) is some(now)
+    and after.has_listed(id, before, now.links.size)
+}
+
+proof fn reassignment_is_sound(
+  forecast: Name,
+  department: Name,
+  before: Book,
+  moved: Ledger,
+  after: Book,
+) {
+  require before.is_sound(), is_reassigning(forecast, department, before, moved, after)
+  claim after.is_sound() and after.has_stopped(moved, after.ledger)
+
+  prove every id: Text { after.has_stopped_trade(id, moved, after.ledger) } by {
+    if id != forecast and before.ledger.forecasts.get(id) is some(was) {
+      prove every at in 0..was.links.size { before.heeds_suspensions_at(id, at) }
+    }
+  }
+
+  prove every id: Text {
+    every at: Int { after.is_sound_at(id, at) }
+  } by {
+    prove before.is_sound_at(id, at)
+    cases id == forecast
+  }
+
+  prove every id: Text {
+    every at: Int { after.heeds_suspensions_at(id, at) }
+  } by {
+    prove before.heeds_suspensions_at(id, at)
+    cases id == forecast
+  }
+}
+
 proof fn event_respects_suspension(
   event: Event,
   id: Text,
