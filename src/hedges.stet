@@ -18,6 +18,7 @@ import ./ledger {
 import ./links { Movement, Terms, can_settle, only_shrank }
 import ./policy { Policy }
 import ./proposals { Proposal }
+import ./standing { has_same_cover, unstarted_links_give_no_cover }
 import ./units { Name, Units }
 
 // An event that can't be part of the history. A link that merely doesn't qualify isn't a mistake,
@@ -71,6 +72,10 @@ pub type Book {
   // A trade that's reassigned stays on its old department's list too.
   waiting: Map<Name, Agenda> = Map(),
 }
+  // There are as many failures, over all departments, as there are forecasts that have failed.
+  claim @departments.values().sum(department => department.failures.size) == @failed_forecasts.size
+  // A failure that's been counted stays where it is, and its forecast stays failed.
+  claim every method { keeps_failures(old self, self) }
   claim every method { @policy == old @policy }
   // A link holds nothing unless its dates fit its trade and no suspension bars its start, and what
   // it has lost never comes back.
@@ -119,6 +124,11 @@ pub fn Book.record(edit self, on: Date, event: Event) fails Mistake {
 
   claim if succeeds and (old self).is_sound() {
     trades_follow(event, (old self).brought_to(on), self)
+  }
+
+  // What's covered and what's exposed are the same just after a reassignment as just before it.
+  claim if succeeds and (old self).is_sound() and event is :reassign(_) {
+    has_same_cover((old self).brought_to(on), self)
   }
 
   claim if succeeds { spellings_follow(event, old @ledger, @ledger) }
@@ -326,6 +336,7 @@ fn Book.carry_out(edit self, event: Event) {
   claim contracts_follow(event, old @ledger.contracts, @ledger.contracts)
   claim if event is :roll(_) { has_same_totals(old @ledger.contracts, @ledger.contracts) }
   claim if (old self).is_sound() { trades_follow(event, old self, self) }
+  claim if (old self).is_sound() and event is :reassign(_) { has_same_cover(old self, self) }
 
   match event {
     :forecast(new) => @add_forecast(new)
@@ -426,6 +437,7 @@ fn Book.reassign(edit self, id: Name, department: Name) {
   proved require @ledger.other_spelling(department) is none
   claim has_same_links(old @ledger, @ledger) and settles_spelling(department, old @ledger, @ledger)
   claim if (old self).is_sound() { is_reassigned(id, department, old self, self) }
+  claim if (old self).is_sound() { has_same_cover(old self, self) }
 
   from = @ledger.forecasts[id].department
   if from == department { return }
@@ -519,6 +531,7 @@ fn Book.judge(edit self, id: Name) {
 // Counts a failed forecast against its department, and returns what the journal should say of it.
 // Each forecast counts only once.
 fn Book.count_failure(edit self, id: Name, failure: Failure?) -> List<Decision> {
+  claim is_counted(id, failure, old self, self)
   claim suspends_from(@today.day_number(), old self, self)
   claim has_same_links(old @ledger, @ledger)
   claim if (old self).heeds_suspensions() {

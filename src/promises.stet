@@ -74,6 +74,30 @@ spec fn Book.has_stopped_trade(self, id: Str, before: Ledger, after: Ledger) -> 
     and is_stop(was, now, starts => @is_barred(was.department, starts))
 }
 
+spec fn Book.failure_count(self, department: Str) -> Int {
+  if @departments.get(department) is some(record) { record.failures.size } else { 0 }
+}
+
+spec fn keeps_failures(before: Book, after: Book) -> Bool {
+  every name: Text { after.failure_count(name) >= before.failure_count(name) } and every id: Text {
+    if before.failed_forecasts.has(id) { after.failed_forecasts.has(id) }
+  }
+}
+
+// A forecast's first failure counts once, against the department that has the trade and no other.
+// A second one counts for nothing.
+spec fn is_counted(id: Str, failure: Failure?, before: Book, after: Book) -> Bool {
+  is_first = failure is not none and not before.failed_forecasts.has(id)
+  every other: Text {
+    after.failed_forecasts.has(other)
+      == (before.failed_forecasts.has(other) or (is_first and other == id))
+  }
+    and every name: Text {
+      after.failure_count(name)
+        == before.failure_count(name) + if is_first and before.owns(name, id) { 1 } else { 0 }
+    }
+}
+
 // No suspension was lifted, and any new one began on day number `first` or later.
 spec fn suspends_from(first: Int, before: Book, after: Book) -> Bool {
   every name: Text {

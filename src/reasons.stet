@@ -312,6 +312,7 @@ proof fn reassignment_is_sound(
 ) {
   require before.is_sound(), is_reassigning(forecast, department, before, moved, after)
   claim after.is_sound() and after.has_stopped(moved, after.ledger)
+  claim has_same_cover(before, after) by { unstarted_links_give_no_cover(forecast, before, after) }
 
   prove every id: Text { after.has_stopped_trade(id, moved, after.ledger) } by {
     if id != forecast and before.ledger.forecasts.get(id) is some(was) {

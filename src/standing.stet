@@ -55,6 +55,37 @@ spec fn exposure(forecast: Forecast, today: Date) -> Int {
   forecast.expected - forecast.invoiced - cover(forecast, today)
 }
 
+// The books have the same trades, each with as much of the same currency covered and exposed.
+pub spec fn has_same_cover(before: Book, after: Book) -> Bool {
+  every id: Text { figures(id, after) == figures(id, before) }
+}
+
+spec data Figures { currency: Currency, covered: Int, exposed: Int }
+
+spec fn figures(id: Str, book: Book) -> Figures? {
+  forecast = try book.ledger.forecasts.get(id)
+  Figures {
+    currency: forecast.currency,
+    covered: cover(forecast, book.today),
+    exposed: exposure(forecast, book.today),
+  }
+}
+
+// A link that hasn't started gives no cover, so breaking it takes none away.
+pub proof fn unstarted_links_give_no_cover(id: Text, before: Book, after: Book) {
+  require after.today == before.today
+  require before.ledger.forecasts.get(id) is some(was)
+    and after.ledger.forecasts.get(id) is some(now)
+    and now.links.size == was.links.size
+    and every at, link in was.links {
+      now.links[at].terms == link.terms
+        and (link.terms.starts > before.today or now.links[at].held == link.held)
+    }
+
+  claim cover(after.ledger.forecasts[id], after.today)
+    == cover(before.ledger.forecasts[id], before.today)
+}
+
 spec fn describes(trade: Trade, forecast: Forecast, today: Date) -> Bool {
   trade.covered == cover(forecast, today)
     and trade.exposed == exposure(forecast, today)
