@@ -41,6 +41,7 @@ Each has `on`, its date, and `event`. Amounts are whole units of the trade's cur
 | `link` | `id`, `contract`, `forecast`, `amount`, optional `starts` | Asks for part of a contract to hedge a forecast. It's trimmed to fit both. |
 | `delay` | `forecast`, `due` | The payment moves to another day. |
 | `roll` | `id`, `forecast`, `due`, optional `matures` and `links` | The payment moves, and the bank moves its links' currency to a new contract, `id`. |
+| `reassign` | `forecast`, `department` | The trade belongs to that department from now on, and its links go with it. |
 | `resize` | `forecast`, `amount` | The whole shipment's new size, including what's been invoiced. |
 | `cancel` | `forecast` | Nothing more is expected. |
 | `invoice` | `forecast`, `amount`, optional `id` and `final` | A payment is made. If `final` is true, the rest is canceled. |
@@ -49,10 +50,10 @@ Each has `on`, its date, and `event`. Amounts are whole units of the trade's cur
 A second invoice with the same `id` for the same forecast is a mistake, whatever its date or amount.
 Different forecasts may use one id. An invoice without an id always counts, even if it's a repeat.
 
-It's also a mistake for a forecast's department to differ from an earlier forecast's only in spaces,
-tabs, no-break spaces (U+00A0) or the case of the letters A to Z. Any other difference makes another
-department, which escapes the first one's suspensions. That includes a typo, the case of an accented
-letter, and any other kind of space or invisible character.
+It's also a mistake for the department of a forecast or a reassignment to differ from an earlier one
+only in spaces, tabs, no-break spaces (U+00A0) or the case of the letters A to Z. Any other difference
+makes another department, which escapes the first one's suspensions. That includes a typo, the case
+of an accented letter, and any other kind of space or invisible character.
 
 ### Rolling a hedge
 When a payment moves and the bank moves the currency with it, record a `roll` in place of the delay.
@@ -76,6 +77,26 @@ back. If they're all broken, the journal says `roll R moves nothing`, and no con
 A rolled link breaks at once if the new maturity is too far from the payment, if it would start after
 the payment or the new maturity, or if it's now been rolled more than `max_rolls` times. The bank's
 deal stands, so its amount is left unlinked on the new contract.
+
+### Reassigning a trade
+When a shipment changes hands, even one that's paid or canceled, record a `reassign`:
+
+    {"on":"2027-02-01","event":"reassign","forecast":"copper","department":"Softs"}
+
+From then on the report lists copper under Softs, and the journal says:
+
+    forecast copper moves from Metals to Softs
+
+The trade keeps its amounts, dates and links, so what's covered and exposed stays the same. Lateness
+and shrinkage still count from its first due date and largest size. New links are judged by the new
+department's standing, and a later failure counts against it. A failure that's already been counted
+stays where it is, and the forecast doesn't fail again.
+
+The department may be a new one, and either may be suspended. One that's left with no trades keeps
+its spelling, failures and suspension. Naming the trade's own department does nothing.
+
+**A link that hasn't started yet breaks if the new department is suspended for its first day.** The
+journal says so after the move, and its amount is left unlinked on its contract.
 
 [NOTES.md](NOTES.md) has the finer rules.
 
@@ -132,13 +153,19 @@ numbers are those of the rules in [NOTES.md](NOTES.md).
    held by its links that have started, and all the rest is exposed. Each currency's totals are the
    sums over all of the book's trades in that currency.
 8. Two invoices with one id never both count toward one forecast, however far apart they are.
-9. No two departments have names that are the same once spacing and capitals are taken out. Taking
-   them out is only tested.
+9. No two departments have names that are the same once spacing and capitals are taken out, even if
+   one has no trades left. Taking them out is only tested.
 10. A roll leaves the contracts' total in each currency as it was. Each old contract falls by exactly
     what its chosen links held, and the new one is for their sum, in the trade's currency and with
     the roll's maturity. If they held nothing, there's no new contract.
 11. A roll adds no link, and no link holds more, starts on another day or comes back by it. Exactly
     the chosen links that hold something go to the new contract, and each counts one more roll.
+12. A reassignment leaves what's covered and what's exposed of every trade as it was. It changes the
+    trade's department, breaks exactly those of its waiting links that the new department's
+    suspension bars, and changes nothing else about any trade, failure or suspension.
+13. The departments have, between them, exactly one failure for each forecast that has failed. It's
+    counted against the department that has the trade then, and no department ever loses one.
+    Deciding when a forecast fails is only tested.
 
 Nor can the library keep those rules by refusing things. A link that qualifies is accepted, for as
 much as fits both sides. An event sets its trade's due date and amounts as it says, and changes no
@@ -162,12 +189,14 @@ They cover the calls that return, so they don't rule out a panic. These are chec
 - The journal, the lists of links, suspensions and contracts that need attention, and each list's order.
 - Reading the files, stopping at `--as-of`, the report's text and date, and the exit codes.
 
-Besides examples, the whole standing is compared with a plain day-by-day model after each of 92,000
+Besides examples, the whole standing is compared with a plain day-by-day model after each of 156,000
 random events. Generated histories with any policy, the largest amounts and dates at both ends of the
 calendar look for panics.
 
-A history of a million events takes about 2 seconds, even if one department has all the trades and is
-suspended again and again, or every trade is rolled. It needs about 300 MB, or 650 MB if a third of
-the events are rolls, and up to 1 GB if half of them are new trades.
+A history of a million events takes 2 or 3 seconds, even if one department has all the trades and is
+suspended again and again, or every trade is rolled or reassigned. It needs about 300 MB, or 650 MB
+if a third of the events are rolls or reassignments, and up to 1 GB if half of them are new trades.
 An event's cost grows with the number of links on its own trade, and on any whose links it breaks:
 making and settling 10,000 links on one trade takes 0.3 seconds, and 100,000 take a minute.
+Reassigning a trade with 100 waiting links a million times takes 4 seconds. Each department that a
+trade passes through keeps about 200 bytes for each day on which one of its links was waiting to start.
