@@ -11,9 +11,9 @@ import ./forecasts {
 }
 import ./journal { Decision, Entry }
 import ./ledger {
-  Contract, Deal, Ledger, adds_links_from, deal_of, deals_follow, has_moved, has_same_contracts,
-  has_same_links, has_same_starts, has_same_totals, is_applied, is_respelling, keeps_others,
-  regains_nothing, has_changed_hands, settles_spelling,
+  Contract, Deal, Ledger, adds_links_from, deal_of, deals_follow, has_changed_hands, has_moved,
+  has_same_contracts, has_same_links, has_same_starts, has_same_totals, is_applied, is_respelling,
+  keeps_others, regains_nothing, settles_spelling,
 }
 import ./links { Movement, Terms, can_settle, only_shrank }
 import ./policy { Policy }
