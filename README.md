@@ -138,38 +138,40 @@ numbers are those of the rules in [NOTES.md](NOTES.md).
 3. No event adds a link that starts before that event's date or changes an existing link's start,
    and the book's date never goes back. A link covers and settles nothing before it starts.
 4. When a trade is resized, canceled or invoiced, its links give way in the policy's order, and by
-   exactly as much as is needed. Before that, any suspension that the event brings has broken its
-   links, and an invoice is settled as far as it can be by the links that have started and mature
-   near it, earliest maturity first and then oldest first.
+   exactly as much as is needed. If the event brings a suspension, the links that it stops break
+   first. An invoice is settled before anything gives way, by the links that have started and mature
+   within `max_gap_days` of it: earliest maturity first, and then oldest first.
 5. No link holds anything if it's too far from its trade's payment or would start after it, however
    many days were skipped. Nor does one that would start after its contract matures, or that's been
    rolled more than `max_rolls` times. A delay or a roll breaks only such links, unless it brings a
    suspension, and no link gets back what it has lost.
-6. A suspended department gets no new link. No link holds anything while its first day is still to
-   come and lies within its department's suspension, and one breaks if its department is suspended
-   as its first day begins. A suspension breaks no other link, and time breaks none but those and
-   the drifted ones. Deciding when to suspend a department is only tested.
+6. A new link is turned down while its trade's department is suspended, and a link that's waiting to
+   start during the suspension breaks. A suspension breaks no other link, and time alone breaks only
+   those and the ones that drift too far. A suspended department can still gain links by a
+   reassignment, even of a trade that it gave away earlier that day.
 7. The standing lists each trade that has something left to pay exactly once. Its cover is what's
    held by its links that have started, and all the rest is exposed. Each currency's totals are the
    sums over all of the book's trades in that currency.
 8. Two invoices with one id never both count toward one forecast, however far apart they are.
-9. No two departments have names that are the same once spacing and capitals are taken out, even if
-   one has no trades left. Taking them out is only tested.
+9. No two departments' names differ only in spacing or capitals, even if one has no trades left.
 10. A roll leaves the contracts' total in each currency as it was. Each old contract falls by exactly
     what its chosen links held, and the new one is for their sum, in the trade's currency and with
     the roll's maturity. If they held nothing, there's no new contract.
 11. A roll adds no link, and no link holds more, starts on another day or comes back by it. Exactly
     the chosen links that hold something go to the new contract, and each counts one more roll.
-12. A reassignment leaves what's covered and what's exposed of every trade as it was. It changes the
-    trade's department, breaks exactly those of its waiting links that the new department's
-    suspension bars, and changes nothing else about any trade, failure or suspension.
-13. The departments have, between them, exactly one failure for each forecast that has failed. It's
-    counted against the department that has the trade then, and no department ever loses one.
-    Deciding when a forecast fails is only tested.
+12. A reassignment leaves what's covered and what's exposed of every trade as it was. The trade keeps
+    its due date, what's expected and what's invoiced, and no failure or suspension changes. The only
+    links that break are those waiting to start during the new department's suspension.
+13. A forecast that fails counts once, against the department that has the trade then. No department
+    ever loses a failure.
 
-Nor can the library keep those rules by refusing things. A link that qualifies is accepted, for as
-much as fits both sides. An event sets its trade's due date and amounts as it says, and changes no
-other trade except by a suspension. It's refused only for a mistake, and then changes nothing.
+The library doesn't keep those rules just by refusing things. A link that qualifies is accepted, for
+as much as fits both sides. An event sets its trade's due date, what's expected and what's invoiced
+as it says. It leaves those of other trades alone, and their links too unless it brings a suspension.
+An event is refused only for a mistake, and then changes nothing.
+
+**It isn't proved that the right forecasts fail, or that the right departments are suspended.** Rules
+6 and 13 only say what happens after a failure or a suspension. See "What's only tested" below.
 
 The claims on `Book` are in src/hedges.stet, and src/promises.stet defines their words.
 
@@ -183,9 +185,11 @@ They cover the calls that return, so they don't rule out a panic. These are chec
 ## What's only tested
 - When a forecast fails, and when failures suspend a department. That includes counting a day's
   overdue forecasts before that day's links start.
+- A trade's first due date and largest size, from which lateness and shrinkage count. That includes
+  keeping its largest size through a reassignment or a suspension.
 - Remembering which link ids are in use, and which reason is given for a mistake, a rejection or a
   break.
-- Which characters count as spacing or capitals in a department's name.
+- Which characters count as spacing or capitals in a department's name, for rule 9.
 - The journal, the lists of links, suspensions and contracts that need attention, and each list's order.
 - Reading the files, stopping at `--as-of`, the report's text and date, and the exit codes.
 
