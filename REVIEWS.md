@@ -48,3 +48,47 @@ them:
 - Copper, paid in full on time and enlarged to 1,400 on 1 June, fails as too late.
 - With `max_shrink_percent` at 100, a trade that's nine months late doesn't fail.
 - A delay that's recorded before its roll loses the hedge.
+
+## 2027-01-09, a second review, at bac95dd
+**No bug found.** This one looked where the first didn't.
+
+### What was tried
+- 12,000 random histories (684,000 events) went through the command and a new model. This time the
+  order of the report's rows and of the journal's lines was compared too, except among what time
+  brings on one day and among the links that one suspension breaks. The only difference is cosmetic:
+  a final invoice can release one link in two lines, such as 400 and then 200.
+- 11,797 of them were run again with one mistake put in, before or after `--as-of`. Each exited with
+  1, named the right line and printed no report.
+- 6,000 of them also went through a build from before reassignments (3935406) or before rolls
+  (122f9c5). The output was the same, byte for byte, as both tickets require.
+- Files reached through links, pipes and a slow writer, one replaced while in use, the example cut at
+  every byte, the report piped back in, closed output, odd policies, and fields that are escaped,
+  nested or written as `70.000`.
+- A library caller couldn't change a book's fields or build one by hand. A copy of a book was
+  independent of it, and 300,000 refused events didn't move its date.
+- Eleven heavy histories, seven of about a million events: dates in reverse order, equal ids of every
+  kind, all 17,576 currencies, 250,000 suspended departments and 10,000 links rolled one by one. The
+  slowest took 7 seconds. The most memory was 2 GB, for 200,000 reassignments to new departments of
+  trades with 50 waiting links each, which is what README.md predicts.
+
+### For the owner to decide
+These follow the written rules, and add to the six above. They start with the same copper, A and L1,
+under the example's policy.
+
+1. **A forecast that has failed once can fail for free from then on.** On the 10th of January,
+   February and March, cancel copper. Each time, resize it to 1,000 the next day and link it again.
+   That's three cancellations, where two failures suspend, but Metals has one failure and all three
+   links qualify. A department that reuses that id is never suspended. Should a reopened forecast be
+   able to fail again?
+2. **A roll that's a day too late loses the bank's new contract.** With no delay recorded, roll
+   copper to R on 16 April, due on 30 April. Time broke L1 that morning, so there's no R, and all
+   2,000 of A has "matured without a trade", though the bank moved 600. On 15 April it works.
+   README.md warns only of a delay. If the roll names L1 and a link of 400 that's still live, R is
+   for 400 and not 1,000, and no line says that the roll passed L1 over. Should the report say so?
+3. **A stricter policy can make a good history unreadable.** Roll copper to R on 12 April, due on
+   30 April, and close out R on 1 May. That's accepted. With `max_gap_days` at 10, the roll moves
+   nothing, and the command stops with "line 5: there's no contract called R", even as of 31 January.
+   A policy has no dates, so tightening it means editing the past, and the message doesn't say why.
+4. **A history that's empty, or cut at the end of a line, passes for a whole one.** An empty file
+   gives "Totals: none" and exits with 0, as if nothing were exposed. A cut inside a line is always
+   refused. Should the report give the number of events read, and the last one's date?
