@@ -71,3 +71,7 @@ pub fn date(month_and_day: Str) -> Date {
 pub fn line(on: Str, event: Str, fields: Str) -> Text {
   "\{\"on\":\"2027-{on}\",\"event\":\"{event}\",{fields}}"
 }
+
+pub fn on_copper(on: Str, event: Str, fields: Str) -> Text {
+  line(on, event, `"forecast":"copper",` + fields)
+}

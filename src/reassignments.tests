@@ -2,7 +2,7 @@
 // words.
 import ./events { Reassign }
 import ./hedges { Book }
-import ./helpers { date, example, line }
+import ./helpers { date, example, line, on_copper }
 import ./history { replay }
 import ./policy { Policy }
 import ./report
@@ -35,10 +35,6 @@ fn move(on: Str = "02-01", id: Str = "copper", to: Str = "Softs") -> Text {
 }
 
 fn cancel(on: Str, id: Str) -> Text { line(on, "cancel", "\"forecast\":\"{id}\"") }
-
-fn on_copper(on: Str, event: Str, fields: Str) -> Text {
-  line(on, event, `"forecast":"copper",` + fields)
-}
 
 // Asks for A to cover the rest of copper.
 fn link(on: Str) -> Text {

@@ -2,7 +2,7 @@
 import time { Date }
 import ./events { Roll }
 import ./hedges { Book }
-import ./helpers { date, example, line }
+import ./helpers { date, example, line, on_copper }
 import ./history { replay }
 import ./links { Spent }
 import ./policy { Policy }
@@ -33,10 +33,6 @@ fn roll(
   if matures is some(day) { fields.add(",\"matures\":\"2027-{day}\"") }
   if links is some(list) { fields.add(",\"links\":{list}") }
   on_copper(on, "roll", fields)
-}
-
-fn on_copper(on: Str, event: Str, fields: Str) -> Text {
-  line(on, event, `"forecast":"copper",` + fields)
 }
 
 // The book at the end of a day, with these lines after the opening.
