@@ -75,3 +75,22 @@ pub fn line(on: Str, event: Str, fields: Str) -> Text {
 pub fn on_copper(on: Str, event: Str, fields: Str) -> Text {
   line(on, event, `"forecast":"copper",` + fields)
 }
+
+// Metals forecasts 1,000 of copper for 31 March, and L1 ties 600 of A to it. These lines follow.
+pub fn copper_history(lines: [Text]) -> Text {
+  metals = `"department":"Metals","currency":"USD","due":"2027-03-31"`
+  opening: List<Text> = [
+    line("01-04", "forecast", `"id":"copper","amount":1000,` + metals),
+    line("01-04", "contract", `"id":"A","currency":"USD","amount":2000,"matures":"2027-03-31"`),
+    on_copper("01-04", "link", `"id":"L1","contract":"A","amount":600`),
+  ]
+  (opening + lines).join("\n")
+}
+
+// One day's decisions, from the text of a journal.
+pub fn said_on(on: Str, journal: Str) -> List<Text> {
+  journal.lines().filter_map(row => {
+    text: Text = try row.strip_prefix("{date(on)}  ")
+    text
+  })
+}

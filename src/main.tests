@@ -1,6 +1,7 @@
 // These tests run the real main on a simulated machine.
 import system { FakeDisk, FakeEnv, FakeLog, FakeStdout }
 import server/scenarios { CommandResult, run_command, write_file }
+import ./helpers { copper_history, line, on_copper, said_on }
 
 const example_policy: [u8] = embed "../example/policy.json"
 const example_history: [u8] = embed "../example/history.jsonl"
@@ -42,8 +43,8 @@ test "bad input prints no report" with scenarios {
 
 test "a misspelled department is a mistake, even after the day that was asked for" with scenarios {
   with_tool(() => {
-    line = `{"on":"2027-04-01","event":"forecast","id":"tin","department":"Metals ","currency":"USD","amount":1,"due":"2027-04-30"}`
-    write_file("bad", concat([example_history, line]))
+    last = `{"on":"2027-04-01","event":"forecast","id":"tin","department":"Metals ","currency":"USD","amount":1,"due":"2027-04-30"}`
+    write_file("bad", concat([example_history, last]))
     expect run_command("policy bad --as-of 2027-03-31") == CommandResult {
       exit_code: 1,
       stderr: "hedges: bad: line 15: the department \"Metals \" differs from \"Metals\" only in spacing or capitals\n",
@@ -53,8 +54,8 @@ test "a misspelled department is a mistake, even after the day that was asked fo
 
 test "a bad roll or a bad limit on rolls prints no report" with scenarios {
   with_tool(() => {
-    line = `{"on":"2027-04-01","event":"roll","id":"R","forecast":"copper","due":"2027-04-30","links":["L3"]}`
-    write_file("bad", concat([example_history, line]))
+    last = `{"on":"2027-04-01","event":"roll","id":"R","forecast":"copper","due":"2027-04-30","links":["L3"]}`
+    write_file("bad", concat([example_history, last]))
     expect run_command("policy bad --as-of 2027-03-01") == CommandResult {
       exit_code: 1,
       stderr: "hedges: bad: line 15: forecast copper has no link called L3\n",
@@ -101,4 +102,110 @@ test "a report that's lost ends with its own exit code" {
       Log = FakeLog.new() {
     expect Int(main()) == expected
   }
+}
+
+// The report on the copper history, with these further lines.
+fn report_on(as_of: Str, lines: [Text], options: Str = "") -> Text {
+  write_file("copper", copper_history(lines))
+  ran = run_command("policy copper --as-of 2027-{as_of} {options}")
+  expect ran.exit_code == 0 and ran.stderr == ""
+  ran.stdout
+}
+
+// That day's lines of the journal.
+fn decisions_on(day: Str, lines: [Text]) -> List<Text> {
+  said_on(day, report_on(day, lines, "--journal"))
+}
+
+// What follows the standing, when no department is suspended.
+fn ending_on(as_of: Str, lines: [Text]) -> Text {
+  report_on(as_of, lines).cut_text("Suspended departments: none\n").1
+    else panic("none is suspended")
+}
+
+fn roll(on: Str = "04-16", id: Str = "R", links: Str = "null") -> Text {
+  on_copper(on, "roll", "\"id\":\"{id}\",\"due\":\"2027-04-30\",\"links\":{links}")
+}
+
+// L2 ties the rest of copper to a contract that matures a week after A. These lines follow.
+fn with_second_link(lines: [Text]) -> List<Text> {
+  second: List<Text> = [
+    line("01-04", "contract", `"id":"B","currency":"USD","amount":400,"matures":"2027-04-07"`),
+    on_copper("01-04", "link", `"id":"L2","contract":"B","amount":400`),
+  ]
+  second + lines
+}
+
+const first_breaks: Text = "link L1 breaks, freeing 600 of A: the payment is too far from maturity"
+const one_fell_short = "\nRolls that fell short: 1. The journal says why.\n"
+
+test "a roll says which of the links that it names it left out" with scenarios {
+  with_tool(() => {
+    lines = with_second_link([roll(links: `["L1","L2"]`)])
+    expect decisions_on("04-16", lines) == [
+      first_breaks,
+      "link L2 rolls 400 from B to R",
+      "roll R passes over link L1: it holds nothing",
+    ]
+    expect report_on("04-16", lines).contains("\nUSD           400      600\n")
+    expect ending_on("04-16", lines) == one_fell_short
+    expect not report_on("04-16", lines, "--journal").contains("fell short")
+  })
+}
+
+test "a roll that's in time, or names no links and moves some, doesn't fall short" with scenarios {
+  lines = with_second_link([each(roll("04-15", links: `["L1","L2"]`), roll())])
+  with_tool(() => {
+    expect not report_on("04-16", lines, "--journal").contains("passes over")
+    expect ending_on("04-16", lines) == ""
+  })
+}
+
+test "a roll that moves nothing falls short once, whether or not it names links" with scenarios {
+  with_tool(() => {
+    named = roll(links: `["L1"]`)
+    expect decisions_on("04-16", [named])
+      == [first_breaks, "roll R moves nothing", "roll R passes over link L1: it holds nothing"]
+    expect decisions_on("04-16", [roll()]) == [first_breaks, "roll R moves nothing"]
+    for one in [named, roll()] {
+      expect ending_on("04-16", [one]) == one_fell_short and ending_on("04-15", [one]) == ""
+    }
+  })
+}
+
+test "a roll for each of two banks falls short, unless the first moves everything" with scenarios {
+  with_tool(() => {
+    second = roll("03-20", "S", `["L2"]`)
+    apart = with_second_link([roll("03-20", "R", `["L1"]`), second])
+    expect decisions_on("03-20", apart) == [
+      "link L1 rolls 600 from A to R",
+      "link L2 breaks, freeing 400 of B: the payment is too far from maturity",
+      "roll S moves nothing",
+      "roll S passes over link L2: it holds nothing",
+    ]
+    expect ending_on("03-20", apart) == one_fell_short
+
+    together = with_second_link([roll("03-20"), second])
+    expect report_on("03-20", together).contains(
+      "\nL1    copper  R         2027-01-04     600\nL2    copper  S         2027-01-04     400\n"
+    )
+    expect ending_on("03-20", together) == ""
+  })
+}
+
+test "rolls that fell short directly follow links turned down, even with one id" with scenarios {
+  with_tool(() => {
+    lines = with_second_link([
+      on_copper("01-04", "link", `"id":"L3","contract":"A","amount":1`),
+      roll(links: `["L1"]`).replace("04-30", "04-20"),
+      roll(links: `["L1"]`).replace("04-30", "04-20"),
+      roll(links: `["L1","L2"]`),
+    ])
+    expect ending_on("04-16", lines) == """
+
+      Links turned down: 1. The journal says why.
+      Rolls that fell short: 3. The journal says why.
+
+      """
+  })
 }
