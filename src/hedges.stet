@@ -122,6 +122,9 @@ pub fn Book.record(edit self, on: Date, event: Event) fails Mistake {
   // A roll neither creates nor loses currency.
   claim if event is :roll(_) { has_same_totals(old @ledger.contracts, @ledger.contracts) }
 
+  // Each link that a roll names is either moved or reported as passed over.
+  claim if succeeds and event is :roll(roll) { answers_for_links(roll, old self, self) }
+
   claim if succeeds and (old self).is_sound() {
     trades_follow(event, (old self).brought_to(on), self)
   }

@@ -13,6 +13,7 @@ pub type Decision =
   | moved(Movement)
   | rolled(Transfer)
   | nothing_rolled(roll: Name)
+  | passed_over(roll: Name, link: Name)  // The roll names the link, which holds nothing.
   | reassigned(forecast: Name, from: Name, to: Name)
   | closed_out(contract: Name, amount: Units)
   | failed(forecast: Name, why: Failure)

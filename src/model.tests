@@ -6,6 +6,7 @@ import ./events { Event, NewContract, NewForecast, Roll }
 import ./helpers { cancel, close_out, day, delay, invoice, link, reassign, resize }
 import ./hedges { Book }
 import ./policy { Policy, ReleaseOrder }
+import ./report
 import ./standing { Attention, Concern, LiveLink, Standing, Suspension, Total }
 import ./units { Currency, Name }
 
@@ -41,6 +42,8 @@ data Model {
   deals: List<Deal> = [],
   hedges: List<Hedge> = [],
   suspended_until: [Int; 3] = [0, 0, 0],  // The last department only gets trades by reassignment.
+  roll_lines: List<Text> = [],  // What the journal should say of rolls, apart from their breaks.
+  short_rolls: Int = 0,
 }
 
 fn Model.payday(self, trade: Int) -> Int { max(@trades[trade].due, @today) }
@@ -157,6 +160,12 @@ fn Model.roll(edit self, trade: Int, due: Int, matures: Int, chosen: List<Text>?
   @trades[trade].due = due
   moving =
     @live(trade).filter(at => if chosen is some(ids) { ids.has(@hedges[at].id) } else { true })
+  id = "C{@deals.size}"
+  left_out = @hedges.filter(hedge => hedge.held == 0 and chosen is some(ids) and ids.has(hedge.id))
+  @roll_lines += moving.map(at => "{id} moves {@hedges[at].id}")
+  if moving.is_empty() { @roll_lines.push("{id} moves nothing") }
+  @roll_lines += left_out.map(hedge => "{id} passes over {hedge.id}")
+  if moving.is_empty() or not left_out.is_empty() { @short_rolls += 1 }
   if moving.is_empty() { return }
 
   @deals.push(Deal { amount: 0, matures, currency: @trades[trade].currency })
@@ -386,6 +395,26 @@ fn expect_journal_to_add_up(book: Book, model: Model) {
   expect book.journal.map(entry => entry.on).is_sorted()
 }
 
+// The journal accounts for every link that a roll chose, and the report counts those that fell
+// short.
+fn expect_rolls_to_be_reported(book: Book, model: Model) {
+  said: List<Text> = book.journal.filter_map(entry => match entry.decision {
+    :rolled(transfer) => some("{transfer.to} moves {transfer.link}")
+    :nothing_rolled(roll) => some("{roll} moves nothing")
+    :passed_over(roll, link) => some("{roll} passes over {link}")
+    else => none
+  })
+
+  expect said == model.roll_lines
+
+  ending = report.rejections_text(book.journal)
+  if model.short_rolls == 0 {
+    expect not ending.contains("Rolls")
+  } else {
+    expect ending.ends_with("\nRolls that fell short: {model.short_rolls}. The journal says why.\n")
+  }
+}
+
 fn any_policy(edit rng: random.Rng) -> Policy {
   Policy {
     max_gap_days: rng.below(8),
@@ -424,6 +453,7 @@ fn compare_one_history(edit rng: random.Rng, policy: Policy, lead: Int = 0) {
 
   book.advance_to(day(model.today))
   expect_journal_to_add_up(book, model)
+  expect_rolls_to_be_reported(book, model)
 }
 
 test "the library agrees with a plain model after every event" {

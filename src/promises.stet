@@ -294,6 +294,22 @@ spec fn has_rolled(roll: Roll, before: Ledger, after: Ledger, policy: Policy, to
     and is_roll(roll, was, now, policy, today)
 }
 
+// Each link that the roll names is now on the roll's contract, or else the journal has a new line
+// that passes it over.
+spec fn answers_for_links(roll: Roll, before: Book, after: Book) -> Bool {
+  ids = roll.links else return true
+  trade = after.ledger.forecasts.get(roll.forecast) else return false
+  every id in ids {
+    trade.links.any(link => link.terms.id == id and link.terms.contract == roll.id)
+      or after.has_noted(:passed_over(roll.id, id), before.journal.size)
+  }
+}
+
+// The journal has this decision at position `first` or later.
+spec fn Book.has_noted(self, decision: Decision, first: Int) -> Bool {
+  any at in 0..@journal.size { at >= first and @journal[at].decision == decision }
+}
+
 // The trade changed hands, and then lost exactly the links that its new department's suspension
 // bars. No failure or suspension was added, moved or taken away. Naming its own department
 // changes nothing at all.

@@ -94,6 +94,7 @@ fn describe(decision: Decision) -> Text {
     :rolled(transfer) =>
       "link {transfer.link} rolls {money(transfer.amount)} from {transfer.from} to {transfer.to}"
     :nothing_rolled(roll) => "roll {roll} moves nothing"
+    :passed_over(roll, link) => "roll {roll} passes over link {link}: it holds nothing"
     :reassigned(forecast, from, to) => "forecast {forecast} moves from {from} to {to}"
     :closed_out(contract, amount) => "{money(amount)} of contract {contract} is closed out"
     :failed(forecast, :shrank) => "forecast {forecast} fails: it shrank too much"
