@@ -22,6 +22,7 @@
 11. A roll never adds cover: no link holds more, starts earlier or comes back by it.
 12. What's covered and what's exposed are the same just after a reassignment as just before it.
 13. A forecast's failure counts against one department only.
+14. Each link that a roll names is either moved or reported as passed over.
 
 ## Other rules
 - Every trade is a payment, and every contract buys the currency. Amounts are in that currency, so
@@ -57,8 +58,11 @@
 - A rolled link breaks at once, and leaves its amount unlinked on the new contract, for the first of
   these that applies: the new maturity is too far from the payment, the link would start after the
   payment, it would start after the new maturity, or it's been rolled more than `max_rolls` times.
-- The journal lists a roll's moves first, oldest link first. Its breaks follow, chosen or not, by
-  reason in the order above and then by age, and then any failure and suspension.
+- The journal lists a roll's moves first, and then the named links that it passes over, each oldest
+  first. Its breaks follow, chosen or not, by reason in the order above and then by age, and then any
+  failure and suspension.
+- A roll falls short once at most, however many links it passes over, and rolls that share an id
+  count separately. That count directly follows the one of links turned down, and neither has commas.
 - A roll's `links` may name a link that has broken or been used up, but not one that was turned down.
   Its `id` has to be free even if nothing moves.
 - A reassigned trade's waiting links answer to its new department's suspensions, and no longer to the

@@ -71,8 +71,22 @@ R matures on `due`, unless `matures` gives another day. To roll only some of the
 list them, as in `"links":["L1"]`. The others are treated as by a delay. Lateness still counts from
 the first due date, so a roll can fail a forecast. A suspended department may roll.
 
-**Don't record a delay first.** It may already have broken the links, and a roll doesn't bring them
-back. If they're all broken, the journal says `roll R moves nothing`, and no contract is made.
+**A roll doesn't bring back a broken link, so it can move less than the bank did.** Don't record a
+delay first, since that may break the links. Time alone or an earlier roll may also have broken one.
+If they're all broken, the journal says `roll R moves nothing`, and no contract is made. For each
+link in `links` that holds nothing, it says:
+
+    roll R passes over link L1: it holds nothing
+
+**Only named links are reported.** A roll without `links` moves those that are left, and says nothing
+of the others. Without `--journal`, the report ends by counting the rolls so far that moved nothing
+or passed over a named link, if there are any:
+
+    Rolls that fell short: 1. The journal says why.
+
+If two banks hold the contracts, don't record one roll for each bank's links, since the first may
+break the second's. Roll everything, and then roll the second bank's links again, to a contract of
+their own. Both rolls count toward those links' `max_rolls`.
 
 A rolled link breaks at once if the new maturity is too far from the payment, if it would start after
 the payment or the new maturity, or if it's now been rolled more than `max_rolls` times. The bank's

@@ -260,6 +260,17 @@ pub fn Forecast.move_links(edit self, roll: Roll) -> List<Transfer> {
   move_links(edit @links, roll)
 }
 
+// The links that a roll names but can't move, since they hold nothing. They're oldest first.
+pub fn Forecast.passed_over_by(self, roll: Roll) -> List<Name> {
+  named = Set.of(roll.links else return [])
+  var ids = List<Name>()
+  for link in @links {
+    if link.held == 0 and named.has(link.terms.id) { ids.push(link.terms.id) }
+  }
+
+  ids
+}
+
 // Returns what the change took from each link.
 pub fn Forecast.apply(edit self, change: Change, policy: Policy, today: Date) -> List<Movement> {
   claim is_outcome(change, old self, self, policy, today)

@@ -427,6 +427,9 @@ fn Book.roll(edit self, roll: Roll) {
     @note_all(transfers.map(transfer => Decision.rolled(transfer)))
   }
 
+  left_out = @ledger.forecasts[roll.forecast].passed_over_by(roll)
+  @note_all(left_out.map(link => Decision.passed_over(roll.id, link)))
+
   spec moved = self
   proof if (old self).is_sound() { move_heeds_suspensions(roll, old self, moved) }
   @apply(roll.forecast, :roll(roll.due))

@@ -48,7 +48,7 @@ fn run(options: Options) {
       if options.journal {
         report.journal_text(book.journal)
       } else {
-        report.rejections_text(book.journal)
+        report.warnings_text(book.journal)
       }
     )
   }) catch e {

@@ -407,7 +407,7 @@ fn expect_rolls_to_be_reported(book: Book, model: Model) {
 
   expect said == model.roll_lines
 
-  ending = report.rejections_text(book.journal)
+  ending = report.warnings_text(book.journal)
   if model.short_rolls == 0 {
     expect not ending.contains("Rolls")
   } else {

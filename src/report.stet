@@ -1,6 +1,6 @@
 // Writes a standing and a journal as plain text.
 import unicode { Align }
-import ./journal { Decision, Entry }
+import ./journal { Decision, Entry, count_short_rolls }
 import ./standing { Attention, LiveLink, Standing, Suspension, Total, Trade }
 
 type Row = List<Text>
@@ -62,10 +62,17 @@ pub fn journal_text(journal: [Entry]) -> Text {
   section("Journal", ["Date", "Decision"], rows)
 }
 
-// A link that was turned down appears nowhere in the standing, so a reader has to be told of it.
-pub fn rejections_text(journal: [Entry]) -> Text {
-  count = journal.count(entry => entry.decision is :rejected(_, _))
-  if count == 0 { "" } else { "\nLinks turned down: {count}. The journal says why.\n" }
+// A link that was turned down or a roll that fell short appears nowhere in the standing, so a
+// reader has to be told of it.
+pub fn warnings_text(journal: [Entry]) -> Text {
+  rejections = journal.count(entry => entry.decision is :rejected(_, _))
+  warnings = warning("Links turned down", rejections)
+    + warning("Rolls that fell short", count_short_rolls(journal))
+  if warnings.is_empty() { "" } else { "\n{warnings}" }
+}
+
+fn warning(subject: Str, count: Int) -> Text {
+  if count == 0 { "" } else { "{subject}: {count}. The journal says why.\n" }
 }
 
 fn describe(decision: Decision) -> Text {

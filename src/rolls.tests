@@ -193,12 +193,14 @@ test "links roll oldest first, however they're listed" {
 }
 
 test "a chosen link that holds nothing is passed over" {
+  passed_over: Text = "roll R passes over link L1: it holds nothing"
   paid = on_copper("03-20", "invoice", `"amount":600`)
   expect book_on("03-20", [paid, roll(links: `["L1","L2"]`)]).said()
-    == ["link L1 settles 600 of A", "link L2 rolls 400 from B to R"]
+    == ["link L1 settles 600 of A", "link L2 rolls 400 from B to R", passed_over]
   expect book_on("03-20", [paid, roll(links: `["L1"]`)]).said() == [
     "link L1 settles 600 of A",
     "roll R moves nothing",
+    passed_over,
     "link L2 breaks, freeing 400 of B: {too_far}",
   ]
 }
