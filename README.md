@@ -178,6 +178,8 @@ numbers are those of the rules in [NOTES.md](NOTES.md).
     links that break are those waiting to start during the new department's suspension.
 13. A forecast that fails counts once, against the department that has the trade then. No department
     ever loses a failure.
+14. Each link that a roll names either goes to the new contract or gets a new entry in the journal
+    that passes it over. No entry is ever changed or removed.
 
 The library doesn't keep those rules just by refusing things. A link that qualifies is accepted, for
 as much as fits both sides. An event sets its trade's due date, what's expected and what's invoiced
@@ -204,7 +206,8 @@ They cover the calls that return, so they don't rule out a panic. These are chec
 - Remembering which link ids are in use, and which reason is given for a mistake, a rejection or a
   break.
 - Which characters count as spacing or capitals in a department's name, for rule 9.
-- The journal, the lists of links, suspensions and contracts that need attention, and each list's order.
+- The rest of the journal, and the count of rolls that fell short.
+- The lists of links, suspensions and contracts that need attention, and each list's order.
 - Reading the files, stopping at `--as-of`, the report's text and date, and the exit codes.
 
 Besides examples, the whole standing is compared with a plain day-by-day model after each of 156,000

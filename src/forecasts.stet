@@ -262,6 +262,12 @@ pub fn Forecast.move_links(edit self, roll: Roll) -> List<Transfer> {
 
 // The links that a roll names but can't move, since they hold nothing. They're oldest first.
 pub fn Forecast.passed_over_by(self, roll: Roll) -> List<Name> {
+  claim every link in @links {
+    if link.held == 0 and roll.links is some(ids) and ids.has(link.terms.id) {
+      result.has(link.terms.id)
+    }
+  }
+
   named = Set.of(roll.links else return [])
   var ids = List<Name>()
   for link in @links {

@@ -77,6 +77,7 @@ pub type Book {
   // A failure that's been counted stays where it is, and its forecast stays failed.
   claim every method { keeps_failures(old self, self) }
   claim every method { @policy == old @policy }
+  claim every method { keeps_journal(old self, self) }
   // A link holds nothing unless its dates fit its trade and no suspension bars its start, and what
   // it has lost never comes back.
   claim every method except [judge_all, review, stop_waiting] {
@@ -340,6 +341,9 @@ fn Book.carry_out(edit self, event: Event) {
   claim if event is :roll(_) { has_same_totals(old @ledger.contracts, @ledger.contracts) }
   claim if (old self).is_sound() { trades_follow(event, old self, self) }
   claim if (old self).is_sound() and event is :reassign(_) { has_same_cover(old self, self) }
+  claim if event is :roll(roll) and (old self).has_links_for(roll) {
+    answers_for_links(roll, old self, self)
+  }
 
   match event {
     :forecast(new) => @add_forecast(new)
@@ -418,6 +422,7 @@ fn Book.roll(edit self, roll: Roll) {
   claim has_same_starts(old @ledger, @ledger)
   claim contracts_follow(:roll(roll), old @ledger.contracts, @ledger.contracts)
   claim if (old self).is_sound() { is_rolled(roll, old @ledger, self) }
+  claim if (old self).has_links_for(roll) { answers_for_links(roll, old self, self) }
 
   transfers = @ledger.move_currency(roll)
   if transfers.is_empty() {
@@ -427,14 +432,33 @@ fn Book.roll(edit self, roll: Roll) {
     @note_all(transfers.map(transfer => Decision.rolled(transfer)))
   }
 
-  left_out = @ledger.forecasts[roll.forecast].passed_over_by(roll)
-  @note_all(left_out.map(link => Decision.passed_over(roll.id, link)))
-
+  @pass_over(roll)
   spec moved = self
+  prove if (old self).has_links_for(roll) { answers_for_links(roll, old self, moved) }
   proof if (old self).is_sound() { move_heeds_suspensions(roll, old self, moved) }
   @apply(roll.forecast, :roll(roll.due))
   proof if (old self).is_sound() { roll_is_sound(roll, old self, moved.ledger, self) }
   @judge(roll.forecast)
+  proof if (old self).has_links_for(roll) { answers_last(roll, old self, moved, self) }
+}
+
+// Says which of the links that a roll names hold nothing, oldest first.
+fn Book.pass_over(edit self, roll: Roll) {
+  claim every link in @ledger.forecasts[roll.forecast].links {
+    if link.held == 0 and roll.links is some(ids) and ids.has(link.terms.id) {
+      @has_noted(:passed_over(roll.id, link.terms.id), old @journal.size)
+    }
+  }
+
+  left_out = @ledger.forecasts[roll.forecast].passed_over_by(roll)
+  for at, link in left_out {
+    invariant @journal.size == old @journal.size + at
+    invariant every earlier in 0..at {
+      @journal[old @journal.size + earlier].decision == :passed_over(roll.id, left_out[earlier])
+    }
+
+    @note(:passed_over(roll.id, link))
+  }
 }
 
 // The links that are waiting to start answer to the new department's suspensions, including one

@@ -294,15 +294,28 @@ spec fn has_rolled(roll: Roll, before: Ledger, after: Ledger, policy: Policy, to
     and is_roll(roll, was, now, policy, today)
 }
 
+// The roll's trade has every link that it names.
+spec fn Book.has_links_for(self, roll: Roll) -> Bool {
+  ids = roll.links else return true
+  trade = @ledger.forecasts.get(roll.forecast) else return false
+  every id in ids { trade.links.any(link => link.terms.id == id) }
+}
+
 // Each link that the roll names is now on the roll's contract, or else the journal has a new line
 // that passes it over.
 spec fn answers_for_links(roll: Roll, before: Book, after: Book) -> Bool {
   ids = roll.links else return true
-  trade = after.ledger.forecasts.get(roll.forecast) else return false
   every id in ids {
-    trade.links.any(link => link.terms.id == id and link.terms.contract == roll.id)
+    (after.ledger.forecasts.get(roll.forecast) is some(trade)
+        and trade.links.any(link => link.terms.id == id and link.terms.contract == roll.id))
       or after.has_noted(:passed_over(roll.id, id), before.journal.size)
   }
+}
+
+// The journal only grows.
+spec fn keeps_journal(before: Book, after: Book) -> Bool {
+  after.journal.size >= before.journal.size
+    and every at in 0..before.journal.size { identical(after.journal[at], before.journal[at]) }
 }
 
 // The journal has this decision at position `first` or later.

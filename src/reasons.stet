@@ -278,6 +278,13 @@ proof fn roll_is_sound(roll: Roll, before: Book, moved: Ledger, after: Book) {
   }
 }
 
+// Breaking a roll's links leaves them on their contracts, and takes nothing from the journal.
+proof fn answers_last(roll: Roll, before: Book, moved: Book, after: Book) {
+  require answers_for_links(roll, before, moved)
+  require has_same_links(moved.ledger, after.ledger), keeps_journal(moved, after)
+  claim answers_for_links(roll, before, after)
+}
+
 // Of the days to come, a department is barred for just those of its latest suspension.
 proof fn latest_suspension_bars(book: Book, department: Name) {
   require book.knows_suspensions()
