@@ -18,9 +18,10 @@ data Trade {
   largest: Int,
   left: Int,
   paid: Int = 0,
-  failed_on: Int? = none,
-  failed_in: Int? = none,  // The department that had it then.
+  may_fail: Bool = true,
 }
+
+data Lapse { trade: Int, on: Int, department: Int, is_shrink: Bool }
 
 data Deal { amount: Int, matures: Int, currency: Currency, spent: Int = 0 }
 
@@ -41,6 +42,7 @@ data Model {
   trades: List<Trade> = [],
   deals: List<Deal> = [],
   hedges: List<Hedge> = [],
+  lapses: List<Lapse> = [],  // Every failure, with the department that had the trade then.
   suspended_until: [Int; 3] = [0, 0, 0],  // The last department only gets trades by reassignment.
   roll_lines: List<Text> = [],  // What the journal should say of rolls, apart from their breaks.
   short_rolls: Int = 0,
@@ -106,18 +108,18 @@ fn Model.enforce(edit self) {
 
 fn Model.judge(edit self, at: Int) {
   trade = @trades[at]
-  is_late = @payday(at) > trade.first_due + @policy.max_delay_days
-  missing = trade.largest - trade.paid - (if is_late { 0 } else { trade.left })
-  if trade.failed_on is not none or missing * 100 <= trade.largest * @policy.max_shrink_percent {
-    return
-  }
+  is_first = not @lapses.any(lapse => lapse.trade == at)
+  is_late = is_first and @payday(at) > trade.first_due + @policy.max_delay_days
+  allowed = trade.largest * @policy.max_shrink_percent
+  is_shrink = (trade.largest - trade.paid - trade.left) * 100 > allowed
+  is_slip = is_late and (trade.largest - trade.paid) * 100 > allowed
+  if not trade.may_fail or not (is_shrink or is_slip) { return }
 
-  @trades[at].failed_on = @today
-  @trades[at].failed_in = trade.department
-  recent = @trades.count(
-    other => other.failed_in == trade.department
-      and other.failed_on is some(on)
-      and on > @today - @policy.failure_window_days
+  @trades[at].may_fail = false
+  @lapses.push(Lapse { trade: at, on: @today, department: trade.department, is_shrink })
+  recent = @lapses.count(
+    lapse => lapse.department == trade.department
+      and lapse.on > @today - @policy.failure_window_days
   )
   if recent >= @policy.failures_to_suspend {
     @suspended_until[trade.department] = @today + @policy.suspension_days
@@ -260,6 +262,11 @@ fn Model.invent(edit self, edit rng: random.Rng, step: Int) -> Event {
     }
     14 | 15 => {
       edit resized = @trades[trade]
+      if not resized.may_fail and amount > resized.left {
+        resized.may_fail = true
+        resized.largest = 0
+      }
+
       resized.left = amount
       resized.largest = max(resized.largest, resized.paid + amount)
       resize("F{trade}", resized.paid + amount)
@@ -369,13 +376,19 @@ fn expect_agreement(book: Book, model: Model) {
 
   for department in 0..3 {
     expect (book.departments.get("D{department}")?.failures.size else 0)
-      == model.trades.count(trade => trade.failed_in == department)
+      == model.lapses.count(lapse => lapse.department == department)
   }
 
   expect book.ledger.contracts.values().map(real => Int(real.amount))
     == model.deals.map(deal => deal.amount)
-  expect book.journal.filter(entry => entry.decision is :failed(_, _)).map(entry => entry.on)
-    == model.trades.filter_map(trade => trade.failed_on).sorted().map(on => day(on))
+
+  failures = book.journal.filter_map(entry => {
+    :failed(id, why) = entry.decision else return none
+    "{entry.on} {id} {why == :shrank}"
+  })
+
+  expect failures.sorted()
+    == model.lapses.map(lapse => "{day(lapse.on)} F{lapse.trade} {lapse.is_shrink}").sorted()
 }
 
 // A reader who adds up the journal arrives at what each link holds and has settled.
