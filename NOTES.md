@@ -21,7 +21,8 @@
     up.
 11. A roll never adds cover: no link holds more, starts earlier or comes back by it.
 12. What's covered and what's exposed are the same just after a reassignment as just before it.
-13. A forecast's failure counts against one department only.
+13. A forecast never fails twice unless a resize enlarged it in between, and each failure counts
+    against one department only.
 14. Each link that a roll names is either moved or reported as passed over.
 
 ## Other rules
@@ -78,8 +79,10 @@
 - An invoice may exceed what was expected, or come after a cancellation. The excess is unhedged.
 - What a link releases or loses can be linked again until its contract matures. What it settles is
   spent.
-- A forecast fails at most once, for good, and that alone breaks none of its links. Its largest size
+- A failure counts for good, and that alone breaks none of the forecast's links. Its largest size
   counts even if a resize corrects it on the same day.
+- A resize enlarges a forecast if it's for more than was expected just before, counting any excess
+  invoice. One that itself makes the forecast too late doesn't also let it fail again.
 - `max_shrink_percent` excuses lateness, for a remainder that's small enough to cancel. So at 100 no
   forecast ever fails, even one that's years late with nothing paid.
 - A paid shipment that's reopened keeps its first due date. If it's enlarged enough after

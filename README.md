@@ -55,6 +55,12 @@ only in spaces, tabs, no-break spaces (U+00A0) or the case of the letters A to Z
 makes another department, which escapes the first one's suspensions. That includes a typo, the case
 of an accented letter, and any other kind of space or invisible character.
 
+### Failing again
+After any failure, the first later resize that enlarges the forecast lets it fail once more, and its
+largest size counts afresh from that resize's amount. So a trade that's canceled and reopened fails
+at each cancellation. It can fail again only by shrinking, and never as too late. An invoice for more
+than was expected isn't such a resize. The new failure counts like any other.
+
 ### Rolling a hedge
 When a payment moves and the bank moves the currency with it, record a `roll` in place of the delay.
 Say that copper is due on 31 March, and is hedged by L1 for 600 of contract A and L2 for 400 of B:
@@ -104,7 +110,7 @@ From then on the report lists copper under Softs, and the journal says:
 The trade keeps its amounts, dates and links, so what's covered and exposed stays the same. Lateness
 and shrinkage still count from its first due date and largest size. New links are judged by the new
 department's standing, and a later failure counts against it. A failure that's already been counted
-stays where it is, and the forecast doesn't fail again.
+stays where it is, and the move itself doesn't let the forecast fail again.
 
 The department may be a new one, and either may be suspended. One that's left with no trades keeps
 its spelling, failures and suspension. Naming the trade's own department does nothing.

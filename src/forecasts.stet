@@ -16,6 +16,7 @@ pub type Change =
   | delay(Date)
   | roll(due: Date)  // The payment follows links that have just been moved.
   | resize(Units)
+  | renewal(Amount)  // A resize from which the largest size counts afresh.
   | invoice(Amount)
   | new_day(is_suspended: Bool)
   | suspension(last_day: Date)
@@ -25,7 +26,7 @@ pub type Forecast {
   pub readonly currency: Currency,
   pub readonly first_due: Date,
   pub readonly due: Date,
-  pub readonly largest: Amount,  // The most that the department ever forecast.
+  pub readonly largest: Amount,  // The most that was forecast, since any renewal.
   pub readonly expected: Units,  // The whole shipment, including what's been invoiced.
   pub readonly invoiced: Units = 0,
   pub readonly links: List<Link> = [],  // Oldest first.
@@ -102,6 +103,14 @@ pub spec fn is_stop(
     }
 }
 
+// The shipment has this size, and its links gave way to fit what's left to pay.
+spec fn is_resize(before: Forecast, after: Forecast, expected: Int, policy: Policy) -> Bool {
+  after.due == before.due
+    and after.expected == expected
+    and after.invoiced == before.invoiced
+    and is_release(before.links, after.links, expected - after.invoiced, policy.release_order)
+}
+
 // The links settled what they could of an invoice, and then gave way to fit what's left to pay.
 pub spec fn is_payment(
   before: Forecast,
@@ -171,10 +180,8 @@ pub spec fn is_outcome(
     :new_day(is_suspended) => after.due == before.due
       and is_review(before, after, policy, today, terms => is_suspended and terms.starts == today)
     :suspension(last_day) => is_stop(before, after, starts => today < starts and starts <= last_day)
-    :resize(expected) => after.due == before.due
-      and after.expected == expected
-      and after.invoiced == before.invoiced
-      and is_release(before.links, after.links, expected - after.invoiced, policy.release_order)
+    :resize(expected) => is_resize(before, after, expected, policy)
+    :renewal(expected) => is_resize(before, after, expected, policy) and after.largest == expected
     :invoice(amount) => after.expected == max(before.expected, after.invoiced)
       and is_payment(before, after, amount, policy, today)
   }
@@ -298,6 +305,10 @@ pub fn Forecast.apply(edit self, change: Change, policy: Policy, today: Date) ->
         + break_where(edit @links, :suspended, terms => is_suspended and terms.starts == today)
     }
     :resize(expected) => @resize(expected, policy.release_order)
+    :renewal(expected) => {
+      @largest = expected
+      @resize(expected, policy.release_order)
+    }
     :suspension(last_day) => break_where(
       edit @links,
       :suspended,

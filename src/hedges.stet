@@ -16,7 +16,7 @@ import ./ledger {
   keeps_others, regains_nothing, settles_spelling,
 }
 import ./links { Movement, Terms, can_settle, only_shrank }
-import ./policy { Policy }
+import ./policy { FailureCount, Policy }
 import ./proposals { Proposal }
 import ./standing { has_same_cover, unstarted_links_give_no_cover }
 import ./units { Name, Units }
@@ -58,6 +58,10 @@ Mistake is Shown {
   }
 }
 
+// A forecast that has failed `count` times. It's renewed if a resize has enlarged it since the
+// last.
+data Failed { count: FailureCount, is_renewed: Bool = false }
+
 pub type Book {
   pub readonly policy: Policy,
   pub readonly today: Date = Date { year: 0, month: 1, day: 1 },
@@ -66,15 +70,16 @@ pub type Book {
   pub readonly journal: List<Entry> = [],
   link_ids: Set<Name> = Set(),
   invoice_ids: Set<(Name, Name)> = Set(),  // Each is a forecast's id, and then its invoice's.
-  failed_forecasts: Set<Name> = Set(),
+  failed_forecasts: Map<Name, Failed> = Map(),
   agenda: Agenda = Agenda.new(),
   // For each department, the first days of its links that didn't start at once, with their trades.
   // A trade that's reassigned stays on its old department's list too.
   waiting: Map<Name, Agenda> = Map(),
 }
-  // There are as many failures, over all departments, as there are forecasts that have failed.
-  claim @departments.values().sum(department => department.failures.size) == @failed_forecasts.size
-  // A failure that's been counted stays where it is, and its forecast stays failed.
+  // There are as many failures over all departments as there are over all forecasts.
+  claim @departments.values().sum(department => department.failures.size)
+    == @failed_forecasts.values().sum(failed => failed.count)
+  // A failure that's been counted stays with its department and its forecast.
   claim every method { keeps_failures(old self, self) }
   claim every method { @policy == old @policy }
   claim every method { keeps_journal(old self, self) }
@@ -504,9 +509,19 @@ fn Book.resize(edit self, id: Name, size: Units) {
   claim if (old self).is_sound() { is_resized(id, size, old @ledger, self) }
 
   trade = @ledger.forecasts[id]
+  if size > trade.expected and @renew(id) { return @apply(id, :renewal(size)) }
+
   verdict = @count_failure(id, trade.failure_with(size, trade.invoiced, @policy, @today))
   @apply(id, :resize(size))
   @note_all(verdict)
+}
+
+// Lets a forecast that has failed fail once more. Returns false if it already could.
+fn Book.renew(edit self, id: Name) -> Bool {
+  edit failed = @failed_forecasts.get(id) else return false
+  if failed.is_renewed { return false }
+  failed.is_renewed = true
+  true
 }
 
 // Only a final invoice can fail a forecast. It's a shrink, and so is judged first too.
@@ -559,7 +574,7 @@ fn Book.judge(edit self, id: Name) {
 }
 
 // Counts a failed forecast against its department, and returns what the journal should say of it.
-// Each forecast counts only once.
+// One that has failed before counts only if it's been renewed since, and has shrunk.
 fn Book.count_failure(edit self, id: Name, failure: Failure?) -> List<Decision> {
   claim is_counted(id, failure, old self, self)
   claim suspends_from(@today.day_number(), old self, self)
@@ -569,8 +584,9 @@ fn Book.count_failure(edit self, id: Name, failure: Failure?) -> List<Decision> 
   }
 
   why = failure else return []
-  if @failed_forecasts.has(id) { return [] }
-  @failed_forecasts.add(id)
+  earlier = @failed_forecasts.get(id)
+  if earlier is some(failed) and not (failed.is_renewed and why == :shrank) { return [] }
+  @failed_forecasts[id] = Failed { count: (earlier?.count else 0) + 1 }
 
   name = @ledger.forecasts[id].department
   edit department = @departments.get_or_insert(name, Department.new())

@@ -193,7 +193,7 @@ test "a shipment can shrink to exactly what's been invoiced" {
   expect book.decide(50, resize("F", 70)) == [moved("L", "C", 30, :released)]
 }
 
-test "a forecast fails once, when it shrinks too far from its largest size" {
+test "a forecast fails when it shrinks too far from its largest size, and not as it shrinks on" {
   var book = book_with([forecast("F", 50), resize("F", 100)])
   expect book.decide(1, resize("F", 60)).is_empty()
   expect book.decide(2, resize("F", 59)) == [:failed("F", :shrank)]

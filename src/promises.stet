@@ -78,23 +78,33 @@ spec fn Book.failure_count(self, department: Str) -> Int {
   if @departments.get(department) is some(record) { record.failures.size } else { 0 }
 }
 
-spec fn keeps_failures(before: Book, after: Book) -> Bool {
-  every name: Text { after.failure_count(name) >= before.failure_count(name) } and every id: Text {
-    if before.failed_forecasts.has(id) { after.failed_forecasts.has(id) }
-  }
+spec fn Book.times_failed(self, id: Str) -> Int {
+  if @failed_forecasts.get(id) is some(failed) { failed.count } else { 0 }
 }
 
-// A forecast's first failure counts once, against the department that has the trade and no other.
-// A second one counts for nothing.
+// The forecast has failed, and no resize has enlarged it since.
+spec fn Book.is_spent(self, id: Str) -> Bool {
+  @failed_forecasts.get(id) is some(failed) and not failed.is_renewed
+}
+
+spec fn keeps_failures(before: Book, after: Book) -> Bool {
+  every name: Text { after.failure_count(name) >= before.failure_count(name) }
+    and every id: Text { after.times_failed(id) >= before.times_failed(id) }
+}
+
+// A forecast's first failure counts, and so does its first shrink after each renewal. Each counts
+// once, against the department that has the trade and no other. Any other counts for nothing.
 spec fn is_counted(id: Str, failure: Failure?, before: Book, after: Book) -> Bool {
-  is_first = failure is not none and not before.failed_forecasts.has(id)
+  counts = failure is some(why)
+    and (before.times_failed(id) == 0 or (not before.is_spent(id) and why == :shrank))
   every other: Text {
-    after.failed_forecasts.has(other)
-      == (before.failed_forecasts.has(other) or (is_first and other == id))
+    is_blamed = counts and other == id
+    after.times_failed(other) == before.times_failed(other) + (if is_blamed { 1 } else { 0 })
+      and after.is_spent(other) == (before.is_spent(other) or is_blamed)
   }
     and every name: Text {
       after.failure_count(name)
-        == before.failure_count(name) + if is_first and before.owns(name, id) { 1 } else { 0 }
+        == before.failure_count(name) + if counts and before.owns(name, id) { 1 } else { 0 }
     }
 }
 
