@@ -182,8 +182,10 @@ numbers are those of the rules in [NOTES.md](NOTES.md).
 12. A reassignment leaves what's covered and what's exposed of every trade as it was. The trade keeps
     its due date, what's expected and what's invoiced, and no failure or suspension changes. The only
     links that break are those waiting to start during the new department's suspension.
-13. A forecast that fails counts once, against the department that has the trade then. No department
-    ever loses a failure.
+13. A forecast never fails twice unless a resize enlarged it in between. Each failure counts once,
+    against the department that has the trade then, and no department ever loses one. Canceling a
+    forecast with nothing invoiced always counts, unless `max_shrink_percent` is 100 or it has failed
+    and not been enlarged since.
 14. Each link that a roll names either goes to the new contract or gets a new entry in the journal
     that passes it over. No entry is ever changed or removed.
 
@@ -192,8 +194,8 @@ as much as fits both sides. An event sets its trade's due date, what's expected 
 as it says. It leaves those of other trades alone, and their links too unless it brings a suspension.
 An event is refused only for a mistake, and then changes nothing.
 
-**It isn't proved that the right forecasts fail, or that the right departments are suspended.** Rules
-6 and 13 only say what happens after a failure or a suspension. See "What's only tested" below.
+**Apart from rule 13, it isn't proved that the right forecasts fail, or that the right departments are
+suspended.** Rule 6 only says what happens after a suspension. See "What's only tested" below.
 
 The claims on `Book` are in src/hedges.stet, and src/promises.stet defines their words.
 
@@ -208,7 +210,7 @@ They cover the calls that return, so they don't rule out a panic. These are chec
 - When a forecast fails, and when failures suspend a department. That includes counting a day's
   overdue forecasts before that day's links start.
 - A trade's first due date and largest size, from which lateness and shrinkage count. That includes
-  keeping its largest size through a reassignment or a suspension.
+  keeping its largest size through a reassignment or a suspension, and when it counts afresh.
 - Remembering which link ids are in use, and which reason is given for a mistake, a rejection or a
   break.
 - Which characters count as spacing or capitals in a department's name, for rule 9.

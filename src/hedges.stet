@@ -81,6 +81,8 @@ pub type Book {
     == @failed_forecasts.values().sum(failed => failed.count)
   // A failure that's been counted stays with its department and its forecast.
   claim every method { keeps_failures(old self, self) }
+  // A forecast never fails twice unless a resize enlarged it in between.
+  claim every method except [record, carry_out, resize, renew] { none_fails_twice(old self, self) }
   claim every method { @policy == old @policy }
   claim every method { keeps_journal(old self, self) }
   // A link holds nothing unless its dates fit its trade and no suspension bars its start, and what
@@ -139,6 +141,9 @@ pub fn Book.record(edit self, on: Date, event: Event) fails Mistake {
   claim if succeeds and (old self).is_sound() and event is :reassign(_) {
     has_same_cover((old self).brought_to(on), self)
   }
+
+  // A forecast can fail again once a resize has enlarged it, and not before.
+  claim if succeeds { failures_follow(event, (old self).brought_to(on), self) }
 
   claim if succeeds { spellings_follow(event, old @ledger, @ledger) }
 
@@ -341,6 +346,7 @@ fn Book.carry_out(edit self, event: Event) {
   proved require if event is :forecast(new) { @ledger.other_spelling(new.department) is none }
   proved require if event is :reassign(move) { @ledger.other_spelling(move.department) is none }
   claim spellings_follow(event, old @ledger, @ledger)
+  claim failures_follow(event, old self, self)
   claim links_follow(event, @today, old @ledger, @ledger)
   claim contracts_follow(event, old @ledger.contracts, @ledger.contracts)
   claim if event is :roll(_) { has_same_totals(old @ledger.contracts, @ledger.contracts) }
@@ -507,6 +513,7 @@ fn Book.add_waiting(edit self, id: Name) {
 fn Book.resize(edit self, id: Name, size: Units) {
   claim has_same_links(old @ledger, @ledger)
   claim if (old self).is_sound() { is_resized(id, size, old @ledger, self) }
+  claim failures_follow_resize(id, size, old self, self)
 
   trade = @ledger.forecasts[id]
   if size > trade.expected and @renew(id) { return @apply(id, :renewal(size)) }

@@ -92,6 +92,46 @@ spec fn keeps_failures(before: Book, after: Book) -> Bool {
     and every id: Text { after.times_failed(id) >= before.times_failed(id) }
 }
 
+// Each forecast has failed once more at most, and only if it wasn't spent. None was renewed.
+spec fn none_fails_twice(before: Book, after: Book) -> Bool {
+  every id: Text {
+    if after.times_failed(id) == before.times_failed(id) {
+      after.is_spent(id) == before.is_spent(id)
+    } else {
+      after.times_failed(id) == before.times_failed(id) + 1
+        and not before.is_spent(id)
+        and after.is_spent(id)
+    }
+  }
+}
+
+spec fn failures_follow(event: Event, before: Book, after: Book) -> Bool {
+  match event {
+    :resize(resize) => failures_follow_resize(resize.forecast, resize.amount, before, after)
+    :cancel(cancel) => before.ledger.forecasts.get(cancel.forecast) is some(trade)
+      and failures_follow_resize(cancel.forecast, trade.invoiced, before, after)
+      and none_fails_twice(before, after)
+    else => none_fails_twice(before, after)
+  }
+}
+
+// A resize that enlarges a spent forecast renews it, and fails none. No other resize renews any.
+spec fn failures_follow_resize(id: Str, size: Int, before: Book, after: Book) -> Bool {
+  trade = before.ledger.forecasts.get(id) else return false
+  if before.is_spent(id) and size > trade.expected {
+    return every other: Text {
+      after.times_failed(other) == before.times_failed(other)
+        and after.is_spent(other) == (before.is_spent(other) and other != id)
+    }
+  }
+
+  // Unless a forecast is spent or the policy excuses any shrink, it can't come to nothing for free.
+  must_fail = size == 0 and not before.is_spent(id) and before.policy.max_shrink_percent < 100
+  none_fails_twice(before, after)
+    and (not must_fail
+      or after.failure_count(trade.department) == before.failure_count(trade.department) + 1)
+}
+
 // A forecast's first failure counts, and so does its first shrink after each renewal. Each counts
 // once, against the department that has the trade and no other. Any other counts for nothing.
 spec fn is_counted(id: Str, failure: Failure?, before: Book, after: Book) -> Bool {
