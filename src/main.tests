@@ -209,3 +209,40 @@ test "rolls that fell short directly follow links turned down, even with one id"
       """
   })
 }
+
+test "a name's invisible characters are shown as their codes" with scenarios {
+  terms = `"currency":"USD","amount":300`
+  lines = [
+    line("01-04", "forecast", `"id":"tin","department":"Metals","due":"2027-03-31",` + terms),
+    line("01-10", "cancel", `"forecast":"tin"`),
+    on_copper("02-01", "reassign", `"department":"Metals\u200e"`),
+    on_copper("02-01", "link", `"id":"L2","contract":"A","amount":400`),
+    line("02-01", "contract", `"id":"A\u200b","matures":"2027-03-31",` + terms),
+    line("02-01", "forecast", `"id":"zinc","department":"Métaux","due":"2027-03-31",` + terms),
+  ]
+  with_tool(() => {
+    write_file("policy", example_policy.replace(`suspend": 2`, `suspend": 1`))
+    expect decisions_on("02-01", lines)
+      == ["forecast copper moves from Metals to Metals<U+200E>", "link L2 qualifies for 400"]
+    expect report_on("02-01", lines).cut_text("Open trades\n").1 == """
+      Trade   Department      Due         Currency  Covered  Exposed
+      copper  Metals<U+200E>  2027-03-31  USD         1,000        0
+      zinc    Métaux          2027-03-31  USD             0      300
+
+      Qualifying links
+      Link  Trade   Contract  Starts      Amount
+      L1    copper  A         2027-01-04     600
+      L2    copper  A         2027-02-01     400
+
+      Contracts that need attention
+      Contract   Matures     Currency  Amount  Why
+      A          2027-03-31  USD        1,000  not linked to a trade
+      A<U+200B>  2027-03-31  USD          300  not linked to a trade
+
+      Suspended departments
+      Department  May link again
+      Metals      2027-04-10
+
+      """
+  })
+}
