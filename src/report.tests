@@ -1,8 +1,13 @@
 // The example's report has the common lines. These are the rest.
-import ./helpers { book_with, cancel, contract, day, forecast, link, usual_policy }
+import arrays
+import ./events { Roll }
+import ./helpers {
+  book_with, cancel, close_out, contract, day, forecast, link, reassign, usual_policy,
+}
 import ./links { Cause, Movement }
 import ./policy { Policy }
 import ./proposals { Rejection }
+import ./units { Name }
 
 fn moved(cause: Cause) -> Decision {
   :moved(Movement { link: "L", contract: "C", amount: 1200, cause })
@@ -62,4 +67,71 @@ test "a name can't add a line to the report" {
   plain = standing_text(Standing.of(book_with([forecast("F", 1)])))
   forged = standing_text(Standing.of(book_with([forecast("F\nEUR 1 0", 1)])))
   expect forged.lines().size == plain.lines().size
+}
+
+// A report with every section and every kind of decision, in which each name has `mark` in it.
+fn report_with(mark: Str) -> Text {
+  [f, g, c, r, l, m, d, e] =
+    arrays.map(["F", "G", "C", "R", "L", "M", "D", "E"], letter => { Name("{mark}{letter}{mark}") })
+  roll = Roll { id: r, forecast: g, due: day(50), links: some([m]) }
+  book = book_with(
+    [
+      forecast(f, 100, department: d),
+      forecast(g, 100, department: d),
+      contract(c, 300),
+      link(l, c, f, 100),
+      link(m, c, f, 100),
+      link(m, c, g, 100),
+      reassign(f, e),
+      cancel(g),
+      :roll(roll),
+      :roll(Roll { ..roll, forecast: f, links: none, matures: day(45) }),
+      close_out(c),
+      contract("{c}2", 1),
+    ],
+    Policy { ..usual_policy, failures_to_suspend: 1 },
+  )
+  standing_text(Standing.of(book)) + journal_text(book.journal)
+}
+
+fn character(code: Int) -> Char { Char.of(u32(code)) else panic("that's a character") }
+
+// Default_Ignorable_Code_Point, from Unicode's DerivedCoreProperties.txt.
+const ignorable_ranges: List<(Int, Int)> = [
+  (0xAD, 0xAD),
+  (0x34F, 0x34F),
+  (0x61C, 0x61C),
+  (0x115F, 0x1160),
+  (0x17B4, 0x17B5),
+  (0x180B, 0x180F),
+  (0x200B, 0x200F),
+  (0x202A, 0x202E),
+  (0x2060, 0x206F),
+  (0x3164, 0x3164),
+  (0xFE00, 0xFE0F),
+  (0xFEFF, 0xFEFF),
+  (0xFFA0, 0xFFA0),
+  (0xFFF0, 0xFFF8),
+  (0x1BCA0, 0x1BCA3),
+  (0x1D173, 0x1D17A),
+  (0xE0000, 0xE0FFF),
+]
+
+test "any invisible character, in any name, is laid out just as its code would be" {
+  for (first, last) in ignorable_ranges {
+    for code in first..=last {
+      shown = "<U+{code.to_radix(16, 4).upper_ascii()}>"
+      expect report_with("{character(code)}") == report_with(shown)
+    }
+  }
+
+  expect report_with("é\u{ad}\u{e0001}") == report_with("é<U+00AD><U+E0001>")
+}
+
+test "no other character is shown as a code" (drawn: Char) {
+  edges = ignorable_ranges.flat_map(((first, last)) => [first - 1, last + 1])
+  for code in edges + [Int(drawn)] {
+    is_ignorable = ignorable_ranges.any(((first, last)) => first <= code <= last)
+    expect report_with("{character(code)}").contains("<U+") == is_ignorable
+  }
 }
