@@ -93,6 +93,8 @@
   also does for what its links still hold, from `warning_days` before maturity.
 - Ids are compared exactly, and can't be blank. Forecasts, contracts and links each have their own
   ids, and so do each forecast's invoices. A currency is any three capital letters.
+- Only the report and the journal show an invisible character as `<U+200E>`, and not the message for a
+  mistake. A name that has those eight characters themselves looks the same, but is another name.
 - The first forecast or reassignment that names a department settles its spelling for good, even if
   its trades are all canceled or reassigned.
 - A mistake anywhere in the history stops the report, even if it's after `--as-of`: a malformed line,

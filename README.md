@@ -55,6 +55,10 @@ only in spaces, tabs, no-break spaces (U+00A0) or the case of the letters A to Z
 makes another department, which escapes the first one's suspensions. That includes a typo, the case
 of an accented letter, and any other kind of space or invisible character.
 
+In the report and the journal, each character of an id or a department that Unicode calls default
+ignorable is shown as its code, as in `Metals<U+200E>`. The library's values keep the character
+itself, and names are compared and sorted by it.
+
 ### Failing again
 After any failure, the first later resize that enlarges the forecast lets it fail once more, and its
 largest size counts afresh from that resize's amount. So a trade that's canceled and reopened fails

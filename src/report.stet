@@ -115,9 +115,30 @@ fn money(amount: i128) -> Text { "{amount}".with_commas() }
 fn section(title: Str, take headings: Row, take rows: List<Row>) -> Text {
   if rows.is_empty() { return "\n{title}: none\n" }
 
+  for edit row in rows {
+    for edit cell in row {
+      if not cell.bytes.is_ascii() { cell = visible(cell) }
+    }
+  }
+
   alignments = headings.map(alignment)
   rows.insert(0, headings)
   "\n{title}\n{unicode.format_table(rows, alignments)}"
+}
+
+// Spells out each invisible character, since names that differ by one would otherwise look the
+// same.
+fn visible(text: Str) -> Text {
+  var shown = ""
+  for c in text.chars {
+    if unicode.is_default_ignorable(c) {
+      shown.add("<U+{Int(c).hex(4).upper_ascii()}>")
+    } else {
+      shown.push_char(c)
+    }
+  }
+
+  shown
 }
 
 fn alignment(heading: Text) -> Align {

@@ -135,3 +135,18 @@ test "no other character is shown as a code" (drawn: Char) {
     expect report_with("{character(code)}").contains("<U+") == is_ignorable
   }
 }
+
+test "departments are sorted by their names, and not by how those are shown" {
+  book = book_with(
+    [
+      forecast("F", 1, department: "A\u{200e}"),
+      forecast("G", 1, department: "AZ"),
+      cancel("F"),
+      cancel("G"),
+    ],
+    Policy { ..usual_policy, failures_to_suspend: 1 },
+  )
+  listed = Standing.of(book).suspensions
+  expect listed.map(suspension => suspension.department) == ["AZ", "A\u{200e}"]
+  expect suspensions(listed).ends_with("\nAZ          2027-01-21\nA<U+200E>   2027-01-21\n")
+}
