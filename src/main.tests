@@ -246,3 +246,35 @@ test "a name's invisible characters are shown as their codes" with scenarios {
       """
   })
 }
+
+test "a history with no events is refused" with scenarios {
+  with_tool(() => {
+    for empty in ["", "\n", " \t\r\n\n", "\u{feff}"] {
+      write_file("bad", empty)
+      expect run_command("policy bad --as-of 2027-03-31")
+        == CommandResult { exit_code: 1, stderr: "hedges: bad: the history has no events\n" }
+    }
+  })
+}
+
+test "the second line says how many events there were, and when the last was" with scenarios {
+  lines: List<Text> = ["", line("01-10", "cancel", `"forecast":"copper"`), " "]
+  (as_of, said) = each(
+    ("01-03", "none"),
+    ("01-09", "3, the last on 2027-01-04"),
+    ("01-10", "4, the last on 2027-01-10"),
+  )
+  with_tool(() => {
+    expect report_on(as_of, lines, each("", "--journal")).lines()[..3]
+      == ["Standing on 2027-{as_of}", "Events up to that day: {said}", ""]
+  })
+}
+
+test "links that are turned down count as events" with scenarios {
+  backdated =
+    on_copper("03-02", "link", `"id":"L2","contract":"A","amount":1,"starts":"2027-03-01"`)
+  with_tool(() => {
+    expect report_on("03-31", List.filled(1201, backdated)).lines()[1]
+      == "Events up to that day: 1,204, the last on 2027-03-02"
+  })
+}
