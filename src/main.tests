@@ -1,7 +1,7 @@
 // These tests run the real main on a simulated machine.
 import system { FakeDisk, FakeEnv, FakeLog, FakeStdout }
 import server/scenarios { CommandResult, run_command, write_file }
-import ./helpers { copper_history, line, on_copper, said_on }
+import ./helpers { copper_history, day, line, on_copper, said_on }
 
 const example_policy: [u8] = embed "../example/policy.json"
 const example_history: [u8] = embed "../example/history.jsonl"
@@ -113,8 +113,8 @@ fn report_on(as_of: Str, lines: [Text], options: Str = "") -> Text {
 }
 
 // That day's lines of the journal.
-fn decisions_on(day: Str, lines: [Text]) -> List<Text> {
-  said_on(day, report_on(day, lines, "--journal"))
+fn decisions_on(on: Str, lines: [Text]) -> List<Text> {
+  said_on(on, report_on(on, lines, "--journal"))
 }
 
 // What follows the standing, when no department is suspended.
@@ -276,5 +276,38 @@ test "links that are turned down count as events" with scenarios {
   with_tool(() => {
     expect report_on("03-31", List.filled(1201, backdated)).lines()[1]
       == "Events up to that day: 1,204, the last on 2027-03-02"
+  })
+}
+
+table Padding | characters: Str {
+  nothing     | ""
+  empty_line  | "\n"
+  blank_lines | " \t\r\n\u{a0}\n"
+}
+
+test "wherever a history is cut, it's refused or the report says how much was read" (
+  padding: Padding,
+  days: u8,
+) with scenarios {
+  whole = example_history.utf8_lossy().lines().map(text => Text(text))
+  as_of = day(days / 2)
+  with_tool(() => {
+    for size in 0..=whole.size {
+      kept = whole[..size]
+      write_file(
+        "cut",
+        padding.characters + kept.map(text => "{text}\n{padding.characters}").join(""),
+      )
+      ran = run_command("policy cut --as-of {as_of}")
+      if size == 0 {
+        expect ran.exit_code == 1 and ran.stdout == ""
+        continue
+      }
+
+      // Each of the example's lines begins with its date.
+      dates = kept.map(text => Text(text[7..17])).filter(on => on <= "{as_of}")
+      said = if dates.last() is some(last) { "{dates.size}, the last on {last}" } else { "none" }
+      expect ran.exit_code == 0 and ran.stdout.lines()[1] == "Events up to that day: {said}"
+    }
   })
 }
