@@ -97,6 +97,7 @@
   mistake. A name that has those eight characters themselves looks the same, but is another name.
 - The first forecast or reassignment that names a department settles its spelling for good, even if
   its trades are all canceled or reassigned.
+- Only the command refuses a history with no events. The library's `replay` returns an empty book.
 - A mistake anywhere in the history stops the report, even if it's after `--as-of`: a malformed line,
   an unknown field or id, a repeated field or id, a department that's spelled in a second way, a date
   out of order, a due date or maturity that has already passed, a resize below what's been invoiced,

@@ -12,8 +12,15 @@ failing. It reports what is covered, what is exposed and which contracts need at
 
 That prints [example/report.txt](example/report.txt), the standing at the end of that day.
 `--journal` adds every decision so far, with its reason. The exit code is 1 for a mistake in the
-policy or the history, 2 for a bad option or an unreadable file, and 3 if output was lost. If a
-pipe's reader stops early, as `head` does, it's the usual 141.
+policy or the history, or a history with no events, 2 for a bad option or an unreadable file, and 3
+if output was lost. If a pipe's reader stops early, as `head` does, it's the usual 141.
+
+The report's second line counts all the events through `--as-of`, even links that were turned down:
+
+    Events up to that day: 14, the last on 2027-03-31
+
+**Check that line against your export. Only it reveals a history that was cut between lines,** since
+what's left is a valid history.
 
 ### The policy
 A JSON object, like [example/policy.json](example/policy.json). Every field but `max_rolls` is
@@ -220,7 +227,8 @@ They cover the calls that return, so they don't rule out a panic. These are chec
 - Which characters count as spacing or capitals in a department's name, for rule 9.
 - The rest of the journal, and the count of rolls that fell short.
 - The lists of links, suspensions and contracts that need attention, and each list's order.
-- Reading the files, stopping at `--as-of`, the report's text and date, and the exit codes.
+- Reading the files, counting their events, stopping at `--as-of`, the report's text and date, and the
+  exit codes.
 
 Besides examples, the whole standing is compared with a plain day-by-day model after each of 156,000
 random events. Generated histories with any policy, the largest amounts and dates at both ends of the

@@ -1,4 +1,5 @@
 Standing on 2027-03-31
+Events up to that day: 14, the last on 2027-03-31
 
 Totals
 Currency  Covered  Exposed

@@ -6,6 +6,7 @@ import ./events {
   Roll,
 }
 import ./hedges { Book }
+import ./history { Tally }
 import ./policy { Policy }
 import ./report
 import ./standing { Standing }
@@ -88,7 +89,7 @@ fn expect_all_to_be_reported(book: Book) {
   standing = Standing.of(book)
   expect standing.currencies.sum(total => total.covered + total.exposed)
     == book.ledger.forecasts.values().sum(trade => i128(trade.expected - trade.invoiced))
-  expect report.standing_text(standing).starts_with("Standing on {book.today}\n")
+  expect report.standing_text(standing, Tally {}).starts_with("Standing on {book.today}\n")
   expect report.journal_text(book.journal).lines().size
     == book.journal.size + if book.journal.is_empty() { 2 } else { 3 }
 }

@@ -38,12 +38,21 @@ fn run(options: Options) {
   }
 
   events = read_file(options.history)
-  book = history.replay(policy, events, options.as_of) catch e {
+
+  // An export that failed mustn't pass for a company with nothing exposed.
+  if events.is_blank() {
+    fail Failure {
+      trouble: :invalid,
+      message: "{options.history.text()}: the history has no events",
+    }
+  }
+
+  (book, tally) = history.replay_and_count(policy, events, options.as_of) catch e {
     fail Failure { trouble: :invalid, message: "{options.history.text()}: {e}" }
   }
 
   io.with_stdout(print => {
-    print(report.standing_text(Standing.of(book)))
+    print(report.standing_text(Standing.of(book), tally))
     print(
       if options.journal {
         report.journal_text(book.journal)

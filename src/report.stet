@@ -1,17 +1,25 @@
 // Writes a standing and a journal as plain text.
 import unicode { Align }
+import ./history { Tally }
 import ./journal { Decision, Entry, count_short_rolls }
 import ./standing { Attention, LiveLink, Standing, Suspension, Total, Trade }
 
 type Row = List<Text>
 
-pub fn standing_text(standing: Standing) -> Text {
+pub fn standing_text(standing: Standing, tally: Tally) -> Text {
   "Standing on {standing.as_of}\n"
+    + events(tally)
     + totals(standing.currencies)
     + trades(standing.trades)
     + links(standing.links)
     + attention(standing.attention)
     + suspensions(standing.suspensions)
+}
+
+// Nothing else would show that a history was cut between two lines.
+fn events(tally: Tally) -> Text {
+  last = tally.last else return "Events up to that day: none\n"
+  "Events up to that day: {tally.count.with_commas()}, the last on {last}\n"
 }
 
 fn totals(all: [Total]) -> Text {

@@ -34,8 +34,9 @@ test "the journal gives each reason for turning a link down" {
 }
 
 test "an empty section says so" {
-  expect standing_text(Standing.of(book_with([]))) == """
+  expect standing_text(Standing.of(book_with([])), Tally {}) == """
     Standing on 0000-01-01
+    Events up to that day: none
 
     Totals: none
 
@@ -64,8 +65,8 @@ test "a suspension that outlasts the calendar never ends" {
 }
 
 test "a name can't add a line to the report" {
-  plain = standing_text(Standing.of(book_with([forecast("F", 1)])))
-  forged = standing_text(Standing.of(book_with([forecast("F\nEUR 1 0", 1)])))
+  plain = standing_text(Standing.of(book_with([forecast("F", 1)])), Tally {})
+  forged = standing_text(Standing.of(book_with([forecast("F\nEUR 1 0", 1)])), Tally {})
   expect forged.lines().size == plain.lines().size
 }
 
@@ -91,7 +92,7 @@ fn report_with(mark: Str) -> Text {
     ],
     Policy { ..usual_policy, failures_to_suspend: 1 },
   )
-  standing_text(Standing.of(book)) + journal_text(book.journal)
+  standing_text(Standing.of(book), Tally {}) + journal_text(book.journal)
 }
 
 fn character(code: Int) -> Char { Char.of(u32(code)) else panic("that's a character") }

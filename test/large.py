@@ -123,7 +123,7 @@ def check(events, as_of, covered, exposed):
     command = [os.environ["PROGRAM"], POLICY, "history.jsonl", "--as-of", day(as_of), "--journal"]
     report = subprocess.run(command, check=True, capture_output=True, text=True).stdout
     print(f"{events.__name__}: {time.monotonic() - started:.1f} s")
-    totals = report.split("\n", 5)[4].split()
+    totals = report.split("\n", 6)[5].split()
     assert totals == ["EUR", f"{covered:,}", f"{exposed:,}"], totals
 
 

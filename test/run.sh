@@ -22,6 +22,9 @@ diff "$example/report.txt" out
 expect_exit 1 "$PROGRAM" policy.json policy.json --as-of 2027-03-31
 grep -qF 'line 1' err
 
+expect_exit 1 "$PROGRAM" policy.json /dev/null --as-of 2027-03-31
+grep -qF 'the history has no events' err
+
 expect_exit 2 "$PROGRAM" policy.json missing --as-of 2027-03-31
 grep -qF 'no such file or folder' err
 
