@@ -311,3 +311,30 @@ test "wherever a history is cut, it's refused or the report says how much was re
     }
   })
 }
+
+// What the command says of the copper history with these further lines, as of 31 January.
+fn complaint(lines: [Text]) -> Text {
+  write_file("copper", copper_history(lines))
+  ran = run_command("policy copper --as-of 2027-01-31")
+  expect ran.exit_code == 1 and ran.stdout == ""
+  ran.stderr.trim_prefix("hedges: copper: ").trim_end()
+}
+
+test "a contract that a stricter policy leaves unmade is traced to its roll" with scenarios {
+  closing = line("05-01", "close_out", `"contract":"R"`)
+  linking = on_copper("04-13", "link", `"id":"L2","contract":"R","amount":1`)
+  with_tool(() => {
+    _ = report_on("01-31", [roll("04-12"), closing])
+
+    write_file("policy", example_policy.replace(`gap_days": 15`, `gap_days": 10`))
+    for last in [closing, linking] {
+      expect complaint([roll("04-12"), last])
+        == "line 5: there's no contract called R: the roll on 2027-04-12 moved nothing"
+    }
+
+    expect complaint([roll("04-12"), closing.replace("R", "Q")])
+      == "line 5: there's no contract called Q"
+    expect complaint([roll("04-12"), roll("04-13"), roll("04-14", "S"), closing])
+      == "line 7: there's no contract called R: the roll on 2027-04-13 moved nothing"
+  })
+}
