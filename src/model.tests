@@ -46,6 +46,7 @@ data Model {
   suspended_until: [Int; 3] = [0, 0, 0],  // The last department only gets trades by reassignment.
   roll_lines: List<Text> = [],  // What the journal should say of rolls, apart from their breaks.
   short_rolls: Int = 0,
+  empty_rolls: List<(Text, Int)> = [],  // The id and the day of each that moved nothing.
 }
 
 fn Model.payday(self, trade: Int) -> Int { max(@trades[trade].due, @today) }
@@ -165,7 +166,11 @@ fn Model.roll(edit self, trade: Int, due: Int, matures: Int, chosen: List<Text>?
   id = "C{@deals.size}"
   left_out = @hedges.filter(hedge => hedge.held == 0 and chosen is some(ids) and ids.has(hedge.id))
   @roll_lines += moving.map(at => "{id} moves {@hedges[at].id}")
-  if moving.is_empty() { @roll_lines.push("{id} moves nothing") }
+  if moving.is_empty() {
+    @roll_lines.push("{id} moves nothing")
+    @empty_rolls.push((id, @today))
+  }
+
   @roll_lines += left_out.map(hedge => "{id} passes over {hedge.id}")
   if moving.is_empty() or not left_out.is_empty() { @short_rolls += 1 }
   if moving.is_empty() { return }
@@ -391,6 +396,23 @@ fn expect_agreement(book: Book, model: Model) {
     == model.lapses.map(lapse => "{day(lapse.on)} F{lapse.trade} {lapse.is_shrink}").sorted()
 }
 
+// Each way of naming a contract that doesn't exist is refused, and the latest roll that would have
+// made it is named.
+fn expect_missing_contracts_to_be_explained(edit book: Book, model: Model) {
+  for id in ["C{model.deals.size}", "C{model.deals.size + 1}"] {
+    var expected = "there's no contract called {id}"
+    if model.empty_rolls.last_where(roll => roll.0 == id) is some((_, on)) {
+      expected.add(": the roll on {day(on)} moved nothing")
+    }
+
+    for event in [close_out(id), link("unused", id, "F0", 1)] {
+      var said = "accepted"
+      book.record(book.today, event) catch e { said = "{e}" }
+      expect said == expected
+    }
+  }
+}
+
 // A reader who adds up the journal arrives at what each link holds and has settled.
 fn expect_journal_to_add_up(book: Book, model: Model) {
   var balances = Map<Text, (Int, Int)>()
@@ -453,6 +475,7 @@ fn compare_one_history(edit rng: random.Rng, policy: Policy, lead: Int = 0) {
     event = model.invent(edit rng, step)
     model.enforce()
     book.record(day(model.today), event)
+    expect_missing_contracts_to_be_explained(edit book, model)
     expect_agreement(book, model)
   }
 
