@@ -37,6 +37,12 @@ required.
 | `warning_days` | How long before maturity a contract with an unpaid trade needs attention. |
 | `max_rolls` | How many times one link may be rolled, from 0 up. One more roll breaks it. Without this there's no limit. |
 
+**A policy applies to the whole history, so changing it can make later lines mistakes,** whatever
+`--as-of` says. With a smaller `max_gap_days`, a link may break before its roll, which then makes no
+contract. A line that uses that contract is refused, with the date of the latest such roll:
+
+    line 5: there's no contract called R: the roll on 2027-04-12 moved nothing
+
 ### The history
 One JSON object on each line, in date order, like [example/history.jsonl](example/history.jsonl).
 Each has `on`, its date, and `event`. Amounts are whole units of the trade's currency.
@@ -153,9 +159,10 @@ pub fn copper_hedge(policy: Policy) -> Standing {
 }
 ```
 
-`record` fails with a `Mistake` for an event that makes no sense, such as an unknown id. A link that
-doesn't qualify is noted in `book.journal` instead. `read_policy` and `replay` read the text of the
-files above.
+`record` fails with a `Mistake` for an event that makes no sense, such as an unknown id. A missing
+contract is `unmade_contract` if a roll with its id moved nothing, and otherwise `unknown_contract`.
+A link that doesn't qualify is noted in `book.journal` instead. `read_policy` and `replay` read the
+text of the files above.
 
 ## What's proved
 These hold for every book that `Book.new` made, after any calls of `record` and `advance_to`. The

@@ -30,6 +30,7 @@ pub type Mistake =
   | respelled(department: Name, earlier: Name)
   | unknown_forecast(id: Name)
   | unknown_contract(id: Name)
+  | unmade_contract(id: Name, rolled_on: Date)  // It's unknown because its roll moved nothing.
   | no_links
   | repeated_link(id: Name)
   | unknown_link(forecast: Name, id: Name)
@@ -48,6 +49,8 @@ Mistake is Shown {
         "the department \"{department}\" differs from \"{earlier}\" only in spacing or capitals"
       :unknown_forecast(id) => "there's no forecast called {id}"
       :unknown_contract(id) => "there's no contract called {id}"
+      :unmade_contract(id, rolled_on) =>
+        "there's no contract called {id}: the roll on {rolled_on} moved nothing"
       :no_links => "the list of links is empty"
       :repeated_link(id) => "the link {id} is listed twice"
       :unknown_link(forecast, id) => "forecast {forecast} has no link called {id}"
@@ -71,6 +74,7 @@ pub type Book {
   link_ids: Set<Name> = Set(),
   invoice_ids: Set<(Name, Name)> = Set(),  // Each is a forecast's id, and then its invoice's.
   failed_forecasts: Map<Name, Failed> = Map(),
+  empty_rolls: Map<Name, Date> = Map(),  // The latest day on which each id's roll moved nothing.
   agenda: Agenda = Agenda.new(),
   // For each department, the first days of its links that didn't start at once, with their trades.
   // A trade that's reassigned stays on its old department's list too.
@@ -338,7 +342,10 @@ fn Book.forecast(self, id: Name) -> read Forecast fails Mistake {
 }
 
 fn Book.contract(self, id: Name) -> read Contract fails Mistake {
-  @ledger.contracts.get(id) else fail :unknown_contract(id)
+  @ledger.contracts.get(id) else {
+    if @empty_rolls.get(id) is some(rolled_on) { fail :unmade_contract(id, rolled_on) }
+    fail :unknown_contract(id)
+  }
 }
 
 // Applies an event that has passed its check, on the book's current day.
@@ -437,6 +444,7 @@ fn Book.roll(edit self, roll: Roll) {
 
   transfers = @ledger.move_currency(roll)
   if transfers.is_empty() {
+    @empty_rolls[roll.id] = @today
     @note(:nothing_rolled(roll.id))
   } else {
     @review_on(@policy.breaks_on(roll.maturity()), roll.forecast)
