@@ -1,9 +1,7 @@
 # Notes
 
 ## Open questions
-- Should a link that hasn't started survive a move into a department that's suspended on its first
-  day? The ticket for `reassign` says that links go with their trade as they are, but rule 6 forbids
-  such a link. Rule 6 is kept, so the link breaks at the move. It gave no cover yet, so rule 12 holds.
+None.
 
 ## Rules that must always hold
 1. No contract is linked for more than its amount, counting what has already been settled.
