@@ -244,6 +244,7 @@ calendar look for panics.
 A history of a million events takes 2 or 3 seconds, even if one department has all the trades and is
 suspended again and again, or every trade is rolled or reassigned. It needs about 300 MB, or 650 MB
 if a third of the events are rolls or reassignments, and up to 1 GB if half of them are new trades.
+A million rolls that each pass over a link take 5 seconds and 1 GB, with their journal.
 An event's cost grows with the number of links on its own trade, and on any whose links it breaks:
 making and settling 10,000 links on one trade takes 0.3 seconds, and 100,000 take a minute.
 Reassigning a trade with 100 waiting links a million times takes 4 seconds. Each department that a

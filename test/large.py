@@ -125,14 +125,16 @@ def check(events, as_of, covered, exposed):
     print(f"{events.__name__}: {time.monotonic() - started:.1f} s")
     totals = report.split("\n", 6)[5].split()
     assert totals == ["EUR", f"{covered:,}", f"{exposed:,}"], totals
+    return report
 
 
-check(many_trades(250_000), as_of=2499, covered=3000 * 80, exposed=3000 * 10)
-check(many_suspensions(250_000), as_of=2699, covered=11_100 * 80, exposed=25_000_000 - 11_100 * 80)
-check(many_links(10_000), as_of=0, covered=8000, exposed=0)
-check(many_rolls(250_000), as_of=2499, covered=6000 * 80, exposed=6000 * 20)
-check(one_link_rolled(500_000), as_of=4999, covered=7, exposed=0)
-check(many_links_rolled(10_000), as_of=0, covered=8000, exposed=0)
-check(many_reassignments(333_332), as_of=200, covered=249_999 * 80,
-      exposed=33_333_200 - 249_999 * 80)
-check(one_trade_reassigned(1_000_000), as_of=10_000, covered=80, exposed=20)
+if __name__ == "__main__":
+    check(many_trades(250_000), as_of=2499, covered=3000 * 80, exposed=3000 * 10)
+    check(many_suspensions(250_000), as_of=2699, covered=11_100 * 80, exposed=25_000_000 - 11_100 * 80)
+    check(many_links(10_000), as_of=0, covered=8000, exposed=0)
+    check(many_rolls(250_000), as_of=2499, covered=6000 * 80, exposed=6000 * 20)
+    check(one_link_rolled(500_000), as_of=4999, covered=7, exposed=0)
+    check(many_links_rolled(10_000), as_of=0, covered=8000, exposed=0)
+    check(many_reassignments(333_332), as_of=200, covered=249_999 * 80,
+          exposed=33_333_200 - 249_999 * 80)
+    check(one_trade_reassigned(1_000_000), as_of=10_000, covered=80, exposed=20)
