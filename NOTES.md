@@ -84,7 +84,8 @@ None.
 - `max_shrink_percent` excuses lateness, for a remainder that's small enough to cancel. So at 100 no
   forecast ever fails, even one that's years late with nothing paid.
 - A paid shipment that's reopened keeps its first due date. If it's enlarged enough after
-  `max_delay_days` have passed, it fails at once as too late. A new forecast avoids that.
+  `max_delay_days` have passed, it fails at once as too late, unless it has failed before. A new
+  forecast avoids that.
 - The failure window and a suspension both count the day of the latest failure as one of their days.
   A further failure that reaches the count starts the suspension afresh.
 - A contract needs attention for any unlinked part, even after maturity, until that's closed out. It
