@@ -1,5 +1,4 @@
 // The example's report has the common lines. These are the rest.
-import arrays
 import ./events { Roll }
 import ./helpers {
   book_with, cancel, close_out, contract, day, forecast, link, reassign, usual_policy,
@@ -72,8 +71,8 @@ test "a name can't add a line to the report" {
 
 // A report with every section and every kind of decision, in which each name has `mark` in it.
 fn report_with(mark: Str) -> Text {
-  [f, g, c, r, l, m, d, e] =
-    arrays.map(["F", "G", "C", "R", "L", "M", "D", "E"], letter => { Name("{mark}{letter}{mark}") })
+  names = ["F", "G", "C", "R", "L", "M", "D", "E"].map(letter => Name("{mark}{letter}{mark}"))
+  [f, g, c, r, l, m, d, e] = names else panic("there are eight names")
   roll = Roll { id: r, forecast: g, due: day(50), links: some([m]) }
   book = book_with(
     [
