@@ -21,7 +21,7 @@ test "the same spelling, or any other difference, is accepted" {
 
 test "a spelling outlasts its forecast" {
   var book = book_with([forecast("copper", 1000), cancel("copper")])
-  expect book.record(day(500), forecast("lead", 100, 500, "metals")) fails _
+  expect book.record(day(500), forecast("lead", 100, day(500), "metals")) fails _
 }
 
 test "a forecast that's refused doesn't settle a spelling" {

@@ -30,13 +30,14 @@ test "a link keeps the portion that fits the contract and the trade" {
 }
 
 test "a link starts between today and the earlier of maturity and the due date" {
-  var book = book_with([forecast("F", 100), contract("C", 100, 45), contract("D", 100, 55)])
-  expect book.decide(5, link("L1", "C", "F", 1, 4)) == [:rejected("L1", :backdated)]
-  expect book.decide(5, link("L1", "C", "F", 1, 5)) == [:linked("L1", 1, 1)]
-  expect book.decide(5, link("L2", "C", "F", 1, 46)) == [:rejected("L2", :starts_too_late)]
-  expect book.decide(5, link("L2", "C", "F", 1, 45)) == [:linked("L2", 1, 1)]
-  expect book.decide(5, link("L3", "D", "F", 1, 51)) == [:rejected("L3", :starts_too_late)]
-  expect book.decide(5, link("L3", "D", "F", 1, 50)) == [:linked("L3", 1, 1)]
+  var book =
+    book_with([forecast("F", 100), contract("C", 100, day(45)), contract("D", 100, day(55))])
+  expect book.decide(5, link("L1", "C", "F", 1, day(4))) == [:rejected("L1", :backdated)]
+  expect book.decide(5, link("L1", "C", "F", 1, day(5))) == [:linked("L1", 1, 1)]
+  expect book.decide(5, link("L2", "C", "F", 1, day(46))) == [:rejected("L2", :starts_too_late)]
+  expect book.decide(5, link("L2", "C", "F", 1, day(45))) == [:linked("L2", 1, 1)]
+  expect book.decide(5, link("L3", "D", "F", 1, day(51))) == [:rejected("L3", :starts_too_late)]
+  expect book.decide(5, link("L3", "D", "F", 1, day(50))) == [:linked("L3", 1, 1)]
 }
 
 test "a link can't be backdated by dating its event in the past" {
@@ -73,10 +74,10 @@ test "a mistake is refused, and doesn't move the date" {
   expect book.record(day(9), link("M", "C", "X", 1)) fails :unknown_forecast("X")
   expect book.record(day(9), resize("X", 1)) fails :unknown_forecast("X")
   expect book.record(day(9), cancel("X")) fails :unknown_forecast("X")
-  expect book.record(day(9), forecast("G", 1, 8)) fails :already_past(_)
-  expect book.record(day(9), contract("D", 1, 8)) fails :already_past(_)
-  expect book.record(day(9), delay("X", 9)) fails :unknown_forecast("X")
-  expect book.record(day(9), delay("F", 8)) fails :already_past(_)
+  expect book.record(day(9), forecast("G", 1, day(8))) fails :already_past(_)
+  expect book.record(day(9), contract("D", 1, day(8))) fails :already_past(_)
+  expect book.record(day(9), delay("X", day(9))) fails :unknown_forecast("X")
+  expect book.record(day(9), delay("F", day(8))) fails :already_past(_)
   expect book.record(day(9), invoice("X", 1)) fails :unknown_forecast("X")
   expect book.record(day(9), close_out("X")) fails :unknown_contract("X")
   expect book.today == day(0)
@@ -84,7 +85,7 @@ test "a mistake is refused, and doesn't move the date" {
 
 test "a new link's contract has to mature near the payment" {
   (matures, qualifies) = each((39, false), (40, true), (60, true), (61, false))
-  var book = book_with([forecast("F", 100), contract("C", 100, matures)])
+  var book = book_with([forecast("F", 100), contract("C", 100, day(matures))])
   expect book.decide(0, link("L", "C", "F", 100))
     == [if qualifies { :linked("L", 100, 100) } else { :rejected("L", :too_far_apart) }]
 }
@@ -92,16 +93,16 @@ test "a new link's contract has to mature near the payment" {
 test "a delay breaks the links that it leaves too far away, and for good" {
   var book = book_with([
     forecast("F", 100),
-    contract("C", 60, 45),
-    contract("D", 40, 55),
+    contract("C", 60, day(45)),
+    contract("D", 40, day(55)),
     link("L1", "C", "F", 60),
     link("L2", "D", "F", 40),
   ])
-  expect book.decide(1, delay("F", 55)).is_empty()
-  expect book.decide(2, delay("F", 56)) == [moved("L1", "C", 60, :drifted)]
-  expect book.decide(3, delay("F", 45)).is_empty()
+  expect book.decide(1, delay("F", day(55))).is_empty()
+  expect book.decide(2, delay("F", day(56))) == [moved("L1", "C", 60, :drifted)]
+  expect book.decide(3, delay("F", day(45))).is_empty()
   expect book.held("F") == [0, 40] and book.ledger.contracts["C"].unlinked() == 60
-  expect book.decide(4, delay("F", 44)) == [moved("L2", "D", 40, :drifted)]
+  expect book.decide(4, delay("F", day(44))) == [moved("L2", "D", 40, :drifted)]
 }
 
 test "a payment that's brought forward to before a link's start can be hedged again" {
@@ -109,10 +110,10 @@ test "a payment that's brought forward to before a link's start can be hedged ag
     forecast("F", 100),
     contract("C", 100),
     link("L1", "C", "F", 30),
-    link("L2", "C", "F", 70, 48),
+    link("L2", "C", "F", 70, day(48)),
   ])
-  expect book.decide(1, delay("F", 48)).is_empty()
-  expect book.decide(2, delay("F", 47)) == [moved("L2", "C", 70, :starts_too_late)]
+  expect book.decide(1, delay("F", day(48))).is_empty()
+  expect book.decide(2, delay("F", day(47))) == [moved("L2", "C", 70, :starts_too_late)]
   expect book.held("F") == [30, 0]
   expect book.decide(2, link("L3", "C", "F", 70)) == [:linked("L3", 70, 70)]
 }
@@ -130,8 +131,8 @@ test "an invoice settles the earliest contract first, and what's settled is spen
   var book = book_with([
     forecast("F", 100),
     forecast("G", 100),
-    contract("C", 60, 55),
-    contract("D", 40, 50),
+    contract("C", 60, day(55)),
+    contract("D", 40, day(50)),
     link("L1", "C", "F", 60),
     link("L2", "D", "F", 40),
   ])
@@ -159,9 +160,9 @@ test "what an invoice squeezes out is released in the policy's order" {
   var book = book_with(
     [
       forecast("F", 100),
-      contract("C", 30, 52),
-      contract("D", 30, 55),
-      contract("E", 30, 51),
+      contract("C", 30, day(52)),
+      contract("D", 30, day(55)),
+      contract("E", 30, day(51)),
       link("L1", "C", "F", 20),
       link("L2", "D", "F", 30),
       link("L3", "E", "F", 30),
@@ -173,7 +174,7 @@ test "what an invoice squeezes out is released in the policy's order" {
 }
 
 test "a link settles nothing before it starts" {
-  var book = book_with([forecast("F", 100), contract("C", 100), link("L", "C", "F", 50, 48)])
+  var book = book_with([forecast("F", 100), contract("C", 100), link("L", "C", "F", 50, day(48))])
   expect book.decide(47, invoice("F", 10)).is_empty()
   expect book.decide(48, invoice("F", 10)) == [moved("L", "C", 10, :settled)]
 }
@@ -201,9 +202,9 @@ test "a forecast fails when it shrinks too far from its largest size, and not as
 }
 
 test "small delays add up to a failure" {
-  var book = book_with([forecast("F", 100), delay("F", 65), delay("F", 80)])
+  var book = book_with([forecast("F", 100), delay("F", day(65)), delay("F", day(80))])
   expect book.journal.is_empty()
-  expect book.decide(1, delay("F", 81)) == [:failed("F", :slipped)]
+  expect book.decide(1, delay("F", day(81))) == [:failed("F", :slipped)]
 }
 
 test "an overdue forecast fails by itself, unless enough of it was paid" {
@@ -220,9 +221,9 @@ test "the largest amounts are judged exactly" {
 
 test "only a department's own failures within the window suspend it" {
   var book = book_with([
-    forecast("F", 100, 200),
-    forecast("G", 100, 200),
-    forecast("H", 100, 200, department: "Grain"),
+    forecast("F", 100, day(200)),
+    forecast("G", 100, day(200)),
+    forecast("H", 100, day(200), department: "Grain"),
     cancel("F"),
     cancel("H"),
   ])
@@ -238,8 +239,8 @@ test "a suspension stops links from taking effect, and leaves those that already
     forecast("Y", 100),
     contract("C", 100),
     link("now", "C", "F", 10),
-    link("during", "C", "F", 10, 24),
-    link("after", "C", "F", 10, 25),
+    link("during", "C", "F", 10, day(24)),
+    link("after", "C", "F", 10, day(25)),
     cancel("X"),
   ])
   expect book.decide(5, cancel("Y"))
@@ -251,9 +252,9 @@ test "a suspension stops links from taking effect, and leaves those that already
 
 test "a link doesn't start on the day that an overdue forecast suspends its department" {
   var book = book_with([
-    forecast("F", 100, 90),
-    contract("C", 100, 90),
-    link("L", "C", "F", 10, 81),
+    forecast("F", 100, day(90)),
+    contract("C", 100, day(90)),
+    link("L", "C", "F", 10, day(81)),
     forecast("X", 100),
     forecast("Y", 100),
   ])
@@ -280,7 +281,11 @@ test "the longest tolerances work at the end of the calendar" {
 
   last = time.days_between(day(0), Date { year: 9999, month: 12, day: 31 })
   var book = book_with(
-    [forecast("F", 100, last), contract("C", 100, last), link("L", "C", "F", 100, last)],
+    [
+      forecast("F", 100, day(last)),
+      contract("C", 100, day(last)),
+      link("L", "C", "F", 100, day(last)),
+    ],
     policy,
   )
   book.record(day(last), resize("F", 10))

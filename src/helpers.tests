@@ -24,22 +24,27 @@ pub fn day(number: Int) -> Date {
 }
 
 pub fn trade(amount: Amount) -> NewForecast {
-  NewForecast { id: "F", department: "Metals", currency: "EUR", amount, due: day(50) }
+  NewForecast { id: "F", department: "Metals", currency: "USD", amount, due: day(50) }
 }
 
-pub fn forecast(id: Name, amount: Amount, due: Int = 50, department: Name = "Metals") -> Event {
-  :forecast(NewForecast { id, department, currency: "EUR", amount, due: day(due) })
+pub fn forecast(
+  id: Name,
+  amount: Amount,
+  due: Date = day(50),
+  department: Name = "Metals",
+) -> Event {
+  :forecast(NewForecast { id, department, currency: "USD", amount, due })
 }
 
-pub fn contract(id: Name, amount: Amount, matures: Int = 50) -> Event {
-  :contract(NewContract { id, currency: "EUR", amount, matures: day(matures) })
+pub fn contract(id: Name, amount: Amount, matures: Date = day(50)) -> Event {
+  :contract(NewContract { id, currency: "USD", amount, matures })
 }
 
-pub fn link(id: Name, from: Name, to: Name, amount: Amount, starts: Int? = none) -> Event {
-  :link(NewLink { id, contract: from, forecast: to, amount, starts: starts.map(n => day(n)) })
+pub fn link(id: Name, from: Name, to: Name, amount: Amount, starts: Date? = none) -> Event {
+  :link(NewLink { id, contract: from, forecast: to, amount, starts })
 }
 
-pub fn delay(id: Name, due: Int) -> Event { :delay(Delay { forecast: id, due: day(due) }) }
+pub fn delay(id: Name, due: Date) -> Event { :delay(Delay { forecast: id, due }) }
 pub fn resize(id: Name, amount: Units) -> Event { :resize(Resize { forecast: id, amount }) }
 pub fn close_out(id: Name) -> Event { :close_out(CloseOut { contract: id }) }
 pub fn cancel(id: Name) -> Event { :cancel(Cancel { forecast: id }) }

@@ -6,7 +6,7 @@ fn terms(id: Name, amount: Amount) -> Terms {
 
 test "what one trade releases is free for another" {
   var ledger = Ledger.new()
-  ledger.add_contract("C", "EUR", 100, day(50))
+  ledger.add_contract("C", "USD", 100, day(50))
   ledger.add_forecast("F", Forecast.new(trade(80)))
   ledger.add_forecast("G", Forecast.new(trade(80)))
   ledger.add_link("F", terms("L1", 80))

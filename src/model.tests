@@ -259,11 +259,11 @@ fn Model.invent(edit self, edit rng: random.Rng, step: Int) -> Event {
     5..=12 => {
       starts = if rng.below(2) == 0 { @today } else { @today - 1 + rng.below(5 + @lead) }
       @link(Hedge { id: "L{step}", trade, deal, starts, held: amount })
-      link("L{step}", "C{deal}", "F{trade}", amount, starts)
+      link("L{step}", "C{deal}", "F{trade}", amount, day(starts))
     }
     13 => {
       @trades[trade].due = date
-      delay("F{trade}", date)
+      delay("F{trade}", day(date))
     }
     14 | 15 => {
       edit resized = @trades[trade]

@@ -54,7 +54,7 @@ test "a matured contract whose trade is unpaid is named" {
   var book = book_with([forecast("F", 100), contract("C", 100), link("L", "C", "F", 100)])
   book.advance_to(day(50))
   expect attention(Standing.of(book).attention).lines().last()
-    == "C         2027-02-20  EUR          100  matured, and its trade is unpaid"
+    == "C         2027-02-20  USD          100  matured, and its trade is unpaid"
 }
 
 test "a suspension that outlasts the calendar never ends" {
@@ -65,7 +65,7 @@ test "a suspension that outlasts the calendar never ends" {
 
 test "a name can't add a line to the report" {
   plain = standing_text(Standing.of(book_with([forecast("F", 1)])), Tally {})
-  forged = standing_text(Standing.of(book_with([forecast("F\nEUR 1 0", 1)])), Tally {})
+  forged = standing_text(Standing.of(book_with([forecast("F\nUSD 1 0", 1)])), Tally {})
   expect forged.lines().size == plain.lines().size
 }
 

@@ -13,7 +13,7 @@ test "a link gives cover from the day that it starts" {
     forecast("F", 100),
     contract("C", 100),
     link("L1", "C", "F", 30),
-    link("L2", "C", "F", 50, 10),
+    link("L2", "C", "F", 50, day(10)),
   ])
   (on, covered) = each((9, 30), (10, 80))
   book.advance_to(day(on))
@@ -28,7 +28,7 @@ test "currencies are totaled apart, even beyond the largest amount" {
   francs = NewForecast { ..trade(7), id: "H", currency: "CHF" }
   book = book_with([forecast("F", most), forecast("G", most), :forecast(francs)])
   expect Standing.of(book).currencies
-    == [Total { currency: "CHF", exposed: 7 }, Total { currency: "EUR", exposed: i128(most) * 2 }]
+    == [Total { currency: "CHF", exposed: 7 }, Total { currency: "USD", exposed: i128(most) * 2 }]
 }
 
 test "a contract needs attention for what's unlinked, and for what's unpaid near maturity" {
