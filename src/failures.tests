@@ -1,20 +1,7 @@
 // When a forecast that has failed may fail again, from the lines of a history to the standing.
-import ./hedges { Book }
-import ./helpers { copper_history, date, example, line, on_copper, said_on }
-import ./history { replay }
-import ./report
-import ./standing { Standing }
-
-fn resize(on: Str, amount: Int) -> Text { on_copper(on, "resize", "\"amount\":{amount}") }
-fn delay(on: Str, due: Str) -> Text { on_copper(on, "delay", "\"due\":\"2027-{due}\"") }
-fn cancel(on: Str) -> Text { line(on, "cancel", `"forecast":"copper"`) }
-
-fn invoice(on: Str, amount: Int, is_final: Bool = false) -> Text {
-  on_copper(on, "invoice", "\"amount\":{amount},\"final\":{is_final}")
-}
-
-fn book_on(as_of: Str, lines: [Text]) -> Book {
-  replay(example(), copper_history(lines), date(as_of))
+import ./helpers {
+  book_on, cancel, copper_opening, date, dated, delay, invoice, link, reassign, resize, said,
+  suspended,
 }
 
 // The day and the reason of each failure, by the end of the year.
@@ -25,101 +12,112 @@ fn failures(lines: [Text]) -> List<Text> {
   })
 }
 
-fn suspended_on(as_of: Str, lines: [Text]) -> List<Text> {
-  Standing.of(book_on(as_of, lines)).suspensions.map(suspension => {
-    ends = suspension.ends else panic("the suspension ends")
-    "{suspension.department} until {ends}"
-  })
-}
-
 test "a forecast that's reopened fails at each cancellation" {
-  var lines = List<Text>()
+  var lines = copper_opening
   for month in ["01", "02", "03"] {
-    relink =
-      on_copper("{month}-11", "link", "\"id\":\"M{month}\",\"contract\":\"A\",\"amount\":600")
-    lines += [cancel("{month}-10"), resize("{month}-11", 1000), relink]
+    lines += [
+      dated("{month}-10", cancel("copper")),
+      dated("{month}-11", resize("copper", 1000)),
+      dated("{month}-11", link("M{month}", "A", "copper", 600)),
+    ]
   }
 
   expect failures(lines) == ["2027-01-10 shrank", "2027-02-10 shrank", "2027-03-10 shrank"]
-  expect suspended_on("02-11", lines) == ["Metals until 2027-05-11"]
-  expect suspended_on("03-11", lines) == ["Metals until 2027-06-08"]
+  expect suspended(book_on("02-11", lines)) == ["Metals until 2027-05-11"]
+  expect suspended(book_on("03-11", lines)) == ["Metals until 2027-06-08"]
 
-  journal = report.journal_text(book_on("03-11", lines).journal)
-  expect said_on("01-11", journal) == ["link M01 qualifies for 600"]
-  expect said_on("02-11", journal) == ["link M02 is turned down: the department is suspended"]
-  expect said_on("03-11", journal) == ["link M03 is turned down: the department is suspended"]
+  book = book_on("03-11", lines)
+  expect said(book, "01-11") == ["link M01 qualifies for 600"]
+  expect said(book, "02-11") == ["link M02 is turned down: the department is suspended"]
+  expect said(book, "03-11") == ["link M03 is turned down: the department is suspended"]
 }
 
 const once: List<Text> = ["2027-01-10 shrank"]
 const twice: List<Text> = ["2027-01-10 shrank", "2027-02-10 shrank"]
 
-// Copper fails by shrinking to 700 on 10 January. These lines follow.
-fn shrunk(lines: [Text]) -> List<Text> {
-  first: List<Text> = [resize("01-10", 700)]
-  first + lines
-}
-
-// The same, with a resize to 800 on the next day.
-fn enlarged(lines: [Text]) -> List<Text> { shrunk([resize("01-11", 800)]) + lines }
+// Copper fails by shrinking to 700, and is then enlarged to 800.
+const shrunk: List<Text> = copper_opening + [dated("01-10", resize("copper", 700))]
+const enlarged: List<Text> = shrunk + [dated("01-11", resize("copper", 800))]
+const canceled: Text = dated("02-10", cancel("copper"))
 
 test "a forecast doesn't fail again unless a resize has enlarged it" {
-  expect failures(shrunk([cancel("02-10")])) == once
-  expect failures(shrunk([resize("01-11", each(700, 699)), cancel("02-10")])) == once
+  expect failures(shrunk + [canceled]) == once
+  expect failures(shrunk + [dated("01-11", resize("copper", each(700, 699))), canceled]) == once
 }
 
 test "an excess invoice doesn't let a forecast fail again" {
-  excess = invoice("01-11", 900, is_final: each(false, true))
-  expect failures(shrunk([excess, resize("01-12", 900), cancel("02-10")])) == once
+  excess = dated("01-11", invoice("copper", 900, is_final: each(false, true)))
+  expect failures(shrunk + [excess, dated("01-12", resize("copper", 900)), canceled]) == once
 
   // It's the resize to 2,000 that does, and not the invoice before it.
-  expect failures(shrunk([excess, resize("01-12", 2000), cancel("02-10")])) == twice
+  expect failures(shrunk + [excess, dated("01-12", resize("copper", 2000)), canceled]) == twice
 }
 
 test "shrinkage counts afresh from the first resize that enlarges a failed forecast" {
-  expect failures(enlarged([resize("02-10", 600)])) == once
-  expect failures(enlarged([resize("02-10", 599)])) == twice
-  expect suspended_on("02-10", enlarged([resize("02-10", 599)])) == ["Metals until 2027-05-11"]
+  expect failures(enlarged + [dated("02-10", resize("copper", 600))]) == once
+  expect failures(enlarged + [dated("02-10", resize("copper", 599))]) == twice
+  expect suspended(book_on("02-10", enlarged + [dated("02-10", resize("copper", 599))]))
+    == ["Metals until 2027-05-11"]
 }
 
 test "a later enlargement can raise the largest size, but doesn't lower it" {
-  expect failures(enlarged([resize("01-12", 650), resize("01-13", 700), resize("02-10", 599)]))
-    == twice
-  expect failures(enlarged([resize("01-12", 900), resize("02-10", 674)])) == twice
+  expect failures(
+    enlarged + [
+      dated("01-12", resize("copper", 650)),
+      dated("01-13", resize("copper", 700)),
+      dated("02-10", resize("copper", 599)),
+    ]
+  ) == twice
+  expect failures(
+    enlarged + [dated("01-12", resize("copper", 900)), dated("02-10", resize("copper", 674))]
+  ) == twice
 }
 
 test "each enlargement after a failure allows only one more" {
-  lines = enlarged([resize("01-12", 900), resize("02-10", 599), cancel("02-11")])
+  lines = enlarged + [
+    dated("01-12", resize("copper", 900)),
+    dated("02-10", resize("copper", 599)),
+    dated("02-11", cancel("copper")),
+  ]
   expect failures(lines) == twice
 }
 
 test "a forecast never fails again as too late" {
-  expect failures(enlarged([delay("02-10", "06-30")])) == once
-  expect failures(enlarged([])) == once
+  expect failures(enlarged + [dated("02-10", delay("copper", date("06-30")))]) == once
+  expect failures(enlarged) == once
 }
 
 test "a second failure counts against the department that has the trade then" {
-  move = on_copper("02-01", "reassign", `"department":"Softs"`)
-  lines = enlarged([move, cancel("02-10")])
+  lines = enlarged + [dated("02-01", reassign("copper", "Softs")), canceled]
   book = book_on("02-10", lines)
   expect book.departments["Metals"].failures == [date("01-10")]
   expect book.departments["Softs"].failures == [date("02-10")]
-  expect suspended_on("02-10", lines).is_empty()
+  expect suspended(book).is_empty()
 }
 
 test "a forecast that was too late can fail again by shrinking, once it's been enlarged" {
-  late = delay("01-10", "05-16")
-  lines = [late, resize("01-11", 1100), invoice("05-16", 800, is_final: true)]
+  late = copper_opening + [dated("01-10", delay("copper", date("05-16")))]
+  lines = late + [
+    dated("01-11", resize("copper", 1100)),
+    dated("05-16", invoice("copper", 800, is_final: true)),
+  ]
   expect failures(lines) == ["2027-01-10 slipped", "2027-05-16 shrank"]
-  expect suspended_on("05-16", lines) == ["Metals until 2027-08-14"]
-  expect failures([late, invoice("05-16", 700, is_final: true)]) == ["2027-01-10 slipped"]
+  expect suspended(book_on("05-16", lines)) == ["Metals until 2027-08-14"]
+  expect failures(late + [dated("05-16", invoice("copper", 700, is_final: true))])
+    == ["2027-01-10 slipped"]
 }
 
 test "the resize that makes a forecast too late doesn't also let it fail again" {
-  lines = [invoice("03-31", 1000), resize("06-01", 1400), cancel("06-02")]
+  lines = copper_opening + [
+    dated("03-31", invoice("copper", 1000)),
+    dated("06-01", resize("copper", 1400)),
+    dated("06-02", cancel("copper")),
+  ]
   expect failures(lines) == ["2027-06-01 slipped"]
 }
 
 test "a resize on the day that time fails a forecast comes after the failure" {
-  expect failures([resize("05-16", 1001), cancel("05-16")])
-    == ["2027-05-16 slipped", "2027-05-16 shrank"]
+  expect failures(
+    copper_opening + [dated("05-16", resize("copper", 1001)), dated("05-16", cancel("copper"))]
+  ) == ["2027-05-16 slipped", "2027-05-16 shrank"]
 }

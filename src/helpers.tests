@@ -1,10 +1,14 @@
+import format
+import json { Json }
 import time { Date }
 import ./events {
   Cancel, CloseOut, Delay, Event, Invoice, NewContract, NewForecast, NewLink, Reassign, Resize,
 }
 import ./hedges { Book }
-import ./history { read_policy }
+import ./history { read_policy, replay }
 import ./policy { Policy }
+import ./report
+import ./standing { Standing }
 import ./units { Amount, Name, Units }
 
 pub const usual_policy = Policy {
@@ -73,6 +77,44 @@ pub fn date(month_and_day: Str) -> Date {
   Date.parse("2027-{month_and_day}") else panic("that's a day of 2027")
 }
 
+data Line is Json { on: Date, event: format.Flat<Event> }
+
+// One line of a history. history.tests checks how each kind of line is spelled.
+pub fn dated(on: Str, event: Event) -> Text {
+  json.encode(Line { on: date(on), event: format.Flat { value: event } })
+}
+
+// Metals forecasts 1,000 of copper for 31 March, and L1 ties 600 of A to it.
+pub const copper_opening: List<Text> = [
+  dated("01-04", forecast("copper", 1000, date("03-31"))),
+  dated("01-04", contract("A", 2000, date("03-31"))),
+  dated("01-04", link("L1", "A", "copper", 600)),
+]
+
+// The book that these lines give at the end of a day.
+pub fn book_on(as_of: Str, lines: [Text], policy: Policy = example()) -> Book {
+  replay(policy, lines.join("\n"), date(as_of))
+}
+
+// The journal's words for one day, or else for the book's current day.
+pub fn said(book: Book, on: Str? = none) -> List<Text> {
+  rows_of(on.map(date) else book.today, report.journal_text(book.journal))
+}
+
+fn rows_of(on: Date, journal: Str) -> List<Text> {
+  journal.lines().filter_map(row => {
+    text: Text = try row.strip_prefix("{on}  ")
+    text
+  })
+}
+
+pub fn suspended(book: Book) -> List<Text> {
+  Standing.of(book).suspensions.map(suspension => {
+    ends = suspension.ends else panic("the suspension ends")
+    "{suspension.department} until {ends}"
+  })
+}
+
 pub fn line(on: Str, event: Str, fields: Str) -> Text {
   "\{\"on\":\"2027-{on}\",\"event\":\"{event}\",{fields}}"
 }
@@ -93,9 +135,4 @@ pub fn copper_history(lines: [Text]) -> Text {
 }
 
 // One day's decisions, from the text of a journal.
-pub fn said_on(on: Str, journal: Str) -> List<Text> {
-  journal.lines().filter_map(row => {
-    text: Text = try row.strip_prefix("{date(on)}  ")
-    text
-  })
-}
+pub fn said_on(on: Str, journal: Str) -> List<Text> { rows_of(date(on), journal) }

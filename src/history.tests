@@ -1,4 +1,8 @@
-import ./helpers { day, usual_policy }
+import ./events { Invoice, Roll }
+import ./helpers {
+  cancel, close_out, contract, date, day, delay, forecast, invoice, link, reassign, resize,
+  usual_policy,
+}
 
 const opening = """
   \{"on":"2027-01-01","event":"forecast","id":"F","department":"Metals","currency":"EUR","amount":100,"due":"2027-02-20"}
@@ -9,6 +13,46 @@ const opening = """
 fn complaint(line: Str) -> Text {
   _ = replay(usual_policy, "{opening}\n{line}", day(0)) catch e { return "{e}" }
   "accepted"
+}
+
+// Other tests have their lines written for them, so this is where the spelling is checked.
+test "each event is read from its own fields, and an optional one may be left out or null" {
+  march = date("03-01")
+  roll = Roll { id: "R", forecast: "F", due: march }
+  (members, event) = each(
+    (
+      `"forecast","id":"F","department":"Metals","currency":"USD","amount":1,"due":"2027-03-01"`,
+      forecast("F", 1, march),
+    ),
+    (
+      `"contract","id":"C","currency":"USD","amount":1,"matures":"2027-03-01"`,
+      contract("C", 1, march),
+    ),
+    (`"link","id":"L","contract":"C","forecast":"F","amount":1`, link("L", "C", "F", 1)),
+    (
+      `"link","id":"L","contract":"C","forecast":"F","amount":1,"starts":"2027-03-01"`,
+      link("L", "C", "F", 1, march),
+    ),
+    (`"delay","forecast":"F","due":"2027-03-01"`, delay("F", march)),
+    (`"roll","id":"R","forecast":"F","due":"2027-03-01"`, Event.roll(roll)),
+    (`"roll","id":"R","forecast":"F","due":"2027-03-01","links":null`, Event.roll(roll)),
+    (
+      `"roll","id":"R","forecast":"F","due":"2027-03-01","matures":"2027-03-02","links":["L"]`,
+      Event.roll(Roll { ..roll, matures: date("03-02"), links: some(["L"]) }),
+    ),
+    (`"reassign","forecast":"F","department":"Métaux\u200e"`, reassign("F", "Métaux\u{200e}")),
+    (`"resize","forecast":"F","amount":1`, resize("F", 1)),
+    (`"cancel","forecast":"F"`, cancel("F")),
+    (`"invoice","forecast":"F","amount":1`, invoice("F", 1)),
+    (`"invoice","forecast":"F","amount":1,"final":false`, invoice("F", 1)),
+    (
+      `"invoice","forecast":"F","amount":1,"final":true,"id":"A"`,
+      Event.invoice(Invoice { forecast: "F", amount: 1, is_final: true, id: "A" }),
+    ),
+    (`"close_out","contract":"C"`, close_out("C")),
+  )
+  line = read_line(`{"on":"2027-01-04","event":` + members + "}")
+  expect line.on == date("01-04") and line.event.value == event
 }
 
 test "the book stands at the end of the day that was asked for" {
