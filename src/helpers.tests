@@ -3,6 +3,7 @@ import json { Json }
 import time { Date }
 import ./events {
   Cancel, CloseOut, Delay, Event, Invoice, NewContract, NewForecast, NewLink, Reassign, Resize,
+  Roll,
 }
 import ./hedges { Book }
 import ./history { read_policy, replay }
@@ -53,6 +54,16 @@ pub fn resize(id: Name, amount: Units) -> Event { :resize(Resize { forecast: id,
 pub fn close_out(id: Name) -> Event { :close_out(CloseOut { contract: id }) }
 pub fn cancel(id: Name) -> Event { :cancel(Cancel { forecast: id }) }
 
+pub fn roll(
+  id: Name = "R",
+  of: Name = "copper",
+  due: Date = date("04-30"),
+  matures: Date? = none,
+  links: List<Name>? = none,
+) -> Event {
+  :roll(Roll { id, forecast: of, due, matures, links })
+}
+
 pub fn reassign(id: Name, department: Name) -> Event {
   :reassign(Reassign { forecast: id, department })
 }
@@ -68,9 +79,9 @@ pub fn book_with(history: [Event], policy: Policy = usual_policy) -> Book {
   book
 }
 
-const example_policy: Str = embed "../example/policy.json"
-
-pub fn example() -> Policy { read_policy(example_policy) }
+const example_policy_source: Str = embed "../example/policy.json"
+pub const example_policy: Policy = read_policy(example_policy_source)
+pub const strict_policy = Policy { ..example_policy, failures_to_suspend: 1 }
 
 // All dates are in 2027, and are written as in "03-20".
 pub fn date(month_and_day: Str) -> Date {
@@ -92,8 +103,19 @@ pub const copper_opening: List<Text> = [
 ]
 
 // The book that these lines give at the end of a day.
-pub fn book_on(as_of: Str, lines: [Text], policy: Policy = example()) -> Book {
+pub fn book_on(as_of: Str, lines: [Text], policy: Policy = example_policy) -> Book {
   replay(policy, lines.join("\n"), date(as_of))
+}
+
+// The mistake in these lines, or "accepted". It has to be the same whichever day is asked for.
+pub fn complaint(lines: [Text]) -> Text {
+  answers: List<Text> = ["01-01", "03-01", "12-31"].map(as_of => {
+    _ = book_on(as_of, lines) catch e { return "{e}" }
+    "accepted"
+  })
+
+  expect answers.all(answer => answer == answers[0])
+  answers[0]
 }
 
 // The journal's words for one day, or else for the book's current day.
@@ -106,6 +128,20 @@ fn rows_of(on: Date, journal: Str) -> List<Text> {
     text: Text = try row.strip_prefix("{on}  ")
     text
   })
+}
+
+// Copper's department and due date, and how much of it is covered and exposed.
+pub fn copper_row(book: Book) -> Text {
+  copper = Standing.of(book).trades.filter(open => open.id == "copper")[0]
+  "{copper.department} {copper.due} {copper.covered} {copper.exposed}"
+}
+
+pub fn link_rows(book: Book) -> List<Text> {
+  Standing.of(book).links.map(live => "{live.id} {live.contract} {live.starts} {live.held}")
+}
+
+pub fn concerns(book: Book) -> List<Text> {
+  Standing.of(book).attention.map(item => "{item.contract} {item.amount} {item.concern.name}")
 }
 
 pub fn suspended(book: Book) -> List<Text> {

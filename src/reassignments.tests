@@ -2,13 +2,13 @@
 // words.
 import ./events { Reassign }
 import ./hedges { Book }
-import ./helpers { date, example, line, on_copper }
+import ./helpers { date, example_policy, line, on_copper }
 import ./history { replay }
 import ./policy { Policy }
 import ./report
 import ./standing { Standing }
 
-fn strict() -> Policy { Policy { ..example(), failures_to_suspend: 1 } }
+fn strict() -> Policy { Policy { ..example_policy, failures_to_suspend: 1 } }
 
 fn forecast(on: Str, id: Str, department: Str, amount: Int) -> Text {
   terms = `"currency":"USD","due":"2027-03-31"`
@@ -47,7 +47,7 @@ fn waiting_link(starts: Str) -> Text {
 }
 
 // The book at the end of a day, with these lines after the opening.
-fn book_on(as_of: Str, lines: [Text], policy: Policy = example()) -> Book {
+fn book_on(as_of: Str, lines: [Text], policy: Policy = example_policy) -> Book {
   replay(policy, (opening() + lines).join("\n"), date(as_of))
 }
 

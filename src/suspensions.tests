@@ -1,18 +1,18 @@
 // What a suspension does to the links that are waiting to start.
 import time { Date }
 import ./hedges { Book }
-import ./helpers { cancel, contract, date, delay, example, forecast, invoice, link, resize }
+import ./helpers { cancel, contract, date, delay, forecast, invoice, link, resize, strict_policy }
 import ./links { Cause, Movement }
 import ./policy { Policy, ReleaseOrder }
 import ./standing { Standing }
 
-const strict_policy = Policy { ..example(), release_order: :oldest_first, failures_to_suspend: 1 }
+const oldest_first = Policy { ..strict_policy, release_order: :oldest_first }
 
 // L1 covers 800 of copper from 4 January, and L2 is to cover the other 200 from `starts`.
 fn metals(
   starts: Date = date("03-01"),
   tin_due: Date = date("04-30"),
-  policy: Policy = strict_policy,
+  policy: Policy = oldest_first,
 ) -> Book {
   var book = Book.new(policy)
   for event in [
@@ -113,7 +113,7 @@ test "a suspension reaches all of its department's trades, and no other departme
 }
 
 test "a suspension that outlasts the calendar breaks every link that's waiting" {
-  var book = metals(date("04-30"), policy: Policy { ..strict_policy, suspension_days: 3_652_425 })
+  var book = metals(date("04-30"), policy: Policy { ..oldest_first, suspension_days: 3_652_425 })
   book.record(date("01-10"), cancel("tin"))
   expect qualifying(book) == ["L1"]
 }
