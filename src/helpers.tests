@@ -68,8 +68,8 @@ pub fn reassign(id: Name, department: Name) -> Event {
   :reassign(Reassign { forecast: id, department })
 }
 
-pub fn invoice(id: Name, amount: Amount, is_final: Bool = false) -> Event {
-  :invoice(Invoice { forecast: id, amount, is_final })
+pub fn invoice(of: Name, amount: Amount, is_final: Bool = false, id: Name? = none) -> Event {
+  :invoice(Invoice { forecast: of, amount, is_final, id })
 }
 
 // A book in which these events were recorded on day 0.

@@ -1,24 +1,19 @@
-import ./events { Invoice, Roll }
 import ./helpers {
-  cancel, close_out, contract, date, day, delay, forecast, invoice, link, reassign, resize,
-  usual_policy,
+  cancel, close_out, complaint, contract, date, dated, day, delay, forecast, invoice, link,
+  reassign, resize, roll, usual_policy,
 }
 
-const opening = """
-  \{"on":"2027-01-01","event":"forecast","id":"F","department":"Metals","currency":"EUR","amount":100,"due":"2027-02-20"}
+const three_lines: List<Text> = [
+  dated("01-01", forecast("F", 100)),
+  "",
+  dated("01-02", resize("F", 90)),
+]
 
-  \{"on":"2027-01-02","event":"resize","forecast":"F","amount":90}
-  """
-
-fn complaint(line: Str) -> Text {
-  _ = replay(usual_policy, "{opening}\n{line}", day(0)) catch e { return "{e}" }
-  "accepted"
-}
+fn as_fourth(line: Str) -> List<Text> { three_lines + [line] }
 
 // Other tests have their lines written for them, so this is where the spelling is checked.
 test "each event is read from its own fields, and an optional one may be left out or null" {
   march = date("03-01")
-  roll = Roll { id: "R", forecast: "F", due: march }
   (members, event) = each(
     (
       `"forecast","id":"F","department":"Metals","currency":"USD","amount":1,"due":"2027-03-01"`,
@@ -34,11 +29,11 @@ test "each event is read from its own fields, and an optional one may be left ou
       link("L", "C", "F", 1, march),
     ),
     (`"delay","forecast":"F","due":"2027-03-01"`, delay("F", march)),
-    (`"roll","id":"R","forecast":"F","due":"2027-03-01"`, Event.roll(roll)),
-    (`"roll","id":"R","forecast":"F","due":"2027-03-01","links":null`, Event.roll(roll)),
+    (`"roll","id":"R","forecast":"F","due":"2027-03-01"`, roll("R", "F", march)),
+    (`"roll","id":"R","forecast":"F","due":"2027-03-01","links":null`, roll("R", "F", march)),
     (
       `"roll","id":"R","forecast":"F","due":"2027-03-01","matures":"2027-03-02","links":["L"]`,
-      Event.roll(Roll { ..roll, matures: date("03-02"), links: some(["L"]) }),
+      roll("R", "F", march, date("03-02"), ["L"]),
     ),
     (`"reassign","forecast":"F","department":"Métaux\u200e"`, reassign("F", "Métaux\u{200e}")),
     (`"resize","forecast":"F","amount":1`, resize("F", 1)),
@@ -47,7 +42,7 @@ test "each event is read from its own fields, and an optional one may be left ou
     (`"invoice","forecast":"F","amount":1,"final":false`, invoice("F", 1)),
     (
       `"invoice","forecast":"F","amount":1,"final":true,"id":"A"`,
-      Event.invoice(Invoice { forecast: "F", amount: 1, is_final: true, id: "A" }),
+      invoice("F", 1, is_final: true, id: "A"),
     ),
     (`"close_out","contract":"C"`, close_out("C")),
   )
@@ -57,30 +52,34 @@ test "each event is read from its own fields, and an optional one may be left ou
 
 test "the book stands at the end of the day that was asked for" {
   (as_of, expected) = each((-1, none), (0, some(100)), (1, some(90)), (9, some(90)))
-  book = replay(usual_policy, opening, day(as_of))
+  book = replay(usual_policy, three_lines.join("\n"), day(as_of))
   expect book.today == day(as_of)
   expect book.ledger.forecasts.get("F").map(forecast => Int(forecast.expected)) == expected
 }
 
 test "a bad line is named, even if it's after the day that was asked for" {
-  expect complaint(`{"on":"2027-01-02","event":"invoice","forecast":"F","amount":5,"final":true}`)
-    == "accepted"
-  expect complaint(`{"on":"2027-01-01","event":"cancel","forecast":"F"}`)
+  expect complaint(
+    as_fourth(`{"on":"2027-01-02","event":"invoice","forecast":"F","amount":5,"final":true}`)
+  ) == "accepted"
+  expect complaint(as_fourth(`{"on":"2027-01-01","event":"cancel","forecast":"F"}`))
     == "line 4: the history has already reached 2027-01-02"
-  expect complaint(`{"on":"2027-01-02","event":"cancel","forecast":"G"}`)
+  expect complaint(as_fourth(`{"on":"2027-01-02","event":"cancel","forecast":"G"}`))
     == "line 4: there's no forecast called G"
 }
 
 test "a field that doesn't belong is named, with the line that it's on" {
-  expect complaint(`{"on":"2027-01-02","event":"cancel","forecast":"F","memo":"lost at sea"}`)
-    == `line 4: "memo": isn't allowed here`
-  expect complaint(`{"on":"2027-01-02","event":"invoice","forecast":"F","amount":5,"finl":true}`)
-    == `line 4: "finl": isn't allowed here. Did you mean final?`
+  expect complaint(
+    as_fourth(`{"on":"2027-01-02","event":"cancel","forecast":"F","memo":"lost at sea"}`)
+  ) == `line 4: "memo": isn't allowed here`
+  expect complaint(
+    as_fourth(`{"on":"2027-01-02","event":"invoice","forecast":"F","amount":5,"finl":true}`)
+  ) == `line 4: "finl": isn't allowed here. Did you mean final?`
 }
 
 test "a repeated field is named, with the line that it's on" {
-  expect complaint(`{"on":"2027-02-01","event":"resize","forecast":"F","amount":900,"amount":90}`)
-    == `line 4: "amount": appears twice`
+  expect complaint(
+    as_fourth(`{"on":"2027-02-01","event":"resize","forecast":"F","amount":900,"amount":90}`)
+  ) == `line 4: "amount": appears twice`
 }
 
 test "any field of any event is refused by name if it's repeated, whatever its second value" {
@@ -99,9 +98,9 @@ test "any field of any event is refused by name if it's repeated, whatever its s
   whole = `"on":"2027-01-02",` + members
   for member in whole.split(',') {
     (name, _) = member.cut(':')
-    expect complaint("\{{member},{whole}}") == "line 4: {name}: appears twice"
-    expect complaint("\{{whole},{member}}") == "line 4: {name}: appears twice"
-    expect complaint("\{{whole},{name}:null}") == "line 4: {name}: appears twice"
+    expect complaint(as_fourth("\{{member},{whole}}")) == "line 4: {name}: appears twice"
+    expect complaint(as_fourth("\{{whole},{member}}")) == "line 4: {name}: appears twice"
+    expect complaint(as_fourth("\{{whole},{name}:null}")) == "line 4: {name}: appears twice"
   }
 }
 
@@ -119,7 +118,7 @@ test "a line that's malformed or out of range is refused" {
     `{"event":"cancel","forecast":"F"}`,
     `{"on":`,
   )
-  expect complaint(line).starts_with("line 4: ")
+  expect complaint(as_fourth(line)).starts_with("line 4: ")
 }
 
 test "a policy has to state every tolerance" {

@@ -1,58 +1,48 @@
 // What an invoice's id guards against.
-import time { Date }
-import ./events { Invoice }
-import ./helpers { book_with, cancel, day, forecast, usual_policy }
-import ./history { replay }
+import ./events { Event, Invoice }
+import ./helpers {
+  book_on, book_with, cancel, complaint, contract, date, dated, day, forecast, invoice, link,
+}
 import ./standing { Standing }
 
-const payday = Date { year: 2027, month: 4, day: 30 }
+const three_trades: List<Text> = [
+  forecast("copper", 1000, date("04-30")),
+  forecast("tin", 100, date("04-30")),
+  forecast("zinc", 100, date("04-30")),
+  contract("FX", 1000, date("04-30")),
+  link("L1", "FX", "copper", 800),
+  link("L2", "FX", "copper", 200, date("03-01")),
+].map(event => dated("01-04", event))
 
-const opening = """
-  \{"on":"2027-01-04","event":"forecast","id":"copper","department":"Metals","currency":"USD","amount":1000,"due":"2027-04-30"}
-  \{"on":"2027-01-04","event":"forecast","id":"tin","department":"Metals","currency":"USD","amount":100,"due":"2027-04-30"}
-  \{"on":"2027-01-04","event":"forecast","id":"zinc","department":"Metals","currency":"USD","amount":100,"due":"2027-04-30"}
-  \{"on":"2027-01-04","event":"contract","id":"FX","currency":"USD","amount":1000,"matures":"2027-04-30"}
-  \{"on":"2027-01-04","event":"link","id":"L1","contract":"FX","forecast":"copper","amount":800}
-  \{"on":"2027-01-04","event":"link","id":"L2","contract":"FX","forecast":"copper","amount":200,"starts":"2027-03-01"}
-  """
-
-fn invoice_line(forecast: Str, amount: Int, id: Str?, on: Str = "2027-04-30") -> Text {
-  id_field = if id is some(text) { ",\"id\":\"{text}\"" } else { "" }
-  "\{\"on\":\"{on}\",\"event\":\"invoice\",\"forecast\":\"{forecast}\",\"amount\":{amount}{id_field}}"
-}
-
-// Each open trade's cover and exposure on payday, or else the mistake in these further lines.
-fn outcome(lines: [Text]) -> Text {
-  book = replay(usual_policy, "{opening}\n{lines.join("\n")}", payday) catch e { return "{e}" }
+// Each open trade's cover and exposure, once these invoices have come on the day that they're due.
+fn open_after(invoices: [Event]) -> Text {
+  book = book_on("04-30", three_trades + invoices.map(event => dated("04-30", event)))
   Standing.of(book).trades.map(trade => "{trade.id} {trade.covered} {trade.exposed}").join(", ")
 }
 
 test "a second invoice with one id is a mistake, whatever its date or amount" {
-  again = invoice_line(
-    "copper",
-    each(400, 1, Int.max_value()),
-    "A",
-    each("2027-04-30", "2027-04-29", "2027-06-01"),
-  )
-  expect outcome([invoice_line("copper", 400, "A"), again])
+  first = dated("04-30", invoice("copper", 400, id: "A"))
+  again = invoice("copper", each(400, 1, Int.max_value()), id: "A")
+  expect complaint(three_trades + [first, dated(each("04-30", "04-29", "06-01"), again)])
     == "line 8: forecast copper already has an invoice with the id A"
 }
 
 test "invoices count if their ids or their forecasts differ" {
-  expect outcome([
-    invoice_line("copper", 400, "A"),
-    invoice_line("tin", 100, "A"),
-    invoice_line("copper", 400, each("B", "a", "A ", "copper", "FX", "L1")),
+  expect open_after([
+    invoice("copper", 400, id: "A"),
+    invoice("tin", 100, id: "A"),
+    invoice("copper", 400, id: each("B", "a", "A ", "copper", "FX", "L1")),
   ]) == "copper 200 0, zinc 0 100"
 }
 
 test "invoices without an id all count" {
-  expect outcome([invoice_line("copper", 400, none), invoice_line("copper", 400, none)])
+  expect open_after([invoice("copper", 400), invoice("copper", 400)])
     == "copper 200 0, tin 0 100, zinc 0 100"
 }
 
 test "an invoice's id can't be blank" {
-  expect outcome([invoice_line("copper", 400, each("", " "))]) == `line 7: "id": can't be blank`
+  blank = dated("04-30", invoice("copper", 400, id: "ID")).replace("ID", each("", " "))
+  expect complaint(three_trades + [blank]) == `line 7: "id": can't be blank`
 }
 
 // These are few, so that they often meet, and "x" with "xx" can't be told from "xx" with "x" if the

@@ -1,201 +1,158 @@
 // What a reassignment does, from the lines of a history to the standing and the journal's own
 // words.
-import ./events { Reassign }
 import ./hedges { Book }
-import ./helpers { date, example_policy, line, on_copper }
-import ./history { replay }
+import ./helpers {
+  book_on, cancel, complaint, copper_opening, copper_row, date, dated, delay, forecast, invoice,
+  link, link_rows, reassign, resize, said, strict_policy, suspended,
+}
 import ./policy { Policy }
-import ./report
 import ./standing { Standing }
 
-fn strict() -> Policy { Policy { ..example_policy, failures_to_suspend: 1 } }
+// Metals has copper and tin, and Softs has cocoa and sugar.
+const two_departments: List<Text> = copper_opening + [
+  dated("01-04", forecast("tin", 300, date("03-31"))),
+  dated("01-04", forecast("cocoa", 500, date("03-31"), "Softs")),
+  dated("01-04", forecast("sugar", 200, date("03-31"), "Softs")),
+]
 
-fn forecast(on: Str, id: Str, department: Str, amount: Int) -> Text {
-  terms = `"currency":"USD","due":"2027-03-31"`
-  line(
-    on,
-    "forecast",
-    "\"id\":\"{id}\",\"department\":\"{department}\",\"amount\":{amount},{terms}",
-  )
-}
+const to_softs: Text = dated("02-01", reassign("copper", "Softs"))
+const to_energy: Text = dated("02-01", reassign("copper", "Energy"))
+const tin_fails: Text = dated("01-10", cancel("tin"))
+const cocoa_fails: Text = dated("01-10", cancel("cocoa"))
 
-fn opening() -> List<Text> {
-  [
-    forecast("01-04", "copper", "Metals", 1000),
-    forecast("01-04", "tin", "Metals", 300),
-    forecast("01-04", "cocoa", "Softs", 500),
-    forecast("01-04", "sugar", "Softs", 200),
-    line("01-04", "contract", `"id":"A","currency":"USD","amount":2000,"matures":"2027-03-31"`),
-    on_copper("01-04", "link", `"id":"L1","contract":"A","amount":600`),
-  ]
-}
-
-fn move(on: Str = "02-01", id: Str = "copper", to: Str = "Softs") -> Text {
-  line(on, "reassign", "\"forecast\":\"{id}\",\"department\":\"{to}\"")
-}
-
-fn cancel(on: Str, id: Str) -> Text { line(on, "cancel", "\"forecast\":\"{id}\"") }
-
-// Asks for A to cover the rest of copper.
-fn link(on: Str) -> Text {
-  on_copper(on, "link", `"id":"L2","contract":"A","amount":400`)
-}
-
-// The same on 4 January, for a link that waits until `starts`.
-fn waiting_link(starts: Str) -> Text {
-  link("01-04").replace("}", ",\"starts\":\"2027-{starts}\"}")
-}
-
-// The book at the end of a day, with these lines after the opening.
-fn book_on(as_of: Str, lines: [Text], policy: Policy = example_policy) -> Book {
-  replay(policy, (opening() + lines).join("\n"), date(as_of))
-}
-
-fn complaint(lines: [Text]) -> Text {
-  _ = book_on("01-15", lines) catch e { return "{e}" }
-  "accepted"
-}
-
-// The journal's lines for one day.
-fn Book.said(self, on: Str) -> List<Text> {
-  report.journal_text(@journal).lines().filter_map(row => {
-    text: Text = try row.strip_prefix("{date(on)}  ")
-    text
-  })
-}
-
-// Whose copper is, and how much of it is covered and exposed.
-fn Book.copper(self) -> (Text, Int, Int) {
-  trade = Standing.of(self).trades.filter(trade => trade.id == "copper")[0]
-  (trade.department, trade.covered, trade.exposed)
-}
-
-fn Book.suspended(self) -> List<Text> {
-  Standing.of(self).suspensions.map(suspension => {
-    ends = suspension.ends else panic("the suspension ends")
-    "{suspension.department} until {ends}"
-  })
+// L2 is to cover the rest of copper from `starts`.
+fn l2_waits_until(starts: Str) -> List<Text> {
+  two_departments + [dated("01-04", link("L2", "A", "copper", 400, date(starts)))]
 }
 
 const moves: Text = "forecast copper moves from Metals to Softs"
 const turned_down: Text = "link L2 is turned down: the department is suspended"
 
 test "a trade moves to another department, and its hedge goes with it" {
-  lines = [move(), on_copper("03-31", "invoice", `"amount":1000`)]
+  lines = two_departments + [to_softs, dated("03-31", invoice("copper", 1000))]
   before = book_on("01-31", lines)
   after = book_on("02-01", lines)
-  expect before.copper() == ("Metals", 600, 400) and after.copper() == ("Softs", 600, 400)
-  expect after.said("02-01") == [moves]
-  expect Standing.of(after).links.map(live => "{live.id} {live.starts}") == ["L1 2027-01-04"]
+  expect copper_row(before) == "Metals 2027-03-31 600 400"
+    and copper_row(after) == "Softs 2027-03-31 600 400"
+  expect said(after, "02-01") == [moves]
+  expect link_rows(after) == ["L1 A 2027-01-04 600"]
   expect after.ledger.forecasts["copper"].links == before.ledger.forecasts["copper"].links
-  expect book_on("03-31", lines).said("03-31") == ["link L1 settles 600 of A"]
+  expect said(book_on("03-31", lines), "03-31") == ["link L1 settles 600 of A"]
 }
 
 test "a later failure counts against the new department, by the trade's largest size" {
-  shrink = on_copper("02-10", "resize", `"amount":700`)
-  book = book_on("02-10", [cancel("01-10", "tin"), cancel("01-10", "cocoa"), move(), shrink])
-  expect book.said("02-10")
+  shrink = dated("02-10", resize("copper", 700))
+  book = book_on("02-10", two_departments + [tin_fails, cocoa_fails, to_softs, shrink])
+  expect said(book, "02-10")
     == ["forecast copper fails: it shrank too much", "department Softs is suspended"]
-  expect book.suspended() == ["Softs until 2027-05-11"]
+  expect suspended(book) == ["Softs until 2027-05-11"]
 }
 
 test "shrinkage before and after a move adds up" {
-  lines = [
-    on_copper("01-10", "resize", `"amount":800`),
-    move(),
-    on_copper("02-10", "resize", `"amount":700`),
-  ]
-  expect book_on("02-10", lines, strict()).suspended() == ["Softs until 2027-05-11"]
+  lines = two_departments
+    + [dated("01-10", resize("copper", 800)), to_softs, dated("02-10", resize("copper", 700))]
+  expect suspended(book_on("02-10", lines, strict_policy)) == ["Softs until 2027-05-11"]
 }
 
 test "a failure stays with the department that it was counted against" {
-  lines = [
-    on_copper("01-10", "resize", `"amount":700`),
-    move(),
-    cancel("02-10", "cocoa"),
-    cancel("02-11", "copper"),
-    cancel("02-12", "tin"),
+  lines = two_departments + [
+    dated("01-10", resize("copper", 700)),
+    to_softs,
+    dated("02-10", cancel("cocoa")),
+    dated("02-11", cancel("copper")),
+    dated("02-12", cancel("tin")),
   ]
   book = book_on("02-11", lines)
-  expect book.said("01-10") == ["forecast copper fails: it shrank too much"]
-  expect book.said("02-11") == ["link L1 releases 600 of A: less of the trade is left"]
-  expect book.suspended().is_empty()
-  expect book_on("02-12", lines).suspended() == ["Metals until 2027-05-13"]
+  expect said(book, "01-10") == ["forecast copper fails: it shrank too much"]
+  expect said(book, "02-11") == ["link L1 releases 600 of A: less of the trade is left"]
+  expect suspended(book).is_empty()
+  expect suspended(book_on("02-12", lines)) == ["Metals until 2027-05-13"]
 }
 
 test "a suspended department takes a trade with its cover, but can't add to it" {
-  book =
-    book_on("02-02", [cancel("01-10", "cocoa"), cancel("01-10", "sugar"), move(), link("02-02")])
-  expect book.said("02-01") == [moves] and book.said("02-02") == [turned_down]
-  expect book.copper() == ("Softs", 600, 400)
+  lines = two_departments + [
+    cocoa_fails,
+    dated("01-10", cancel("sugar")),
+    to_softs,
+    dated("02-02", link("L2", "A", "copper", 400)),
+  ]
+  book = book_on("02-02", lines)
+  expect said(book, "02-01") == [moves] and said(book, "02-02") == [turned_down]
+  expect copper_row(book) == "Softs 2027-03-31 600 400"
 }
 
 test "a trade that has left a suspended department can be linked at once" {
-  moved_first = book_on("02-01", [cancel("01-10", "tin"), move(), link("02-01")], strict())
-  linked_first = book_on("02-01", [cancel("01-10", "tin"), link("02-01"), move()], strict())
-  expect moved_first.said("02-01") == [moves, "link L2 qualifies for 400"]
-  expect linked_first.said("02-01") == [turned_down, moves]
-  expect each(moved_first, linked_first).suspended() == ["Metals until 2027-04-10"]
+  linking = dated("02-01", link("L2", "A", "copper", 400))
+  moved_first = book_on("02-01", two_departments + [tin_fails, to_softs, linking], strict_policy)
+  linked_first = book_on("02-01", two_departments + [tin_fails, linking, to_softs], strict_policy)
+  expect said(moved_first, "02-01") == [moves, "link L2 qualifies for 400"]
+  expect said(linked_first, "02-01") == [turned_down, moves]
+  expect suspended(each(moved_first, linked_first)) == ["Metals until 2027-04-10"]
 }
 
 test "lateness still counts from the first due date" {
-  earlier = [on_copper("01-20", "delay", `"due":"2027-04-10"`), move()]
-  late = book_on("02-10", earlier + [on_copper("02-10", "delay", `"due":"2027-05-16"`)], strict())
-  expect late.said("02-10").has("forecast copper fails: it's too late")
-  expect late.suspended() == ["Softs until 2027-05-11"]
+  earlier = two_departments + [dated("01-20", delay("copper", date("04-10"))), to_softs]
+  late = book_on("02-10", earlier + [dated("02-10", delay("copper", date("05-16")))], strict_policy)
+  expect said(late, "02-10").has("forecast copper fails: it's too late")
+  expect suspended(late) == ["Softs until 2027-05-11"]
 
-  just = book_on("02-10", earlier + [on_copper("02-10", "delay", `"due":"2027-05-15"`)], strict())
+  just = book_on("02-10", earlier + [dated("02-10", delay("copper", date("05-15")))], strict_policy)
   expect not just.journal.any(entry => entry.decision is :failed(_, _))
 }
 
 test "an overdue trade fails against the department that has it as the day begins" {
   (on, blamed) = each(("05-15", "Energy"), ("05-16", "Metals"))
-  paid = line("03-31", "invoice", `"forecast":"tin","amount":300`)
-  book = book_on("05-16", [paid, move(on, to: "Energy")], strict())
-  expect book.suspended() == ["{blamed} until 2027-08-14", "Softs until 2027-08-14"]
+  paid = dated("03-31", invoice("tin", 300))
+  book = book_on(
+    "05-16",
+    two_departments + [paid, dated(on, reassign("copper", "Energy"))],
+    strict_policy,
+  )
+  expect suspended(book) == ["{blamed} until 2027-08-14", "Softs until 2027-08-14"]
 }
 
 test "a paid or canceled trade can be moved, and is reopened in its new department" {
-  closing = each(cancel("01-10", "copper"), on_copper("01-10", "invoice", `"amount":1000`))
-  book = book_on("02-02", [closing, move(), on_copper("02-02", "resize", `"amount":1100`)])
-  expect book.said("02-01") == [moves] and book.copper().0 == "Softs"
+  closing = each(dated("01-10", cancel("copper")), dated("01-10", invoice("copper", 1000)))
+  book =
+    book_on("02-02", two_departments + [closing, to_softs, dated("02-02", resize("copper", 1100))])
+  expect said(book, "02-01") == [moves] and copper_row(book).starts_with("Softs ")
 }
 
 test "naming the trade's own department changes nothing" {
-  book = book_on("02-01", [move(to: "Metals")])
-  without = book_on("02-01", [])
+  book = book_on("02-01", two_departments + [dated("02-01", reassign("copper", "Metals"))])
+  without = book_on("02-01", two_departments)
   expect Standing.of(book) == Standing.of(without) and book.journal == without.journal
 }
 
 test "a new department's name settles its spelling" {
-  expect book_on("02-01", [move(to: "Energy")]).copper() == ("Energy", 600, 400)
-  expect complaint([move(to: "Energy"), forecast("02-02", "oil", "energy", 1)])
+  expect copper_row(book_on("02-01", two_departments + [to_energy])) == "Energy 2027-03-31 600 400"
+
+  oil = dated("02-02", forecast("oil", 1, date("03-31"), "energy"))
+  expect complaint(two_departments + [to_energy, oil])
     == `line 8: the department "energy" differs from "Energy" only in spacing or capitals`
 }
 
 test "a department with no trades left keeps its spelling, failures and suspension" {
-  emptying: List<Text> = [move(to: "Energy"), move(id: "tin", to: "Energy")]
-  expect complaint(emptying + [each(forecast("02-02", "lead", "metals", 1), move(to: "metals"))])
+  emptying: List<Text> = [to_energy, dated("02-01", reassign("tin", "Energy"))]
+  respelling = each(
+    dated("02-02", forecast("lead", 1, date("03-31"), "metals")),
+    dated("02-01", reassign("copper", "metals")),
+  )
+  expect complaint(two_departments + emptying + [respelling])
     == `line 9: the department "metals" differs from "Metals" only in spacing or capitals`
 
-  lines = [cancel("01-10", "tin")] + emptying
-  expect book_on("02-01", lines, strict()).suspended() == ["Metals until 2027-04-10"]
+  lines = two_departments + [tin_fails] + emptying
+  expect suspended(book_on("02-01", lines, strict_policy)) == ["Metals until 2027-04-10"]
 
-  second_failure = [move("02-02", "sugar", "Metals"), cancel("02-12", "sugar")]
-  expect book_on("02-12", lines + second_failure).suspended() == ["Metals until 2027-05-13"]
+  second_failure = [dated("02-02", reassign("sugar", "Metals")), dated("02-12", cancel("sugar"))]
+  expect suspended(book_on("02-12", lines + second_failure)) == ["Metals until 2027-05-13"]
 }
 
 test "a move that's a mistake changes nothing, and settles no spelling" {
-  before = book_on("01-15", [])
+  before = book_on("01-15", two_departments)
   var book = copy before
-  expect book.record(
-    date("02-01"),
-    :reassign(Reassign { forecast: "zinc", department: "Energy" }),
-  ) fails :unknown_forecast("zinc")
-  expect book.record(
-    date("02-01"),
-    :reassign(Reassign { forecast: "copper", department: "softs" }),
-  ) fails :respelled("softs", "Softs")
+  expect book.record(date("02-01"), reassign("zinc", "Energy")) fails :unknown_forecast("zinc")
+  expect book.record(date("02-01"), reassign("copper", "softs")) fails :respelled("softs", "Softs")
   expect Standing.of(book) == Standing.of(before) and book.journal == before.journal
   expect book.ledger.spellings == before.ledger.spellings
 }
@@ -204,45 +161,57 @@ const cannot_start: Text = "link L2 can't start, freeing 400 of A: the departmen
 
 // Softs is suspended from 10 January to 19 February.
 fn into_suspension(as_of: Str, starts: Str, later: [Text] = []) -> Book {
-  lines: List<Text> = [waiting_link(starts), cancel("01-10", "cocoa"), move()]
-  book_on(as_of, lines + later, Policy { ..strict(), suspension_days: 41 })
+  lines = l2_waits_until(starts) + [cocoa_fails, to_softs]
+  book_on(as_of, lines + later, Policy { ..strict_policy, suspension_days: 41 })
 }
 
 test "a link that would start within the new department's suspension breaks at the move" {
   starts = each("02-02", "02-19")
-  expect into_suspension("01-31", starts).copper() == ("Metals", 600, 400)
+  expect copper_row(into_suspension("01-31", starts)) == "Metals 2027-03-31 600 400"
 
   book = into_suspension("02-01", starts)
-  expect book.said("02-01") == [moves, cannot_start] and book.copper() == ("Softs", 600, 400)
+  expect said(book, "02-01") == [moves, cannot_start]
+    and copper_row(book) == "Softs 2027-03-31 600 400"
   expect book.ledger.contracts["A"].unlinked() == 1400
-  expect into_suspension("03-01", starts, [move(to: "Metals")]).copper() == ("Metals", 600, 400)
+
+  back = dated("02-01", reassign("copper", "Metals"))
+  expect copper_row(into_suspension("03-01", starts, [back])) == "Metals 2027-03-31 600 400"
 }
 
 test "a link goes along if it has started that day, or starts after the suspension" {
   book = into_suspension("02-20", each("02-01", "02-20"))
-  expect book.said("02-01") == [moves] and book.copper() == ("Softs", 1000, 0)
+  expect said(book, "02-01") == [moves] and copper_row(book) == "Softs 2027-03-31 1000 0"
 }
 
 test "a later suspension of the new department breaks a waiting link" {
-  book = book_on("02-10", [waiting_link("03-01"), move(), cancel("02-10", "cocoa")], strict())
-  expect book.said("02-10")[1..] == ["department Softs is suspended", cannot_start]
+  book = book_on(
+    "02-10",
+    l2_waits_until("03-01") + [to_softs, dated("02-10", cancel("cocoa"))],
+    strict_policy,
+  )
+  expect said(book, "02-10")[1..] == ["department Softs is suspended", cannot_start]
 
-  afresh = into_suspension("02-10", "02-20", [cancel("02-10", "sugar")])
-  expect afresh.said("02-10")[1..] == ["department Softs is suspended", cannot_start]
+  afresh = into_suspension("02-10", "02-20", [dated("02-10", cancel("sugar"))])
+  expect said(afresh, "02-10")[1..] == ["department Softs is suspended", cannot_start]
 }
 
 test "a later suspension of the old department leaves a waiting link alone" {
-  book = book_on("03-01", [waiting_link("03-01"), move(), cancel("02-10", "tin")], strict())
-  expect book.suspended() == ["Metals until 2027-05-11"] and book.copper() == ("Softs", 1000, 0)
+  book = book_on(
+    "03-01",
+    l2_waits_until("03-01") + [to_softs, dated("02-10", cancel("tin"))],
+    strict_policy,
+  )
+  expect suspended(book) == ["Metals until 2027-05-11"]
+    and copper_row(book) == "Softs 2027-03-31 1000 0"
 }
 
 test "a trade that comes back answers to its first department again" {
-  away: List<Text> = [waiting_link("03-01"), move(), cancel("02-10", "tin")]
-  back = move("02-11", to: "Metals")
-  expect book_on("02-11", away + [back], strict()).said("02-11")
+  away = l2_waits_until("03-01") + [to_softs, dated("02-10", cancel("tin"))]
+  back = dated("02-11", reassign("copper", "Metals"))
+  expect said(book_on("02-11", away + [back], strict_policy), "02-11")
     == ["forecast copper moves from Softs to Metals", cannot_start]
 
-  lines = [waiting_link("03-01"), move(), back, cancel("02-12", "tin")]
-  expect book_on("02-12", lines, strict()).said("02-12")[1..]
+  lines = l2_waits_until("03-01") + [to_softs, back, dated("02-12", cancel("tin"))]
+  expect said(book_on("02-12", lines, strict_policy), "02-12")[1..]
     == ["department Metals is suspended", cannot_start]
 }
