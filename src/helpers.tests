@@ -1,12 +1,14 @@
 import format
 import json { Json }
 import time { Date }
+import server/scenarios { CommandResult, run_command, write_file }
 import ./events {
   Cancel, CloseOut, Delay, Event, Invoice, NewContract, NewForecast, NewLink, Reassign, Resize,
   Roll,
 }
 import ./hedges { Book }
 import ./history { read_policy, replay }
+import ./main as command
 import ./policy { Policy }
 import ./report
 import ./standing { Standing }
@@ -79,7 +81,9 @@ pub fn book_with(history: [Event], policy: Policy = usual_policy) -> Book {
   book
 }
 
-const example_policy_source: Str = embed "../example/policy.json"
+pub const example_history: Str = embed "../example/history.jsonl"
+pub const example_lines: List<Text> = example_history.lines().map(text => Text(text))
+pub const example_policy_source: Str = embed "../example/policy.json"
 pub const example_policy: Policy = read_policy(example_policy_source)
 pub const strict_policy = Policy { ..example_policy, failures_to_suspend: 1 }
 
@@ -151,24 +155,43 @@ pub fn suspended(book: Book) -> List<Text> {
   })
 }
 
-pub fn line(on: Str, event: Str, fields: Str) -> Text {
-  "\{\"on\":\"2027-{on}\",\"event\":\"{event}\",{fields}}"
+// Runs a scene on a simulated machine that has the real command. Its files "policy" and "history"
+// are the example's.
+pub fn with_tool(scene: fn()) {
+  files = [("policy", example_policy_source.bytes), ("history", example_history.bytes)]
+  scenarios.run(command.main, autostart: false, files: files, scene)
 }
 
-pub fn on_copper(on: Str, event: Str, fields: Str) -> Text {
-  line(on, event, `"forecast":"copper",` + fields)
+// Within such a scene, runs the command on a file "lines" that has these lines.
+pub fn run_on(
+  as_of: Str,
+  lines: [Text],
+  policy: Policy = example_policy,
+  options: Str = "",
+) -> CommandResult {
+  write_file("rules", json.encode(policy))
+  write_file("lines", lines.join("\n"))
+  run_command("rules lines --as-of {date(as_of)} {options}")
 }
 
-// Metals forecasts 1,000 of copper for 31 March, and L1 ties 600 of A to it. These lines follow.
-pub fn copper_history(lines: [Text]) -> Text {
-  metals = `"department":"Metals","currency":"USD","due":"2027-03-31"`
-  opening: List<Text> = [
-    line("01-04", "forecast", `"id":"copper","amount":1000,` + metals),
-    line("01-04", "contract", `"id":"A","currency":"USD","amount":2000,"matures":"2027-03-31"`),
-    on_copper("01-04", "link", `"id":"L1","contract":"A","amount":600`),
-  ]
-  (opening + lines).join("\n")
+// What the command prints, if it has no complaint.
+pub fn report_on(
+  as_of: Str,
+  lines: [Text],
+  policy: Policy = example_policy,
+  options: Str = "",
+) -> Text {
+  ran = run_on(as_of, lines, policy, options)
+  expect ran.exit_code == 0 and ran.stderr == ""
+  ran.stdout
 }
 
-// One day's decisions, from the text of a journal.
-pub fn said_on(on: Str, journal: Str) -> List<Text> { rows_of(date(on), journal) }
+// That day's words in the journal that the command prints.
+pub fn printed_on(on: Str, lines: [Text], policy: Policy = example_policy) -> List<Text> {
+  rows_of(date(on), report_on(on, lines, policy, "--journal"))
+}
+
+// How `run_on` ends if the lines have this mistake.
+pub fn refusal(mistake: Str) -> CommandResult {
+  CommandResult { exit_code: 1, stderr: "hedges: lines: {mistake}\n" }
+}
