@@ -1,5 +1,8 @@
 // How a department's name may be spelled.
-import ./helpers { book_with, cancel, day, forecast }
+import server/scenarios
+import ./helpers {
+  book_with, cancel, date, dated, day, example_lines, forecast, refusal, run_on, with_tool,
+}
 
 // What a book that has a trade of "Metals" says to one of this department.
 fn answer_to(department: Str) -> Text {
@@ -29,6 +32,15 @@ test "a forecast that's refused doesn't settle a spelling" {
   expect book.record(day(0), forecast("copper", 100, department: "grain")) fails :duplicate(_)
   expect book.record(day(-1), forecast("oats", 100, department: "GRAIN")) fails :out_of_order(_)
   book.record(day(0), forecast("wheat", 100, department: "Grain"))
+}
+
+test "a misspelled department is a mistake, even after the day that was asked for" with scenarios {
+  with_tool(() => {
+    last = dated("04-01", forecast("tin", 1, date("04-30"), "Metals "))
+    expect run_on("03-31", example_lines + [last]) == refusal(
+      `line 15: the department "Metals " differs from "Metals" only in spacing or capitals`
+    )
+  })
 }
 
 // The proofs take `plain_spelling` on trust, so this tries it on names that are built from letters.

@@ -1,9 +1,10 @@
 // What a reassignment does, from the lines of a history to the standing and the journal's own
 // words.
+import server/scenarios
 import ./hedges { Book }
 import ./helpers {
   book_on, cancel, complaint, copper_opening, copper_row, date, dated, delay, forecast, invoice,
-  link, link_rows, reassign, resize, said, strict_policy, suspended,
+  link, link_rows, reassign, refusal, resize, run_on, said, strict_policy, suspended, with_tool,
 }
 import ./policy { Policy }
 import ./standing { Standing }
@@ -155,6 +156,18 @@ test "a move that's a mistake changes nothing, and settles no spelling" {
   expect book.record(date("02-01"), reassign("copper", "softs")) fails :respelled("softs", "Softs")
   expect Standing.of(book) == Standing.of(before) and book.journal == before.journal
   expect book.ledger.spellings == before.ledger.spellings
+}
+
+test "a bad reassignment prints no report, even of an earlier day" with scenarios {
+  (good, bad, why) = each(
+    ("copper", "zinc", "there's no forecast called zinc"),
+    ("Softs", "softs", `the department "softs" differs from "Softs" only in spacing or capitals`),
+    ("Softs", " ", `"department": can't be blank`),
+  )
+  with_tool(() => {
+    expect run_on("01-15", two_departments + [to_softs.replace(good, bad)])
+      == refusal("line 7: {why}")
+  })
 }
 
 const cannot_start: Text = "link L2 can't start, freeing 400 of A: the department is suspended"

@@ -1,7 +1,9 @@
-// The example's report has the common lines. These are the rest.
-import ./events { Roll }
+// The report's layout, and how it shows names. The words for a roll, a reassignment or a failure
+// are tested with those rules.
+import server/scenarios
 import ./helpers {
-  book_with, cancel, close_out, contract, day, forecast, link, reassign, usual_policy,
+  book_with, cancel, close_out, contract, copper_opening, date, dated, day, forecast, link,
+  printed_on, reassign, report_on, roll, strict_policy, usual_policy, with_tool,
 }
 import ./links { Cause, Movement }
 import ./policy { Policy }
@@ -69,11 +71,45 @@ test "a name can't add a line to the report" {
   expect forged.lines().size == plain.lines().size
 }
 
+test "a name's invisible characters are shown as their codes" with scenarios {
+  lines = copper_opening + [
+    dated("01-04", forecast("tin", 300, date("03-31"))),
+    dated("01-10", cancel("tin")),
+    dated("02-01", reassign("copper", "Metals\u{200e}")),
+    dated("02-01", link("L2", "A", "copper", 400)),
+    dated("02-01", contract("A\u{200b}", 300, date("03-31"))),
+    dated("02-01", forecast("zinc", 300, date("03-31"), "Métaux")),
+  ]
+  with_tool(() => {
+    expect printed_on("02-01", lines, strict_policy)
+      == ["forecast copper moves from Metals to Metals<U+200E>", "link L2 qualifies for 400"]
+    expect report_on("02-01", lines, strict_policy).cut_text("Open trades\n").1 == """
+      Trade   Department      Due         Currency  Covered  Exposed
+      copper  Metals<U+200E>  2027-03-31  USD         1,000        0
+      zinc    Métaux          2027-03-31  USD             0      300
+
+      Qualifying links
+      Link  Trade   Contract  Starts      Amount
+      L1    copper  A         2027-01-04     600
+      L2    copper  A         2027-02-01     400
+
+      Contracts that need attention
+      Contract   Matures     Currency  Amount  Why
+      A          2027-03-31  USD        1,000  not linked to a trade
+      A<U+200B>  2027-03-31  USD          300  not linked to a trade
+
+      Suspended departments
+      Department  May link again
+      Metals      2027-04-10
+
+      """
+  })
+}
+
 // A report with every section and every kind of decision, in which each name has `mark` in it.
 fn report_with(mark: Str) -> Text {
   names = ["F", "G", "C", "R", "L", "M", "D", "E"].map(letter => Name("{mark}{letter}{mark}"))
   [f, g, c, r, l, m, d, e] = names else panic("there are eight names")
-  roll = Roll { id: r, forecast: g, due: day(50), links: some([m]) }
   book = book_with(
     [
       forecast(f, 100, department: d),
@@ -84,8 +120,8 @@ fn report_with(mark: Str) -> Text {
       link(m, c, g, 100),
       reassign(f, e),
       cancel(g),
-      :roll(roll),
-      :roll(Roll { ..roll, forecast: f, links: none, matures: day(45) }),
+      roll(r, g, day(50), links: [m]),
+      roll(r, f, day(50), matures: day(45)),
       close_out(c),
       contract("{c}2", 1),
     ],
