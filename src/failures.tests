@@ -1,7 +1,34 @@
-// When a forecast that has failed may fail again, from the lines of a history to the standing.
+// When a forecast fails, and when it may fail again.
 import ./helpers {
-  book_on, cancel, copper_opening, date, dated, delay, invoice, link, reassign, resize, said,
-  suspended,
+  book_on, book_with, cancel, copper_opening, date, dated, day, decide, delay, forecast, invoice,
+  link, reassign, resize, said, suspended, usual_policy,
+}
+import ./journal { Entry }
+import ./policy { Policy }
+
+test "a forecast fails when it shrinks too far from its largest size, and not as it shrinks on" {
+  var book = book_with([forecast("F", 50), resize("F", 100)])
+  expect decide(edit book, day(1), resize("F", 60)).is_empty()
+  expect decide(edit book, day(2), resize("F", 59)) == [:failed("F", :shrank)]
+  expect decide(edit book, day(3), cancel("F")).is_empty()
+}
+
+test "small delays add up to a failure" {
+  var book = book_with([forecast("F", 100), delay("F", day(65)), delay("F", day(80))])
+  expect book.journal.is_empty()
+  expect decide(edit book, day(1), delay("F", day(81))) == [:failed("F", :slipped)]
+}
+
+test "an overdue forecast fails by itself, unless enough of it was paid" {
+  var book = book_with([forecast("F", 100), forecast("G", 100), invoice("F", 59), invoice("G", 60)])
+  book.advance_to(day(500))
+  expect book.journal == [Entry { on: day(81), decision: :failed("F", :slipped) }]
+}
+
+test "the largest amounts are judged exactly" {
+  var book =
+    book_with([forecast("F", Int.max_value())], Policy { ..usual_policy, max_shrink_percent: 0 })
+  expect decide(edit book, day(1), resize("F", Int.max_value() - 1)) == [:failed("F", :shrank)]
 }
 
 // The day and the reason of each failure, by the end of the year.

@@ -1,3 +1,4 @@
+// The one set of helpers that the tests share.
 import format
 import json { Json }
 import time { Date }
@@ -8,11 +9,15 @@ import ./events {
 }
 import ./hedges { Book }
 import ./history { read_policy, replay }
+import ./journal { Decision }
+import ./links { Cause, Movement }
 import ./main as command
 import ./policy { Policy }
 import ./report
 import ./standing { Standing }
 import ./units { Amount, Name, Units }
+
+// ---- Policies and dates
 
 pub const usual_policy = Policy {
   max_gap_days: 10,
@@ -25,10 +30,20 @@ pub const usual_policy = Policy {
   warning_days: 5,
 }
 
-// Tests count days from the start of 2027.
+pub const example_policy_source: Str = embed "../example/policy.json"
+pub const example_policy: Policy = read_policy(example_policy_source)
+pub const strict_policy = Policy { ..example_policy, failures_to_suspend: 1 }
+
+// A test either counts days from the start of 2027, or names one of its days, as in "03-20".
 pub fn day(number: Int) -> Date {
   Date { year: 2027, month: 1, day: 1 }.plus_days(number) else panic("the day is in the calendar")
 }
+
+pub fn date(month_and_day: Str) -> Date {
+  Date.parse("2027-{month_and_day}") else panic("that's a day of 2027")
+}
+
+// ---- Events
 
 pub fn trade(amount: Amount) -> NewForecast {
   NewForecast { id: "F", department: "Metals", currency: "USD", amount, due: day(50) }
@@ -52,9 +67,6 @@ pub fn link(id: Name, from: Name, to: Name, amount: Amount, starts: Date? = none
 }
 
 pub fn delay(id: Name, due: Date) -> Event { :delay(Delay { forecast: id, due }) }
-pub fn resize(id: Name, amount: Units) -> Event { :resize(Resize { forecast: id, amount }) }
-pub fn close_out(id: Name) -> Event { :close_out(CloseOut { contract: id }) }
-pub fn cancel(id: Name) -> Event { :cancel(Cancel { forecast: id }) }
 
 pub fn roll(
   id: Name = "R",
@@ -70,9 +82,17 @@ pub fn reassign(id: Name, department: Name) -> Event {
   :reassign(Reassign { forecast: id, department })
 }
 
+pub fn resize(id: Name, amount: Units) -> Event { :resize(Resize { forecast: id, amount }) }
+
+pub fn cancel(id: Name) -> Event { :cancel(Cancel { forecast: id }) }
+
 pub fn invoice(of: Name, amount: Amount, is_final: Bool = false, id: Name? = none) -> Event {
   :invoice(Invoice { forecast: of, amount, is_final, id })
 }
+
+pub fn close_out(id: Name) -> Event { :close_out(CloseOut { contract: id }) }
+
+// ---- A book that a test records events in
 
 // A book in which these events were recorded on day 0.
 pub fn book_with(history: [Event], policy: Policy = usual_policy) -> Book {
@@ -81,16 +101,18 @@ pub fn book_with(history: [Event], policy: Policy = usual_policy) -> Book {
   book
 }
 
-pub const example_history: Str = embed "../example/history.jsonl"
-pub const example_lines: List<Text> = example_history.lines().map(text => Text(text))
-pub const example_policy_source: Str = embed "../example/policy.json"
-pub const example_policy: Policy = read_policy(example_policy_source)
-pub const strict_policy = Policy { ..example_policy, failures_to_suspend: 1 }
-
-// All dates are in 2027, and are written as in "03-20".
-pub fn date(month_and_day: Str) -> Date {
-  Date.parse("2027-{month_and_day}") else panic("that's a day of 2027")
+// Records an event, and returns what was decided from then on.
+pub fn decide(edit book: Book, on: Date, event: Event) -> List<Decision> {
+  before = book.journal.size
+  book.record(on, event)
+  book.journal[before..].map(entry => entry.decision)
 }
+
+pub fn moved(id: Name, from: Name, amount: Amount, cause: Cause) -> Decision {
+  :moved(Movement { link: id, contract: from, amount, cause })
+}
+
+// ---- A history, as a list of lines
 
 data Line is Json { on: Date, event: format.Flat<Event> }
 
@@ -105,6 +127,9 @@ pub const copper_opening: List<Text> = [
   dated("01-04", contract("A", 2000, date("03-31"))),
   dated("01-04", link("L1", "A", "copper", 600)),
 ]
+
+pub const example_history: Str = embed "../example/history.jsonl"
+pub const example_lines: List<Text> = example_history.lines().map(text => Text(text))
 
 // The book that these lines give at the end of a day.
 pub fn book_on(as_of: Str, lines: [Text], policy: Policy = example_policy) -> Book {
@@ -122,6 +147,8 @@ pub fn complaint(lines: [Text]) -> Text {
   answers[0]
 }
 
+// ---- What a book shows
+
 // The journal's words for one day, or else for the book's current day.
 pub fn said(book: Book, on: Str? = none) -> List<Text> {
   rows_of(on.map(date) else book.today, report.journal_text(book.journal))
@@ -132,6 +159,11 @@ fn rows_of(on: Date, journal: Str) -> List<Text> {
     text: Text = try row.strip_prefix("{on}  ")
     text
   })
+}
+
+// What each of a forecast's links still holds.
+pub fn held(book: Book, id: Name) -> List<Int> {
+  book.ledger.forecasts[id].links.map(link => Int(link.held))
 }
 
 // Copper's department and due date, and how much of it is covered and exposed.
@@ -154,6 +186,8 @@ pub fn suspended(book: Book) -> List<Text> {
     "{suspension.department} until {ends}"
   })
 }
+
+// ---- The command
 
 // Runs a scene on a simulated machine that has the real command. Its files "policy" and "history"
 // are the example's.

@@ -1,9 +1,78 @@
-// What an invoice's id guards against.
+// How an invoice is settled, and what its id guards against.
 import ./events { Event, Invoice }
 import ./helpers {
-  book_on, book_with, cancel, complaint, contract, date, dated, day, forecast, invoice, link,
+  book_on, book_with, cancel, complaint, contract, date, dated, day, decide, forecast, held,
+  invoice, link, moved, resize, usual_policy,
 }
+import ./policy { Policy, ReleaseOrder }
 import ./standing { Standing }
+
+test "an invoice settles the earliest contract first, and what's settled is spent" {
+  var book = book_with([
+    forecast("F", 100),
+    forecast("G", 100),
+    contract("C", 60, day(55)),
+    contract("D", 40, day(50)),
+    link("L1", "C", "F", 60),
+    link("L2", "D", "F", 40),
+  ])
+  expect decide(edit book, day(50), invoice("F", 70))
+    == [moved("L2", "D", 40, :settled), moved("L1", "C", 30, :settled)]
+  expect decide(edit book, day(50), link("L3", "D", "G", 1)) == [:rejected("L3", :contract_full)]
+  expect decide(edit book, day(51), invoice("F", 25, is_final: true))
+    == [moved("L1", "C", 25, :settled), moved("L1", "C", 5, :released)]
+  expect book.ledger.contracts["C"].unlinked() == 5
+}
+
+test "an invoice far ahead of maturity is paid unhedged, and squeezes the links" {
+  var book = book_with([forecast("F", 100), contract("C", 100), link("L", "C", "F", 90)])
+  expect decide(edit book, day(39), invoice("F", 30)) == [moved("L", "C", 20, :released)]
+  expect decide(edit book, day(40), invoice("F", 30)) == [moved("L", "C", 30, :settled)]
+}
+
+test "what an invoice squeezes out is released in the policy's order" {
+  (release_order, expected) = each(
+    (ReleaseOrder.newest_first, [20, 20, 0]),
+    (ReleaseOrder.oldest_first, [0, 10, 30]),
+    (ReleaseOrder.latest_maturity_first, [10, 0, 30]),
+    (ReleaseOrder.earliest_maturity_first, [10, 30, 0]),
+  )
+  var book = book_with(
+    [
+      forecast("F", 100),
+      contract("C", 30, day(52)),
+      contract("D", 30, day(55)),
+      contract("E", 30, day(51)),
+      link("L1", "C", "F", 20),
+      link("L2", "D", "F", 30),
+      link("L3", "E", "F", 30),
+    ],
+    Policy { ..usual_policy, release_order },
+  )
+  book.record(day(10), invoice("F", 60))
+  expect held(book, "F") == expected
+}
+
+test "a link settles nothing before it starts" {
+  var book = book_with([forecast("F", 100), contract("C", 100), link("L", "C", "F", 50, day(48))])
+  expect decide(edit book, day(47), invoice("F", 10)).is_empty()
+  expect decide(edit book, day(48), invoice("F", 10)) == [moved("L", "C", 10, :settled)]
+}
+
+test "an invoice may exceed the forecast, but a shipment can't shrink below its invoices" {
+  var book = book_with([forecast("F", 100), contract("C", 200), link("L", "C", "F", 200)])
+  expect decide(edit book, day(50), invoice("F", 120)) == [moved("L", "C", 100, :settled)]
+  expect book.ledger.forecasts["F"].outstanding() == 0
+  expect book.record(day(50), resize("F", 119)) fails :below_invoiced(120)
+  expect book.record(day(50), invoice("F", Int.max_value() - 119)) fails :too_large
+  expect decide(edit book, day(50), invoice("F", Int.max_value() - 120)).is_empty()
+}
+
+test "a shipment can shrink to exactly what's been invoiced" {
+  var book = book_with([forecast("F", 100), contract("C", 100), link("L", "C", "F", 100)])
+  book.record(day(50), invoice("F", 70))
+  expect decide(edit book, day(50), resize("F", 70)) == [moved("L", "C", 30, :released)]
+}
 
 const three_trades: List<Text> = [
   forecast("copper", 1000, date("04-30")),

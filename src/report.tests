@@ -2,22 +2,17 @@
 // are tested with those rules.
 import server/scenarios
 import ./helpers {
-  book_with, cancel, close_out, contract, copper_opening, date, dated, day, forecast, link,
+  book_with, cancel, close_out, contract, copper_opening, date, dated, day, forecast, link, moved,
   printed_on, reassign, report_on, roll, strict_policy, usual_policy, with_tool,
 }
-import ./links { Cause, Movement }
 import ./policy { Policy }
 import ./proposals { Rejection }
 import ./units { Name }
 
-fn moved(cause: Cause) -> Decision {
-  :moved(Movement { link: "L", contract: "C", amount: 1200, cause })
-}
-
 test "the journal says why a link couldn't start, and what was closed out" {
-  expect describe(moved(:suspended))
+  expect describe(moved("L", "C", 1200, :suspended))
     == "link L can't start, freeing 1,200 of C: the department is suspended"
-  expect describe(moved(:starts_too_late))
+  expect describe(moved("L", "C", 1200, :starts_too_late))
     == "link L can't start, freeing 1,200 of C: the payment now comes first"
   expect describe(:closed_out("C", 1200)) == "1,200 of contract C is closed out"
 }

@@ -1,12 +1,9 @@
 import ./events { NewForecast }
 import ./helpers {
-  book_with, cancel, close_out, contract, day, forecast, invoice, link, trade, usual_policy,
+  book_with, cancel, close_out, concerns, contract, day, forecast, invoice, link, trade,
+  usual_policy,
 }
 import ./policy { Policy }
-
-fn concerns(book: Book) -> List<(Int, Concern)> {
-  Standing.of(book).attention.map(item => (Int(item.amount), item.concern))
-}
 
 test "a link gives cover from the day that it starts" {
   var book = book_with([
@@ -34,13 +31,13 @@ test "currencies are totaled apart, even beyond the largest amount" {
 test "a contract needs attention for what's unlinked, and for what's unpaid near maturity" {
   var book = book_with([forecast("F", 100), contract("C", 100), link("L", "C", "F", 70)])
   book.advance_to(day(44))
-  expect concerns(book) == [(30, :unlinked)]
+  expect concerns(book) == ["C 30 unlinked"]
   book.advance_to(day(45))
-  expect concerns(book) == [(30, :unlinked), (70, :maturing)]
+  expect concerns(book) == ["C 30 unlinked", "C 70 maturing"]
   book.advance_to(day(50))
-  expect concerns(book) == [(30, :matured_unlinked), (70, :awaiting_invoice)]
+  expect concerns(book) == ["C 30 matured_unlinked", "C 70 awaiting_invoice"]
   book.record(day(50), invoice("F", 100))
-  expect concerns(book) == [(30, :matured_unlinked)]
+  expect concerns(book) == ["C 30 matured_unlinked"]
   expect Standing.of(book).trades.is_empty()
   book.record(day(51), close_out("C"))
   expect concerns(book).is_empty()
@@ -64,7 +61,7 @@ test "a contract needs attention for all that its links hold, over all trades" {
     link("L3", "C", "G", 40),
   ])
   book.advance_to(day(45))
-  expect concerns(book) == [(70, :maturing)]
+  expect concerns(book) == ["C 70 maturing"]
 }
 
 test "suspensions are listed by department, whichever began first" {
