@@ -1,8 +1,8 @@
 // Which links qualify, what delays and shrinkage do to them, and which events are mistakes.
 import ./events { NewContract }
 import ./helpers {
-  book_with, cancel, close_out, contract, day, decide, delay, forecast, held, invoice, link, moved,
-  resize, usual_policy,
+  book_on, book_with, cancel, close_out, concerns, contract, copper_opening, dated, day, decide,
+  delay, forecast, held, invoice, link, moved, resize, said, usual_policy,
 }
 
 test "a link keeps the portion that fits the contract and the trade" {
@@ -118,6 +118,20 @@ test "closing out leaves a contract's links, and nothing more to link" {
   expect decide(edit book, day(1), close_out("C")) == [:closed_out("C", 30)]
   expect decide(edit book, day(1), link("L2", "C", "F", 1)) == [:rejected("L2", :contract_full)]
   expect held(book, "F") == [70]
+}
+
+test "each close-out takes what's unlinked by then, even if that's nothing" {
+  lines = copper_opening + [
+    dated("02-01", close_out("A")),
+    dated("02-02", close_out("A")),
+    dated("02-03", resize("copper", 500)),
+    dated("02-04", close_out("A")),
+  ]
+  book = book_on("02-04", lines)
+  expect said(book, "02-01") == ["1,400 of contract A is closed out"]
+  expect said(book, "02-02") == ["0 of contract A is closed out"]
+  expect said(book, "02-04") == ["100 of contract A is closed out"]
+  expect concerns(book).is_empty()
 }
 
 test "the longest tolerances work at the end of the calendar" {

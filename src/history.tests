@@ -1,6 +1,6 @@
 import ./helpers {
-  cancel, close_out, complaint, contract, date, dated, day, delay, forecast, invoice, link,
-  reassign, resize, roll, usual_policy,
+  cancel, close_out, complaint, contract, date, dated, day, delay, example_policy, forecast,
+  invoice, link, reassign, resize, roll, usual_policy,
 }
 
 const three_lines: List<Text> = [
@@ -55,6 +55,13 @@ test "the book stands at the end of the day that was asked for" {
   book = replay(usual_policy, three_lines.join("\n"), day(as_of))
   expect book.today == day(as_of)
   expect book.ledger.forecasts.get("F").map(forecast => Int(forecast.expected)) == expected
+}
+
+test "a history with no events gives an empty book" {
+  book = replay(example_policy, each("", "\n \n"), date("01-31"))
+  expect book.today == date("01-31")
+    and book.ledger.forecasts.is_empty()
+    and book.journal.is_empty()
 }
 
 test "a bad line is named, even if it's after the day that was asked for" {

@@ -191,6 +191,21 @@ test "a link that would start within the new department's suspension breaks at t
   expect copper_row(into_suspension("03-01", starts, [back])) == "Metals 2027-03-31 600 400"
 }
 
+test "the links that a move breaks are listed oldest first, whichever was to start first" {
+  lines = copper_opening + [
+    dated("01-04", link("L2", "A", "copper", 100, date("03-10"))),
+    dated("01-04", link("L3", "A", "copper", 200, date("03-01"))),
+    dated("01-04", forecast("tin", 300, date("03-31"), "Softs")),
+    tin_fails,
+    to_softs,
+  ]
+  expect said(book_on("02-01", lines, strict_policy)) == [
+    moves,
+    "link L2 can't start, freeing 100 of A: the department is suspended",
+    "link L3 can't start, freeing 200 of A: the department is suspended",
+  ]
+}
+
 test "a link goes along if it has started that day, or starts after the suspension" {
   book = into_suspension("02-20", each("02-01", "02-20"))
   expect said(book, "02-01") == [moves] and copper_row(book) == "Softs 2027-03-31 1000 0"

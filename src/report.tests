@@ -3,7 +3,7 @@
 import server/scenarios
 import ./helpers {
   book_with, cancel, close_out, contract, copper_opening, date, dated, day, forecast, link, moved,
-  printed_on, reassign, report_on, roll, strict_policy, usual_policy, with_tool,
+  printed_on, reassign, refusal, report_on, roll, run_on, strict_policy, usual_policy, with_tool,
 }
 import ./policy { Policy }
 import ./proposals { Rejection }
@@ -98,6 +98,27 @@ test "a name's invisible characters are shown as their codes" with scenarios {
       Metals      2027-04-10
 
       """
+  })
+}
+
+test "a name that spells out a code looks like one with that character, but is another"
+    with scenarios {
+  lines = copper_opening + [
+    dated("01-04", contract("B\u{200b}", 100, date("03-31"))),
+    dated("01-04", contract("B<U+200B>", 200, date("03-31"))),
+  ]
+  with_tool(() => {
+    expect report_on("01-04", lines).lines().filter(row => row.starts_with("B")) == [
+      "B<U+200B>  2027-03-31  USD          100  not linked to a trade",
+      "B<U+200B>  2027-03-31  USD          200  not linked to a trade",
+    ]
+  })
+}
+
+test "the message for a mistake has an invisible character itself" with scenarios {
+  lines = copper_opening + [dated("01-04", link("L2", "A\u{200b}", "copper", 100))]
+  with_tool(() => {
+    expect run_on("01-04", lines) == refusal("line 4: there's no contract called A\u{200b}")
   })
 }
 

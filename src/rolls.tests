@@ -276,6 +276,24 @@ test "a rolled link breaks for the first reason that applies" {
   expect broken.ends_with("freeing 400 of R: {why}")
 }
 
+test "a roll's breaks follow its moves, by reason and then by age" {
+  lines = copper_opening + [
+    dated("01-04", link("L2", "A", "copper", 100, date("02-28"))),
+    dated("01-04", link("L3", "A", "copper", 100, date("03-10"))),
+    dated("01-04", link("L4", "A", "copper", 100)),
+    dated("02-01", roll(due: date("03-01"), matures: date("02-25"), links: ["L1", "L2", "L3"])),
+  ]
+  expect said(book_on("02-01", lines, Policy { ..example_policy, max_rolls: 0 })) == [
+    "link L1 rolls 600 from A to R",
+    "link L2 rolls 100 from A to R",
+    "link L3 rolls 100 from A to R",
+    "link L4 breaks, freeing 100 of A: {too_far}",
+    "link L3 can't start, freeing 100 of R: the payment now comes first",
+    "link L2 can't start, freeing 100 of R: the contract now matures first",
+    "link L1 breaks, freeing 600 of R: {too_often}",
+  ]
+}
+
 test "a roll that's a mistake changes nothing" {
   bad = each(
     roll("A"),
@@ -410,6 +428,21 @@ test "rolls that fell short directly follow links turned down, even with one id"
 
       Links turned down: 1. The journal says why.
       Rolls that fell short: 3. The journal says why.
+
+      """
+  })
+}
+
+test "the counts at the end of the report have no commas" with scenarios {
+  backdated = dated("02-01", link("L2", "A", "copper", 1, date("01-31")))
+  lines = copper_opening + List.filled(1000, backdated) + List.filled(1200, dated("04-16", roll()))
+  with_tool(() => {
+    expect report_on("04-16", lines).lines()[1]
+      == "Events up to that day: 2,203, the last on 2027-04-16"
+    expect ending_on("04-16", lines) == """
+
+      Links turned down: 1000. The journal says why.
+      Rolls that fell short: 1200. The journal says why.
 
       """
   })

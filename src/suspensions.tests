@@ -2,8 +2,8 @@
 import time { Date }
 import ./hedges { Book }
 import ./helpers {
-  book_with, cancel, contract, copper_row, date, day, decide, delay, forecast, held, invoice, link,
-  moved, resize, strict_policy,
+  book_on, book_with, cancel, contract, copper_opening, copper_row, date, dated, day, decide, delay,
+  forecast, held, invoice, link, moved, resize, said, strict_policy,
 }
 import ./journal { Entry }
 import ./links { Cause }
@@ -110,6 +110,19 @@ test "a cancellation or a final invoice that brings the suspension breaks the li
   book.record(date("02-01"), each(cancel("copper"), invoice("copper", 100, is_final: true)))
   expect movements(book).sorted_by(movement => movement.1[..])
     == [(date("02-01"), "L1", 800, :released), (date("02-01"), "L2", 200, :suspended)]
+}
+
+test "the journal still has such a shrink's releases first" {
+  (shrink, released) =
+    each((resize("copper", 500), 100), (invoice("copper", 100, is_final: true), 600))
+  lines = copper_opening
+    + [dated("01-04", link("L2", "A", "copper", 400, date("03-01"))), dated("02-01", shrink)]
+  expect said(book_on("02-01", lines, strict_policy)) == [
+    "link L1 releases {released} of A: less of the trade is left",
+    "forecast copper fails: it shrank too much",
+    "department Metals is suspended",
+    "link L2 can't start, freeing 400 of A: the department is suspended",
+  ]
 }
 
 test "a link breaks if it would start on any later day of the suspension" {
