@@ -13,6 +13,7 @@ import ./src/history
 import ./src/journal
 import ./src/ledger
 import ./src/links
+import ./src/mistakes
 import ./src/policy as policies
 import ./src/proposals
 import ./src/standing
@@ -20,7 +21,7 @@ import ./src/units
 
 // A book takes a history, one event at a time, and applies a policy.
 pub type Book = books.Book
-pub type Mistake = books.Mistake
+pub type Mistake = mistakes.Mistake
 pub type Policy = policies.Policy
 pub type ReleaseOrder = policies.ReleaseOrder
 

@@ -1,5 +1,5 @@
 // The heart of the library. A Book takes a history, one event at a time, and applies the policy.
-part promises, reasons
+part book/checks, promises, reasons
 
 import time { Date }
 import ./agenda { Agenda, Review }
@@ -16,50 +16,11 @@ import ./ledger {
   keeps_others, regains_nothing, settles_spelling,
 }
 import ./links { Movement, Terms, can_settle, only_shrank }
+import ./mistakes { Mistake }
 import ./policy { FailureCount, Policy }
 import ./proposals { Proposal }
 import ./standing { has_same_cover, unstarted_links_give_no_cover }
 import ./units { Name, Units }
-
-// An event that can't be part of the history. A link that merely doesn't qualify isn't a mistake,
-// and is noted in the journal instead.
-pub type Mistake =
-  | out_of_order(latest: Date)
-  | duplicate(id: Name)
-  | duplicate_invoice(forecast: Name, id: Name)
-  | respelled(department: Name, earlier: Name)
-  | unknown_forecast(id: Name)
-  | unknown_contract(id: Name)
-  | unmade_contract(id: Name, rolled_on: Date)  // It's unknown because its roll moved nothing.
-  | no_links
-  | repeated_link(id: Name)
-  | unknown_link(forecast: Name, id: Name)
-  | already_past(date: Date)
-  | below_invoiced(invoiced: Units)
-  | too_large
-
-Mistake is Shown {
-  fn text(self) -> Text {
-    match self {
-      :out_of_order(latest) => "the history has already reached {latest}"
-      :duplicate(id) => "the id {id} is already in use"
-      :duplicate_invoice(forecast, id) =>
-        "forecast {forecast} already has an invoice with the id {id}"
-      :respelled(department, earlier) =>
-        "the department \"{department}\" differs from \"{earlier}\" only in spacing or capitals"
-      :unknown_forecast(id) => "there's no forecast called {id}"
-      :unknown_contract(id) => "there's no contract called {id}"
-      :unmade_contract(id, rolled_on) =>
-        "there's no contract called {id}: the roll on {rolled_on} moved nothing"
-      :no_links => "the list of links is empty"
-      :repeated_link(id) => "the link {id} is listed twice"
-      :unknown_link(forecast, id) => "forecast {forecast} has no link called {id}"
-      :already_past(date) => "{date} is before the event's own date"
-      :below_invoiced(invoiced) => "{invoiced} has already been invoiced"
-      :too_large => "the invoices add up to more than {Int.max_value()}"
-    }
-  }
-}
 
 // A forecast that has failed `count` times. It's renewed if a resize has enlarged it since the
 // last.
@@ -254,98 +215,6 @@ fn Book.review_on(edit self, date: Date?, forecast: Name) {
   claim if (old @agenda).is_after(@today) { @agenda.is_after(@today) }
 
   if date is some(day) and day > @today { @agenda.add(day, forecast) }
-}
-
-fn Book.check(self, on: Date, event: Event) fails Mistake {
-  claim succeeds == @makes_sense(on, event)
-
-  match event {
-    :forecast(new) => {
-      if @ledger.forecasts.has(new.id) { fail :duplicate(new.id) }
-      if new.due < on { fail :already_past(new.due) }
-      @check_spelling(new.department)
-    }
-    :contract(new) => {
-      if @ledger.contracts.has(new.id) { fail :duplicate(new.id) }
-      if new.matures < on { fail :already_past(new.matures) }
-    }
-    :link(request) => {
-      if @link_ids.has(request.id) { fail :duplicate(request.id) }
-      _ = @contract(request.contract)
-      _ = @forecast(request.forecast)
-    }
-    :delay(delay) => {
-      _ = @forecast(delay.forecast)
-      if delay.due < on { fail :already_past(delay.due) }
-    }
-    :roll(roll) => {
-      if @ledger.contracts.has(roll.id) { fail :duplicate(roll.id) }
-      trade = @forecast(roll.forecast)
-      if roll.due < on { fail :already_past(roll.due) }
-      if roll.maturity() < on { fail :already_past(roll.maturity()) }
-      if roll.links is some(ids) { check_choice(ids, roll.forecast, trade) }
-    }
-    :reassign(move) => {
-      _ = @forecast(move.forecast)
-      @check_spelling(move.department)
-    }
-    :resize(resize) => {
-      invoiced = @forecast(resize.forecast).invoiced
-      if resize.amount < invoiced { fail :below_invoiced(invoiced) }
-    }
-    :invoice(invoice) => {
-      invoiced = @forecast(invoice.forecast).invoiced
-      if invoice.id is some(id) and @invoice_ids.has((invoice.forecast, id)) {
-        fail :duplicate_invoice(invoice.forecast, id)
-      }
-
-      if invoiced.checked_add(invoice.amount) is none { fail :too_large }
-    }
-    :cancel(cancel) => _ = @forecast(cancel.forecast)
-    :close_out(closing) => _ = @contract(closing.contract)
-  }
-}
-
-fn Book.check_spelling(self, department: Name) fails Mistake {
-  if @ledger.other_spelling(department) is some(earlier) { fail :respelled(department, earlier) }
-}
-
-// A roll's list names one or more of the trade's own links, once each.
-fn check_choice(ids: [Name], forecast: Name, trade: Forecast) fails Mistake {
-  claim succeeds == is_choice(ids, trade)
-
-  if ids.is_empty() { fail :no_links }
-
-  var unseen = Set<Name>()
-  for at, id in ids {
-    invariant every other: Name { unseen.has(other) == ids[..at].has(other) }
-    invariant every earlier in 0..at { not ids[..earlier].has(ids[earlier]) }
-
-    if not unseen.add(id) { fail :repeated_link(id) }
-  }
-
-  for at, link in trade.links {
-    invariant every id: Name {
-      unseen.has(id) == (ids.has(id) and not trade.links[..at].any(past => past.terms.id == id))
-    }
-
-    unseen.swap_remove(link.terms.id)
-  }
-
-  for id in ids {
-    if unseen.has(id) { fail :unknown_link(forecast, id) }
-  }
-}
-
-fn Book.forecast(self, id: Name) -> read Forecast fails Mistake {
-  @ledger.forecasts.get(id) else fail :unknown_forecast(id)
-}
-
-fn Book.contract(self, id: Name) -> read Contract fails Mistake {
-  @ledger.contracts.get(id) else {
-    if @empty_rolls.get(id) is some(rolled_on) { fail :unmade_contract(id, rolled_on) }
-    fail :unknown_contract(id)
-  }
 }
 
 // Applies an event that has passed its check, on the book's current day.
