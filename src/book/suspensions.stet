@@ -1,0 +1,42 @@
+// How a suspension finds and breaks the links that are waiting to start.
+part of hedges
+
+// Lets the next suspension of a trade's department find the links that are waiting to start.
+fn Book.add_waiting(edit self, id: Name) {
+  claim @has_listed(id, old self, @ledger.forecasts[id].links.size)
+
+  trade = @ledger.forecasts[id]
+  for at, link in trade.links {
+    invariant @has_listed(id, old self, at)
+
+    if link.held == 0 or link.has_started(@today) { continue }
+    @waiting.get_or_insert(trade.department, Agenda.new()).add(link.terms.starts, id)
+  }
+}
+
+// Breaks the links that are waiting to start during a suspension that begins today. Their days are
+// then forgotten, so the next suspension has none of this work to do again.
+fn Book.stop_waiting(edit self, department: Name) -> List<Movement> {
+  claim has_same_links(old @ledger, @ledger)
+  claim is_sweep(department, old self, self)
+
+  last_day = @policy.suspended_through(@today)
+  edit waiting = @waiting.get(department) else return []
+  trades = waiting.take_all(last_day)
+
+  var movements = List<Movement>()
+  for id in trades {
+    invariant every other: Text {
+      if trades.has(other) and not _rest.has(other) and (old self).owns(department, other) {
+        @has_swept(other, department, old @ledger)
+      } else {
+        @ledger.forecasts.get(other) == (old @ledger).forecasts.get(other)
+      }
+    }
+
+    if @ledger.forecasts[id].department != department { continue }  // It's been reassigned.
+    movements += @ledger.apply(id, :suspension(last_day), @policy, @today)
+  }
+
+  movements
+}
