@@ -22,6 +22,7 @@ import ./policy { FailureCount, Policy }
 import ./proposals { Proposal }
 import ./standing { has_same_cover, unstarted_links_give_no_cover }
 import ./units { Name, Units }
+import ./waiting { Waiting }
 
 pub type Book {
   pub readonly policy: Policy,
@@ -34,9 +35,7 @@ pub type Book {
   failed_forecasts: Map<Name, Failed> = Map(),
   empty_rolls: Map<Name, Date> = Map(),  // The latest day on which each id's roll moved nothing.
   agenda: Agenda = Agenda.new(),
-  // For each department, the first days of its links that didn't start at once, with their trades.
-  // A trade that's reassigned stays on its old department's list too.
-  waiting: Map<Name, Agenda> = Map(),
+  waiting: Waiting = Waiting.new(),
 }
   // There are as many failures over all departments as there are over all forecasts.
   claim @departments.values().sum(department => department.failures.size)

@@ -43,11 +43,7 @@ spec fn Book.heeds_suspensions_at(self, id: Str, at: Int) -> Bool {
   // No link holds anything while its first day is still to come and lies within a suspension.
   not @was_suspended(trade.department, link.terms.starts)
     // The next suspension will find it.
-    and @is_waiting(trade.department, link.terms.starts, id)
-}
-
-spec fn Book.is_waiting(self, department: Str, day: Date, forecast: Str) -> Bool {
-  @waiting.get(department) is some(agenda) and agenda.has(day, forecast)
+    and @waiting.has(trade.department, link.terms.starts, id)
 }
 
 spec fn Book.knows_suspensions(self) -> Bool {
@@ -491,12 +487,12 @@ spec fn is_sweep(department: Str, before: Book, after: Book) -> Bool {
         or after.ledger.forecasts.get(id) == before.ledger.forecasts.get(id))
       and every name: Text {
         every day: Date {
-          if before.is_waiting(name, day, id) and name == department and day <= last_day {
-            not after.is_waiting(name, day, id)
+          if before.waiting.has(name, day, id) and name == department and day <= last_day {
+            not after.waiting.has(name, day, id)
               and (after.has_swept(id, department, before.ledger)
                 or not before.owns(department, id))
           } else {
-            after.is_waiting(name, day, id) == before.is_waiting(name, day, id)
+            after.waiting.has(name, day, id) == before.waiting.has(name, day, id)
           }
         }
       }
@@ -509,13 +505,13 @@ spec fn Book.has_listed(self, id: Str, before: Book, count: Int) -> Bool {
   trade = @ledger.forecasts.get(id) else return false
   every at, link in trade.links {
     if at < count and link.held > 0 and link.terms.starts > @today {
-      @is_waiting(trade.department, link.terms.starts, id)
+      @waiting.has(trade.department, link.terms.starts, id)
     }
   }
     and every name: Text {
       every day: Date {
         every other: Text {
-          if before.is_waiting(name, day, other) { @is_waiting(name, day, other) }
+          if before.waiting.has(name, day, other) { @waiting.has(name, day, other) }
         }
       }
     }

@@ -157,7 +157,7 @@ proof fn suspension_is_heeded(before: Book, suspended: Book, after: Book, depart
         prove before.heeds_suspensions_at(id, at)
         prove after.is_barred(was.department, link.terms.starts)
           == suspended.is_barred(was.department, link.terms.starts)
-        cases suspended.is_waiting(was.department, link.terms.starts, id)
+        cases suspended.waiting.has(was.department, link.terms.starts, id)
       }
     }
   }
@@ -200,8 +200,8 @@ spec fn is_linking(before: Book, after: Book, id: Name, terms: Terms) -> Bool {
     and every name: Text {
       every day: Date {
         every other: Text {
-          after.is_waiting(name, day, other)
-            == (before.is_waiting(name, day, other)
+          after.waiting.has(name, day, other)
+            == (before.waiting.has(name, day, other)
               or (name == was.department
                 and day == terms.starts
                 and day > before.today

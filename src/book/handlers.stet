@@ -70,10 +70,7 @@ fn Book.link(edit self, request: NewLink) {
     amount,
   }
 
-  if starts > @today {
-    @waiting.get_or_insert(forecast.department, Agenda.new()).add(starts, request.forecast)
-  }
-
+  @waiting.add(forecast.department, starts, request.forecast, @today)
   @ledger.add_link(request.forecast, terms)
   @link_ids.add(request.id)
   @review_on(starts, request.forecast)
@@ -155,7 +152,7 @@ fn Book.reassign(edit self, id: Name, department: Name) {
     @apply(id, :suspension(@policy.suspended_through(since)))
   }
 
-  @add_waiting(id)
+  @list_waiting(id)
   proof if (old self).is_sound() { reassignment_is_sound(id, department, old self, moved, self) }
 }
 

@@ -1,16 +1,18 @@
 // How a suspension finds and breaks the links that are waiting to start.
 part of hedges
 
-// Lets the next suspension of a trade's department find the links that are waiting to start.
-fn Book.add_waiting(edit self, id: Name) {
+// Lets the next suspension of a trade's new department find those of its links that are waiting to
+// start.
+fn Book.list_waiting(edit self, id: Name) {
   claim @has_listed(id, old self, @ledger.forecasts[id].links.size)
 
   trade = @ledger.forecasts[id]
   for at, link in trade.links {
     invariant @has_listed(id, old self, at)
 
-    if link.held == 0 or link.has_started(@today) { continue }
-    @waiting.get_or_insert(trade.department, Agenda.new()).add(link.terms.starts, id)
+    if link.held > 0 {
+      @waiting.add(trade.department, link.terms.starts, id, @today)
+    }
   }
 }
 
@@ -21,8 +23,7 @@ fn Book.stop_waiting(edit self, department: Name) -> List<Movement> {
   claim is_sweep(department, old self, self)
 
   last_day = @policy.suspended_through(@today)
-  edit waiting = @waiting.get(department) else return []
-  trades = waiting.take_all(last_day)
+  trades = @waiting.take_through(department, last_day)
 
   var movements = List<Movement>()
   for id in trades {
