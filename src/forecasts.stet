@@ -16,7 +16,7 @@ pub type Change =
   | delay(Date)
   | roll(due: Date)  // The payment follows links that have just been moved.
   | resize(Units)
-  | renewal(Amount)  // A resize from which the largest size counts afresh.
+  | renewal(Amount)  // A resize from which the largest size counts afresh. See book/failures.stet.
   | invoice(Amount)
   | new_day(is_suspended: Bool)
   | suspension(last_day: Date)
@@ -228,8 +228,9 @@ pub fn Forecast.failure(self, policy: Policy, today: Date) -> Failure? {
   @failure_with(@expected, @invoiced, policy, today)
 }
 
-// Why the forecast would fail if it had these amounts. It fails when too little of it can still be
-// paid in time. So a remainder that's small enough to cancel can also be late.
+// Why the forecast would fail if it had these amounts, supposing that it may. It fails when too
+// little of it can still be paid in time. So a remainder that's small enough to cancel can also be
+// late.
 pub fn Forecast.failure_with(
   self,
   expected: Units,

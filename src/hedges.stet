@@ -43,7 +43,9 @@ pub type Book {
   // A failure that's been counted stays with its department and its forecast.
   claim every method { keeps_failures(old self, self) }
   // A forecast never fails twice unless a resize enlarged it in between.
-  claim every method except [record, carry_out, resize, renew] { none_fails_twice(old self, self) }
+  claim every method except [record, carry_out, resize, enforce] {
+    none_fails_twice(old self, self)
+  }
   claim every method { @policy == old @policy }
   claim every method { keeps_journal(old self, self) }
   // A link holds nothing unless its dates fit its trade and no suspension bars its start, and what

@@ -78,9 +78,9 @@ spec fn Book.times_failed(self, id: Str) -> Int {
   if @failed_forecasts.get(id) is some(failed) { failed.count } else { 0 }
 }
 
-// The forecast has failed, and no resize has enlarged it since.
-spec fn Book.is_spent(self, id: Str) -> Bool {
-  @failed_forecasts.get(id) is some(failed) and not failed.is_renewed
+// The forecast has never failed, or a resize has renewed it since it last did.
+spec fn Book.may_fail(self, id: Str) -> Bool {
+  if @failed_forecasts.get(id) is some(failed) { failed.may_fail } else { true }
 }
 
 spec fn keeps_failures(before: Book, after: Book) -> Bool {
@@ -88,15 +88,15 @@ spec fn keeps_failures(before: Book, after: Book) -> Bool {
     and every id: Text { after.times_failed(id) >= before.times_failed(id) }
 }
 
-// Each forecast has failed once more at most, and only if it wasn't spent. None was renewed.
+// Each forecast has failed once more at most, and only if `may_fail` allowed it. None was renewed.
 spec fn none_fails_twice(before: Book, after: Book) -> Bool {
   every id: Text {
     if after.times_failed(id) == before.times_failed(id) {
-      after.is_spent(id) == before.is_spent(id)
+      after.may_fail(id) == before.may_fail(id)
     } else {
       after.times_failed(id) == before.times_failed(id) + 1
-        and not before.is_spent(id)
-        and after.is_spent(id)
+        and before.may_fail(id)
+        and not after.may_fail(id)
     }
   }
 }
@@ -111,32 +111,53 @@ spec fn failures_follow(event: Event, before: Book, after: Book) -> Bool {
   }
 }
 
-// A resize that enlarges a spent forecast renews it, and fails none. No other resize renews any.
+// A resize that enlarges a forecast that may not fail renews it, and fails none. No other resize
+// renews any.
 spec fn failures_follow_resize(id: Str, size: Int, before: Book, after: Book) -> Bool {
   trade = before.ledger.forecasts.get(id) else return false
-  if before.is_spent(id) and size > trade.expected {
+  if not before.may_fail(id) and size > trade.expected {
     return every other: Text {
       after.times_failed(other) == before.times_failed(other)
-        and after.is_spent(other) == (before.is_spent(other) and other != id)
+        and after.may_fail(other) == (before.may_fail(other) or other == id)
     }
   }
 
-  // Unless a forecast is spent or the policy excuses any shrink, it can't come to nothing for free.
-  must_fail = size == 0 and not before.is_spent(id) and before.policy.max_shrink_percent < 100
+  // Unless the policy excuses any shrink, a forecast that may fail can't come to nothing for free.
+  must_fail = size == 0 and before.may_fail(id) and before.policy.max_shrink_percent < 100
   none_fails_twice(before, after)
     and (not must_fail
       or after.failure_count(trade.department) == before.failure_count(trade.department) + 1)
 }
 
-// A forecast's first failure counts, and so does its first shrink after each renewal. Each counts
-// once, against the department that has the trade and no other. Any other counts for nothing.
-spec fn is_counted(id: Str, failure: Failure?, before: Book, after: Book) -> Bool {
-  counts = failure is some(why)
-    and (before.times_failed(id) == 0 or (not before.is_spent(id) and why == :shrank))
+// A forecast's first failure counts, and so does its first shrink after each renewal. Any other
+// counts for nothing.
+spec fn is_right_verdict(
+  verdict: Verdict,
+  id: Str,
+  why: Failure?,
+  is_enlarged: Bool,
+  book: Book,
+) -> Bool {
+  if not book.may_fail(id) {
+    return verdict == if is_enlarged { :renewed } else { :stands }
+  }
+
+  if why is some(failure) and (book.times_failed(id) == 0 or failure == :shrank) {
+    verdict == :failed(failure)
+  } else {
+    verdict == :stands
+  }
+}
+
+// A failure counts once, against the department that has the trade and no other, and the forecast
+// may not fail again. A renewal lets it. No other forecast is touched.
+spec fn failures_follow_verdict(id: Str, verdict: Verdict, before: Book, after: Book) -> Bool {
+  counts = verdict is :failed(_)
   every other: Text {
     is_blamed = counts and other == id
+    is_renewed = verdict is :renewed and other == id
     after.times_failed(other) == before.times_failed(other) + (if is_blamed { 1 } else { 0 })
-      and after.is_spent(other) == (before.is_spent(other) or is_blamed)
+      and after.may_fail(other) == (is_renewed or (before.may_fail(other) and not is_blamed))
   }
     and every name: Text {
       after.failure_count(name)

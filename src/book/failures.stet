@@ -1,10 +1,35 @@
 // When a forecast fails, and what that costs its department.
+//
+// A forecast may fail once, when it's outside the policy's tolerances. After that it may not, until
+// a resize renews it by enlarging it. Its largest size then counts afresh, and it may fail once
+// more, but only by shrinking.
 part of hedges
 
-// A forecast that has failed `count` times. It's renewed if a resize has enlarged it since the
-// last.
-data Failed { count: FailureCount, is_renewed: Bool = false }
+// A forecast that has failed `count` times.
+data Failed { count: FailureCount, may_fail: Bool = false }
 
+type Verdict = stands | failed(Failure) | renewed
+
+// That rule. `why` is the tolerance that the forecast is outside, from `Forecast.failure_with`.
+table verdict_for(earlier: Failed?, why: Failure?, is_enlarged: Bool) -> Verdict {
+  none                                 | some(failure) | _    => :failed(failure)
+  some(Failed { may_fail: false, .. }) | _             | true => :renewed
+  some(Failed { may_fail: true, .. })  | some(:shrank) | _    => :failed(:shrank)
+  _                                    | _             | _    => :stands
+}
+
+// What a resize with this verdict does to the trade.
+fn Verdict.resize_to(self, size: Units) -> Change {
+  if self is :renewed { :renewal(size) } else { :resize(size) }
+}
+
+fn Book.verdict(self, id: Name, why: Failure?, is_enlarged: Bool = false) -> Verdict {
+  claim is_right_verdict(result, id, why, is_enlarged, self)
+
+  verdict_for(@failed_forecasts.get(id), why, is_enlarged)
+}
+
+// Judges a forecast as it stands today.
 fn Book.judge(edit self, id: Name) {
   claim has_same_links(old @ledger, @ledger)
   claim suspends_from(@today.day_number(), old self, self)
@@ -12,40 +37,54 @@ fn Book.judge(edit self, id: Name) {
     @heeds_suspensions() and @has_stopped(old @ledger, @ledger)
   }
 
-  @note_all(@count_failure(id, @ledger.forecasts[id].failure(@policy, @today)))
+  verdict = @verdict(id, @ledger.forecasts[id].failure(@policy, @today))
+  @note_all(@enforce(id, verdict))
 }
 
-// Lets a forecast that has failed fail once more. Returns false if it already could.
-fn Book.renew(edit self, id: Name) -> Bool {
-  edit failed = @failed_forecasts.get(id) else return false
-  if failed.is_renewed { return false }
-  failed.is_renewed = true
-  true
-}
+// Decisions that the caller still has to note, since a shrink's releases go in the journal first.
+type Unnoted = List<Decision>
 
-// Counts a failed forecast against its department, and returns what the journal should say of it.
-// One that has failed before counts only if it's been renewed since, and has shrunk.
-fn Book.count_failure(edit self, id: Name, failure: Failure?) -> List<Decision> {
-  claim is_counted(id, failure, old self, self)
+fn Book.enforce(edit self, id: Name, verdict: Verdict) -> Unnoted {
+  proved require if verdict is :failed(_) { @may_fail(id) }
+  claim failures_follow_verdict(id, verdict, old self, self)
   claim suspends_from(@today.day_number(), old self, self)
   claim has_same_links(old @ledger, @ledger)
   claim if (old self).heeds_suspensions() {
     @heeds_suspensions() and @has_stopped(old @ledger, @ledger)
   }
 
-  why = failure else return []
-  earlier = @failed_forecasts.get(id)
-  if earlier is some(failed) and not (failed.is_renewed and why == :shrank) { return [] }
-  @failed_forecasts[id] = Failed { count: (earlier?.count else 0) + 1 }
+  match verdict {
+    :stands => []
+    :failed(why) => @penalize(id, why)
+    :renewed => {
+      @failed_forecasts[id].may_fail = true
+      []
+    }
+  }
+}
+
+// Counts a failure against the trade's department. If that's one too many, the department is
+// suspended, and the links that were to start in that time break.
+fn Book.penalize(edit self, id: Name, why: Failure) -> Unnoted {
+  proved require @may_fail(id)
+  claim failures_follow_verdict(id, :failed(why), old self, self)
+  claim suspends_from(@today.day_number(), old self, self)
+  claim has_same_links(old @ledger, @ledger)
+  claim if (old self).heeds_suspensions() {
+    @heeds_suspensions() and @has_stopped(old @ledger, @ledger)
+  }
+
+  @failed_forecasts[id] = Failed { count: (@failed_forecasts.get(id)?.count else 0) + 1 }
 
   name = @ledger.forecasts[id].department
   edit department = @departments.get_or_insert(name, Department.new())
-  if not department.count_failure(@policy, @today) { return [:failed(id, why)] }
+  starts_suspension = department.count_failure(@policy, @today)
+  if not starts_suspension { return [:failed(id, why)] }
 
   spec suspended = self
   broken = @stop_waiting(name)
   proof if (old self).heeds_suspensions() { suspension_is_heeded(old self, suspended, self, name) }
 
-  verdict: List<Decision> = [:failed(id, why), :suspended(name)]
-  verdict + broken.map(movement => Decision.moved(movement))
+  decisions: Unnoted = [:failed(id, why), :suspended(name)]
+  decisions + broken.map(movement => Decision.moved(movement))
 }

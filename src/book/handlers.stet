@@ -164,11 +164,11 @@ fn Book.resize(edit self, id: Name, size: Units) {
   claim failures_follow_resize(id, size, old self, self)
 
   trade = @ledger.forecasts[id]
-  if size > trade.expected and @renew(id) { return @apply(id, :renewal(size)) }
-
-  verdict = @count_failure(id, trade.failure_with(size, trade.invoiced, @policy, @today))
-  @apply(id, :resize(size))
-  @note_all(verdict)
+  why = trade.failure_with(size, trade.invoiced, @policy, @today)
+  verdict = @verdict(id, why, is_enlarged: size > trade.expected)
+  unnoted = @enforce(id, verdict)
+  @apply(id, verdict.resize_to(size))
+  @note_all(unnoted)
 }
 
 // Only a final invoice can fail a forecast. It's a shrink, and so is judged first too.
@@ -182,7 +182,8 @@ fn Book.pay(edit self, invoice: Invoice) {
 
   trade = @ledger.forecasts[id]
   total = trade.invoiced + invoice.amount
-  verdict = @count_failure(id, trade.failure_with(total, total, @policy, @today))
+  verdict = @verdict(id, trade.failure_with(total, total, @policy, @today))
+  unnoted = @enforce(id, verdict)
   spec stopped = @ledger
   @apply(id, :invoice(invoice.amount))
   spec paid = @ledger.forecasts[id]
@@ -199,5 +200,5 @@ fn Book.pay(edit self, invoice: Invoice) {
   }
 
   prove if (old self).is_sound() { is_paid(invoice, stopped, self) }
-  @note_all(verdict)
+  @note_all(unnoted)
 }
