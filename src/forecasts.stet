@@ -2,9 +2,9 @@
 import time { Date }
 import ./events { NewForecast, Roll }
 import ./links {
-  Link, Movement, Terms, Transfer, accounts_for, break_where, is_move, is_release,
-  is_release_of_rest, is_settlement, lists_moves, move_links, none_settled, only_shrank, release,
-  settle, terms_follow,
+  Link, Movement, Terms, Transfer, accounts_for, break_where, is_release, is_release_of_rest,
+  is_settlement, links_follow_transfer, lists_transfers, move_links, none_settled, only_shrank,
+  release, settle, terms_follow_transfer,
 }
 import ./policy { Policy, ReleaseOrder }
 import ./units { Amount, Currency, Name, Units }
@@ -132,7 +132,7 @@ pub spec fn is_payment(
 
 // The chosen links moved, the payment did too, and then exactly these links broke: those that a
 // delay would break with their new terms, and the moved ones that those terms rule out.
-pub spec fn is_roll(
+pub spec fn trade_follows_roll(
   roll: Roll,
   before: Forecast,
   after: Forecast,
@@ -148,7 +148,8 @@ pub spec fn is_roll(
       breaks = after.is_too_far(terms.matures, policy, today)
         or (terms.starts > roll.due and terms.starts > today)
         or (link.is_moved_by(roll) and terms.is_ruled_out(policy))
-      terms_follow(roll, link, terms) and after.links[at].held == if breaks { 0 } else { link.held }
+      terms_follow_transfer(roll, link, terms)
+        and after.links[at].held == if breaks { 0 } else { link.held }
     }
 }
 
@@ -259,7 +260,8 @@ pub fn Forecast.add_link(edit self, take terms: Terms) {
 
 // Breaks nothing, since the links can't be judged until the payment has moved too.
 pub fn Forecast.move_links(edit self, roll: Roll) -> List<Transfer> {
-  claim is_move(roll, old @links, @links) and lists_moves(result, roll, old @links, @links)
+  claim links_follow_transfer(roll, old @links, @links)
+    and lists_transfers(result, roll, old @links, @links)
   claim result.is_empty() == every link in old @links { not link.is_moved_by(roll) }
   claim every transfer in result {
     any link in old @links { link.terms.contract == transfer.from }

@@ -8,13 +8,13 @@ import ./departments { Department }
 import ./events { Event, Invoice, NewForecast, NewLink, Roll }
 import ./forecasts {
   Change, Failure, Forecast, cancel_keeps_payment, gained_link, has_same_amounts, is_outcome,
-  is_payment, is_roll, is_same_trade, is_stop,
+  is_payment, is_same_trade, is_stop, trade_follows_roll,
 }
 import ./journal { Decision, Entry }
 import ./ledger {
-  Contract, Deal, Ledger, adds_links_from, deal_of, deals_follow, has_changed_hands, has_moved,
+  Contract, Deal, Ledger, adds_links_from, deal_of, deals_follow_transfer, has_changed_hands,
   has_same_contracts, has_same_links, has_same_starts, has_same_totals, is_applied, is_respelling,
-  keeps_others, regains_nothing, settles_spelling,
+  keeps_others, ledger_follows_transfer, regains_nothing, settles_spelling,
 }
 import ./links { Movement, Terms, can_settle, only_shrank }
 import ./mistakes { Mistake }
@@ -94,7 +94,9 @@ pub fn Book.record(edit self, on: Date, event: Event) fails Mistake {
   claim if event is :roll(_) { has_same_totals(old @ledger.contracts, @ledger.contracts) }
 
   // Each link that a roll names is either moved or reported as passed over.
-  claim if succeeds and event is :roll(roll) { answers_for_links(roll, old self, self) }
+  claim if succeeds and event is :roll(roll) {
+    named_links_rolled_or_reported(roll, old self, self)
+  }
 
   claim if succeeds and (old self).is_sound() {
     trades_follow(event, (old self).brought_to(on), self)

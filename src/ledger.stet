@@ -7,7 +7,8 @@ import ./forecasts {
   Change, Forecast, gained_link, has_same_amounts, is_handover, is_outcome, is_same_trade,
 }
 import ./links {
-  Movement, Terms, Transfer, freed, is_move, moving, moving_from, taken_from, use_of,
+  Movement, Terms, Transfer, freed, links_follow_transfer, taken_from, transferred,
+  transferred_from, use_of,
 }
 import ./policy { Policy }
 import ./units { Amount, Currency, Name, Units }
@@ -97,17 +98,17 @@ pub spec fn has_same_totals(before: Map<Name, Contract>, after: Map<Name, Contra
 }
 
 // Each old contract fell by what left it, and if anything did, there's a new one for the sum.
-pub spec fn deals_follow(
+pub spec fn deals_follow_transfer(
   roll: Roll,
   trade: Forecast,
   before: Map<Name, Contract>,
   after: Map<Name, Contract>,
 ) -> Bool {
-  amount = moving(trade.links, roll)
+  amount = transferred(trade.links, roll)
   every id: Text {
     deal_of(after, id)
       == if deal_of(before, id) is some(deal) {
-        some(Deal { ..deal, amount: deal.amount - moving_from(trade.links, roll, id) })
+        some(Deal { ..deal, amount: deal.amount - transferred_from(trade.links, roll, id) })
       } else if id == roll.id and amount > 0 {
         some(Deal { currency: trade.currency, matures: roll.matures else roll.due, amount })
       } else {
@@ -203,14 +204,14 @@ pub spec fn is_applied(
     and is_outcome(change, was, now, policy, today)
 }
 
-// The roll's links have moved, and none has been judged yet.
-pub spec fn has_moved(roll: Roll, before: Ledger, after: Ledger) -> Bool {
+// The roll's links have been transferred, and none has been judged yet.
+pub spec fn ledger_follows_transfer(roll: Roll, before: Ledger, after: Ledger) -> Bool {
   keeps_others(roll.forecast, before, after)
     and before.forecasts.get(roll.forecast) is some(was)
     and after.forecasts.get(roll.forecast) is some(now)
     and is_same_trade(was, now)
     and has_same_amounts(was, now)
-    and is_move(roll, was.links, now.links)
+    and links_follow_transfer(roll, was.links, now.links)
 }
 
 // This trade belongs to the department, and nothing else about any trade has changed.
@@ -294,8 +295,8 @@ pub fn Ledger.close_out(edit self, id: Name) -> Units {
 // Moves what a roll's links hold out of their contracts, and makes a new one for exactly the sum.
 pub fn Ledger.move_currency(edit self, roll: Roll) -> List<Transfer> {
   require not @contracts.has(roll.id)
-  claim has_moved(roll, old self, self) and has_same_starts(old self, self)
-  claim deals_follow(roll, old @forecasts[roll.forecast], old @contracts, @contracts)
+  claim ledger_follows_transfer(roll, old self, self) and has_same_starts(old self, self)
+  claim deals_follow_transfer(roll, old @forecasts[roll.forecast], old @contracts, @contracts)
   claim result.is_empty()
     == every link in old @forecasts[roll.forecast].links { not link.is_moved_by(roll) }
 

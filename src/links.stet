@@ -45,9 +45,10 @@ pub type Cause =
   | suspended
   | settled
 
+// Part of a link was settled, released or broken.
 pub data Movement { link: Name, contract: Name, amount: Amount, cause: Cause }
 
-// All that a link held went from one contract to another.
+// A roll took all that a link held from one contract to another.
 pub data Transfer { link: Name, from: Name, to: Name, amount: Amount }
 
 // What a link has settled stays with the contract that paid it.
@@ -329,12 +330,12 @@ fn overtakes(order: ReleaseOrder, newer: Terms, older: Terms) -> Bool {
 
 pub spec fn Link.is_moved_by(self, roll: Roll) -> Bool { @held > 0 and roll.chooses(@terms.id) }
 
-// How much a roll moves, in all and out of one contract.
-pub spec fn moving(links: [Link], roll: Roll) -> Int {
+// How much a roll transfers, in all and out of one contract.
+pub spec fn transferred(links: [Link], roll: Roll) -> Int {
   links.sum(link => if link.is_moved_by(roll) { link.held } else { 0 })
 }
 
-pub spec fn moving_from(links: [Link], roll: Roll, contract: Str) -> Int {
+pub spec fn transferred_from(links: [Link], roll: Roll, contract: Str) -> Int {
   links.sum(link => if link.is_moved_by(roll) and link.terms.contract == contract {
     link.held
   } else {
@@ -348,7 +349,7 @@ pub spec fn taken_from(transfers: [Transfer], contract: Str) -> Int {
 
 // A link that moves gets the roll's contract and maturity, and counts one more roll. No other term
 // of any link changes.
-pub spec fn terms_follow(roll: Roll, link: Link, after: Terms) -> Bool {
+pub spec fn terms_follow_transfer(roll: Roll, link: Link, after: Terms) -> Bool {
   before = link.terms
   if not link.is_moved_by(roll) { return after == before }
 
@@ -360,21 +361,27 @@ pub spec fn terms_follow(roll: Roll, link: Link, after: Terms) -> Bool {
     and after.rolls == before.rolls + 1
 }
 
-// The links have their new terms, and still hold all that they did.
-pub spec fn is_move(roll: Roll, before: [Link], after: [Link]) -> Bool {
+// A roll's first step, its transfer: the links have their new terms, and still hold all that they
+// did.
+pub spec fn links_follow_transfer(roll: Roll, before: [Link], after: [Link]) -> Bool {
   none_settled(before, after)
     and after.sum(link => link.held) == before.sum(link => link.held)
     and every at, link in before {
-      after[at].held == link.held and terms_follow(roll, link, after[at].terms)
+      after[at].held == link.held and terms_follow_transfer(roll, link, after[at].terms)
     }
 }
 
 // The transfers are what the roll moves, and explain the whole change in each contract's use.
-pub spec fn lists_moves(transfers: [Transfer], roll: Roll, before: [Link], after: [Link]) -> Bool {
+pub spec fn lists_transfers(
+  transfers: [Transfer],
+  roll: Roll,
+  before: [Link],
+  after: [Link],
+) -> Bool {
   total = transfers.sum(transfer => transfer.amount)
-  total == moving(before, roll) and every contract: Text {
+  total == transferred(before, roll) and every contract: Text {
     taken = taken_from(transfers, contract)
-    taken == moving_from(before, roll, contract)
+    taken == transferred_from(before, roll, contract)
       and use_of(after, contract)
         == use_of(before, contract) - taken + if contract == roll.id { total } else { 0 }
   }
@@ -382,7 +389,8 @@ pub spec fn lists_moves(transfers: [Transfer], roll: Roll, before: [Link], after
 
 // Puts the chosen links that hold something on the roll's contract.
 pub fn move_links(edit links: List<Link>, roll: Roll) -> List<Transfer> {
-  claim is_move(roll, old links, links) and lists_moves(result, roll, old links, links)
+  claim links_follow_transfer(roll, old links, links)
+    and lists_transfers(result, roll, old links, links)
   claim result.is_empty() == every link in old links { not link.is_moved_by(roll) }
   claim every transfer in result {
     any link in old links { link.terms.contract == transfer.from }
@@ -395,13 +403,13 @@ pub fn move_links(edit links: List<Link>, roll: Roll) -> List<Transfer> {
     invariant every other in 0..at {
       links[other].held == (old links)[other].held
         and links[other].settled == (old links)[other].settled
-        and terms_follow(roll, (old links)[other], links[other].terms)
+        and terms_follow_transfer(roll, (old links)[other], links[other].terms)
     }
 
     invariant every other in at..links.size { identical(links[other], (old links)[other]) }
-    invariant transfers.sum(transfer => transfer.amount) == moving((old links)[..at], roll)
+    invariant transfers.sum(transfer => transfer.amount) == transferred((old links)[..at], roll)
     invariant every contract: Text {
-      taken_from(transfers, contract) == moving_from((old links)[..at], roll, contract)
+      taken_from(transfers, contract) == transferred_from((old links)[..at], roll, contract)
     }
 
     invariant every contract: Text {

@@ -235,7 +235,8 @@ spec fn Book.makes_sense(self, on: Date, event: Event) -> Bool {
       and on <= roll.due
       and on <= (roll.matures else roll.due)
       and if roll.links is some(ids) { is_choice(ids, trade) } else { true }
-    :reassign(move) => trades.has(move.forecast) and @is_well_spelled(move.department)
+    :reassign(reassignment) =>
+      trades.has(reassignment.forecast) and @is_well_spelled(reassignment.department)
     :resize(resize) =>
       trades.get(resize.forecast) is some(trade) and trade.invoiced <= resize.amount
     :invoice(invoice) => trades.get(invoice.forecast) is some(trade)
@@ -254,7 +255,7 @@ spec fn Book.is_well_spelled(self, department: Str) -> Bool {
 spec fn spellings_follow(event: Event, before: Ledger, after: Ledger) -> Bool {
   match event {
     :forecast(new) => settles_spelling(new.department, before, after)
-    :reassign(move) => settles_spelling(move.department, before, after)
+    :reassign(reassignment) => settles_spelling(reassignment.department, before, after)
     else => identical(after.spellings, before.spellings)
   }
 }
@@ -288,8 +289,8 @@ spec fn links_follow(event: Event, on: Date, before: Ledger, after: Ledger) -> B
 }
 
 // A contract is entered as it was recorded, and once only. After that a close-out lowers its amount
-// to what's linked, a roll may lower it too, and nothing else changes it. `is_rolled` gives a
-// roll's exact amounts.
+// to what's linked, a roll may lower it too, and nothing else changes it. `book_follows_roll` gives
+// a roll's exact amounts.
 spec fn contracts_follow(
   event: Event,
   before: Map<Name, Contract>,
@@ -325,44 +326,51 @@ spec fn Book.brought_to(self, date: Date) -> Book fails Mistake {
 // this bars break too, and before a shrink releases anything. It does nothing else to any trade.
 spec fn trades_follow(event: Event, before: Book, after: Book) -> Bool {
   match event {
-    :forecast(new) => is_entered(new, before.ledger, after.ledger)
-    :link(request) => is_answered(request, before, after.ledger)
-    :delay(delay) => is_delayed(delay.forecast, delay.due, before.ledger, after)
-    :roll(roll) => is_rolled(roll, before.ledger, after)
-    :reassign(move) => is_reassigned(move.forecast, move.department, before, after)
-    :resize(resize) => is_resized(resize.forecast, resize.amount, before.ledger, after)
+    :forecast(new) => ledger_follows_forecast(new, before.ledger, after.ledger)
+    :link(request) => ledger_follows_link(request, before, after.ledger)
+    :delay(delay) => book_follows_delay(delay.forecast, delay.due, before.ledger, after)
+    :roll(roll) => book_follows_roll(roll, before.ledger, after)
+    :reassign(reassignment) =>
+      book_follows_reassignment(reassignment.forecast, reassignment.department, before, after)
+    :resize(resize) => book_follows_resize(resize.forecast, resize.amount, before.ledger, after)
     :cancel(cancel) => before.ledger.forecasts.get(cancel.forecast) is some(trade)
-      and is_resized(cancel.forecast, trade.invoiced, before.ledger, after)
-    :invoice(invoice) => is_invoiced(invoice, before.ledger, after)
+      and book_follows_resize(cancel.forecast, trade.invoiced, before.ledger, after)
+    :invoice(invoice) => book_follows_invoice(invoice, before.ledger, after)
     :contract(_) | :close_out(_) => identical(after.ledger.forecasts, before.ledger.forecasts)
   }
 }
 
-spec fn is_delayed(id: Str, due: Date, before: Ledger, after: Book) -> Bool {
+spec fn book_follows_delay(id: Str, due: Date, before: Ledger, after: Book) -> Bool {
   any delayed: Ledger {
     is_applied(:delay(due), id, before, delayed, after.policy, after.today)
       and after.has_stopped(delayed, after.ledger)
   }
 }
 
-spec fn is_rolled(roll: Roll, before: Ledger, after: Book) -> Bool {
+spec fn book_follows_roll(roll: Roll, before: Ledger, after: Book) -> Bool {
   before.forecasts.get(roll.forecast) is some(trade)
-    and deals_follow(roll, trade, before.contracts, after.ledger.contracts)
+    and deals_follow_transfer(roll, trade, before.contracts, after.ledger.contracts)
     and any rolled: Ledger {
-      has_rolled(roll, before, rolled, after.policy, after.today)
+      ledger_follows_roll(roll, before, rolled, after.policy, after.today)
         and after.has_stopped(rolled, after.ledger)
     }
 }
 
-spec fn has_rolled(roll: Roll, before: Ledger, after: Ledger, policy: Policy, today: Date) -> Bool {
+spec fn ledger_follows_roll(
+  roll: Roll,
+  before: Ledger,
+  after: Ledger,
+  policy: Policy,
+  today: Date,
+) -> Bool {
   keeps_others(roll.forecast, before, after)
     and before.forecasts.get(roll.forecast) is some(was)
     and after.forecasts.get(roll.forecast) is some(now)
-    and is_roll(roll, was, now, policy, today)
+    and trade_follows_roll(roll, was, now, policy, today)
 }
 
 // The roll's trade has every link that it names.
-spec fn Book.has_links_for(self, roll: Roll) -> Bool {
+spec fn Book.has_named_links(self, roll: Roll) -> Bool {
   ids = roll.links else return true
   trade = @ledger.forecasts.get(roll.forecast) else return false
   every id in ids { trade.links.any(link => link.terms.id == id) }
@@ -370,7 +378,7 @@ spec fn Book.has_links_for(self, roll: Roll) -> Bool {
 
 // Each link that the roll names is now on the roll's contract, or else the journal has a new line
 // that passes it over.
-spec fn answers_for_links(roll: Roll, before: Book, after: Book) -> Bool {
+spec fn named_links_rolled_or_reported(roll: Roll, before: Book, after: Book) -> Bool {
   ids = roll.links else return true
   every id in ids {
     (after.ledger.forecasts.get(roll.forecast) is some(trade)
@@ -393,31 +401,31 @@ spec fn Book.has_noted(self, decision: Decision, first: Int) -> Bool {
 // The trade changed hands, and then lost exactly the links that its new department's suspension
 // bars. No failure or suspension was added, moved or taken away. Naming its own department
 // changes nothing at all.
-spec fn is_reassigned(id: Str, department: Str, before: Book, after: Book) -> Bool {
+spec fn book_follows_reassignment(id: Str, department: Str, before: Book, after: Book) -> Bool {
   if before.owns(department, id) { return identical(after, before) }
 
   identical(after.departments, before.departments)
     and identical(after.failed_forecasts, before.failed_forecasts)
-    and any moved: Ledger {
-      has_changed_hands(id, department, before.ledger, moved)
-        and after.has_stopped(moved, after.ledger)
+    and any handed_over: Ledger {
+      has_changed_hands(id, department, before.ledger, handed_over)
+        and after.has_stopped(handed_over, after.ledger)
     }
 }
 
-spec fn is_resized(id: Str, size: Units, before: Ledger, after: Book) -> Bool {
+spec fn book_follows_resize(id: Str, size: Units, before: Ledger, after: Book) -> Bool {
   any stopped: Ledger {
     after.has_stopped(before, stopped)
       and is_applied(:resize(size), id, stopped, after.ledger, after.policy, after.today)
   }
 }
 
-spec fn is_invoiced(invoice: Invoice, before: Ledger, after: Book) -> Bool {
+spec fn book_follows_invoice(invoice: Invoice, before: Ledger, after: Book) -> Bool {
   any stopped: Ledger {
-    after.has_stopped(before, stopped) and is_paid(invoice, stopped, after)
+    after.has_stopped(before, stopped) and ledger_follows_invoice(invoice, stopped, after)
   }
 }
 
-spec fn is_entered(new: NewForecast, before: Ledger, after: Ledger) -> Bool {
+spec fn ledger_follows_forecast(new: NewForecast, before: Ledger, after: Ledger) -> Bool {
   keeps_others(new.id, before, after)
     and not before.forecasts.has(new.id)
     and after.forecasts.get(new.id) is some(trade)
@@ -449,7 +457,7 @@ spec fn qualifying_part(request: NewLink, book: Book) -> Int {
 }
 
 // A request adds one link for the part that qualifies, if any does, on the terms that it asked for.
-spec fn is_answered(request: NewLink, before: Book, after: Ledger) -> Bool {
+spec fn ledger_follows_link(request: NewLink, before: Book, after: Ledger) -> Bool {
   amount = qualifying_part(request, before)
   if amount == 0 { return identical(after, before.ledger) }
 
@@ -465,7 +473,7 @@ spec fn is_answered(request: NewLink, before: Book, after: Ledger) -> Bool {
     and link.terms.rolls == 0
 }
 
-spec fn is_paid(invoice: Invoice, before: Ledger, after: Book) -> Bool {
+spec fn ledger_follows_invoice(invoice: Invoice, before: Ledger, after: Book) -> Bool {
   keeps_others(invoice.forecast, before, after.ledger)
     and before.forecasts.get(invoice.forecast) is some(was)
     and after.ledger.forecasts.get(invoice.forecast) is some(now)
@@ -501,7 +509,7 @@ spec fn Book.has_swept(self, id: Str, department: Str, before: Ledger) -> Bool {
 
 // A suspension from today has taken its days off the department's agenda, and swept those of their
 // trades that are still its own.
-spec fn is_sweep(department: Str, before: Book, after: Book) -> Bool {
+spec fn has_swept_all(department: Str, before: Book, after: Book) -> Bool {
   last_day = after.policy.suspended_through(after.today)
   every id: Text {
     (after.has_swept(id, department, before.ledger)
@@ -522,7 +530,7 @@ spec fn is_sweep(department: Str, before: Book, after: Book) -> Bool {
 
 // Those of the trade's first `count` links that are waiting to start are on its department's list,
 // and nothing has left any list.
-spec fn Book.has_listed(self, id: Str, before: Book, count: Int) -> Bool {
+spec fn Book.has_listed_waiting(self, id: Str, before: Book, count: Int) -> Bool {
   trade = @ledger.forecasts.get(id) else return false
   every at, link in trade.links {
     if at < count and link.held > 0 and link.terms.starts > @today {

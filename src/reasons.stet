@@ -3,7 +3,7 @@ part of hedges
 
 // The book has gone to a later day, passing nothing on its agenda. That day's failures made its
 // ledger `judged`, and then that day's trades were reviewed.
-spec fn is_skip(before: Book, judged: Ledger, after: Book, reviewed: Set<Name>) -> Bool {
+spec fn took_skip_steps(before: Book, judged: Ledger, after: Book, reviewed: Set<Name>) -> Bool {
   after.policy == before.policy
     and after.today > before.today
     and after.heeds_suspensions()
@@ -21,7 +21,7 @@ spec fn is_skip(before: Book, judged: Ledger, after: Book, reviewed: Set<Name>) 
 }
 
 proof fn skip_is_sound(before: Book, judged: Ledger, after: Book, reviewed: Set<Name>) {
-  require before.is_sound(), is_skip(before, judged, after, reviewed)
+  require before.is_sound(), took_skip_steps(before, judged, after, reviewed)
   claim after.is_sound() and has_aged(before, after)
 
   prove every id: Text {
@@ -43,7 +43,7 @@ proof fn skip_is_sound_at(
   id: Text,
   at: Int,
 ) {
-  require before.is_sound_at(id, at), is_skip(before, judged, after, reviewed)
+  require before.is_sound_at(id, at), took_skip_steps(before, judged, after, reviewed)
   claim after.is_sound_at(id, at)
 
   prove after.has_stopped_trade(id, before.ledger, judged)
@@ -52,7 +52,7 @@ proof fn skip_is_sound_at(
 }
 
 proof fn skip_ages(before: Book, judged: Ledger, after: Book, reviewed: Set<Name>, id: Text) {
-  require before.is_sound(), is_skip(before, judged, after, reviewed)
+  require before.is_sound(), took_skip_steps(before, judged, after, reviewed)
   claim has_trade_aged(id, before, after)
 
   prove after.has_stopped_trade(id, before.ledger, judged)
@@ -124,7 +124,7 @@ proof fn stops_add_up(first: Ledger, second: Book, third: Book) {
 }
 
 // The department has been suspended from today, and its links haven't been looked at yet.
-spec fn is_suspending(department: Str, before: Book, after: Book) -> Bool {
+spec fn is_newly_suspended(department: Str, before: Book, after: Book) -> Bool {
   after.policy == before.policy
     and after.today == before.today
     and identical(after.ledger, before.ledger)
@@ -142,8 +142,8 @@ spec fn is_suspending(department: Str, before: Book, after: Book) -> Bool {
 }
 
 proof fn suspension_is_heeded(before: Book, suspended: Book, after: Book, department: Name) {
-  require before.heeds_suspensions(), is_suspending(department, before, suspended)
-  require is_sweep(department, suspended, after),
+  require before.heeds_suspensions(), is_newly_suspended(department, before, suspended)
+  require has_swept_all(department, suspended, after),
     identical(after.departments, suspended.departments)
   require after.policy == before.policy, after.today == before.today
   claim after.heeds_suspensions() and after.has_stopped(before.ledger, after.ledger)
@@ -186,7 +186,7 @@ proof fn aging_adds_up(first: Book, second: Book, third: Book) {
 }
 
 // The book has gained one link whose dates fit its trade, and has planned its reviews.
-spec fn is_linking(before: Book, after: Book, id: Name, terms: Terms) -> Bool {
+spec fn took_link_steps(before: Book, after: Book, id: Name, terms: Terms) -> Bool {
   after.policy == before.policy
     and after.today == before.today
     and identical(after.departments, before.departments)
@@ -217,7 +217,7 @@ spec fn is_linking(before: Book, after: Book, id: Name, terms: Terms) -> Bool {
 }
 
 proof fn link_is_sound(before: Book, after: Book, forecast: Name, terms: Terms) {
-  require before.is_sound(), is_linking(before, after, forecast, terms)
+  require before.is_sound(), took_link_steps(before, after, forecast, terms)
   claim after.is_sound()
 
   prove every id: Text {
@@ -231,8 +231,8 @@ proof fn link_is_sound(before: Book, after: Book, forecast: Name, terms: Terms) 
   }
 }
 
-proof fn move_heeds_suspensions(roll: Roll, before: Book, after: Book) {
-  require before.heeds_suspensions(), has_moved(roll, before.ledger, after.ledger)
+proof fn transfer_heeds_suspensions(roll: Roll, before: Book, after: Book) {
+  require before.heeds_suspensions(), ledger_follows_transfer(roll, before.ledger, after.ledger)
   require after.policy == before.policy, after.today == before.today
   require identical(after.departments, before.departments), identical(after.waiting, before.waiting)
   claim after.heeds_suspensions()
@@ -244,25 +244,32 @@ proof fn move_heeds_suspensions(roll: Roll, before: Book, after: Book) {
   }
 }
 
-// A roll's links moved, which made the ledger `moved`. Then their review was planned, and the
-// payment followed them.
-spec fn is_rolling(roll: Roll, before: Book, moved: Ledger, after: Book) -> Bool {
+// A roll's links were transferred, which made the ledger `after_transfer`. Then their review was
+// planned, and the payment followed them.
+spec fn took_roll_steps(roll: Roll, before: Book, after_transfer: Ledger, after: Book) -> Bool {
   after.policy == before.policy
     and after.today == before.today
     and after.heeds_suspensions()
     and after.agenda.includes(before.agenda)
     and after.agenda.is_after(after.today)
-    and has_moved(roll, before.ledger, moved)
-    and is_applied(:roll(roll.due), roll.forecast, moved, after.ledger, after.policy, after.today)
+    and ledger_follows_transfer(roll, before.ledger, after_transfer)
+    and is_applied(
+      :roll(roll.due),
+      roll.forecast,
+      after_transfer,
+      after.ledger,
+      after.policy,
+      after.today,
+    )
     and before.ledger.forecasts.get(roll.forecast) is some(was)
     and (after.will_review(roll.forecast, after.policy.breaks_on(roll.maturity()))
       or every link in was.links { not link.is_moved_by(roll) })
 }
 
-proof fn roll_is_sound(roll: Roll, before: Book, moved: Ledger, after: Book) {
-  require before.is_sound(), is_rolling(roll, before, moved, after)
+proof fn roll_is_sound(roll: Roll, before: Book, after_transfer: Ledger, after: Book) {
+  require before.is_sound(), took_roll_steps(roll, before, after_transfer, after)
   claim after.is_sound()
-  claim has_rolled(roll, before.ledger, after.ledger, after.policy, after.today)
+  claim ledger_follows_roll(roll, before.ledger, after.ledger, after.policy, after.today)
 
   prove every id: Text {
     every at: Int { after.is_sound_at(id, at) }
@@ -279,10 +286,15 @@ proof fn roll_is_sound(roll: Roll, before: Book, moved: Ledger, after: Book) {
 }
 
 // Breaking a roll's links leaves them on their contracts, and takes nothing from the journal.
-proof fn answers_last(roll: Roll, before: Book, moved: Book, after: Book) {
-  require answers_for_links(roll, before, moved)
-  require has_same_links(moved.ledger, after.ledger), keeps_journal(moved, after)
-  claim answers_for_links(roll, before, after)
+proof fn named_links_stay_rolled_or_reported(
+  roll: Roll,
+  before: Book,
+  after_transfer: Book,
+  after: Book,
+) {
+  require named_links_rolled_or_reported(roll, before, after_transfer)
+  require has_same_links(after_transfer.ledger, after.ledger), keeps_journal(after_transfer, after)
+  claim named_links_rolled_or_reported(roll, before, after)
 }
 
 // Of the days to come, a department is barred for just those of its latest suspension.
@@ -296,32 +308,39 @@ proof fn latest_suspension_bars(book: Book, department: Name) {
   }
 }
 
-// The trade changed hands, which made the ledger `moved`. Then it lost the links that its new
+// The trade changed hands, which made the ledger `handed_over`. Then it lost the links that its new
 // department's suspension bars, and those that still wait were listed.
-spec fn is_reassigning(id: Str, department: Str, before: Book, moved: Ledger, after: Book) -> Bool {
+spec fn took_reassignment_steps(
+  id: Str,
+  department: Str,
+  before: Book,
+  handed_over: Ledger,
+  after: Book,
+) -> Bool {
   after.policy == before.policy
     and after.today == before.today
     and identical(after.departments, before.departments)
     and identical(after.agenda, before.agenda)
-    and has_changed_hands(id, department, before.ledger, moved)
-    and keeps_others(id, moved, after.ledger)
-    and after.has_stopped_trade(id, moved, after.ledger)
+    and has_changed_hands(id, department, before.ledger, handed_over)
+    and keeps_others(id, handed_over, after.ledger)
+    and after.has_stopped_trade(id, handed_over, after.ledger)
     and after.ledger.forecasts.get(id) is some(now)
-    and after.has_listed(id, before, now.links.size)
+    and after.has_listed_waiting(id, before, now.links.size)
 }
 
 proof fn reassignment_is_sound(
   forecast: Name,
   department: Name,
   before: Book,
-  moved: Ledger,
+  handed_over: Ledger,
   after: Book,
 ) {
-  require before.is_sound(), is_reassigning(forecast, department, before, moved, after)
-  claim after.is_sound() and after.has_stopped(moved, after.ledger)
+  require before.is_sound(),
+    took_reassignment_steps(forecast, department, before, handed_over, after)
+  claim after.is_sound() and after.has_stopped(handed_over, after.ledger)
   claim has_same_cover(before, after) by { unstarted_links_give_no_cover(forecast, before, after) }
 
-  prove every id: Text { after.has_stopped_trade(id, moved, after.ledger) } by {
+  prove every id: Text { after.has_stopped_trade(id, handed_over, after.ledger) } by {
     if id != forecast and before.ledger.forecasts.get(id) is some(was) {
       prove every at in 0..was.links.size { before.heeds_suspensions_at(id, at) }
     }

@@ -15,8 +15,8 @@ fn Book.carry_out(edit self, event: Event) {
   claim if event is :roll(_) { has_same_totals(old @ledger.contracts, @ledger.contracts) }
   claim if (old self).is_sound() { trades_follow(event, old self, self) }
   claim if (old self).is_sound() and event is :reassign(_) { has_same_cover(old self, self) }
-  claim if event is :roll(roll) and (old self).has_links_for(roll) {
-    answers_for_links(roll, old self, self)
+  claim if event is :roll(roll) and (old self).has_named_links(roll) {
+    named_links_rolled_or_reported(roll, old self, self)
   }
 
   match event {
@@ -45,7 +45,7 @@ fn Book.add_forecast(edit self, new: NewForecast) {
 
 fn Book.link(edit self, request: NewLink) {
   claim adds_links_from(@today, old @ledger, @ledger)
-  claim is_answered(request, old self, @ledger)
+  claim ledger_follows_link(request, old self, @ledger)
 
   contract = @ledger.contracts[request.contract]
   forecast = @ledger.forecasts[request.forecast]
@@ -81,7 +81,7 @@ fn Book.link(edit self, request: NewLink) {
 
 fn Book.delay(edit self, id: Name, due: Date) {
   claim has_same_links(old @ledger, @ledger)
-  claim if (old self).is_sound() { is_delayed(id, due, old @ledger, self) }
+  claim if (old self).is_sound() { book_follows_delay(id, due, old @ledger, self) }
 
   @apply(id, :delay(due))
   @judge(id)
@@ -92,8 +92,8 @@ fn Book.delay(edit self, id: Name, due: Date) {
 fn Book.roll(edit self, roll: Roll) {
   claim has_same_starts(old @ledger, @ledger)
   claim contracts_follow(:roll(roll), old @ledger.contracts, @ledger.contracts)
-  claim if (old self).is_sound() { is_rolled(roll, old @ledger, self) }
-  claim if (old self).has_links_for(roll) { answers_for_links(roll, old self, self) }
+  claim if (old self).is_sound() { book_follows_roll(roll, old @ledger, self) }
+  claim if (old self).has_named_links(roll) { named_links_rolled_or_reported(roll, old self, self) }
 
   transfers = @ledger.move_currency(roll)
   if transfers.is_empty() {
@@ -105,13 +105,18 @@ fn Book.roll(edit self, roll: Roll) {
   }
 
   @pass_over(roll)
-  spec moved = self
-  prove if (old self).has_links_for(roll) { answers_for_links(roll, old self, moved) }
-  proof if (old self).is_sound() { move_heeds_suspensions(roll, old self, moved) }
+  spec after_transfer = self
+  prove if (old self).has_named_links(roll) {
+    named_links_rolled_or_reported(roll, old self, after_transfer)
+  }
+
+  proof if (old self).is_sound() { transfer_heeds_suspensions(roll, old self, after_transfer) }
   @apply(roll.forecast, :roll(roll.due))
-  proof if (old self).is_sound() { roll_is_sound(roll, old self, moved.ledger, self) }
+  proof if (old self).is_sound() { roll_is_sound(roll, old self, after_transfer.ledger, self) }
   @judge(roll.forecast)
-  proof if (old self).has_links_for(roll) { answers_last(roll, old self, moved, self) }
+  proof if (old self).has_named_links(roll) {
+    named_links_stay_rolled_or_reported(roll, old self, after_transfer, self)
+  }
 }
 
 // Says which of the links that a roll names hold nothing, oldest first.
@@ -138,7 +143,7 @@ fn Book.pass_over(edit self, roll: Roll) {
 fn Book.reassign(edit self, id: Name, department: Name) {
   proved require @ledger.other_spelling(department) is none
   claim has_same_links(old @ledger, @ledger) and settles_spelling(department, old @ledger, @ledger)
-  claim if (old self).is_sound() { is_reassigned(id, department, old self, self) }
+  claim if (old self).is_sound() { book_follows_reassignment(id, department, old self, self) }
   claim if (old self).is_sound() { has_same_cover(old self, self) }
 
   from = @ledger.forecasts[id].department
@@ -146,21 +151,23 @@ fn Book.reassign(edit self, id: Name, department: Name) {
 
   @note(:reassigned(id, from, department))
   @ledger.reassign(id, department)
-  spec moved = @ledger
+  spec handed_over = @ledger
   proof if (old self).is_sound() { latest_suspension_bars(old self, department) }
   if @departments.get(department)?.last_suspended is some(since) {
     @apply(id, :suspension(@policy.suspended_through(since)))
   }
 
   @list_waiting(id)
-  proof if (old self).is_sound() { reassignment_is_sound(id, department, old self, moved, self) }
+  proof if (old self).is_sound() {
+    reassignment_is_sound(id, department, old self, handed_over, self)
+  }
 }
 
 // The forecast is judged before anything is released, so that if it suspends its department, the
 // links that can no longer start are the first to go. The journal still has the releases first.
 fn Book.resize(edit self, id: Name, size: Units) {
   claim has_same_links(old @ledger, @ledger)
-  claim if (old self).is_sound() { is_resized(id, size, old @ledger, self) }
+  claim if (old self).is_sound() { book_follows_resize(id, size, old @ledger, self) }
   claim failures_follow_resize(id, size, old self, self)
 
   trade = @ledger.forecasts[id]
@@ -174,7 +181,7 @@ fn Book.resize(edit self, id: Name, size: Units) {
 // Only a final invoice can fail a forecast. It's a shrink, and so is judged first too.
 fn Book.pay(edit self, invoice: Invoice) {
   claim has_same_links(old @ledger, @ledger)
-  claim if (old self).is_sound() { is_invoiced(invoice, old @ledger, self) }
+  claim if (old self).is_sound() { book_follows_invoice(invoice, old @ledger, self) }
 
   id = invoice.forecast
   if invoice.id is some(invoice_id) { @invoice_ids.add((id, invoice_id)) }
@@ -199,6 +206,6 @@ fn Book.pay(edit self, invoice: Invoice) {
     )
   }
 
-  prove if (old self).is_sound() { is_paid(invoice, stopped, self) }
+  prove if (old self).is_sound() { ledger_follows_invoice(invoice, stopped, self) }
   @note_all(unnoted)
 }

@@ -4,11 +4,11 @@ part of hedges
 // Lets the next suspension of a trade's new department find those of its links that are waiting to
 // start.
 fn Book.list_waiting(edit self, id: Name) {
-  claim @has_listed(id, old self, @ledger.forecasts[id].links.size)
+  claim @has_listed_waiting(id, old self, @ledger.forecasts[id].links.size)
 
   trade = @ledger.forecasts[id]
   for at, link in trade.links {
-    invariant @has_listed(id, old self, at)
+    invariant @has_listed_waiting(id, old self, at)
 
     if link.held > 0 {
       @waiting.add(trade.department, link.terms.starts, id, @today)
@@ -20,7 +20,7 @@ fn Book.list_waiting(edit self, id: Name) {
 // then forgotten, so the next suspension has none of this work to do again.
 fn Book.stop_waiting(edit self, department: Name) -> List<Movement> {
   claim has_same_links(old @ledger, @ledger)
-  claim is_sweep(department, old self, self)
+  claim has_swept_all(department, old self, self)
 
   last_day = @policy.suspended_through(@today)
   trades = @waiting.take_through(department, last_day)
