@@ -215,7 +215,7 @@ An event is refused only for a mistake, and then changes nothing.
 **Apart from rule 13, it isn't proved that the right forecasts fail, or that the right departments are
 suspended.** Rule 6 only says what happens after a suspension. See "What's only tested" below.
 
-The claims on `Book` are in src/hedges.stet, and src/promises.stet defines their words.
+The claims on `Book` are in src/hedges.stet, and src/book/promises.stet defines their words.
 
 ### Where the proofs stop
 They start from the policy and the events as values, and end at the standing's trades and totals.

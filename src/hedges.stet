@@ -1,6 +1,13 @@
 // The heart of the library. A Book takes a history, one event at a time, and applies the policy.
-part book/checks, book/days, book/handlers, book/failures, book/suspensions
-part promises, reasons
+
+part book/checks       // Finds an event's mistake.
+part book/days         // Lets time pass.
+part book/handlers     // Does what each event says.
+part book/failures     // Decides when a forecast fails, and penalizes its department.
+part book/suspensions  // Breaks the waiting links that a suspension bars.
+part book/promises     // Defines the words of the claims in this file.
+part book/bookkeeping  // Defines those of the helpers' claims.
+part book/lemmas       // Helps to prove them all.
 
 import time { Date }
 import ./agenda { Agenda, Review }

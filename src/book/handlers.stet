@@ -1,7 +1,7 @@
 // What each kind of event does, once it has passed its check.
 part of hedges
 
-// Applies an event that has passed its check, on the book's current day.
+// The book has already been brought to the event's day.
 fn Book.carry_out(edit self, event: Event) {
   proved require if event is :forecast(new) { @ledger.other_spelling(new.department) is none }
   proved require if event is :reassign(reassignment) {

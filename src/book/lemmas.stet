@@ -1,5 +1,8 @@
-// The lemmas that a Book's proofs use. Nothing here adds to what's claimed.
+// The lemmas that a Book's proofs use. Nothing here adds to what's claimed. A name such as
+// `took_roll_steps` lists what a helper has done by the time that it calls its lemma.
 part of hedges
+
+// ---- Time
 
 // The book has gone to a later day, passing nothing on its agenda. That day's failures made its
 // ledger `judged`, and then that day's trades were reviewed.
@@ -111,65 +114,6 @@ proof fn skip_ages_link(
   claim has_link_aged(was, now, at, before, after)
 }
 
-// Two rounds of suspensions on one day break what one round would.
-proof fn stops_add_up(first: Ledger, second: Book, third: Book) {
-  require second.today == third.today, suspends_from(third.today.day_number(), second, third)
-  require second.has_stopped(first, second.ledger), third.has_stopped(second.ledger, third.ledger)
-  claim third.has_stopped(first, third.ledger)
-
-  prove every id: Text { third.has_stopped_trade(id, first, third.ledger) } by {
-    prove second.has_stopped_trade(id, first, second.ledger)
-    prove third.has_stopped_trade(id, second.ledger, third.ledger)
-  }
-}
-
-// The department has been suspended from today, and its links haven't been looked at yet.
-spec fn is_newly_suspended(department: Str, before: Book, after: Book) -> Bool {
-  after.policy == before.policy
-    and after.today == before.today
-    and identical(after.ledger, before.ledger)
-    and identical(after.waiting, before.waiting)
-    and after.knows_suspensions()
-    and every name: Text {
-      every day: Date {
-        after.is_barred(name, day)
-          == (before.is_barred(name, day)
-            or (name == department
-              and after.today < day
-              and day <= after.policy.suspended_through(after.today)))
-      }
-    }
-}
-
-proof fn suspension_is_heeded(before: Book, suspended: Book, after: Book, department: Name) {
-  require before.heeds_suspensions(), is_newly_suspended(department, before, suspended)
-  require has_swept_all(department, suspended, after),
-    identical(after.departments, suspended.departments)
-  require after.policy == before.policy, after.today == before.today
-  claim after.heeds_suspensions() and after.has_stopped(before.ledger, after.ledger)
-
-  prove every id: Text { after.has_stopped_trade(id, before.ledger, after.ledger) } by {
-    if before.ledger.forecasts.get(id) is some(was) {
-      prove every at, link in was.links {
-        after.ledger.forecasts[id].links[at].held
-          == if after.is_barred(was.department, link.terms.starts) { 0 } else { link.held }
-      } by {
-        prove before.heeds_suspensions_at(id, at)
-        prove after.is_barred(was.department, link.terms.starts)
-          == suspended.is_barred(was.department, link.terms.starts)
-        cases suspended.waiting.has(was.department, link.terms.starts, id)
-      }
-    }
-  }
-
-  prove every id: Text {
-    every at: Int { after.heeds_suspensions_at(id, at) }
-  } by {
-    prove before.heeds_suspensions_at(id, at)
-    prove after.has_stopped_trade(id, before.ledger, after.ledger)
-  }
-}
-
 // Two stretches of time, one after the other, do what one long one does.
 proof fn aging_adds_up(first: Book, second: Book, third: Book) {
   require first.policy == second.policy, second.policy == third.policy
@@ -184,6 +128,8 @@ proof fn aging_adds_up(first: Book, second: Book, third: Book) {
     every at in 0..trade.links.size { first.is_sound_at(id, at) }
   }
 }
+
+// ---- Links
 
 // The book has gained one link whose dates fit its trade, and has planned its reviews.
 spec fn took_link_steps(before: Book, after: Book, id: Name, terms: Terms) -> Bool {
@@ -230,6 +176,8 @@ proof fn link_is_sound(before: Book, after: Book, forecast: Name, terms: Terms) 
     prove before.heeds_suspensions_at(id, at)
   }
 }
+
+// ---- Rolls
 
 proof fn transfer_heeds_suspensions(roll: Roll, before: Book, after: Book) {
   require before.heeds_suspensions(), ledger_follows_transfer(roll, before.ledger, after.ledger)
@@ -297,6 +245,8 @@ proof fn named_links_stay_rolled_or_reported(
   claim named_links_rolled_or_reported(roll, before, after)
 }
 
+// ---- Reassignments
+
 // Of the days to come, a department is barred for just those of its latest suspension.
 proof fn latest_suspension_bars(book: Book, department: Name) {
   require book.knows_suspensions()
@@ -358,6 +308,67 @@ proof fn reassignment_is_sound(
   } by {
     prove before.heeds_suspensions_at(id, at)
     cases id == forecast
+  }
+}
+
+// ---- Suspensions
+
+// Two rounds of suspensions on one day break what one round would.
+proof fn stops_add_up(first: Ledger, second: Book, third: Book) {
+  require second.today == third.today, suspends_from(third.today.day_number(), second, third)
+  require second.has_stopped(first, second.ledger), third.has_stopped(second.ledger, third.ledger)
+  claim third.has_stopped(first, third.ledger)
+
+  prove every id: Text { third.has_stopped_trade(id, first, third.ledger) } by {
+    prove second.has_stopped_trade(id, first, second.ledger)
+    prove third.has_stopped_trade(id, second.ledger, third.ledger)
+  }
+}
+
+// The department has been suspended from today, and its links haven't been looked at yet.
+spec fn is_newly_suspended(department: Str, before: Book, after: Book) -> Bool {
+  after.policy == before.policy
+    and after.today == before.today
+    and identical(after.ledger, before.ledger)
+    and identical(after.waiting, before.waiting)
+    and after.knows_suspensions()
+    and every name: Text {
+      every day: Date {
+        after.is_barred(name, day)
+          == (before.is_barred(name, day)
+            or (name == department
+              and after.today < day
+              and day <= after.policy.suspended_through(after.today)))
+      }
+    }
+}
+
+proof fn suspension_is_heeded(before: Book, suspended: Book, after: Book, department: Name) {
+  require before.heeds_suspensions(), is_newly_suspended(department, before, suspended)
+  require has_swept_all(department, suspended, after),
+    identical(after.departments, suspended.departments)
+  require after.policy == before.policy, after.today == before.today
+  claim after.heeds_suspensions() and after.has_stopped(before.ledger, after.ledger)
+
+  prove every id: Text { after.has_stopped_trade(id, before.ledger, after.ledger) } by {
+    if before.ledger.forecasts.get(id) is some(was) {
+      prove every at, link in was.links {
+        after.ledger.forecasts[id].links[at].held
+          == if after.is_barred(was.department, link.terms.starts) { 0 } else { link.held }
+      } by {
+        prove before.heeds_suspensions_at(id, at)
+        prove after.is_barred(was.department, link.terms.starts)
+          == suspended.is_barred(was.department, link.terms.starts)
+        cases suspended.waiting.has(was.department, link.terms.starts, id)
+      }
+    }
+  }
+
+  prove every id: Text {
+    every at: Int { after.heeds_suspensions_at(id, at) }
+  } by {
+    prove before.heeds_suspensions_at(id, at)
+    prove after.has_stopped_trade(id, before.ledger, after.ledger)
   }
 }
 
