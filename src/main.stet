@@ -25,30 +25,27 @@ table Trouble | exit_code: u8 {
   lost_output | 3
 }
 
-data Failure { trouble: Trouble, message: Text }
+data CommandError { trouble: Trouble, message: Text }
+
+fn invalid(file: cli.File, problem: Str) -> CommandError {
+  CommandError { trouble: :invalid, message: "{file.text()}: {problem}" }
+}
 
 fn read_file(file: cli.File) -> Text {
-  io.read_text(file.path()) catch e { fail Failure { trouble: :unreadable, message: "{e}" } }
+  io.read_text(file.path()) catch e { fail CommandError { trouble: :unreadable, message: "{e}" } }
 }
 
 fn run(options: Options) {
   policy_source = read_file(options.policy)
-  policy = history.read_policy(policy_source) catch e {
-    fail Failure { trouble: :invalid, message: "{options.policy.text()}: {e}" }
-  }
+  policy = history.read_policy(policy_source) catch e { fail invalid(options.policy, "{e}") }
 
   events = read_file(options.history)
 
   // An export that failed mustn't pass for a company with nothing exposed.
-  if events.is_blank() {
-    fail Failure {
-      trouble: :invalid,
-      message: "{options.history.text()}: the history has no events",
-    }
-  }
+  if events.is_blank() { fail invalid(options.history, "the history has no events") }
 
   (book, tally) = history.replay_and_count(policy, events, options.as_of) catch e {
-    fail Failure { trouble: :invalid, message: "{options.history.text()}: {e}" }
+    fail invalid(options.history, "{e}")
   }
 
   io.with_stdout(print => {
@@ -61,14 +58,14 @@ fn run(options: Options) {
       }
     )
   }) catch e {
-    fail Failure { trouble: :lost_output, message: "the output is incomplete: {e}" }
+    fail CommandError { trouble: :lost_output, message: "the output is incomplete: {e}" }
   }
 }
 
 fn main() -> u8 {
   options = cli.read<Options>("hedges") catch e { return cli.report(e) }
-  run(options) catch failure {
-    return io.report(failure.trouble.exit_code, "hedges: {system.unquoted_line(failure.message)}")
+  run(options) catch e {
+    return io.report(e.trouble.exit_code, "hedges: {system.unquoted_line(e.message)}")
   }
 
   0
