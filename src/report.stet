@@ -6,6 +6,11 @@ import ./standing { Attention, LiveLink, Standing, Suspension, Total, Trade }
 
 type Row = List<Text>
 
+data Column { heading: Text, align: Align }
+
+fn left(heading: Str) -> Column { Column { heading, align: :left } }
+fn right(heading: Str) -> Column { Column { heading, align: :right } }
+
 pub fn standing_text(standing: Standing, tally: Tally) -> Text {
   "Standing on {standing.as_of}\n"
     + events(tally)
@@ -24,7 +29,7 @@ fn events(tally: Tally) -> Text {
 
 fn totals(all: [Total]) -> Text {
   rows: List<Row> = all.map(total => [total.currency, money(total.covered), money(total.exposed)])
-  section("Totals", ["Currency", "Covered", "Exposed"], rows)
+  section("Totals", [left("Currency"), right("Covered"), right("Exposed")], rows)
 }
 
 fn trades(all: [Trade]) -> Text {
@@ -36,13 +41,22 @@ fn trades(all: [Trade]) -> Text {
     money(trade.covered),
     money(trade.exposed),
   ])
-  section("Open trades", ["Trade", "Department", "Due", "Currency", "Covered", "Exposed"], rows)
+  columns = [
+    left("Trade"),
+    left("Department"),
+    left("Due"),
+    left("Currency"),
+    right("Covered"),
+    right("Exposed"),
+  ]
+  section("Open trades", columns, rows)
 }
 
 fn links(all: [LiveLink]) -> Text {
   rows: List<Row> =
     all.map(link => [link.id, link.forecast, link.contract, "{link.starts}", money(link.held)])
-  section("Qualifying links", ["Link", "Trade", "Contract", "Starts", "Amount"], rows)
+  columns = [left("Link"), left("Trade"), left("Contract"), left("Starts"), right("Amount")]
+  section("Qualifying links", columns, rows)
 }
 
 fn attention(all: [Attention]) -> Text {
@@ -53,8 +67,8 @@ fn attention(all: [Attention]) -> Text {
     money(item.amount),
     item.concern.explanation,
   ])
-  headings: Row = ["Contract", "Matures", "Currency", "Amount", "Why"]
-  section("Contracts that need attention", headings, rows)
+  columns = [left("Contract"), left("Matures"), left("Currency"), right("Amount"), left("Why")]
+  section("Contracts that need attention", columns, rows)
 }
 
 fn suspensions(all: [Suspension]) -> Text {
@@ -62,12 +76,12 @@ fn suspensions(all: [Suspension]) -> Text {
     suspension.department,
     if suspension.ends is some(date) { "{date}" } else { "never" },
   ])
-  section("Suspended departments", ["Department", "May link again"], rows)
+  section("Suspended departments", [left("Department"), left("May link again")], rows)
 }
 
 pub fn journal_text(journal: [Entry]) -> Text {
   rows: List<Row> = journal.map(entry => ["{entry.on}", describe(entry.decision)])
-  section("Journal", ["Date", "Decision"], rows)
+  section("Journal", [left("Date"), left("Decision")], rows)
 }
 
 // A link that was turned down or a roll that fell short appears nowhere in the standing, so a
@@ -120,17 +134,18 @@ fn describe(decision: Decision) -> Text {
 
 fn money(amount: i128) -> Text { "{amount}".with_commas() }
 
-fn section(title: Str, take headings: Row, take rows: List<Row>) -> Text {
+fn section(title: Str, columns: [Column], take rows: List<Row>) -> Text {
   if rows.is_empty() { return "\n{title}: none\n" }
 
   for edit row in rows {
     for edit cell in row {
+      // No ASCII character is shown as a code, so most cells of a long journal needn't be rebuilt.
       if not cell.bytes.is_ascii() { cell = visible(cell) }
     }
   }
 
-  alignments = headings.map(alignment)
-  rows.insert(0, headings)
+  alignments = columns.map(column => column.align)
+  rows.insert(0, columns.map(column => column.heading))
   "\n{title}\n{unicode.format_table(rows, alignments)}"
 }
 
@@ -147,8 +162,4 @@ fn visible(text: Str) -> Text {
   }
 
   shown
-}
-
-fn alignment(heading: Text) -> Align {
-  if heading is "Amount" | "Covered" | "Exposed" { :right } else { :left }
 }
