@@ -1,29 +1,6 @@
 #!/usr/bin/env python3
 """Runs large histories through the built program, and checks the totals that it reports."""
-import datetime
-import json
-import os
-import subprocess
-import time
-
-POLICY = os.path.join(os.path.dirname(__file__), "..", "example", "policy.json")
-
-
-def day(number):
-    return str(datetime.date(2027, 1, 1) + datetime.timedelta(number))
-
-
-def event(on, kind, **fields):
-    return json.dumps({"on": day(on), "event": kind, **fields}) + "\n"
-
-
-def forecast(on, name, amount, days=30):
-    return event(on, "forecast", id=name, department="D", currency="EUR", amount=amount,
-                 due=day(on + days))
-
-
-def contract(on, name, amount, days=30):
-    return event(on, "contract", id=name, currency="EUR", amount=amount, matures=day(on + days))
+from histories import check, contract, day, event, forecast
 
 
 def many_trades(count):
@@ -116,25 +93,12 @@ def one_trade_reassigned(count):
         yield event(n // 100, "reassign", forecast="F", department="ED"[n % 2])
 
 
-def check(events, as_of, covered, exposed):
-    with open("history.jsonl", "w") as file:
-        file.writelines(events)
-    started = time.monotonic()
-    command = [os.environ["PROGRAM"], POLICY, "history.jsonl", "--as-of", day(as_of), "--journal"]
-    report = subprocess.run(command, check=True, capture_output=True, text=True).stdout
-    print(f"{events.__name__}: {time.monotonic() - started:.1f} s")
-    totals = report.split("\n", 6)[5].split()
-    assert totals == ["EUR", f"{covered:,}", f"{exposed:,}"], totals
-    return report
-
-
-if __name__ == "__main__":
-    check(many_trades(250_000), as_of=2499, covered=3000 * 80, exposed=3000 * 10)
-    check(many_suspensions(250_000), as_of=2699, covered=11_100 * 80, exposed=25_000_000 - 11_100 * 80)
-    check(many_links(10_000), as_of=0, covered=8000, exposed=0)
-    check(many_rolls(250_000), as_of=2499, covered=6000 * 80, exposed=6000 * 20)
-    check(one_link_rolled(500_000), as_of=4999, covered=7, exposed=0)
-    check(many_links_rolled(10_000), as_of=0, covered=8000, exposed=0)
-    check(many_reassignments(333_332), as_of=200, covered=249_999 * 80,
-          exposed=33_333_200 - 249_999 * 80)
-    check(one_trade_reassigned(1_000_000), as_of=10_000, covered=80, exposed=20)
+check(many_trades(250_000), as_of=2499, covered=3000 * 80, exposed=3000 * 10)
+check(many_suspensions(250_000), as_of=2699, covered=11_100 * 80, exposed=25_000_000 - 11_100 * 80)
+check(many_links(10_000), as_of=0, covered=8000, exposed=0)
+check(many_rolls(250_000), as_of=2499, covered=6000 * 80, exposed=6000 * 20)
+check(one_link_rolled(500_000), as_of=4999, covered=7, exposed=0)
+check(many_links_rolled(10_000), as_of=0, covered=8000, exposed=0)
+check(many_reassignments(333_332), as_of=200, covered=249_999 * 80,
+      exposed=33_333_200 - 249_999 * 80)
+check(one_trade_reassigned(1_000_000), as_of=10_000, covered=80, exposed=20)

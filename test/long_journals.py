@@ -1,6 +1,10 @@
 #!/usr/bin/env python3
-"""Runs large histories through the built program, and checks what their journals say."""
-from large import check, contract, day, event, forecast
+"""Runs large histories through the built program, and checks what their journals say.
+
+These are apart from large.py only for time. A script should take under a minute, large.py can take
+most of one, and scripts run side by side.
+"""
+from histories import check, contract, day, event, forecast
 
 
 def many_short_rolls(count):
