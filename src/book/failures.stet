@@ -74,7 +74,11 @@ fn Book.penalize(edit self, id: Name, why: Failure) -> Unnoted {
     @heeds_suspensions() and @has_stopped(old @ledger, @ledger)
   }
 
-  @failed_forecasts[id] = Failed { count: (@failed_forecasts.get(id)?.count else 0) + 1 }
+  if edit @failed_forecasts.get(id) is some(failed) {
+    failed = Failed { count: failed.count + 1 }
+  } else {
+    @failed_forecasts[id] = Failed { count: 1 }
+  }
 
   name = @ledger.forecasts[id].department
   edit department = @departments.get_or_insert(name, Department.new())
@@ -85,6 +89,7 @@ fn Book.penalize(edit self, id: Name, why: Failure) -> Unnoted {
   broken = @stop_waiting(name)
   proof if (old self).heeds_suspensions() { suspension_is_heeded(old self, suspended, self, name) }
 
-  decisions: Unnoted = [:failed(id, why), :suspended(name)]
-  decisions + broken.map(movement => Decision.moved(movement))
+  var decisions: Unnoted = [:failed(id, why), :suspended(name)]
+  for movement in take broken { decisions.push(:moved(movement)) }
+  decisions
 }
