@@ -1,30 +1,87 @@
 # Currency Hedge Standing
 
-A library, with a small command, that follows the links between currency contracts and expected
-trades through delays, rolls, shrinkage and settlement. It keeps the portion of each link that
-qualifies as a hedge, breaks links that drift too far, and suspends departments whose forecasts keep
-failing. It reports what is covered, what is exposed and which contracts need attention.
+A trading house that expects to pay for a shipment in a foreign currency can fix the exchange rate
+in advance, by making a contract to buy that currency. This is called hedging. But shipments are
+delayed, shrink or fall through, and then a contract may no longer match the trade that it was meant
+for.
+
+This library, with its small command, reads the company's policy and the history of its trades and
+contracts. It decides which hedges still qualify, and reports what is covered, what is exposed and
+which contracts need attention. It uses these words:
+
+- A **forecast**, or **trade**, is a payment that a department expects to make for a shipment.
+- A **contract** buys an amount of currency on the day that it matures.
+- A **link** ties part of a contract to a trade. While it qualifies under the policy, it's a
+  **hedge**. It **breaks** for good if it stops qualifying, as when the payment **drifts** too far
+  from maturity.
+- What's left to pay of a trade is **covered** as far as links that have started hold it. The rest
+  is **exposed** to the exchange rate.
+- A forecast **fails** if it's too late or shrinks too much. A department whose forecasts keep
+  failing is **suspended**, and no new link takes effect for it for a while.
+
+## An example
+Metals expects to pay 1,000 dollars for copper. The company buys 800 in advance, and links 600 of
+them to that trade. Then the shipment shrinks to 900. Run this from the project's folder:
+
+```sh
+stet build
+cat > tmp/copper.jsonl <<'END'
+{"on":"2027-01-04","event":"forecast","id":"copper","department":"Metals","currency":"USD","amount":1000,"due":"2027-03-31"}
+{"on":"2027-01-04","event":"contract","id":"A","currency":"USD","amount":800,"matures":"2027-03-31"}
+{"on":"2027-01-04","event":"link","id":"L1","contract":"A","forecast":"copper","amount":600}
+{"on":"2027-02-01","event":"resize","forecast":"copper","amount":900}
+END
+tmp/main example/policy.json tmp/copper.jsonl --as-of 2027-02-01 --journal
+```
+
+The last command prints:
+
+```text
+Standing on 2027-02-01
+Events up to that day: 4, the last on 2027-02-01
+
+Totals
+Currency  Covered  Exposed
+USD           600      300
+
+Open trades
+Trade   Department  Due         Currency  Covered  Exposed
+copper  Metals      2027-03-31  USD           600      300
+
+Qualifying links
+Link  Trade   Contract  Starts      Amount
+L1    copper  A         2027-01-04     600
+
+Contracts that need attention
+Contract  Matures     Currency  Amount  Why
+A         2027-03-31  USD          200  not linked to a trade
+
+Suspended departments: none
+
+Journal
+Date        Decision
+2027-01-04  link L1 qualifies for 600
+```
+
+So 600 of the 900 is covered and 300 is exposed, while 200 of the contract hedges nothing.
+[example/history.jsonl](example/history.jsonl) is a longer history, with a broken link, a suspension
+and an invoice. Its report as of 2027-03-31 is [example/report.txt](example/report.txt).
 
 ## The command
+The command takes a policy and a history, and prints the standing at the end of the day that
+`--as-of` gives. `--journal` adds every decision so far, with its reason.
 
-    stet build
-    tmp/main example/policy.json example/history.jsonl --as-of 2027-03-31 --journal
-
-That prints [example/report.txt](example/report.txt), the standing at the end of that day.
-`--journal` adds every decision so far, with its reason. The exit code is 1 for a mistake in the
-policy or the history, or a history with no events, 2 for a bad option or an unreadable file, and 3
-if output was lost. If a pipe's reader stops early, as `head` does, it's the usual 141.
-
-The report's second line counts all the events through `--as-of`, even links that were turned down:
-
-    Events up to that day: 14, the last on 2027-03-31
-
+The report's second line counts all the events through `--as-of`, even links that were turned down.
 **Check that line against your export. Only it reveals a history that was cut between lines,** since
 what's left is a valid history.
 
+The exit code is 1 for a mistake in the policy or the history, or for a history with no events. It's
+2 for a bad option or an unreadable file, and 3 if output was lost. If a pipe's reader stops early,
+as `head` does, it's the usual 141.
+
 ### The policy
-A JSON object, like [example/policy.json](example/policy.json). Every field but `max_rolls` is
-required.
+The policy is a JSON object, like [example/policy.json](example/policy.json). Every field but
+`max_rolls` is required.
 
 | Field | Meaning |
 |-|-|
@@ -44,8 +101,8 @@ contract. A line that uses that contract is refused, with the date of the latest
     line 5: there's no contract called R: the roll on 2027-04-12 moved nothing
 
 ### The history
-One JSON object on each line, in date order, like [example/history.jsonl](example/history.jsonl).
-Each has `on`, its date, and `event`. Amounts are whole units of the trade's currency.
+The history has one JSON object on each line, in date order. Each has `on`, which is its date, and
+`event`. Amounts are whole units of the trade's currency.
 
 | `event` | Other fields | Meaning |
 |-|-|-|
@@ -64,19 +121,19 @@ A second invoice with the same `id` for the same forecast is a mistake, whatever
 Different forecasts may use one id. An invoice without an id always counts, even if it's a repeat.
 
 It's also a mistake for the department of a forecast or a reassignment to differ from an earlier one
-only in spaces, tabs, no-break spaces (U+00A0) or the case of the letters A to Z. Any other difference
-makes another department, which escapes the first one's suspensions. That includes a typo, the case
-of an accented letter, and any other kind of space or invisible character.
+only in spaces, tabs, no-break spaces (U+00A0) or the case of the letters A to Z. Any other
+difference makes another department, which escapes the first one's suspensions. That includes a
+typo, the case of an accented letter, and any other kind of space or invisible character.
 
 In the report and the journal, each character of an id or a department that Unicode calls default
 ignorable is shown as its code, as in `Metals<U+200E>`. The library's values keep the character
 itself, and names are compared and sorted by it.
 
 ### Failing again
-After any failure, the first later resize that enlarges the forecast lets it fail once more, and its
-largest size counts afresh from that resize's amount. So a trade that's canceled and reopened fails
-at each cancellation. It can fail again only by shrinking, and never as too late. An invoice for more
-than was expected isn't such a resize. The new failure counts like any other.
+A forecast that has failed may not fail again until a resize enlarges it. That resize renews it: its
+largest size counts afresh from the new amount, and it may fail once more, but only by shrinking. So
+a trade that's canceled and reopened fails at each cancellation, and each failure counts like any
+other. An invoice for more than was expected doesn't renew a forecast.
 
 ### Rolling a hedge
 When a payment moves and the bank moves the currency with it, record a `roll` in place of the delay.
@@ -101,9 +158,9 @@ link in `links` that holds nothing, it says:
 
     roll R passes over link L1: it holds nothing
 
-**Only named links are reported.** A roll without `links` moves those that are left, and says nothing
-of the others. Without `--journal`, the report ends by counting the rolls so far that moved nothing
-or passed over a named link, if there are any:
+**Only named links are reported.** A roll without `links` moves those that are left, and says
+nothing of the others. Without `--journal`, the report ends by counting the rolls so far that moved
+nothing or passed over a named link, if there are any:
 
     Rolls that fell short: 1. The journal says why.
 
@@ -111,9 +168,9 @@ If two banks hold the contracts, don't record one roll for each bank's links, si
 break the second's. Roll everything, and then roll the second bank's links again, to a contract of
 their own. Both rolls count toward those links' `max_rolls`.
 
-A rolled link breaks at once if the new maturity is too far from the payment, if it would start after
-the payment or the new maturity, or if it's now been rolled more than `max_rolls` times. The bank's
-deal stands, so its amount is left unlinked on the new contract.
+A rolled link breaks at once if the new maturity is too far from the payment, if it would start
+after the payment or the new maturity, or if it's now been rolled more than `max_rolls` times. The
+bank's deal stands, so its amount is left unlinked on the new contract.
 
 ### Reassigning a trade
 When a shipment changes hands, even one that's paid or canceled, record a `reassign`:
@@ -192,30 +249,31 @@ numbers are those of the rules in [NOTES.md](NOTES.md).
    sums over all of the book's trades in that currency.
 8. Two invoices with one id never both count toward one forecast, however far apart they are.
 9. No two departments' names differ only in spacing or capitals, even if one has no trades left.
-10. A roll leaves the contracts' total in each currency as it was. Each old contract falls by exactly
-    what its chosen links held, and the new one is for their sum, in the trade's currency and with
-    the roll's maturity. If they held nothing, there's no new contract.
+10. A roll leaves the contracts' total in each currency as it was. Each old contract falls by
+    exactly what its chosen links held, and the new one is for their sum, in the trade's currency
+    and with the roll's maturity. If they held nothing, there's no new contract.
 11. A roll adds no link, and no link holds more, starts on another day or comes back by it. Exactly
     the chosen links that hold something go to the new contract, and each counts one more roll.
-12. A reassignment leaves what's covered and what's exposed of every trade as it was. The trade keeps
-    its due date, what's expected and what's invoiced, and no failure or suspension changes. The only
-    links that break are those waiting to start during the new department's suspension.
+12. A reassignment leaves what's covered and what's exposed of every trade as it was. The trade
+    keeps its due date, what's expected and what's invoiced, and no failure or suspension changes.
+    The only links that break are those waiting to start during the new department's suspension.
 13. A forecast never fails twice unless a resize enlarged it in between. Each failure counts once,
     against the department that has the trade then, and no department ever loses one. Canceling a
-    forecast with nothing invoiced always counts, unless `max_shrink_percent` is 100 or it has failed
-    and not been enlarged since.
+    forecast with nothing invoiced always counts, unless `max_shrink_percent` is 100 or it has
+    failed and not been enlarged since.
 14. Each link that a roll names either goes to the new contract or gets a new entry in the journal
     that passes it over. No entry is ever changed or removed.
 
 The library doesn't keep those rules just by refusing things. A link that qualifies is accepted, for
 as much as fits both sides. An event sets its trade's due date, what's expected and what's invoiced
-as it says. It leaves those of other trades alone, and their links too unless it brings a suspension.
-An event is refused only for a mistake, and then changes nothing.
+as it says. It leaves those of other trades alone, and their links too unless it brings a
+suspension. An event is refused only for a mistake, and then changes nothing.
 
-**Apart from rule 13, it isn't proved that the right forecasts fail, or that the right departments are
-suspended.** Rule 6 only says what happens after a suspension. See "What's only tested" below.
+**Apart from rule 13, it isn't proved that the right forecasts fail, or that the right departments
+are suspended.** Rule 6 only says what happens after a suspension. See "What's only tested" below.
 
-The claims on `Book` are in src/hedges.stet, and src/book/promises.stet defines their words.
+The claims on `Book` are in [src/hedges.stet](src/hedges.stet), and
+[src/book/promises.stet](src/book/promises.stet) defines their words.
 
 ### Where the proofs stop
 They start from the policy and the events as values, and end at the standing's trades and totals.
@@ -225,6 +283,7 @@ They cover the calls that return, so they don't rule out a panic. These are chec
   panic, and not give a wrong figure.
 
 ## What's only tested
+These parts have tests, but no proof:
 - When a forecast fails, and when failures suspend a department. That includes counting a day's
   overdue forecasts before that day's links start.
 - A trade's first due date and largest size, from which lateness and shrinkage count. That includes
@@ -234,18 +293,26 @@ They cover the calls that return, so they don't rule out a panic. These are chec
 - Which characters count as spacing or capitals in a department's name, for rule 9.
 - The rest of the journal, and the count of rolls that fell short.
 - The lists of links, suspensions and contracts that need attention, and each list's order.
-- Reading the files, counting their events, stopping at `--as-of`, the report's text and date, and the
-  exit codes.
+- Reading the files, counting their events, stopping at `--as-of`, the report's text and date, and
+  the exit codes.
 
 Besides examples, the whole standing is compared with a plain day-by-day model after each of 156,000
-random events. Generated histories with any policy, the largest amounts and dates at both ends of the
-calendar look for panics.
+random events. Generated histories with any policy, the largest amounts and dates at both ends of
+the calendar look for panics.
 
-A history of a million events takes 2 or 3 seconds, even if one department has all the trades and is
-suspended again and again, or every trade is rolled or reassigned. It needs about 300 MB, or 650 MB
-if a third of the events are rolls or reassignments, and up to 1 GB if half of them are new trades.
-A million rolls that each pass over a link take 5 seconds and 1 GB, with their journal.
-An event's cost grows with the number of links on its own trade, and on any whose links it breaks:
-making and settling 10,000 links on one trade takes 0.3 seconds, and 100,000 take a minute.
-Reassigning a trade with 100 waiting links a million times takes 4 seconds. Each department that a
-trade passes through keeps about 200 bytes for each day on which one of its links was waiting to start.
+## Time and memory
+| History | Time | Memory |
+|-|-|-|
+| A million ordinary events | 2 or 3 seconds | 300 MB |
+| A million, of which a third are rolls or reassignments | 2 or 3 seconds | 650 MB |
+| A million, of which half are new trades | 2 or 3 seconds | Up to 1 GB |
+| A million rolls that each pass over a link, with their journal | 5 seconds | 1 GB |
+| A million trades that all become overdue | 6 seconds | 1.1 GB |
+| A million reassignments of a trade with 100 waiting links | 4 seconds | |
+| 10,000 links made and settled on one trade | 0.3 seconds | |
+| 100,000 links made and settled on one trade | A minute | |
+
+An event's cost grows with the number of links on its own trade, and on any trade whose links it
+breaks. A million events still take 2 or 3 seconds if one department has all the trades and is
+suspended again and again. Each department that a trade passes through keeps about 200 bytes for
+each day on which one of its links was waiting to start.

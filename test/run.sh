@@ -19,6 +19,15 @@ expect_exit() {
 expect_exit 0 "$PROGRAM" policy.json history.jsonl --as-of 2027-03-31 --journal
 diff "$example/report.txt" out
 
+# README.md's example runs as shown. The program is already built, so `stet build` is left out.
+readme_block() { sed -n "/^\`\`\`$1\$/,/^\`\`\`\$/p" "$example/../README.md" | sed '1d;$d'; }
+mkdir tmp example
+cp policy.json example
+cp "$PROGRAM" tmp/main
+expect_exit 0 sh -ec "$(readme_block sh | grep -vx 'stet build')"
+grep -qF 'Standing on' out
+readme_block text | diff - out
+
 expect_exit 1 "$PROGRAM" policy.json policy.json --as-of 2027-03-31
 grep -qF 'line 1' err
 
